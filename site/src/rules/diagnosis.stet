@@ -1,0 +1,36 @@
+// Works out which patterns a misspelling is about.
+import ./lineup { Column, distance, line_up }
+import ./sites { Site, plain_letters, sites_of }
+import ./slips { slips_in }
+import ./sums { Join, Sum, joined }
+
+// The sites of the word that she got wrong. Capitals are no part of any pattern.
+pub fn troubles(written: Str, word: Str) -> List<Site> {
+  (hers, right) = (plain_letters(written), plain_letters(word))
+  letters = right.char_list()
+  columns = line_up(hers.char_list(), letters)
+  if is_far_off(columns) { return [] }
+
+  slips = slips_in(columns)
+  sites_of(word).filter(site => match site.place {
+    :letters(span) => slips.any(slip => slip.touches(span, letters))
+    :join(sum) => wrong_joins(sum).any(rival => distance(hers, rival) < distance(hers, right))
+  })
+}
+
+// A different word, or a fistful of keys, says nothing about any pattern.
+pub fn is_far_off(columns: [Column]) -> Bool {
+  columns.count(column => column is :same(_)) * 3 < columns.size
+}
+
+fn wrong_joins(sum: Sum) -> List<Text> {
+  var rivals =
+    Join.all.filter(join => join != sum.join).filter_map(join => joined(sum.root, sum.ending, join))
+
+  // She may both drop the e and double, as in "writting".
+  if sum.root.strip_suffix("e") is some(stem) and joined(stem, sum.ending, :doubled) is some(both) {
+    rivals.push(both)
+  }
+
+  rivals
+}

@@ -1,0 +1,70 @@
+// Turns a lineup into slips, each of which is a run of letters that went wrong.
+import unicode
+import ./lineup { Column, is_vowel }
+import ./shapes { Span }
+
+// `at` counts the letters of the right spelling that come before the slip.
+pub data Slip { key at: Int, written: Text = "", needed: Text = "" }
+
+pub fn slips_in(columns: [Column]) -> List<Slip> {
+  var slips = List<Slip>(), at = 0
+  for index, column in columns {
+    if column is not :same(_) {
+      if index == 0 or columns[index - 1] is :same(_) { slips.push(Slip { at }) }
+      edit slip = slips[slips.size - 1]
+      if column.written() is some(letter) { slip.written.push_char(letter) }
+      if column.needed() is some(letter) { slip.needed.push_char(letter) }
+    }
+
+    if column is not :extra(_) { at += 1 }
+  }
+
+  slips
+}
+
+// An extra letter at the edge of a span belongs to it only if it could be part of the same sound,
+// as the t is in "ritch" but the second r isn't in "trrain".
+pub fn Slip.touches(self, span: Span, word: [Char]) -> Bool {
+  if not @needed.is_empty() {
+    return @at < span.to and span.from < @at + @needed.char_count()
+  }
+
+  if not (span.from <= @at <= span.to) { return false }
+  if span.from < @at < span.to { return true }
+  @written.char_list().any(letter => is_vowel(letter) == is_vowel(word[span.from]))
+}
+
+// Says what went wrong, in words for a child.
+pub fn Slip.advice(self, word: Str) -> Text {
+  previous = word.first_chars(@at)
+  if @needed.is_empty() {
+    if previous.ends_with(@written) { return "Just one {@written} here." }
+    return "Leave out the {named(@written)}."
+  }
+
+  if @written.is_empty() {
+    if previous.ends_with(@needed) and @needed.size == 1 { return "Double the {@needed}." }
+    return "The {named(@needed)} is missing."
+  }
+
+  if unicode.lower(@written) == unicode.lower(@needed) {
+    size = if @needed == unicode.lower(@needed) { "small" } else { "capital" }
+    if @needed.char_count() == 1 { return "It needs a {size} {@needed}." }
+    return "Check the capital letters."
+  }
+
+  if @written.char_list().reversed() == @needed.char_list() {
+    return "Swap them: {@needed}, not {@written}."
+  }
+
+  "Write {named(@needed)}, not {named(@written)}."
+}
+
+fn named(letters: Str) -> Text {
+  match letters {
+    "'" => "apostrophe"
+    "-" => "hyphen"
+    " " => "space"
+    else => letters
+  }
+}

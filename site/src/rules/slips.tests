@@ -1,0 +1,18 @@
+import ./lineup { line_up }
+
+fn advice_for(written: Str, word: Str) -> Text {
+  slips = slips_in(line_up(written.char_list(), word.char_list()))
+  slips.map(slip => slip.advice(word)).join(" ")
+}
+
+test "each slip is put into words" {
+  expect advice_for("neccesary", "necessary") == "Just one c here. Double the s."
+  expect advice_for("rane", "rain") == "The i is missing. Leave out the e."
+  expect advice_for("recieve", "receive") == "Swap them: ei, not ie."
+  expect advice_for("cryed", "cried") == "Write i, not y."
+  expect advice_for("dont", "don't") == "The apostrophe is missing."
+  expect advice_for("monday", "Monday") == "It needs a capital M."
+  expect advice_for("Cat", "cat") == "It needs a small c."
+  expect advice_for("CAT", "cat") == "Check the capital letters."
+  expect advice_for("cat", "cat") == ""
+}
