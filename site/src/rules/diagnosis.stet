@@ -9,10 +9,10 @@ pub fn troubles(written: Str, word: Str) -> List<Site> {
   (hers, right) = (plain_letters(written), plain_letters(word))
   letters = right.char_list()
   columns = line_up(hers.char_list(), letters)
-  if is_far_off(columns) { return [] }
-
   slips = slips_in(columns)
-  sites_of(word).filter(site => match site.place {
+  suspects =
+    sites_of(word).filter(site => not is_far_off(columns) or keeps_the_rest(hers, right, site))
+  suspects.filter(site => match site.place {
     :letters(span) => slips.any(slip => slip.touches(span, letters))
     :join(sum) => wrong_joins(sum).any(rival => distance(hers, rival) < distance(hers, right))
   })
@@ -21,6 +21,12 @@ pub fn troubles(written: Str, word: Str) -> List<Site> {
 // A different word, or a fistful of keys, says nothing about any pattern.
 pub fn is_far_off(columns: [Column]) -> Bool {
   columns.count(column => column is :same(_)) * 3 < columns.size
+}
+
+// In a short word, one site can be most of the letters, as when "high" is written "hy".
+fn keeps_the_rest(hers: Str, right: Str, site: Site) -> Bool {
+  :letters(span) = site.place else return false
+  hers.starts_with(right[..span.from]) and hers.ends_with(right[span.to..])
 }
 
 fn wrong_joins(sum: Sum) -> List<Text> {

@@ -21,6 +21,7 @@ test "a child's mistake is traced to its pattern" {
     ("poynt", "point", "oi_oy"),
     ("clowd", "cloud", "ou_ow"),
     ("nite", "night", "igh"),
+    ("hy", "high", "igh"),
     ("duk", "duck", "ck"),
     ("cach", "catch", "tch"),
     ("brige", "bridge", "dge"),

@@ -1,0 +1,21 @@
+// A word that the page offers as an example of a pattern, whether to show or to test.
+import ./pattern { Pattern }
+import ./sites { breaks, follows }
+
+// A cue asks for a word without showing how its pattern is spelled.
+pub type Cue = sum(root: Text, ending: Text) | gap(Gap)
+
+// The sentence is opening + head + hidden + tail + closing, and the middle three are the word.
+pub data Gap { opening: Text, head: Text, hidden: Text, tail: Text, closing: Text }
+
+// Other files can't build or change one, so none of them can offer an exception.
+pub type Example { pub readonly word: Text, pub readonly pattern: Pattern, pub readonly cue: Cue }
+  claim follows(@word, @pattern)
+  claim not breaks(@word, @pattern)
+
+pub fn Example.checked(word: Text, pattern: Pattern, cue: Cue) -> Example? {
+  claim (result is not none) == follows(word, pattern)
+
+  if not follows(word, pattern) { return none }
+  Example { word, pattern, cue }
+}
