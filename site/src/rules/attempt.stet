@@ -1,0 +1,47 @@
+// One answer, as it was marked.
+import json { Json }
+import time
+import ./entry { Entry, tidy }
+import ./lineup { distance }
+import ./pattern { Pattern }
+
+// She spells a list word from memory, a word that she's just had corrected, or one from the bank.
+pub type Task = recall | retype | new_word(Pattern)
+pub Task is Json
+
+// The day is the child's own, which a Moment doesn't tell.
+pub data When { at: Moment, day: time.Date }
+pub When is Json
+
+pub data Attempt {
+  word: Text,
+  written: Text,
+  correction: Text? = none,  // This is the spelling that she was shown, if she was wrong.
+  task: Task,
+  when: When,
+}
+
+pub Attempt is Json
+
+pub fn Attempt.is_right(self) -> Bool { @correction is none }
+
+pub fn mark(entry: Entry, typed: Str, task: Task, when: When) -> Attempt {
+  claim result.is_right() == entry.accepts(tidy(typed))
+  claim if result.correction is some(shown) { entry.accepts(shown) }
+
+  written = tidy(typed)
+  correction: Text? = if entry.accepts(written) { none } else { nearest_spelling(entry, written) }
+  Attempt { word: entry.word, written, correction, task, when }
+}
+
+// If she was aiming at a variant, that's what her letters are lined up with.
+fn nearest_spelling(entry: Entry, written: Str) -> Text {
+  claim entry.accepts(result)
+
+  var nearest = entry.word
+  for variant in entry.variants {
+    if distance(written, variant) < distance(written, nearest) { nearest = variant }
+  }
+
+  nearest
+}

@@ -1,0 +1,71 @@
+// All that's saved: the weekly lists, every answer, and where each word stands.
+import json { Json }
+import time
+import ./attempt { Attempt, Task, When, mark }
+import ./entry { Entry, tidy }
+import ./standing { Standing }
+
+pub data Week { key id: Int, begun: time.Date, entries: List<Entry> }
+pub Week is Json
+
+pub type Notebook {
+  pub readonly weeks: List<Week> = [],  // The last is the one that she's practicing.
+  pub readonly attempts: List<Attempt> = [],
+  standings: Map<Text, Standing> = Map(),
+  next_id: Int = 1,
+}
+
+pub Notebook is Json
+
+pub fn Notebook.new() -> Notebook { Notebook {} }
+
+pub fn Notebook.standing(self, word: Str) -> Standing { @standings.get(word) else :untried }
+
+// This is the only way to record an answer, or to change a word's standing.
+pub fn Notebook.answer(edit self, entry: Entry, typed: Str, task: Task, when: When) -> Attempt {
+  spec earlier = old @standing(entry.word)
+  claim result.is_right() == (tidy(typed) == entry.word or entry.variants.has(tidy(typed)))
+  claim @attempts == old @attempts + [result]
+  claim @standing(entry.word) == earlier.after(result)
+  claim if task == :retype or earlier == :corrected { @standing(entry.word).stars() == 0 }
+  claim if earlier is :retyped(at) and when.at - at < 15m { @standing(entry.word).stars() == 0 }
+  claim if result.task is :new_word(_) { earlier == :untried }
+  claim every word, standing in old @standings { word == entry.word or @standing(word) == standing }
+
+  // A word is new only once, though two tabs may both have asked for it.
+  standing = @standing(entry.word)
+  is_stale = task is :new_word(_) and standing != :untried
+  attempt = mark(entry, typed, if is_stale { :retype } else { task }, when)
+  @standings[entry.word] = standing.after(attempt)
+  @attempts.push(attempt)
+  attempt
+}
+
+pub fn Notebook.listed_words(self) -> Set<Text> {
+  Set.of(@weeks.flat_map(week => week.entries.map(entry => entry.word)))
+}
+
+// Every word that's on a list or that she has ever answered, in lower case.
+pub fn Notebook.familiar_words(self) -> List<Text> {
+  listed = @weeks.flat_map(week => week.entries.flat_map(entry => entry.spellings()))
+  (@standings.keys() + listed).map(word => word.lower_ascii())
+}
+
+pub fn Notebook.add_week(edit self, entries: List<Entry>, today: time.Date) {
+  @weeks.push(Week { id: @next_id, begun: today, entries })
+  @next_id += 1
+}
+
+// If another tab has deleted the week, it's put back, so that the parent's typing isn't lost.
+pub fn Notebook.rewrite_week(edit self, week: Week) {
+  if @weeks.find_where(other => other.id == week.id) is some(index) {
+    @weeks[index] = week
+  } else {
+    @add_week(week.entries, week.begun)
+  }
+}
+
+pub fn Notebook.choose_week(edit self, id: Int) { @weeks.sort_by(week => week.id == id) }
+
+// Her answers stay, so that a word she has practiced is never offered as new.
+pub fn Notebook.remove_week(edit self, id: Int) { @weeks.retain(week => week.id != id) }

@@ -1,0 +1,82 @@
+import ./helpers { later, notebook_with, spell }
+
+// Spells "cat" in each of these ways in turn, and gives its stars after each.
+fn stars_after(answers: [(Str, Task, Duration)]) -> List<Int> {
+  var notebook = notebook_with("cat"), stars = List<Int>()
+  for (typed, task, passed) in answers {
+    spell(edit notebook, "cat", typed, task, passed)
+    stars.push(notebook.standing("cat").stars())
+  }
+
+  stars
+}
+
+test "a word is learned when it's right on two days, until it's missed" {
+  expect stars_after([
+    ("cat", :recall, 0s),
+    ("cat", :recall, 2h),
+    ("cat", :recall, 16h),
+    ("kat", :recall, 17h),
+  ]) == [1, 1, 2, 0]
+}
+
+test "a correction takes a quarter of an hour to wear off" {
+  expect stars_after([
+    ("kat", :recall, 0s),
+    ("cat", :retype, 1m),
+    ("cat", :recall, 959s),
+    ("cat", :recall, 16m),
+  ]) == [0, 0, 0, 1]
+}
+
+test "a correction that's left on the screen overnight still earns nothing" {
+  task = each(Task.retype, Task.recall)
+  expect stars_after([("kat", :recall, 0s), ("cat", task, 24h), ("cat", :recall, 24h + 1m)])
+    == [0, 0, 0]
+}
+
+test "midnight doesn't make a correction wear off" {
+  expect stars_after([("kat", :recall, 478m), ("cat", :retype, 479m), ("cat", :recall, 481m)])
+    == [0, 0, 0]
+}
+
+test "a clock that was years ahead neither gives a star nor blocks one" {
+  expect stars_after([
+    ("kat", :recall, 90000h),
+    ("cat", :retype, 90000h),
+    ("cat", :recall, 0s),
+    ("cat", :recall, 15m),
+  ]) == [0, 0, 0, 1]
+}
+
+test "a miss is corrected toward the spelling that she was nearest to" {
+  var notebook = Notebook()
+  entry = Entry { word: "color", variants: ["colour"] }
+  expect notebook.answer(entry, "collour", :recall, later(0s)).correction == "colour"
+  expect notebook.answer(entry, "collor", :recall, later(0s)).correction == "color"
+  expect notebook.answer(entry, " colour ", :recall, later(0s)).is_right()
+}
+
+test "a word from the bank is new only the first time" {
+  var notebook = Notebook()
+  spell(edit notebook, "snail", "snale", :new_word(:ai_ay))
+  spell(edit notebook, "snail", "snail", :new_word(:ai_ay))
+  expect notebook.attempts.map(attempt => attempt.task) == [:new_word(:ai_ay), :retype]
+}
+
+test "weeks are chosen, rewritten and removed, and her answers outlast them" {
+  var notebook = notebook_with("cat")
+  spell(edit notebook, "cat", "cat")
+  notebook.add_week([Entry { word: "Gray", variants: ["grey"] }], later(168h).day)
+  notebook.choose_week(1)
+  expect notebook.weeks.map(week => week.id) == [2, 1]
+
+  rewritten = Week { ..notebook.weeks[1], entries: [Entry { word: "hen" }] }
+  notebook.rewrite_week(rewritten)
+  expect notebook.familiar_words() == ["cat", "gray", "grey", "hen"]
+  notebook.remove_week(1)
+  expect notebook.familiar_words() == ["cat", "gray", "grey"]
+  notebook.rewrite_week(rewritten)
+  expect notebook.weeks.map(week => week.id) == [2, 3]
+  expect json.try_decode<Notebook>(json.encode(notebook)) == notebook
+}

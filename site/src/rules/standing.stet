@@ -1,0 +1,58 @@
+// How far a child has got with one word. Two stars make it learned.
+import json { Json }
+import time
+import ./attempt { Attempt }
+
+// For this long after she retypes a word, the correction is still fresh in her mind.
+pub const settling_time = 15m
+
+pub type Standing = untried | corrected | retyped(at: Moment) | one_star(day: time.Date) | learned
+pub Standing is Json
+
+pub fn Standing.stars(self) -> Int {
+  match self {
+    :learned => 2
+    :one_star(_) => 1
+    else => 0
+  }
+}
+
+pub fn Standing.after(self, attempt: Attempt) -> Standing {
+  // A miss earns nothing, and nor does the answer that follows it, however it's reached.
+  claim if not attempt.is_right() { result == :corrected }
+  claim if self == :corrected or attempt.task == :retype { result.stars() == 0 }
+
+  // A word becomes learned just when it's right from memory on a second day.
+  claim if self != :learned {
+    (result == :learned)
+      == (attempt.is_right()
+        and attempt.task != :retype
+        and self is :one_star(day)
+        and day != attempt.when.day)
+  }
+
+  if not attempt.is_right() { return :corrected }
+  (now, today) = (attempt.when.at, attempt.when.day)
+  if attempt.task == :retype { return :retyped(now) }
+
+  match self {
+    :corrected => :retyped(now)
+    // Taking the earlier time means that a clock which was once set years ahead blocks nothing.
+    :retyped(at) if now - at < settling_time => :retyped(min(at, now))
+    :untried | :retyped(_) => :one_star(today)
+    :one_star(day) if day == today => self
+    :one_star(_) | :learned => :learned
+  }
+}
+
+// Wherever she stood, a miss, its retype and another answer within 15 minutes leave no star.
+pub proof fn cramming_earns_nothing(
+  start: Standing,
+  miss: Attempt,
+  retype: Attempt,
+  again: Attempt,
+) {
+  require not miss.is_right() and again.when.at - retype.when.at < 15m
+  claim start.after(miss).after(retype).stars() == 0
+  claim start.after(miss).after(retype).after(again).stars() == 0
+}
