@@ -1,9 +1,11 @@
 // One answer, as it was marked.
 import json { Json }
 import time
+import ./diagnosis { troubles }
 import ./entry { Entry, tidy }
 import ./lineup { distance }
 import ./pattern { Pattern }
+import ./sites { breaks }
 
 // She spells a list word from memory, a word that she's just had corrected, or one from the bank.
 pub type Task = recall | retype | new_word(Pattern)
@@ -17,6 +19,7 @@ pub data Attempt {
   word: Text,
   written: Text,
   correction: Text? = none,  // This is the spelling that she was shown, if she was wrong.
+  missed_patterns: List<Pattern> = [],
   task: Task,
   when: When,
 }
@@ -29,9 +32,19 @@ pub fn mark(entry: Entry, typed: Str, task: Task, when: When) -> Attempt {
   claim result.is_right() == entry.accepts(tidy(typed))
   claim if result.correction is some(shown) { entry.accepts(shown) }
 
-  written = tidy(typed)
-  correction: Text? = if entry.accepts(written) { none } else { nearest_spelling(entry, written) }
-  Attempt { word: entry.word, written, correction, task, when }
+  // Missing an exception says nothing about whether she knows its pattern.
+  claim every pattern in result.missed_patterns {
+    result.correction is some(shown) and not breaks(shown, pattern)
+  }
+
+  (word, written) = (entry.word, tidy(typed))
+  if entry.accepts(written) { return Attempt { word, written, task, when } }
+
+  correction = nearest_spelling(entry, written)
+  found = troubles(written, correction).map(site => site.pattern)
+  missed_patterns =
+    Pattern.all.filter(pattern => found.has(pattern) and not breaks(correction, pattern))
+  Attempt { word, written, correction, missed_patterns, task, when }
 }
 
 // If she was aiming at a variant, that's what her letters are lined up with.

@@ -1,0 +1,62 @@
+// Weighs her answers, to say whether she has learned a pattern or only its words.
+import ./attempt { Attempt }
+import ./notebook { Notebook }
+import ./pattern { Pattern }
+import ./sites { follows }
+
+// One or two could be luck, since many patterns are a choice between two spellings.
+pub const streak_to_know = 3
+
+// The most pressing come first.
+pub type Verdict = only_words | tricky | growing | known | untested
+
+pub data Evidence {
+  key pattern: Pattern,
+  list_misses: List<Attempt> = [],
+  new_words: List<Attempt> = [],
+  streak: Int = 0,  // This counts the new words that were right since she last missed the pattern.
+  verdict: Verdict = :untested,
+}
+
+spec fn new_words_right(attempts: [Attempt], pattern: Pattern) -> Int {
+  attempts.count(attempt => attempt.task == :new_word(pattern) and attempt.is_right())
+}
+
+pub fn evidence_for(notebook: Notebook, pattern: Pattern) -> Evidence {
+  // However well she spells her list, only new words can show that she knows a pattern.
+  claim if result.verdict == :known { new_words_right(notebook.attempts, pattern) >= 3 }
+
+  // A word that's no longer on any list may have been the parent's own typing mistake.
+  listed = notebook.listed_words()
+  var evidence = Evidence { pattern }
+  for index, attempt in notebook.attempts {
+    invariant evidence.streak <= new_words_right(notebook.attempts[..index], pattern)
+
+    is_missed = attempt.missed_patterns.has(pattern)
+    if attempt.task == :new_word(pattern) {
+      evidence.new_words.push(attempt)
+      if attempt.is_right() { evidence.streak += 1 } else if is_missed { evidence.streak = 0 }
+    } else if attempt.task == :recall and is_missed and listed.has(attempt.word) {
+      evidence.list_misses.push(attempt)
+      evidence.streak = 0
+    }
+  }
+
+  evidence.verdict = judge(evidence, notebook)
+  evidence
+}
+
+fn judge(evidence: Evidence, notebook: Notebook) -> Verdict {
+  if evidence.streak >= streak_to_know { return :known }
+  if evidence.streak > 0 { return :growing }
+  if evidence.new_words.any(attempt => attempt.missed_patterns.has(evidence.pattern)) {
+    return if has_starred_word(notebook, evidence.pattern) { :only_words } else { :tricky }
+  }
+
+  if evidence.list_misses.is_empty() { :untested } else { :tricky }
+}
+
+fn has_starred_word(notebook: Notebook, pattern: Pattern) -> Bool {
+  notebook.listed_words()
+    .any(word => notebook.standing(word).stars() > 0 and follows(word, pattern))
+}

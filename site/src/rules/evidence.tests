@@ -1,0 +1,45 @@
+import ./helpers { notebook_with, spell }
+
+fn verdict(notebook: Notebook) -> Verdict { evidence_for(notebook, :doubling).verdict }
+
+fn try_new(edit notebook: Notebook, word: Str, typed: Str) -> Verdict {
+  spell(edit notebook, word, typed, :new_word(:doubling))
+  verdict(notebook)
+}
+
+test "three new words in a row show that she knows a pattern, until she misses it again" {
+  var notebook = notebook_with("hopping")
+  spell(edit notebook, "hopping", "hoping")
+  expect verdict(notebook) == :tricky
+  expect try_new(edit notebook, "clapping", "clapping") == :growing
+  expect try_new(edit notebook, "digging", "diging") == :tricky
+  expect try_new(edit notebook, "grabbed", "grabbed") == :growing
+  expect try_new(edit notebook, "hottest", "hottest") == :growing
+  expect try_new(edit notebook, "muddy", "muddy") == :known
+  expect evidence_for(notebook, :drop_e).verdict == :untested
+  spell(edit notebook, "hopping", "hoping")
+  expect verdict(notebook) == :tricky
+}
+
+test "a list word that's right and a new word that's wrong show that she knows only the word" {
+  var notebook = notebook_with("hopping")
+  spell(edit notebook, "hopping", "hopping")
+  expect verdict(notebook) == :untested
+  expect try_new(edit notebook, "clapping", "claping") == :only_words
+}
+
+test "a slip elsewhere in a new word counts neither for her nor against her" {
+  var notebook = notebook_with("hopping")
+  expect try_new(edit notebook, "clapping", "klapping") == :untested
+  expect try_new(edit notebook, "digging", "digging") == :growing
+  expect try_new(edit notebook, "cutting", "kutting") == :growing
+  expect evidence_for(notebook, :doubling).streak == 1
+}
+
+test "exceptions, retypes and words that left the list aren't held against a pattern" {
+  var notebook = notebook_with("fixing, hopping")
+  spell(edit notebook, "fixing", "fixxing")
+  spell(edit notebook, "hopping", "hoping", :retype)
+  spell(edit notebook, "writting", "writing")
+  expect evidence_for(notebook, :doubling) == Evidence { pattern: :doubling }
+}
