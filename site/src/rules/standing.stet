@@ -17,6 +17,11 @@ pub fn Standing.stars(self) -> Int {
   }
 }
 
+// Whether it could still get a star today.
+pub fn Standing.is_due(self, today: time.Date) -> Bool {
+  self != :learned and self != :one_star(today)
+}
+
 pub fn Standing.after(self, attempt: Attempt) -> Standing {
   // A miss earns nothing, and nor does the answer that follows it, however it's reached.
   claim if not attempt.is_right() { result == :corrected }

@@ -1,0 +1,39 @@
+// Picks a word from the bank to test a pattern with.
+import ./bank { test_examples }
+import ./example { Example }
+import ./pattern { Pattern }
+import ./sites { plain_letters, sites_of }
+
+// This is none once she has met all of the pattern's words. It prefers one with the same letters or
+// ending as the word `like`, and otherwise takes them in the bank's order.
+pub fn related_word(pattern: Pattern, like: Str, familiar: [Text]) -> Example? {
+  claim if result is some(example) {
+    example.pattern == pattern and not familiar.has(example.word)
+  }
+
+  fresh =
+    test_examples(pattern).filter(example => not familiar.any(word => gives_away(word, example)))
+  wanted = key_letters(like, pattern)
+  index = fresh.find_where(example => key_letters(example.word, pattern) == wanted) else 0
+  fresh.get(index)
+}
+
+// "Hopped" is no test after "hopping", nor "snail" after "snails".
+fn gives_away(familiar: Str, example: Example) -> Bool {
+  familiar == example.word or familiar.starts_with(stem_of(example))
+}
+
+fn stem_of(example: Example) -> Str {
+  match example.cue {
+    :sum(_, ending) => example.word.trim_suffix(ending)
+    :gap(_) => example.word.trim_suffix("e")
+  }
+}
+
+fn key_letters(word: Str, pattern: Pattern) -> Text? {
+  site = try sites_of(word).first_where(site => site.pattern == pattern)
+  match site.place {
+    :join(sum) => sum.ending
+    :letters(span) => Text(plain_letters(word)[span.from..span.to])
+  }
+}

@@ -1,0 +1,20 @@
+fn pick(pattern: Pattern, like: Str, familiar: List<Text> = []) -> Text? {
+  related_word(pattern, like, familiar)?.word
+}
+
+test "the new word has the same letters or ending as hers" {
+  expect pick(:ai_ay, "train") == "snail" and pick(:ai_ay, "Monday") == "clay"
+  expect pick(:doubling, "hopping") == "clapping" and pick(:doubling, "stopped") == "grabbed"
+}
+
+test "another form of a familiar word isn't new" {
+  expect pick(:ai_ay, "train", familiar: ["snails"]) == "tail"
+  expect pick(:doubling, "hopping", familiar: ["clapped"]) == "skipping"
+  expect pick(:ie_ei, "ceiling", familiar: ["receiving"]) == "deceive"
+}
+
+test "when the bank runs out, nothing is repeated" {
+  familiar = test_examples(:dge).map(example => example.word)
+  expect pick(:dge, "lodge", familiar: familiar) is none
+  expect pick(:dge, "lodge", familiar: familiar[1..]) == "fridge"
+}

@@ -1,0 +1,88 @@
+// A round of practice. It begins as some words from the list, and grows with her answers.
+import ./attempt { Attempt, Task, When }
+import ./entry { Entry }
+import ./evidence { evidence_for }
+import ./example { Example }
+import ./notebook { Notebook }
+import ./pattern { Pattern }
+import ./related { related_word }
+import ./sites { sites_of }
+
+// These keep a round to a few minutes. A pattern that troubles her always gets its first new word.
+const max_list_words = 10
+const max_new_words_per_pattern = 2
+const room_for_spot_checks = 3
+const room_for_second_checks = 6
+
+pub type Card = list_word(Entry) | second_try(Entry) | new_word(example: Example, like: Text)
+
+pub fn Card.entry(self) -> Entry {
+  match self {
+    :list_word(entry) | :second_try(entry) => entry
+    :new_word(example, _) => Entry { word: example.word }
+  }
+}
+
+pub fn Card.task(self) -> Task {
+  if self is :new_word(example, _) { :new_word(example.pattern) } else { :recall }
+}
+
+// `results` has her first answer to each card so far.
+pub type Round { pub readonly cards: List<Card>, pub readonly results: List<Attempt> = [] }
+
+// It takes the words that are due, or if none is, all of them. Those that have waited longest come
+// first.
+pub fn Round.new(entries: [Entry], notebook: Notebook, now: When) -> Round {
+  due = entries.filter(entry => notebook.standing(entry.word).is_due(now.day))
+  var chosen: List<Entry> = if due.is_empty() { entries } else { due }
+  chosen.sort_by(entry => notebook.attempts.find_last_where(it => it.word == entry.word) else -1)
+  chosen.truncate(max_list_words)
+  Round { cards: chosen.map(entry => Card.list_word(entry)) }
+}
+
+// Takes her answer to the next unanswered card, and adds the cards that it calls for.
+pub fn Round.follow_up(edit self, attempt: Attempt, notebook: Notebook) {
+  card = @cards[@results.size]
+  @results.push(attempt)
+  like = if card is :new_word(_, list_word) { list_word } else { attempt.word }
+  for pattern in attempt.missed_patterns { @check_trouble(pattern, like, notebook) }
+
+  :list_word(entry) = card else return
+  if attempt.is_right() {
+    for site in sites_of(entry.word) {
+      if not site.is_exception { @check_success(site.pattern, like, notebook) }
+    }
+  } else if @results.size < @cards.size {
+    @cards.push(:second_try(entry))
+  }
+}
+
+// The first new word comes after one other card, so that she can't just copy the correction.
+fn Round.check_trouble(edit self, pattern: Pattern, like: Str, notebook: Notebook) {
+  @add_new_word(pattern, like, notebook, at: min(@results.size + 1, @cards.size))
+  if @new_word_count() < room_for_second_checks { @add_new_word(pattern, like, notebook) }
+}
+
+// Getting a list word right may only mean that she has learned that word.
+fn Round.check_success(edit self, pattern: Pattern, like: Str, notebook: Notebook) {
+  is_wanted = match evidence_for(notebook, pattern).verdict {
+    :only_words | :tricky => true
+    :growing | :untested => @new_word_count() < room_for_spot_checks
+    :known => false
+  }
+
+  if is_wanted { @add_new_word(pattern, like, notebook) }
+}
+
+fn Round.new_word_count(self) -> Int { @cards.count(card => card is :new_word(_, _)) }
+
+fn Round.add_new_word(edit self, pattern: Pattern, like: Str, notebook: Notebook, at: Int? = none) {
+  already = @cards.count(card => card.task() == :new_word(pattern))
+  if already >= max_new_words_per_pattern { return }
+
+  // Only the first is matched to her word, or the answer would be the same every time.
+  model = if already == 0 { like } else { "" }
+  familiar = notebook.familiar_words() + @cards.map(card => card.entry().word)
+  example = related_word(pattern, model, familiar) else return
+  @cards.insert(at else @cards.size, :new_word(example, like))
+}
