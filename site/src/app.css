@@ -1,0 +1,23 @@
+.desk { max-width: 66rem; margin-inline: auto; padding: 1rem clamp(0.75rem, 3vw, 2rem) 3rem; }
+
+header {
+  display: flex;
+  flex-wrap: wrap;
+  gap: 0.5rem 2rem;
+  align-items: center;
+  justify-content: space-between;
+  min-height: 3rem;
+  margin-bottom: clamp(0.5rem, 3vw, 1.75rem);
+}
+
+main { outline: none; }
+
+.name { display: flex; gap: 0.3em; font: 700 1.25rem var(--font-heading); }
+
+.covered {
+  padding-inline: 0.3em;
+  border-radius: 4px;
+  background: var(--sunshine);
+  color: var(--sunshine-ink);
+  rotate: -3deg;
+}

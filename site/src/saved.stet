@@ -1,0 +1,24 @@
+// The notebook, which is kept in the browser and shared by all its tabs.
+import locale
+import storage
+import time
+import ./rules/attempt { When }
+import ./rules/entry { Entry }
+import ./rules/notebook { Notebook, Week }
+
+live slot = storage.slot("look-cover-spell", Notebook())
+
+pub live notebook = @slot.value
+pub live is_unreadable = @slot.is_unreadable
+
+pub fn now() -> When {
+  at = Clock.now()
+  When { at, day: locale.local_date(at) else time.date(at) }
+}
+
+pub fn add_week(entries: List<Entry>) {
+  today = now().day
+  @slot.change(it => it.add_week(entries, today))
+}
+
+pub fn rewrite_week(week: Week) { @slot.change(it => it.rewrite_week(week)) }

@@ -1,0 +1,28 @@
+.week { display: grid; grid-template-columns: 2fr 3fr; gap: 1.5rem 3rem; align-items: start; }
+.intro { align-items: start; justify-items: start; }
+.tally { color: var(--primary-text); font-size: 1.3rem; font-weight: 700; }
+
+.words {
+  margin: 0;
+  padding: 1.25rem 0 1.5rem;
+  list-style: none;
+  background: linear-gradient(var(--margin) 0 0) 2.9rem 0 / 2px 100% no-repeat, var(--paper);
+}
+
+.words li {
+  display: grid;
+  grid-template-columns: 2.3rem 1fr auto;
+  gap: 1.4rem;
+  align-items: center;
+  padding: 0.6rem 1.25rem 0.6rem 0;
+  border-bottom: 1px solid var(--ruling);
+  counter-increment: word;
+}
+
+.words li::before { content: counter(word); color: var(--muted-foreground); text-align: end; }
+.words div { display: flex; flex-wrap: wrap; gap: 0.1rem 0.8rem; align-items: center; }
+.word { font-size: 1.25rem; }
+
+@media (max-width: 760px) {
+  .week { grid-template-columns: minmax(0, 1fr); }
+}

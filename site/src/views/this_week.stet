@@ -1,0 +1,38 @@
+// The child's own screen, with her words and their stars.
+import icons { Icon }
+import ../rules/notebook { Week }
+import ../saved
+import ./parts { PatternTags, Stars }
+
+pub view ThisWeek(week: Week, on.change_list, on.new_list) {
+  live learned = week.entries.count(entry => saved.notebook.standing(entry.word) == :learned)
+
+  <div class="week">
+    <section class="stack intro">
+      <h1>"This week's words"</h1>
+      <p class="tally">"{@learned} of {week.entries.size} learned"</p>
+      <p class="muted">
+        "Spell a word from memory to win a star. Do it again on another day, and it's learned."
+      </p>
+    </section>
+    <section class="stack">
+      <ol class="paper words">
+        for entry in week.entries {
+          <li>
+            <div>
+              <span class="word">{entry.spellings().join(" / ")}</span>
+              <PatternTags word={entry.word}/>
+            </div>
+            <Stars count={saved.notebook.standing(entry.word).stars()}/>
+          </li>
+        }
+      </ol>
+      <div class="row">
+        <button class="ghost end" on.click={on.change_list()}>
+          <Icon name={icons.pencil}/>"Change this list"
+        </button>
+        <button class="ghost" on.click={on.new_list()}><Icon name={icons.plus}/>"New list"</button>
+      </div>
+    </section>
+  </div>
+}
