@@ -21,6 +21,7 @@
 }
 
 html, body { background: var(--desk); }
+h1, h2, h3, p { margin: 0; }
 h1 { font-size: clamp(1.7rem, 5vw, 2.4rem); line-height: 1.15; }
 h2 { font: 700 1.25rem var(--font-heading); }
 

@@ -14,3 +14,20 @@
 }
 
 .exception { background: none; color: var(--muted-foreground); outline: 1px dashed var(--input); }
+
+.sticker {
+  display: grid;
+  flex: none;
+  place-items: center;
+  width: 3.2rem;
+  height: 3.2rem;
+  border: 3px solid var(--paper);
+  border-radius: 50%;
+  background: var(--ink);
+  color: var(--paper);
+  font-weight: 700;
+  box-shadow: 0 2px 5px #0004;
+  rotate: -7deg;
+}
+
+.examples b { font-size: 0.95em; }

@@ -1,5 +1,6 @@
 // Small pieces that several screens draw.
 import icons { Icon }
+import ../rules/bank { shown_examples }
 import ../rules/pattern { Pattern }
 import ../rules/sites { sites_of }
 
@@ -29,3 +30,17 @@ pub view PatternTags(word: Str) {
 
 // Which of the style sheet's six colors a pattern has.
 pub fn tone(pattern: Pattern) -> Int { Int(pattern) % 6 + 1 }
+
+pub view Sticker(pattern: Pattern) {
+  <span class="sticker word tone-{tone(pattern)}" aria-hidden="true">{pattern.badge}</span>
+}
+
+pub view Examples(pattern: Pattern) {
+  <p class="examples">
+    for index, example in shown_examples(pattern) key index {
+      if index == 0 { "As in " } else { " and " }
+      <b class="word">{example.word}</b>
+    }
+    "."
+  </p>
+}

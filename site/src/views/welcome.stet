@@ -1,7 +1,9 @@
 // The first screen, until there's a list.
 import icons { Icon }
+import ../rules/entry { max_letters, tidy }
 import ../rules/list_text { read_list }
 import ../saved
+import ./correction { Correction }
 
 const sample_list = """
   hopping: The rabbit is hopping away.
@@ -33,5 +35,25 @@ pub view Welcome(on.new_list) {
       </div>
       <p class="muted">"There's no account. Lists and answers are saved in this browser."</p>
     </div>
+    <Demonstration/>
   </section>
+}
+
+view Demonstration() {
+  var typed = "knoted"
+
+  <div class="paper stack">
+    <label>
+      <span>"See for yourself. Misspell " <b>"knotted"</b> " any way you like."</span>
+      <input
+        class="word"
+        autocapitalize="off"
+        autocomplete="off"
+        spellcheck="false"
+        maxlength={max_letters}
+        value={edit @typed}
+      />
+    </label>
+    <Correction written={tidy(@typed)} word="knotted"/>
+  </div>
 }
