@@ -56,3 +56,17 @@ button.big {
 @media (prefers-reduced-motion: reduce) {
   * { animation: none !important; }
 }
+
+/* The ruled lines on which a word is shown, covered and asked for. */
+.stage {
+  position: relative;
+  display: grid;
+  place-items: center;
+  width: 100%;
+  min-height: 9rem;
+  background: linear-gradient(var(--ruling) 2px, transparent 0) 0 2rem / 100% 5rem;
+  container-type: inline-size;
+}
+
+.huge { font-size: clamp(1.1rem, 135cqw / var(--count), 4.2rem); line-height: 1.2; user-select: none; }
+.sentence { color: var(--muted-foreground); font-size: 1.2rem; overflow-wrap: anywhere; }

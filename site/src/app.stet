@@ -1,8 +1,10 @@
 import site
 import widgets/dialog
+import ./drill
 import ./rules/notebook { Week }
 import ./saved
 import ./views/editor { Editor }
+import ./views/practice { Practice }
 import ./views/this_week { ThisWeek }
 import ./views/welcome { Welcome }
 
@@ -35,7 +37,9 @@ view Page() {
 }
 
 view Home() {
-  if saved.notebook.weeks.last() is some(week) {
+  if drill.round is some(round) and drill.card is some(card) {
+    <Practice round={round} card={card}/>
+  } else if saved.notebook.weeks.last() is some(week) {
     <ThisWeek
       week={week}
       on.change_list={@screen = :editing(week)}

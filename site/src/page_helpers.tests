@@ -1,4 +1,4 @@
-import test_tabs { BrowserTab, open_tab }
+import test_tabs { BrowserTab, open_tab, role }
 
 pub const words_field = "Words, one to a line"
 
@@ -8,4 +8,32 @@ pub fn open_with_list(list: Str) -> BrowserTab {
   tab.type(words_field, list)
   tab.click("Save the list")
   tab
+}
+
+pub fn start_round(list: Str) -> BrowserTab {
+  tab = open_with_list(list)
+  tab.click("Start spelling")
+  tab
+}
+
+pub fn answer(tab: BrowserTab, typed: Str) {
+  tab.type("Your spelling", typed)
+  tab.click("Check")
+}
+
+// Covers the word or its correction, if one is showing, and answers.
+pub fn spell(tab: BrowserTab, typed: Str) {
+  for button in ["Cover it", "Cover it and try again"] {
+    if tab.is_visible(role(:button, button)) { tab.click(button) }
+  }
+
+  answer(tab, typed)
+}
+
+// Gives these answers in turn, and goes on to the next card after each right one.
+pub fn spell_all(tab: BrowserTab, answers: Str) {
+  for typed in answers.words() {
+    spell(tab, typed)
+    if tab.is_visible("Next") { tab.click("Next") }
+  }
 }

@@ -2,7 +2,7 @@
 import locale
 import storage
 import time
-import ./rules/attempt { When }
+import ./rules/attempt { Attempt, Task, When }
 import ./rules/entry { Entry }
 import ./rules/notebook { Notebook, Week }
 
@@ -22,3 +22,8 @@ pub fn add_week(entries: List<Entry>) {
 }
 
 pub fn rewrite_week(week: Week) { @slot.change(it => it.rewrite_week(week)) }
+
+pub fn answer(entry: Entry, typed: Str, task: Task) -> Attempt {
+  when = now()
+  @slot.change(it => it.answer(entry, typed, task, when))
+}

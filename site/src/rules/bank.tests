@@ -22,6 +22,14 @@ test "an exception can't be made into an example" {
   expect Example.checked("sitting", :doubling, :sum("sit", "ing")) is not none
 }
 
+test "the hidden letters alone aren't taken for an answer, but the word is" {
+  for example in candidates {
+    expect not example.cue.is_only_filling(example.word)
+    :gap(gap) = example.cue else continue
+    expect example.cue.is_only_filling(gap.hidden)
+  }
+}
+
 test "a sum is the one that the page would find in its word" {
   for example in candidates {
     :sum(root, ending) = example.cue else continue

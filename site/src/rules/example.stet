@@ -19,3 +19,12 @@ pub fn Example.checked(word: Text, pattern: Pattern, cue: Cue) -> Example? {
   if not follows(word, pattern) { return none }
   Example { word, pattern, cue }
 }
+
+// A child may fill in just the gap, which is a misunderstanding and not a misspelling.
+pub fn Cue.is_only_filling(self, answer: Str) -> Bool {
+  :gap(gap) = self else return false
+  letters = answer.lower_ascii()
+  has_head = not gap.head.is_empty() and letters.starts_with(gap.head.first_chars(1))
+  has_tail = not gap.tail.is_empty() and letters.ends_with(gap.tail)
+  letters == gap.hidden or (letters.size <= gap.hidden.size and not has_head and not has_tail)
+}

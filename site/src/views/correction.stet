@@ -19,7 +19,7 @@ pub view Correction(written: Str, word: Str) {
       columns={@columns}
       label="You wrote {spelled_out(written)}. The word is {spelled_out(word)}."
     />
-    <p class="advice">{advice(@columns, word)}</p>
+    <p id="advice" class="advice">{advice(@columns, word)}</p>
     for pattern in Pattern.all {
       site = @sites.first_where(it => it.pattern == pattern) else continue
       if site.is_exception {

@@ -1,5 +1,6 @@
 // The child's own screen, with her words and their stars.
 import icons { Icon }
+import ../drill
 import ../rules/notebook { Week }
 import ../saved
 import ./parts { PatternTags, Stars }
@@ -14,6 +15,9 @@ pub view ThisWeek(week: Week, on.change_list, on.new_list) {
       <p class="muted">
         "Spell a word from memory to win a star. Do it again on another day, and it's learned."
       </p>
+      <button class="primary big" on.click={drill.start(week.entries)}>
+        <Icon name={icons.play}/>"Start spelling"
+      </button>
     </section>
     <section class="stack">
       <ol class="paper words">

@@ -1,0 +1,72 @@
+// One card of a round, from the first look to the right spelling.
+import icons { Icon }
+import ../drill
+import ../rules/entry { Entry }
+import ../rules/round { Card, Round }
+import ./correction { Correction }
+import ./praise { Praise }
+import ./question { CoveredWord, NewWord }
+
+pub view Practice(round: Round, card: Card) {
+  // An Enter key that's held down would rush past a word or its correction.
+  <div class="practice" on.keydown.enter={if event.repeat { event.prevent_default() }}>
+    <div class="row">
+      <Trail round={round}/>
+      <button class="ghost end" on.click={drill.stop()}>
+        <Icon name={icons.x}/>"Stop for now"
+      </button>
+    </div>
+    <section class="paper" key={drill.position}>
+      match drill.phase {
+        :looking => <Look entry={card.entry()} is_second_try={card is :second_try(_)}/>
+        :spelling => if card is :new_word(example, _) {
+          <NewWord example={example}/>
+        } else {
+          <CoveredWord entry={card.entry()} heading="Spell it from memory"/>
+        }
+        :wrong(attempt) => {
+          <h1>"Let's line them up"</h1>
+          <Correction written={attempt.written} word={attempt.correction else attempt.word}/>
+          <button class="primary big" autofocus aria-describedby="advice" on.click={drill.cover()}>
+            "Cover it and try again"
+          </button>
+        }
+        :retyping(_) => <CoveredWord entry={card.entry()} heading="Now put it right"/>
+        :right(attempt, earlier) => {
+          <Praise attempt={attempt} earlier={earlier} card={card}/>
+          <button class="primary big" autofocus aria-describedby="praise" on.click={drill.next()}>
+            "Next"<Icon name={icons.arrow_right}/>
+          </button>
+        }
+      }
+    </section>
+  </div>
+}
+
+view Look(entry: Entry, is_second_try: Bool) {
+  <h1>
+    if is_second_try { "This one's back. Look closely" } else { "Look, and say it aloud" }
+  </h1>
+  <div class="stage">
+    <p class="word huge" style.--count="{entry.word.char_count()}">{entry.word}</p>
+  </div>
+  if not entry.sentence.is_empty() { <p class="sentence">{entry.sentence}</p> }
+  <button class="primary big" autofocus on.click={drill.cover()}>
+    <Icon name={icons.eye_off}/>"Cover it"
+  </button>
+}
+
+// A dot for each card, which shows how its first answer went.
+view Trail(round: Round) {
+  <div class="trail" role="img" aria-label="Word {drill.position + 1} of {round.cards.size}">
+    for index, card in round.cards key index {
+      result = round.results.get(index)?.is_right()
+      <span
+        class.new={card is :new_word(_, _)}
+        class.here={index == drill.position}
+        class.right={result == true}
+        class.missed={result == false}
+      ></span>
+    }
+  </div>
+}

@@ -1,0 +1,110 @@
+import test_tabs { BrowserTab, css, open_tab, wait }
+import ../page_helpers { answer, spell, spell_all, start_round }
+
+with test_tabs
+
+const too_soon = "No star so soon after a correction. Try it again in 15 minutes."
+
+fn stars(tab: BrowserTab) -> Int { tab.count(css(".earned")) }
+
+test "a word is shown, covered and spelled, by the keyboard alone" {
+  tab = start_round("zebra: Zebras have stripes.")
+  expect tab.is_visible("zebra") and tab.is_visible("Zebras have stripes.")
+  tab.press("enter")
+  expect not tab.screen().lower_ascii().contains("zebra") and tab.is_visible("_____ have stripes.")
+  tab.press("enter")
+  expect tab.is_visible("Type the word first.") and tab.is_focused("Your spelling")
+  tab.type("Your spelling", "zebra ")
+  tab.press("enter")
+  expect stars(tab) == 1 and tab.is_focused("Next")
+}
+
+test "looking again wipes what she had typed" {
+  tab = start_round("zebra")
+  tab.click("Cover it")
+  tab.type("Your spelling", "zeb")
+  tab.click("Look again")
+  expect tab.is_visible("zebra")
+  tab.click("Cover it")
+  expect tab.value("Your spelling") == ""
+}
+
+test "the parent's variant is right, and another isn't" {
+  tab = start_round("color/colour, favor, April")
+  spell_all(tab, "colour favour")
+  expect tab.is_visible("Leave out the u.")
+  spell_all(tab, "favor april")
+  expect tab.is_visible("It needs a capital A.")
+  expect tab.count(css(".trail .right")) == 1 and tab.count(css(".trail .missed")) == 2
+}
+
+test "a corrected word earns its stars only later, on two days" {
+  tab = start_round("zebra")
+  spell_all(tab, "zebbra zeebra")
+  spell(tab, "zebra")
+  expect stars(tab) == 0 and tab.is_visible(too_soon)
+  for (pause, expected) in [(14m, 0), (1m, 1), (1m, 1), (24h, 2)] {
+    tab.click("Stop for now")
+    expect tab.is_visible("0 of 1 learned")
+    wait(pause)
+    tab.click("Start spelling")
+    spell(tab, "zebra")
+    expect stars(tab) == expected
+  }
+
+  tab.reload()
+  expect tab.is_visible("1 of 1 learned") and stars(tab) == 2
+}
+
+test "reloading at a correction doesn't turn the retype into a star" {
+  tab = start_round("zebra")
+  spell(tab, "zebbra")
+  tab.reload()
+  tab.click("Start spelling")
+  spell(tab, "zebra")
+  expect stars(tab) == 0 and tab.is_visible(too_soon)
+}
+
+test "nor does copying the correction into another tab" {
+  first = start_round("zebra")
+  second = open_tab("/")
+  second.click("Start spelling")
+  second.click("Cover it")
+  spell(first, "zebbra")
+  answer(second, "zebra")
+  expect stars(second) == 0 and second.is_visible(too_soon)
+}
+
+test "a miss brings in a word sum, whose answer she isn't shown" {
+  tab = start_round("hopping")
+  spell_all(tab, "hoping hopping")
+  expect tab.texts(css(".cue")) == ["clap + ing"]
+  expect not tab.screen().contains("clapping") and not tab.is_visible("Look again")
+  answer(tab, "clapping")
+  expect tab.is_visible("You used the pattern “Double before an ending”.")
+}
+
+test "filling in only the gap isn't marked" {
+  tab = start_round("train")
+  spell_all(tab, "train")
+  expect tab.texts(css(".cue")) == ["A sn?l carries its shell on its back."]
+  answer(tab, each("ai", "ay"))
+  expect tab.is_visible("Write the whole word, not just the hidden letters.")
+  answer(tab, "snail")
+  expect tab.count(css(".trail .right")) == 2
+}
+
+test "an exception is called one, and gets no examples or related words" {
+  tab = start_round("weird")
+  spell(tab, "wierd")
+  expect tab.texts(css(".lesson h3")) == ["A rule breaker"] and tab.count(css(".examples")) == 0
+  expect tab.attribute(css(".trail"), "aria-label") == "Word 1 of 1"
+}
+
+test "she can go on practicing when the browser's storage is full" {
+  tab = start_round("zebra, yo")
+  tab.set_storage_full(true)
+  spell_all(tab, "zebbra zebra yo")
+  spell(tab, "zebra")
+  expect stars(tab) == 0 and tab.is_visible(too_soon)
+}

@@ -1,0 +1,38 @@
+// What she's told after a right answer.
+import ../rules/attempt { Attempt }
+import ../rules/round { Card }
+import ../rules/standing { Standing }
+import ./parts { Stars, Sticker }
+
+pub view Praise(attempt: Attempt, earlier: Standing, card: Card) {
+  live standing = earlier.after(attempt)
+
+  <h1>
+    if attempt.task == :retype { "That's it" } else { "Yes, every letter!" }
+  </h1>
+  <div class="stage">
+    <p class="word huge" style.--count="{attempt.written.char_count()}">
+      for index, letter in attempt.written.char_list() key index {
+        <span style.--index="{index}">"{letter}"</span>
+      }
+    </p>
+  </div>
+  if card is :new_word(example, _) {
+    <div class="prize"><Sticker pattern={example.pattern}/></div>
+    <p id="praise" class="sentence">
+      if attempt.task == :retype { "Remember the pattern" } else { "You used the pattern" }
+      " “{example.pattern.title}”."
+    </p>
+  } else {
+    <div class="prize stars"><Stars count={@standing.stars()}/></div>
+    <p id="praise" class="sentence">{star_news(earlier, @standing)}</p>
+  }
+}
+
+table star_news(earlier: Standing, now: Standing) -> Str {
+  :learned     | :learned     => "You still know it."
+  _            | :learned     => "That's two stars. You've learned it!"
+  :one_star(_) | :one_star(_) => "You have today's star for this one. The second comes on another day."
+  _            | :one_star(_) => "You won a star! Spell it on another day for the second."
+  _            | _            => "No star so soon after a correction. Try it again in 15 minutes."
+}

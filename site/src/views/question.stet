@@ -1,0 +1,89 @@
+// The two ways of asking for a word: under its cover, or by a cue.
+import icons { Icon }
+import ../drill
+import ../rules/entry { Entry, max_letters, tidy }
+import ../rules/example { Cue, Example }
+import ../rules/sentence { covered_sentence }
+
+pub view CoveredWord(entry: Entry, heading: Str) {
+  <h1>{heading}</h1>
+  <div class="stage"><Cover/></div>
+  if not entry.sentence.is_empty() { <p class="sentence">{covered_sentence(entry)}</p> }
+  <Answer>
+    <button type="button" class="ghost" on.click={drill.look_again()}>
+      <Icon name={icons.eye}/>"Look again"
+    </button>
+  </Answer>
+}
+
+// A sticky note, with its eyes shut.
+view Cover() {
+  <div class="cover">
+    <svg viewBox="0 0 120 60" role="img" aria-label="The word is covered">
+      <circle cx="14" cy="38" r="8"/>
+      <circle cx="106" cy="38" r="8"/>
+      <path d="M18 16q13 14 26 0M76 16q13 14 26 0M48 42q12 11 24 0"/>
+    </svg>
+  </div>
+}
+
+pub view NewWord(example: Example) {
+  <h1>"A new word! Can you work it out?"</h1>
+  match example.cue {
+    :sum(root, ending) => {
+      <div class="stage">
+        <p class="word cue sum"><b>{root}</b> " + " <b class="ending">{ending}</b></p>
+      </div>
+      <p class="sentence">"Join them to make one word."</p>
+    }
+    :gap(gap) => {
+      <div class="stage">
+        <p class="word cue">
+          {gap.opening} <b>{gap.head} <span class="gap">"?"</span> {gap.tail}</b> {gap.closing}
+        </p>
+      </div>
+      <p class="sentence">"Some letters are hidden. Write the whole word."</p>
+    }
+  }
+  <Answer cue={example.cue}></Answer>
+}
+
+view Answer(cue: Cue? = none, children: view()) {
+  var typed = ""
+  var nudge = ""
+
+  fn submit() {
+    answer = tidy(@typed)
+    if answer.is_empty() {
+      @nudge = "Type the word first."
+    } else if cue?.is_only_filling(answer) == true {
+      @nudge = "Write the whole word, not just the hidden letters."
+    } else {
+      return drill.check(answer)
+    }
+
+    Window.focus("answer")
+  }
+
+  <form on.submit={submit()}>
+    // A browser mustn't spell it for her.
+    <input
+      id="answer"
+      class="word"
+      aria-label="Your spelling"
+      autofocus
+      autocapitalize="off"
+      autocomplete="off"
+      autocorrect="off"
+      spellcheck="false"
+      maxlength={max_letters}
+      value={edit @typed}
+      on.input={@nudge = ""}
+    />
+    <p class="warning" role="status">{@nudge}</p>
+    <div class="row">
+      <button class="primary big"><Icon name={icons.check}/>"Check"</button>
+      children()
+    </div>
+  </form>
+}
