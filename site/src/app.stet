@@ -5,6 +5,7 @@ import ./rules/notebook { Week }
 import ./saved
 import ./views/editor { Editor }
 import ./views/practice { Practice }
+import ./views/summary { Summary }
 import ./views/this_week { ThisWeek }
 import ./views/welcome { Welcome }
 
@@ -37,8 +38,12 @@ view Page() {
 }
 
 view Home() {
-  if drill.round is some(round) and drill.card is some(card) {
-    <Practice round={round} card={card}/>
+  if drill.round is some(round) {
+    if drill.card is some(card) {
+      <Practice round={round} card={card}/>
+    } else {
+      <Summary round={round}/>
+    }
   } else if saved.notebook.weeks.last() is some(week) {
     <ThisWeek
       week={week}

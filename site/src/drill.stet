@@ -15,12 +15,14 @@ pub type Phase =
 pub var round: Round? = none
 pub var position = 0
 pub var phase = Phase.looking
+pub var stars_won = 0
 
 // This is none once the round is over.
 pub live card: Card? = @round?.cards.get(@position)
 
 pub fn start(entries: [Entry]) {
   @round = Round(entries, saved.notebook, saved.now())
+  @stars_won = 0
   turn_to(0)
 }
 
@@ -67,5 +69,6 @@ pub fn check(typed: Str) {
     playing.follow_up(attempt, saved.notebook)
   }
 
+  if task == :recall and earlier.after(attempt).stars() > earlier.stars() { @stars_won += 1 }
   @phase = if attempt.is_right() { :right(attempt, earlier) } else { :wrong(attempt) }
 }

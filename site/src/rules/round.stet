@@ -40,6 +40,23 @@ pub fn Round.new(entries: [Entry], notebook: Notebook, now: When) -> Round {
   Round { cards: chosen.map(entry => Card.list_word(entry)) }
 }
 
+pub data Score { right: Int = 0, asked: Int = 0 }
+
+pub fn Round.score(self, counts: fn(Card) -> Bool) -> Score {
+  var score = Score {}
+  for index, attempt in @results {
+    if not counts(@cards[index]) { continue }
+    score.asked += 1
+    if attempt.is_right() { score.right += 1 }
+  }
+
+  score
+}
+
+pub fn Round.patterns_tested(self) -> List<Pattern> {
+  Pattern.all.filter(pattern => @cards.any(card => card.task() == :new_word(pattern)))
+}
+
 // Takes her answer to the next unanswered card, and adds the cards that it calls for.
 pub fn Round.follow_up(edit self, attempt: Attempt, notebook: Notebook) {
   card = @cards[@results.size]

@@ -31,6 +31,13 @@ pub fn breaks(word: Str, pattern: Pattern) -> Bool {
   sites_of(word).any(site => site.pattern == pattern and site.is_exception)
 }
 
+pub fn patterns_followed(words: [Text]) -> List<Pattern> {
+  sites = words.flat_map(word => sites_of(word))
+  Pattern.all.filter(
+    pattern => sites.any(site => site.pattern == pattern and not site.is_exception)
+  )
+}
+
 // Gives the word in lower case, with one byte for each character.
 pub fn plain_letters(word: Str) -> Text {
   var letters = ""

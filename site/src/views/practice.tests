@@ -81,7 +81,7 @@ test "a miss brings in a word sum, whose answer she isn't shown" {
   expect tab.texts(css(".cue")) == ["clap + ing"]
   expect not tab.screen().contains("clapping") and not tab.is_visible("Look again")
   answer(tab, "clapping")
-  expect tab.is_visible("You used the pattern “Double before an ending”.")
+  expect tab.is_visible("Double before an ending") and tab.is_visible("1 of 3 new words in a row")
 }
 
 test "filling in only the gap isn't marked" {

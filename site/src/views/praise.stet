@@ -1,8 +1,11 @@
 // What she's told after a right answer.
 import ../rules/attempt { Attempt }
+import ../rules/evidence { evidence_for }
 import ../rules/round { Card }
 import ../rules/standing { Standing }
-import ./parts { Stars, Sticker }
+import ../saved
+import ./parts { Stars }
+import ./progress { PatternProgress }
 
 pub view Praise(attempt: Attempt, earlier: Standing, card: Card) {
   live standing = earlier.after(attempt)
@@ -18,10 +21,15 @@ pub view Praise(attempt: Attempt, earlier: Standing, card: Card) {
     </p>
   </div>
   if card is :new_word(example, _) {
-    <div class="prize"><Sticker pattern={example.pattern}/></div>
+    <div class="prize">
+      <PatternProgress evidence={evidence_for(saved.notebook, example.pattern)}/>
+    </div>
     <p id="praise" class="sentence">
-      if attempt.task == :retype { "Remember the pattern" } else { "You used the pattern" }
-      " “{example.pattern.title}”."
+      if attempt.task == :retype {
+        "Keep this pattern in mind for next time."
+      } else {
+        "You spelled that without being shown it."
+      }
     </p>
   } else {
     <div class="prize stars"><Stars count={@standing.stars()}/></div>

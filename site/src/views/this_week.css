@@ -1,4 +1,6 @@
-.week { display: grid; grid-template-columns: 2fr 3fr; gap: 1.5rem 3rem; align-items: start; }
+.week { display: grid; grid-template: auto 1fr / 2fr 3fr; gap: 2rem 3rem; align-items: start; }
+.week section { --gap: 0.7rem; }
+.sheet { grid-row: span 2; }
 .intro { align-items: start; justify-items: start; }
 .tally { color: var(--primary-text); font-size: 1.3rem; font-weight: 700; }
 
@@ -24,5 +26,6 @@
 .word { font-size: 1.25rem; }
 
 @media (max-width: 760px) {
-  .week { grid-template-columns: minmax(0, 1fr); }
+  .week { grid-template: none / minmax(0, 1fr); gap: 1.25rem; }
+  .sheet { grid-row: auto; }
 }

@@ -2,11 +2,14 @@
 import icons { Icon }
 import ../drill
 import ../rules/notebook { Week }
+import ../rules/sites { patterns_followed }
 import ../saved
 import ./parts { PatternTags, Stars }
+import ./progress { PatternList }
 
 pub view ThisWeek(week: Week, on.change_list, on.new_list) {
   live learned = week.entries.count(entry => saved.notebook.standing(entry.word) == :learned)
+  live patterns = patterns_followed(week.entries.map(entry => entry.word))
 
   <div class="week">
     <section class="stack intro">
@@ -19,7 +22,7 @@ pub view ThisWeek(week: Week, on.change_list, on.new_list) {
         <Icon name={icons.play}/>"Start spelling"
       </button>
     </section>
-    <section class="stack">
+    <section class="stack sheet">
       <ol class="paper words">
         for entry in week.entries {
           <li>
@@ -38,5 +41,12 @@ pub view ThisWeek(week: Week, on.change_list, on.new_list) {
         <button class="ghost" on.click={on.new_list()}><Icon name={icons.plus}/>"New list"</button>
       </div>
     </section>
+    if not @patterns.is_empty() {
+      <section class="stack">
+        <h2>"Stickers to win"</h2>
+        <p class="muted">"Use a pattern in three new words in a row."</p>
+        <PatternList patterns={@patterns}/>
+      </section>
+    }
   </div>
 }

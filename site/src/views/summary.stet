@@ -1,0 +1,35 @@
+// The end of a round.
+import ../drill
+import ../rules/round { Round, Score }
+import ./progress { PatternList }
+
+pub view Summary(round: Round) {
+  live new_words = round.score(card => card is :new_word(_, _))
+
+  <section class="paper summary">
+    <div class="confetti" aria-hidden="true">
+      for piece in 0..24 {
+        <span
+          class="tone-{piece % 6 + 1}"
+          style.--piece="{piece}"
+          style.--drop="{piece * 7 % 5}"
+        ></span>
+      }
+    </div>
+    <h1>"That's the round done!"</h1>
+    <dl>
+      <div>
+        <dt>"List words right first time"</dt>
+        <dd>{shown(round.score(card => card is :list_word(_)))}</dd>
+      </div>
+      if @new_words.asked > 0 {
+        <div><dt>"New words worked out"</dt><dd>{shown(@new_words)}</dd></div>
+      }
+      <div><dt>"Stars won"</dt><dd>"{drill.stars_won}"</dd></div>
+    </dl>
+    if @new_words.asked > 0 { <PatternList patterns={round.patterns_tested()}/> }
+    <button class="primary big" autofocus on.click={drill.stop()}>"Back to my words"</button>
+  </section>
+}
+
+fn shown(score: Score) -> Text { "{score.right} of {score.asked}" }
