@@ -1,26 +1,50 @@
 import site
 import widgets/dialog
+import widgets/tabs
 import ./drill
 import ./rules/notebook { Week }
 import ./saved
 import ./views/editor { Editor }
 import ./views/practice { Practice }
+import ./views/sticker_book { StickerBook }
 import ./views/summary { Summary }
 import ./views/this_week { ThisWeek }
 import ./views/welcome { Welcome }
 
 const config = site.Config { base: "./" }
 
-type Screen = home | editing(Week?)
+table Section | label: Str {
+  this_week   | "This week"
+  stickers    | "Stickers"
+}
 
-var screen = Screen.home
+type Editing = closed | open(Week?)
+
+var section = Section.this_week
+var editing = Editing.closed
+
+live current_week: Week? = saved.notebook.weeks.last()
+
+// There are no tabs during a round, since they lead to the words that are covered.
+live has_tabs = @current_week is not none and @editing == :closed and drill.round is none
 
 view Page() {
   <div class="desk">
     <header>
       <p class="name">
-        <span>"Look,"</span> <span class="covered">"Cover,"</span> <span>"Spell"</span>
+        <span>"Look, "</span> <span class="covered">"Cover, "</span> <span>"Spell"</span>
       </p>
+      if @has_tabs {
+        <tabs.Tabs
+          id="sections"
+          aria-label="Sections"
+          items={Section.all}
+          selected={@section}
+          on.select={@section = value}
+        >
+          view label(choice) { {choice.label} }
+        </tabs.Tabs>
+      }
     </header>
     <main tabindex="-1">
       if saved.is_unreadable {
@@ -28,29 +52,35 @@ view Page() {
           "What this browser had saved couldn't be read, so the page has started afresh."
         </p>
       }
-      match @screen {
-        :home => <Home/>
-        :editing(week) => <Editor key={week?.id else 0} week={week} on.close={@screen = :home}/>
-      }
+      <Screen/>
     </main>
     <dialog.ConfirmDialog/>
   </div>
 }
 
-view Home() {
-  if drill.round is some(round) {
+view Screen() {
+  if @editing is :open(week) {
+    <Editor key={week?.id else 0} week={week} on.close={@editing = :closed}/>
+  } else if drill.round is some(round) {
     if drill.card is some(card) {
       <Practice round={round} card={card}/>
     } else {
       <Summary round={round}/>
     }
-  } else if saved.notebook.weeks.last() is some(week) {
-    <ThisWeek
-      week={week}
-      on.change_list={@screen = :editing(week)}
-      on.new_list={@screen = :editing(none)}
-    />
+  } else if @current_week is some(week) {
+    <tabs.Panel id="sections"><OpenSection week={week}/></tabs.Panel>
   } else {
-    <Welcome on.new_list={@screen = :editing(none)}/>
+    <Welcome on.new_list={@editing = :open(none)}/>
+  }
+}
+
+view OpenSection(week: Week) {
+  match @section {
+    :this_week => <ThisWeek
+      week={week}
+      on.change_list={@editing = :open(week)}
+      on.new_list={@editing = :open(none)}
+    />
+    :stickers => <StickerBook/>
   }
 }

@@ -5,7 +5,7 @@ import ./shapes { Shape }
 pub data Family {
   pattern: Pattern,
   members: List<Shape>,
-  exceptions: List<Shape>,  // Each is a whole word, and the best known come first.
+  exceptions: List<Shape>,
   lookalikes: List<Shape>,  // Here the same letters are doing another job.
 }
 

@@ -21,8 +21,6 @@ pub fn Shape.new(text: Str) -> Shape {
   }
 }
 
-pub fn Shape.word(self) -> Text { @letters }
-
 // The places in a lower-case ASCII word where the bracketed letters are.
 pub fn Shape.spans_in(self, word: Str) -> List<Span> {
   var spans = List<Span>()
