@@ -6,6 +6,7 @@ import ./rules/notebook { Week }
 import ./saved
 import ./views/editor { Editor }
 import ./views/practice { Practice }
+import ./views/report { Report }
 import ./views/sticker_book { StickerBook }
 import ./views/summary { Summary }
 import ./views/this_week { ThisWeek }
@@ -16,6 +17,7 @@ const config = site.Config { base: "./" }
 table Section | label: Str {
   this_week   | "This week"
   stickers    | "Stickers"
+  report      | "Report"
 }
 
 type Editing = closed | open(Week?)
@@ -82,5 +84,6 @@ view OpenSection(week: Week) {
       on.new_list={@editing = :open(none)}
     />
     :stickers => <StickerBook/>
+    :report => <Report/>
   }
 }

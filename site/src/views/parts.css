@@ -1,4 +1,4 @@
-.stars { display: inline-flex; gap: 0.1em; color: var(--input); }
+.stars { display: inline-flex; gap: 0.1em; vertical-align: middle; color: var(--input); }
 .stars span { display: flex; }
 .stars :global(svg) { width: 1.25em; height: 1.25em; stroke-width: 1.5; }
 .earned :global(svg) { fill: var(--sunshine); stroke: light-dark(#b07d00, #ffcf4a); }

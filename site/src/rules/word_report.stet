@@ -1,0 +1,39 @@
+// What a parent is told about one word: how often it was right, and which letters went wrong.
+import ./attempt { Attempt }
+import ./lineup { line_up }
+import ./slips { slips_in }
+
+// A letter of the word, or if that's none, a place where she has put letters that don't belong.
+pub data Spot { letter: Char?, misses: Int }
+
+pub data WordReport { right: Int, misspellings: List<Text>, spots: List<Spot> }
+
+// Retypes are left out, since she had the answer in front of her a moment before.
+pub fn report_on(word: Str, attempts: [Attempt]) -> WordReport {
+  tries = attempts.filter(attempt => attempt.word == word and attempt.task != :retype)
+  misses = tries.filter(attempt => not attempt.is_right())
+  WordReport {
+    right: tries.size - misses.size,
+    misspellings: misses.map(attempt => attempt.written),
+    spots: spots_in(misses.last()?.correction else word, misses),
+  }
+}
+
+// A word with variants is shown in the spelling that she was last aiming at.
+fn spots_in(spelling: Str, misses: [Attempt]) -> List<Spot> {
+  letters = spelling.char_list()
+  aimed_here = misses.filter(attempt => attempt.correction == spelling)
+  slips = aimed_here.flat_map(attempt => slips_in(line_up(attempt.written.char_list(), letters)))
+  var spots = List<Spot>()
+  for at in 0..=letters.size {
+    extras = slips.count(slip => slip.at == at and slip.needed.is_empty())
+    if extras > 0 { spots.push(Spot { letter: none, misses: extras }) }
+    letter = letters.get(at) else break
+    spots.push(Spot {
+      letter,
+      misses: slips.count(slip => slip.at <= at < slip.at + slip.needed.char_count()),
+    })
+  }
+
+  spots
+}

@@ -1,0 +1,53 @@
+import test_tabs { css }
+import ../page_helpers { open_with_list, spell_all, start_round }
+
+with test_tabs
+
+test "before any practice, the report says that there's nothing to tell" {
+  tab = open_with_list("hopping")
+  tab.click("Report")
+  expect tab.has_text(css("main"), "No pattern has been tested yet.")
+  expect tab.texts(css("tbody td")) == ["hopping", "", "0", "0", "", "This week"]
+}
+
+test "the most pressing pattern comes first, with the answers that show it" {
+  tab = start_round("hopping, train")
+  spell_all(tab, "hoping hopping train clapping grabed grabbed hopping snale snail klay clay")
+  tab.click("Back to my words")
+  tab.click("Report")
+  expect tab.texts(css("article h3")) == ["ai or ay", "Double before an ending"]
+  expect tab.texts(css(".meaning")) == [
+    "Your child can spell a list word with this pattern, but missed it in a new word.",
+    "This pattern has gone wrong, and no new word has been right since.",
+  ]
+  expect tab.texts(css("article li")) == [
+    "snale snail",
+    "klay clay (another mistake)",
+    "hoping hopping",
+    "clapping",
+    "grabed grabbed",
+  ]
+}
+
+test "the table marks the exact letters that went wrong, and leaves out retypes" {
+  tab = start_round("necessary, zebra")
+  spell_all(tab, "neccesary nezessary necessary zebra necesery necessary")
+  tab.click("Back to my words")
+  tab.click("Report")
+  expect tab.texts(css("tbody td")) == [
+    "nec^essary", "necesery, neccesary", "0", "2", "", "This week",
+    "zebra", "", "1", "0", "", "This week",
+  ]
+  expect tab.texts(css("mark")) == ["^", "s", "a"] and tab.texts(css("mark.often")) == ["s"]
+  expect tab.count(css(".earned")) == 1
+}
+
+test "the report says when the bank has run out" {
+  others = "fridge, judge, edge, fudge, dodge, hedge, smudge, budge, ledge, nudge, wedge, pledge"
+  tab = start_round("lodge, {others}")
+  spell_all(tab, "loge lodge")
+  expect tab.count(css(".trail .new")) == 0
+  tab.click("Stop for now")
+  tab.click("Report")
+  expect tab.is_visible("The bank has no unseen words left to test this pattern with.")
+}
