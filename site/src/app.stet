@@ -5,6 +5,7 @@ import ./drill
 import ./rules/notebook { Week }
 import ./saved
 import ./views/editor { Editor }
+import ./views/lists { Lists }
 import ./views/practice { Practice }
 import ./views/report { Report }
 import ./views/sticker_book { StickerBook }
@@ -18,6 +19,7 @@ table Section | label: Str {
   this_week   | "This week"
   stickers    | "Stickers"
   report      | "Report"
+  lists       | "Lists"
 }
 
 type Editing = closed | open(Week?)
@@ -29,6 +31,18 @@ live current_week: Week? = saved.notebook.weeks.last()
 
 // There are no tabs during a round, since they lead to the words that are covered.
 live has_tabs = @current_week is not none and @editing == :closed and drill.round is none
+
+fn begin_list() {
+  @editing = :open(none)
+  @section = :this_week
+}
+
+// Once the last list has gone, the next one starts on the child's screen.
+task reset_section {
+  run while @current_week is none
+
+  @section = :this_week
+}
 
 view Page() {
   <div class="desk">
@@ -72,7 +86,7 @@ view Screen() {
   } else if @current_week is some(week) {
     <tabs.Panel id="sections"><OpenSection week={week}/></tabs.Panel>
   } else {
-    <Welcome on.new_list={@editing = :open(none)}/>
+    <Welcome on.new_list={begin_list()}/>
   }
 }
 
@@ -81,9 +95,14 @@ view OpenSection(week: Week) {
     :this_week => <ThisWeek
       week={week}
       on.change_list={@editing = :open(week)}
-      on.new_list={@editing = :open(none)}
+      on.new_list={begin_list()}
     />
     :stickers => <StickerBook/>
     :report => <Report/>
+    :lists => <Lists
+      on.change_list={@editing = :open(value)}
+      on.new_list={begin_list()}
+      on.chosen={@section = :this_week}
+    />
   }
 }

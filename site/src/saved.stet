@@ -27,3 +27,9 @@ pub fn answer(entry: Entry, typed: Str, task: Task) -> Attempt {
   when = now()
   @slot.change(it => it.answer(entry, typed, task, when))
 }
+
+pub fn choose_week(id: Int) { @slot.change(it => it.choose_week(id)) }
+
+pub fn remove_week(id: Int) { @slot.change(it => it.remove_week(id)) }
+
+pub fn erase_everything() { @slot.set(Notebook()) }

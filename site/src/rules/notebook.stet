@@ -41,6 +41,10 @@ pub fn Notebook.answer(edit self, entry: Entry, typed: Str, task: Task, when: Wh
   attempt
 }
 
+pub fn Notebook.learned_in(self, week: Week) -> Int {
+  week.entries.count(entry => @standing(entry.word) == :learned)
+}
+
 pub fn Notebook.listed_words(self) -> Set<Text> {
   Set.of(@weeks.flat_map(week => week.entries.map(entry => entry.word)))
 }

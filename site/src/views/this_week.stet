@@ -8,13 +8,12 @@ import ./parts { PatternTags, Stars }
 import ./progress { PatternList }
 
 pub view ThisWeek(week: Week, on.change_list, on.new_list) {
-  live learned = week.entries.count(entry => saved.notebook.standing(entry.word) == :learned)
   live patterns = patterns_followed(week.entries.map(entry => entry.word))
 
   <div class="week">
     <section class="stack intro">
       <h1>"This week's words"</h1>
-      <p class="tally">"{@learned} of {week.entries.size} learned"</p>
+      <p class="tally">"{saved.notebook.learned_in(week)} of {week.entries.size} learned"</p>
       <p class="muted">
         "Spell a word from memory to win a star. Do it again on another day, and it's learned."
       </p>

@@ -1,0 +1,70 @@
+import test_tabs { BrowserTab, css, open_tab }
+import ../page_helpers { spell_all, start_round, words_field }
+
+with test_tabs
+
+// She has a star for "zebra", on the older of two lists.
+fn open_two_lists() -> BrowserTab {
+  tab = start_round("zebra")
+  spell_all(tab, "zebra")
+  tab.click("Back to my words")
+  tab.click("Lists")
+  tab.click("New list")
+  tab.type(words_field, "cat, hen")
+  tab.click("Save the list")
+  expect tab.texts(css(".words .word")) == ["cat", "hen"]
+  tab.click("Lists")
+  tab
+}
+
+test "an earlier list can be practiced again, with the stars that it had" {
+  tab = open_two_lists()
+  expect tab.texts(css("article .word")) == ["cat, hen", "zebra"]
+  expect tab.texts(css(".tally")) == ["0 of 2 learned", "0 of 1 learned"]
+  tab.click("Practice this list")
+  expect tab.texts(css(".words .word")) == ["zebra"] and tab.count(css(".earned")) == 1
+}
+
+test "changing an earlier list doesn't make it this week's" {
+  tab = open_two_lists()
+  tab.click(css("article:last-of-type button", text: "Change"))
+  tab.type(words_field, "zebra, lion")
+  tab.click("Save the list")
+  expect tab.texts(css("article .word")) == ["cat, hen", "zebra, lion"]
+}
+
+test "a list is deleted only once the parent has confirmed it" {
+  tab = open_two_lists()
+  delete_newest = css("article:first-of-type button", text: "Delete")
+  tab.click(delete_newest)
+  tab.click("Cancel")
+  expect tab.count(css("article")) == 2
+  tab.click(delete_newest)
+  tab.click("Delete the list")
+  expect tab.texts(css("article .word")) == ["zebra"]
+}
+
+test "erasing everything takes the stars too" {
+  tab = open_two_lists()
+  tab.click("Erase everything")
+  tab.click("Erase")
+  tab.click("Try a sample list")
+  tab.click("Change this list")
+  tab.type(words_field, "zebra")
+  tab.click("Save the list")
+  expect tab.count(css(".stars")) == 1 and tab.count(css(".earned")) == 0
+}
+
+test "a parent can change the list in one tab while the child practices in another" {
+  child = start_round("zebra, lion")
+  parent = open_tab("/")
+  parent.click("Change this list")
+  parent.type(words_field, "zebra, lion, hen")
+  spell_all(child, "zebra")
+  parent.click("Save the list")
+  spell_all(child, "lion")
+  child.click("Back to my words")
+  for tab in [child, parent] {
+    expect tab.count(css(".words li")) == 3 and tab.count(css(".earned")) == 2
+  }
+}
