@@ -1,6 +1,7 @@
 import site
 import widgets/dialog
 import widgets/tabs
+import widgets/toasts
 import ./drill
 import ./rules/notebook { Week }
 import ./saved
@@ -12,6 +13,9 @@ import ./views/sticker_book { StickerBook }
 import ./views/summary { Summary }
 import ./views/this_week { ThisWeek }
 import ./views/welcome { Welcome }
+import ./voice { BrowserVoice, Voice }
+
+with Voice = BrowserVoice {}
 
 const config = site.Config { base: "./" }
 
@@ -71,6 +75,7 @@ view Page() {
       <Screen/>
     </main>
     <dialog.ConfirmDialog/>
+    <toasts.ToastList/>
   </div>
 }
 

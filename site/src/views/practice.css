@@ -1,6 +1,5 @@
 .practice { display: grid; gap: 0.75rem; max-width: 44rem; margin-inline: auto; }
-.row { flex-wrap: nowrap; }
-.row button { flex: none; }
+.row { justify-content: space-between; }
 
 section {
   display: flex;
@@ -17,7 +16,7 @@ section {
 section :global(h1) { font-size: clamp(1.25rem, 4vw, 1.6rem); }
 section > button { margin-top: auto; }
 
-.trail { display: flex; flex-wrap: wrap; gap: 0.55rem; padding-left: 0.4rem; }
+.trail { display: flex; flex: 1 1 16rem; flex-wrap: wrap; gap: 0.55rem; padding-left: 0.4rem; }
 .trail span { width: 0.9rem; height: 0.9rem; border: 2px solid var(--input); border-radius: 50%; }
 .trail .new { border-radius: 2px; rotate: 45deg; scale: 0.9; }
 .trail .here { outline: 2px solid var(--ring); outline-offset: 2px; }

@@ -4,6 +4,7 @@ import ../drill
 import ../rules/entry { Entry }
 import ../rules/round { Card, Round }
 import ./correction { Correction }
+import ./hear { HearButton }
 import ./praise { Praise }
 import ./question { CoveredWord, NewWord }
 
@@ -12,7 +13,8 @@ pub view Practice(round: Round, card: Card) {
   <div class="practice" on.keydown.enter={if event.repeat { event.prevent_default() }}>
     <div class="row">
       <Trail round={round}/>
-      <button class="ghost end" on.click={drill.stop()}>
+      <HearButton card={card}/>
+      <button class="ghost" on.click={drill.stop()}>
         <Icon name={icons.x}/>"Stop for now"
       </button>
     </div>
@@ -27,14 +29,26 @@ pub view Practice(round: Round, card: Card) {
         :wrong(attempt) => {
           <h1>"Let's line them up"</h1>
           <Correction written={attempt.written} word={attempt.correction else attempt.word}/>
-          <button class="primary big" autofocus aria-describedby="advice" on.click={drill.cover()}>
+          <button
+            id="next-step"
+            class="primary big"
+            autofocus
+            aria-describedby="advice"
+            on.click={drill.cover()}
+          >
             "Cover it and try again"
           </button>
         }
         :retyping(_) => <CoveredWord entry={card.entry()} heading="Now put it right"/>
         :right(attempt, earlier) => {
           <Praise attempt={attempt} earlier={earlier} card={card}/>
-          <button class="primary big" autofocus aria-describedby="praise" on.click={drill.next()}>
+          <button
+            id="next-step"
+            class="primary big"
+            autofocus
+            aria-describedby="praise"
+            on.click={drill.next()}
+          >
             "Next"<Icon name={icons.arrow_right}/>
           </button>
         }
@@ -51,7 +65,7 @@ view Look(entry: Entry, is_second_try: Bool) {
     <p class="word huge" style.--count="{entry.word.char_count()}">{entry.word}</p>
   </div>
   if not entry.sentence.is_empty() { <p class="sentence">{entry.sentence}</p> }
-  <button class="primary big" autofocus on.click={drill.cover()}>
+  <button id="next-step" class="primary big" autofocus on.click={drill.cover()}>
     <Icon name={icons.eye_off}/>"Cover it"
   </button>
 }

@@ -62,13 +62,13 @@ view Answer(cue: Cue? = none, children: view()) {
       return drill.check(answer)
     }
 
-    Window.focus("answer")
+    Window.focus("next-step")
   }
 
   <form on.submit={submit()}>
     // A browser mustn't spell it for her.
     <input
-      id="answer"
+      id="next-step"
       class="word"
       aria-label="Your spelling"
       autofocus
