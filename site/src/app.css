@@ -7,7 +7,7 @@ header {
   align-items: center;
   justify-content: space-between;
   min-height: 3rem;
-  margin-bottom: clamp(0.5rem, 3vw, 1.75rem);
+  margin-bottom: clamp(1.1rem, 3vw, 1.75rem);
 }
 
 main { outline: none; }
@@ -20,4 +20,9 @@ main { outline: none; }
   background: var(--sunshine);
   color: var(--sunshine-ink);
   rotate: -3deg;
+}
+
+/* A phone's keyboard takes half of the screen, and the round needs the rest. */
+@media (max-width: 600px) {
+  .in-round header { display: none; }
 }

@@ -49,7 +49,7 @@ task reset_section {
 }
 
 view Page() {
-  <div class="desk">
+  <div class="desk" class.in-round={drill.round is not none}>
     <header>
       <p class="name">
         <span>"Look, "</span> <span class="covered">"Cover, "</span> <span>"Spell"</span>

@@ -34,7 +34,7 @@
 .slip .hole { border: 2px dashed var(--input); background: none; }
 .slip .written.hole { border-color: var(--destructive); }
 
-.advice { font-size: 1.25rem; font-weight: 700; text-align: center; }
+.advice { font-size: 1.25rem; font-weight: 700; text-align: center; overflow-wrap: anywhere; }
 
 .lesson {
   display: flex;

@@ -14,7 +14,9 @@ section {
 }
 
 section :global(h1) { font-size: clamp(1.25rem, 4vw, 1.6rem); }
-section > button { margin-top: auto; }
+
+/* It sticks, so that taking the focus doesn't scroll a long correction's letters out of sight. */
+section > button { position: sticky; bottom: 0.75rem; margin-top: auto; }
 
 .trail { display: flex; flex: 1 1 16rem; flex-wrap: wrap; gap: 0.55rem; padding-left: 0.4rem; }
 .trail span { width: 0.9rem; height: 0.9rem; border: 2px solid var(--input); border-radius: 50%; }
@@ -23,4 +25,9 @@ section > button { margin-top: auto; }
 .trail .right { border-color: var(--success-mark); background: var(--success-mark); }
 .trail .missed { border-color: var(--warning-mark); background: var(--sunshine); }
 
-@keyframes deal { from { opacity: 0; translate: 2rem 0; rotate: 1.5deg; } }
+@keyframes deal { from { opacity: 0; scale: 0.94; rotate: 1.5deg; } }
+
+@media (max-width: 600px) {
+  .trail { flex-basis: 100%; order: 1; gap: 0.4rem; justify-content: center; padding: 0; }
+  section { gap: 0.75rem; min-height: 24rem; padding-block: 1rem; }
+}
