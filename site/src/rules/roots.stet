@@ -13,11 +13,11 @@ pub const verbs = word_set("""
   draw dream dress drink eat end fall feel fill find finish fish float follow grow help hunt jump
   kick kiss land laugh learn lift look meet melt miss need paint park pick plant point pull push
   rain read rest roll sail shout show sing sleep snow speak spell stand start talk teach tell thank
-  think turn wait walk want wash watch wish work yell
+  think turn wait walk want wash watch wish work yell bring hang ring smell swing
   annoy buy carry copy cry delay destroy dry enjoy fly fry hurry marry obey pay play pray reply say
   spray spy stay study try worry
   box enter fix garden happen limit listen mix offer open order relax remember suffer visit wax
-  whisper wonder
+  whisper wonder cover deliver develop discover gallop
   control occur patrol prefer refer star stir
   """)
 
@@ -53,7 +53,7 @@ pub const other_sums = word_set("""
 pub const lookalikes = word_set("""
   pudding inning during darling duckling dumpling sibling seedling sapling naked rugged ragged
   jagged wedding brownies calories cookies movies series species zombies goalies smoothies unties
-  untied taxied skied dying viking
+  untied taxied skied dying viking priest
   """)
 
 fn word_set(text: Str) -> Set<Text> { Set.of(text.words().list().map(word => Text(word))) }

@@ -55,19 +55,24 @@ fn is_plain_to_see(sum: Sum) -> Bool {
     (:doubled, "ing" | "ed") =>
       ends_in_lone_consonant(sum.root) and ends_in_any(sum.root, "b d g m n p t")
     (:e_dropped, "ing" | "ed") => needs_its_e(sum.root)
-    (:y_changed, "ed" | "es") => sum.root.size > 2 and outline(sum.root).ends_with("Cy")
+    (:y_changed, "ed" | "es" | "est" | "ness") =>
+      sum.root.size > 2 and outline(sum.root).ends_with("Cy")
     else => false
   }
 }
 
-// Without its e, such a root either couldn't be an English word, or would have been doubled.
+// Without its e, such a root would be an unlikely English verb, or would have been doubled.
 fn needs_its_e(root: Str) -> Bool {
   stem = root.trim_suffix("e")
   vowel_count = outline(stem).count("V")
-  is_short = vowel_count == 1 and ends_in_lone_consonant(stem) and not stem.ends_with("x")
-  is_short
-    or (vowel_count > 0
-      and ends_in_any(root, "ce ve dge rge ize ase ause ble ckle dle fle gle ple tle zle"))
+  if vowel_count == 0 or stem.ends_with("x") { return false }
+  if ends_in_any(root, "ce ve dge rge eeze ase ause ble ckle dle fle gle ple tle zle") {
+    return true
+  }
+
+  if not ends_in_lone_consonant(stem) { return false }
+  vowel_count == 1
+    or ends_in_any(root, "ake ate aze ide ike ine ire ise ize ose ude ute come sure ture")
 }
 
 fn ends_in_any(root: Str, choices: Str) -> Bool {

@@ -15,9 +15,12 @@ test "a word is split into its root and its ending" {
     ("staring", "stare+ing follows drop_e"),
     ("smiled", "smile+ed follows drop_e"),
     ("squabbling", "squabble+ing follows drop_e"),
+    ("decorating", "decorate+ing follows drop_e"),
+    ("freezing", "freeze+ing follows drop_e"),
     ("arguing", "argue+ing follows drop_e"),
     ("hopeful", "hope+ful follows keep_e"),
     ("babies", "baby+es follows y_to_i"),
+    ("nastiest", "nasty+est follows y_to_i"),
     ("happiness", "happy+ness follows y_to_i"),
     ("crying", "cry+ing follows just_add"),
     ("played", "play+ed follows just_add"),
@@ -48,9 +51,14 @@ test "a sum that the tips would get wrong is an exception" {
 test "a word that only looks like a sum isn't split" {
   lookalikes = """
     dinner water pudding during morning thing string bed sled seed hundred movies pies tied dying
-    ceiling baby ing
+    priest ceiling baby ing
     """
   for word in lookalikes.words() { expect (word, described(word)) == (word, "no sum") }
+}
+
+test "no e is invented for a root that never had one" {
+  word = each("repeating", "avoided", "colored", "blossomed", "murmured", "taxing", "explained")
+  expect sum_of(word)?.join != :e_dropped
 }
 
 test "any text can be tried" (text: Text) {
