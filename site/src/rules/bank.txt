@@ -217,7 +217,7 @@ A solemn promise is a ple[dge].
 # silent
 I fell and cut my [kn]ee.
 A baby sheep is a la[mb].
-Use a pen to [wr]ite your name.
+Divers found the [wr]eck of an old ship.
 Please [kn]ock on the door.
 Monkeys cli[mb] trees.
 Is that answer right or [wr]ong?
