@@ -49,10 +49,11 @@ tested. The page trusts the device's clock.
 
 **An exception is never offered as an example of the pattern it breaks.** Each bank word is checked
 against the page's recognizer on every call, and it's proved that an example can't be made from a
-word that the recognizer calls an exception. It's also proved that missing such a word isn't held
-against its pattern. Whether the recognizer is right about English is only tested, on the whole bank
-and on about a hundred well-known exceptions. It goes by spelling and by lists of words, and has no
-dictionary, so a rare word on a parent's list may get no pattern, or the wrong one.
+word that the recognizer calls an exception. It's also proved that a miss of such a word is never
+marked as a miss of its pattern. Labeling the exceptions on a parent's list is only tested. So is
+whether the recognizer is right about English, on the whole bank and on about a hundred well-known
+exceptions. It goes by spelling and by lists of words, and has no dictionary, so a word on a
+parent's list may get no pattern, or now and then the wrong one.
 
 Also proved:
 

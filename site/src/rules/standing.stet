@@ -27,6 +27,15 @@ pub fn Standing.after(self, attempt: Attempt) -> Standing {
   claim if not attempt.is_right() { result == :corrected }
   claim if self == :corrected or attempt.task == :retype { result.stars() == 0 }
 
+  // The wait begins at the retype, and no number of right answers can shorten it.
+  claim if attempt.is_right() and (self == :corrected or attempt.task == :retype) {
+    result == :retyped(attempt.when.at)
+  }
+
+  claim if self is :retyped(at) and attempt.is_right() and 0s <= attempt.when.at - at < 15m {
+    result is :retyped(since) and since >= at
+  }
+
   // A word becomes learned just when it's right from memory on a second day.
   claim if self != :learned {
     (result == :learned)
