@@ -108,3 +108,12 @@ test "she can go on practicing when the browser's storage is full" {
   spell(tab, "zebra")
   expect stars(tab) == 0 and tab.is_visible(too_soon)
 }
+
+test "a near miss of a variant is lined up with that variant, and can be looked at again" {
+  tab = start_round("color/colour")
+  spell(tab, "collour")
+  tab.click("Cover it and try again")
+  expect not tab.screen().contains("col") and tab.count(css(".needed")) == 0
+  tab.click("Look again")
+  expect tab.texts(css(".needed")).join("") == "colour" and tab.is_visible("Just one l here.")
+}

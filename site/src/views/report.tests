@@ -1,5 +1,5 @@
 import test_tabs { css }
-import ../page_helpers { open_with_list, spell_all, start_round }
+import ../page_helpers { open_with_list, spell_all, start_round, words_field }
 
 with test_tabs
 
@@ -50,4 +50,22 @@ test "the report says when the bank has run out" {
   tab.click("Stop for now")
   tab.click("Report")
   expect tab.is_visible("The bank has no unseen words left to test this pattern with.")
+}
+
+test "the report counts down to a known pattern, across lists" {
+  tab = start_round("train, main")
+  spell_all(tab, "train main snail clay")
+  tab.click("Back to my words")
+  tab.click("Report")
+  expect tab.has_text(css(".meaning"), ". 1 more in a row will show")
+  tab.click("Lists")
+  tab.click("New list")
+  tab.type(words_field, "main")
+  tab.click("Save the list")
+  tab.click("Start spelling")
+  spell_all(tab, "main tail")
+  tab.click("Back to my words")
+  tab.click("Report")
+  expect tab.has_text(css(".meaning"), "has used it in 3 new words in a row")
+  expect tab.texts(css("tbody td")).join("|") == "main||2|0||This week|train||1|0||Earlier"
 }
