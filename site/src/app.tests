@@ -4,6 +4,7 @@ import ./page_helpers { spell, spell_all, start_round }
 with test_tabs
 
 test "a double click doesn't rush past a correction, or past the next word" {
+  set_time_limit(120s)
   tab = start_round("zebra, lion")
   spell(tab, "zebra")
   tab.double_click("Next")

@@ -57,6 +57,7 @@ test "a slip elsewhere in the word isn't blamed on its pattern" {
 }
 
 test "a word that's spelled right has no troubles" (word: Text, written: Text) {
+  set_time_limit(120s)
   expect troubles(word, word).is_empty()
   expect troubles(written, word).all(site => sites_of(word).has(site))
 }

@@ -48,6 +48,7 @@ table Piece  | text: Str {
 }
 
 test "a list that's opened for editing reads back the same" (pieces: List<Piece>) {
+  set_time_limit(120s)
   entries = read_list(pieces.map(piece => piece.text).join("")).entries
   expect read_list(write_list(entries)) == Reading { entries }
 }

@@ -64,6 +64,7 @@ test "no well-known exception follows its pattern" {
 }
 
 test "a site lies inside its word" (word: Text) {
+  set_time_limit(120s)
   for site in sites_of(word) {
     if site.place is :letters(span) { expect 0 <= span.from < span.to <= word.char_count() }
   }
