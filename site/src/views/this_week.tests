@@ -1,0 +1,121 @@
+import test_tabs { BrowserTab, css, open_blank_tab, wait }
+import ../page_helpers { spell, spell_all, start_round, words_field }
+
+with test_tabs
+
+const first_star = "You won a star! Spell it on another day for the second."
+const second_star = "That's two stars. You've learned it!"
+const too_soon = "No star so soon after a correction. Try it again in 15 minutes."
+
+// The stars beside each of this week's words.
+fn stars(tab: BrowserTab) -> List<Int> {
+  List.filled_by(
+    tab.count(css(".words li")),
+    index => tab.count(css(".words li:nth-child({index + 1}) .earned")),
+  )
+}
+
+// Leaves the round, and saves another week's list.
+fn save_next_list(tab: BrowserTab, list: Str) {
+  tab.click(if tab.is_visible("Stop for now") { "Stop for now" } else { "Back to my words" })
+  tab.click("New list")
+  tab.type(words_field, list)
+  tab.click("Save the list")
+}
+
+// Spells a round's first word and stops there. Returns what she was told about her stars.
+fn practice(tab: BrowserTab, word: Str) -> Text {
+  tab.click("Start spelling")
+  spell(tab, word)
+  praise = tab.texts(css("#praise")).join("")
+  tab.click("Stop for now")
+  praise
+}
+
+test "a word that she met in a sentence still takes two days to learn" {
+  tab = start_round("station")
+  spell_all(tab, "station")
+  expect tab.texts(css(".cue")) == ["One half is a frac?."]
+  spell_all(tab, "fraction")
+  wait(168h)
+  save_next_list(tab, "fraction")
+  expect stars(tab) == [0]
+  expect practice(tab, "fraction") == first_star
+  expect stars(tab) == [1] and tab.is_visible("0 of 1 learned")
+  wait(24h)
+  expect practice(tab, "fraction") == second_star
+  expect stars(tab) == [2] and tab.is_visible("1 of 1 learned")
+}
+
+test "a word that she met as a sum has no star, and can win one at once" {
+  tab = start_round("hopping")
+  spell_all(tab, "hopping")
+  expect tab.texts(css(".cue")) == ["clap + ing"]
+  spell_all(tab, "clapping")
+  save_next_list(tab, "clapping")
+  expect stars(tab) == [0]
+  expect practice(tab, "clapping") == first_star
+}
+
+test "a new word that was right counts toward its pattern, and isn't new again" {
+  tab = start_round("hopping")
+  spell_all(tab, "hopping clapping")
+  expect tab.texts(css(".verdict")) == ["1 of 3 new words in a row"]
+  tab.reload()
+  tab.click("Start spelling")
+  spell_all(tab, "hopping")
+  expect tab.texts(css(".cue")) == ["skip + ing"]
+}
+
+test "a new word that was missed has to wait after its retype" {
+  tab = start_round("station")
+  spell_all(tab, "station frakshun fraction")
+  save_next_list(tab, "fraction")
+  wait(5m)
+  expect practice(tab, "fraction") == too_soon
+  expect stars(tab) == [0]
+  wait(10m)
+  expect practice(tab, "fraction") == first_star
+  expect stars(tab) == [1]
+}
+
+test "a list word keeps its star on a later list" {
+  tab = start_round("zebra")
+  spell_all(tab, "zebra")
+  wait(168h)
+  save_next_list(tab, "zebra, lion")
+  expect stars(tab) == [1, 0]
+  tab.click("Start spelling")
+  spell_all(tab, "lion zebra")
+  tab.click("Back to my words")
+  expect stars(tab) == [2, 1] and tab.is_visible("1 of 2 learned")
+}
+
+test "the report counts the answer that a list word had as a new word" {
+  tab = start_round("station, hopping")
+  spell_all(tab, "station hopping fraction claping clapping")
+  save_next_list(tab, "fraction, clapping")
+  tab.click("Report")
+  expect tab.texts(css("tbody td"))[..12] == [
+    "fraction", "", "1", "0", "", "This week",
+    "clapping", "claping", "0", "1", "", "This week",
+  ]
+}
+
+// The first release saved this. She got the new word "fraction" right, and missed "clapping".
+const first_release_notebook: Str = embed "first_release_notebook.json"
+
+test "what the first release saved opens, with its list, answers and stars" {
+  tab = open_blank_tab()
+  tab.store(:local, "look-cover-spell", first_release_notebook)
+  tab.visit("/")
+  expect tab.texts(css(".words .word")) == ["station", "hopping"] and stars(tab) == [1, 1]
+  tab.click("Report")
+  expect tab.texts(css("article li")) == ["claping clapping", "fraction"]
+  tab.click("This week")
+  tab.click("Start spelling")
+  spell_all(tab, "station hopping potion skipping")
+  expect tab.texts(css("dd"))[1] == "2 of 2"
+  save_next_list(tab, "fraction, clapping")
+  expect stars(tab) == [1, 0]
+}
