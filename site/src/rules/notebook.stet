@@ -17,15 +17,46 @@ pub type Notebook {
 
 pub Notebook is Json
 
-pub fn Notebook.new() -> Notebook { Notebook {} }
+pub fn Notebook.new() -> Notebook {
+  claim every word: Text { result.are_stars_earned(word) }
+
+  Notebook {}
+}
 
 pub fn Notebook.standing(self, word: Str) -> Standing { @standings.get(word) else :untried }
+
+spec fn is_from_memory(attempt: Attempt, word: Str) -> Bool {
+  attempt.word == word and attempt.task == :recall and attempt.is_right()
+}
+
+// Each of a word's stars stands for a different day on which she spelled it from memory. This isn't
+// a claim on the type, since a notebook that was saved with other stars still has to open.
+spec fn Notebook.are_stars_earned(self, word: Str) -> Bool {
+  match @standing(word) {
+    :one_star(day) => any attempt in @attempts {
+      is_from_memory(attempt, word) and attempt.when.day == day
+    }
+    :learned => any first in @attempts {
+      is_from_memory(first, word)
+        and any second in @attempts {
+          is_from_memory(second, word) and second.when.day != first.when.day
+        }
+    }
+    else => @standing(word).stars() == 0
+  }
+}
 
 // This is the only way to record an answer, or to change a word's standing.
 pub fn Notebook.answer(edit self, entry: Entry, typed: Str, task: Task, when: When) -> Attempt {
   spec earlier = old @standing(entry.word)
   claim result.is_right() == (tidy(typed) == entry.word or entry.variants.has(tidy(typed)))
   claim @attempts == old @attempts + [result]
+  claim result.word == entry.word and result.when == when
+  claim (result.task == :recall) == (task == :recall)
+  claim every word: Text {
+    if (old self).are_stars_earned(word) { @are_stars_earned(word) }
+  }
+
   claim @standing(entry.word) == earlier.after(result)
   claim if task == :retype or earlier == :corrected { @standing(entry.word).stars() == 0 }
   claim if earlier is :retyped(at) and when.at - at < 15m { @standing(entry.word).stars() == 0 }
