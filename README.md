@@ -27,8 +27,10 @@ Everything is saved in the browser, for one child. "Hear it" needs an English vo
 
 - **Exact** includes capitals, accents, hyphens and apostrophes. Only a keyboard's own habits are
   undone: stray spaces, curly apostrophes, and an accent that's sent apart from its letter.
-- **Learned** is two stars, for spelling a word from memory on two different days. A miss takes the
-  stars away.
+- **Learned** is two stars, for spelling a list word from memory on two different days. A miss takes
+  the stars away.
+- **A new word wins no star,** whether it's a sum or a sentence. It counts toward its pattern, and is
+  never offered as new again. A right answer starts no wait, and a miss is corrected like any other.
 - **Right after the correction** is the next answer to that word, whenever it comes, and any other
   in the 15 minutes after that.
 - **A pattern is known** after three new words in a row are right. Missing the pattern, in a list
@@ -46,6 +48,12 @@ leaves a word with no star, and so do the answer that follows it, any retype, an
 15 minutes of the retype. It's also proved that a word becomes learned just when it has one star and
 is right, from memory, on another day. That a reload or a second tab can't get round this is only
 tested. The page trusts the device's clock.
+
+**A word is learned only once she has spelled it from memory, as a list word, on two different
+days.** It's proved that each star stands for a different day with such an answer on record: that's
+true of an empty notebook, and every answer keeps it true. That the page records just a covered list
+word as from memory is only tested. Stars that a browser has already saved are kept as they are, so
+one that an earlier version gave for a new word still counts.
 
 **An exception is never offered as an example of the pattern it breaks.** Each bank word is checked
 against the page's recognizer on every call, and it's proved that an example can't be made from a

@@ -69,6 +69,6 @@ pub fn check(typed: Str) {
     playing.follow_up(attempt, saved.notebook)
   }
 
-  if task == :recall and earlier.after(attempt).stars() > earlier.stars() { @stars_won += 1 }
+  if earlier.after(attempt).stars() > earlier.stars() { @stars_won += 1 }
   @phase = if attempt.is_right() { :right(attempt, earlier) } else { :wrong(attempt) }
 }

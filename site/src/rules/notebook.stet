@@ -11,7 +11,7 @@ pub Week is Json
 pub type Notebook {
   pub readonly weeks: List<Week> = [],  // The last is the one that she's practicing.
   pub readonly attempts: List<Attempt> = [],
-  standings: Map<Text, Standing> = Map(),
+  standings: Map<Text, Standing> = Map(),  // This has every word that she has answered.
   next_id: Int = 1,
 }
 
@@ -37,10 +37,9 @@ spec fn Notebook.are_stars_earned(self, word: Str) -> Bool {
       is_from_memory(attempt, word) and attempt.when.day == day
     }
     :learned => any first in @attempts {
-      is_from_memory(first, word)
-        and any second in @attempts {
-          is_from_memory(second, word) and second.when.day != first.when.day
-        }
+      is_from_memory(first, word) and any second in @attempts {
+        is_from_memory(second, word) and second.when.day != first.when.day
+      }
     }
     else => @standing(word).stars() == 0
   }
@@ -52,7 +51,6 @@ pub fn Notebook.answer(edit self, entry: Entry, typed: Str, task: Task, when: Wh
   claim result.is_right() == (tidy(typed) == entry.word or entry.variants.has(tidy(typed)))
   claim @attempts == old @attempts + [result]
   claim result.word == entry.word and result.when == when
-  claim (result.task == :recall) == (task == :recall)
   claim every word: Text {
     if (old self).are_stars_earned(word) { @are_stars_earned(word) }
   }
@@ -60,12 +58,14 @@ pub fn Notebook.answer(edit self, entry: Entry, typed: Str, task: Task, when: Wh
   claim @standing(entry.word) == earlier.after(result)
   claim if task == :retype or earlier == :corrected { @standing(entry.word).stars() == 0 }
   claim if earlier is :retyped(at) and when.at - at < 15m { @standing(entry.word).stars() == 0 }
-  claim if result.task is :new_word(_) { earlier == :untried }
+  claim result.task
+    == if task is :new_word(_) and old @standings.has(entry.word) { :retype } else { task }
+  claim @standings.has(entry.word)
   claim every word, standing in old @standings { word == entry.word or @standing(word) == standing }
 
   // A word is new only once, though two tabs may both have asked for it.
   standing = @standing(entry.word)
-  is_stale = task is :new_word(_) and standing != :untried
+  is_stale = task is :new_word(_) and @standings.has(entry.word)
   attempt = mark(entry, typed, if is_stale { :retype } else { task }, when)
   @standings[entry.word] = standing.after(attempt)
   @attempts.push(attempt)

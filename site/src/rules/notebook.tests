@@ -59,7 +59,7 @@ test "a miss is corrected toward the spelling that she was nearest to" {
 
 test "a word from the bank is new only the first time" {
   var notebook = Notebook()
-  spell(edit notebook, "snail", "snale", :new_word(:ai_ay))
+  spell(edit notebook, "snail", each("snale", "snail"), :new_word(:ai_ay))
   spell(edit notebook, "snail", "snail", :new_word(:ai_ay))
   expect notebook.attempts.map(attempt => attempt.task) == [:new_word(:ai_ay), :retype]
 }

@@ -6,6 +6,7 @@ import ./attempt { Attempt }
 // For this long after she retypes a word, the correction is still fresh in her mind.
 pub const settling_time = 15m
 
+// A word that has only been right as a new word is still untried, since that wasn't from memory.
 pub type Standing = untried | corrected | retyped(at: Moment) | one_star(day: time.Date) | learned
 pub Standing is Json
 
@@ -36,11 +37,16 @@ pub fn Standing.after(self, attempt: Attempt) -> Standing {
     result is :retyped(since) and since >= at
   }
 
+  // A right answer to a new word wins no star and starts no wait, unless it follows a miss.
+  claim if attempt.task is :new_word(_) and attempt.is_right() and self != :corrected {
+    result == self
+  }
+
   // A word becomes learned just when it's right from memory on a second day.
   claim if self != :learned {
     (result == :learned)
       == (attempt.is_right()
-        and attempt.task != :retype
+        and attempt.task == :recall
         and self is :one_star(day)
         and day != attempt.when.day)
   }
@@ -51,6 +57,7 @@ pub fn Standing.after(self, attempt: Attempt) -> Standing {
 
   match self {
     :corrected => :retyped(now)
+    _ if attempt.task != :recall => self
     // Taking the earlier time means that a clock which was once set years ahead blocks nothing.
     :retyped(at) if now - at < settling_time => :retyped(min(at, now))
     :untried | :retyped(_) => :one_star(today)
