@@ -1,4 +1,4 @@
-import test_tabs { BrowserTab, css, open_blank_tab, wait }
+import test_tabs { BrowserTab, css, open_blank_tab, open_tab, wait }
 import ../page_helpers { spell, spell_all, start_round, words_field }
 
 with test_tabs
@@ -77,6 +77,45 @@ test "a new word that was missed has to wait after its retype" {
   wait(10m)
   expect practice(tab, "fraction") == first_star
   expect stars(tab) == [1]
+}
+
+// Both are asking for "clap + ing".
+fn open_two_at_a_new_word() -> (BrowserTab, BrowserTab) {
+  first = start_round("hopping")
+  second = open_tab("/")
+  second.click("Start spelling")
+  for tab in [first, second] { spell_all(tab, "hopping") }
+  (first, second)
+}
+
+test "a new word that's right in two tabs counts once, and starts no wait" {
+  (first, second) = open_two_at_a_new_word()
+  for tab in [first, second] { spell_all(tab, "clapping") }
+  save_next_list(second, "clapping")
+  expect second.texts(css(".verdict")) == ["1 of 3 new words in a row"]
+  expect practice(second, "clapping") == first_star
+  second.click("Report")
+  expect second.texts(css("tbody td"))[..4] == ["clapping", "", "2", "0"]
+}
+
+test "a right answer in a tab that was left at a new word takes no star away" {
+  (first, second) = open_two_at_a_new_word()
+  spell_all(first, "clapping")
+  save_next_list(first, "clapping")
+  expect practice(first, "clapping") == first_star
+  spell_all(second, "clapping")
+  expect stars(first) == [1]
+}
+
+test "copying a new word's correction into another tab is its retype" {
+  (first, second) = open_two_at_a_new_word()
+  spell(first, "claping")
+  spell_all(second, "clapping")
+  save_next_list(second, "clapping")
+  wait(14m)
+  expect practice(second, "clapping") == too_soon
+  wait(1m)
+  expect practice(second, "clapping") == first_star
 }
 
 test "a list word keeps its star on a later list" {
