@@ -63,6 +63,12 @@ pub fn Notebook.answer(edit self, entry: Entry, typed: Str, task: Task, when: Wh
   claim @standings.has(entry.word)
   claim every word, standing in old @standings { word == entry.word or @standing(word) == standing }
 
+  // A right answer costs her no star and starts no wait, unless she was putting a miss right.
+  claim if result.is_right() and task != :retype and earlier != :corrected {
+    @standing(entry.word).stars() >= earlier.stars()
+      and if @standing(entry.word) is :retyped(since) { earlier is :retyped(at) and since <= at }
+  }
+
   // A word is new only once, though two tabs may both have asked for it.
   standing = @standing(entry.word)
   is_stale = task is :new_word(_) and @standings.has(entry.word)
