@@ -65,6 +65,8 @@ parent's list may get no pattern, or now and then the wrong one.
 
 Also proved:
 
+- A right answer takes no star away and starts no wait, unless it's a retype or the first answer
+  after a miss.
 - A lineup's two rows are exactly what she wrote and exactly the word, and no letter is marked wrong
   against itself. That it's the closest lineup is only tested.
 - The word that's picked to test a pattern belongs to that pattern, and isn't among the familiar

@@ -55,7 +55,7 @@ pub fn Notebook.answer(edit self, entry: Entry, typed: Str, task: Task, when: Wh
     if (old self).are_stars_earned(word) { @are_stars_earned(word) }
   }
 
-  claim @standing(entry.word) == earlier.after(result)
+  claim @standing(entry.word) == earlier.after(Attempt { ..result, task })
   claim if task == :retype or earlier == :corrected { @standing(entry.word).stars() == 0 }
   claim if earlier is :retyped(at) and when.at - at < 15m { @standing(entry.word).stars() == 0 }
   claim result.task
@@ -69,11 +69,13 @@ pub fn Notebook.answer(edit self, entry: Entry, typed: Str, task: Task, when: Wh
       and if @standing(entry.word) is :retyped(since) { earlier is :retyped(at) and since <= at }
   }
 
-  // A word is new only once, though two tabs may both have asked for it.
-  standing = @standing(entry.word)
   is_stale = task is :new_word(_) and @standings.has(entry.word)
-  attempt = mark(entry, typed, if is_stale { :retype } else { task }, when)
-  @standings[entry.word] = standing.after(attempt)
+  var attempt = mark(entry, typed, task, when)
+  @standings[entry.word] = @standing(entry.word).after(attempt)
+
+  // A word is new only once, though two tabs may both have asked for it. The later answer goes on
+  // record as a retype, which neither its pattern nor the report counts.
+  if is_stale { attempt.task = :retype }
   @attempts.push(attempt)
   attempt
 }
