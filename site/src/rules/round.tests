@@ -54,6 +54,14 @@ test "a long list is taken ten at a time, and learned words wait for the rest" {
   expect play(edit notebook, passed: 48h).join("") == "abcdefghij"
 }
 
+test "a variant that she has answered isn't new, even once its list has gone" {
+  var notebook = notebook_with("slug / Snail")
+  expect play(edit notebook, [("slug", each("Snail", "Snale"))])[0] == "slug"
+  notebook.remove_week(1)
+  notebook.add_week([Entry { word: "train" }], later(0s).day)
+  expect not play(edit notebook).has("snail")
+}
+
 test "over a month of mistakes, no new word is one that she has met or been shown" {
   var notebook = notebook_with("badges, hedge, snail, clapped")
   mistakes = [("hedge", "hege"), ("snail", "snale"), ("clapped", "claped")]

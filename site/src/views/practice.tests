@@ -84,6 +84,29 @@ test "a miss brings in a word sum, whose answer she isn't shown" {
   expect tab.is_visible("Double before an ending") and tab.is_visible("1 of 3 new words in a row")
 }
 
+test "a new word that's still to come is left out once another tab has answered it" {
+  first = start_round("hopping, train")
+  spell_all(first, "hopping")
+  spell(first, "train")
+  second = open_tab("/")
+  second.click("Start spelling")
+  spell_all(second, "hopping train clapping")
+  first.click("Next")
+  expect first.texts(css(".cue")) == ["A sn?l carries its shell on its back."]
+  spell_all(first, "snail")
+  expect first.texts(css("dd")) == ["2 of 2", "1 of 1", "2"]
+}
+
+test "a round ends if another tab has answered its last new word" {
+  first = start_round("hopping")
+  spell(first, "hopping")
+  second = open_tab("/")
+  second.click("Start spelling")
+  spell_all(second, "hopping claping")
+  first.click("Next")
+  expect first.texts(css("dd")) == ["1 of 1", "1"]
+}
+
 test "filling in only the gap isn't marked" {
   tab = start_round("train")
   spell_all(tab, "train")
