@@ -90,6 +90,11 @@ pub fn Notebook.listed_words(self) -> Set<Text> {
 
 // Every word that's on a list or that she has ever answered, in lower case.
 pub fn Notebook.familiar_words(self) -> List<Text> {
+  claim every attempt in @attempts {
+    result.has(attempt.word.lower_ascii())
+      and result.has((attempt.correction else attempt.written).lower_ascii())
+  }
+
   listed = @weeks.flat_map(week => week.entries.flat_map(entry => entry.spellings()))
   (@standings.keys() + listed).map(word => word.lower_ascii())
 }

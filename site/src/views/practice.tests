@@ -107,6 +107,33 @@ test "a round ends if another tab has answered its last new word" {
   expect first.texts(css("dd")) == ["1 of 1", "1"]
 }
 
+data Turn { is_in_second_tab: Bool, is_right: Bool }
+type Turns = List<Turn> where 8 <= it.size <= 12
+
+test "however two tabs take turns, neither turns to a new word that's been answered" (
+  turns: Turns,
+) {
+  set_time_limit(120s)
+  (first, second) = (start_round("hopping"), open_tab("/"))
+  var answered = Set<Text>()
+  for turn in turns {
+    tab = if turn.is_in_second_tab { second } else { first }
+    for button in ["Next", "Back to my words", "Start spelling"] {
+      if tab.is_visible(button) { tab.click(button) }
+    }
+
+    var word: Text = "hopping"
+    if tab.texts(css(".cue b")) is [root, ending] {
+      word = "{root}{root[root.size - 1..]}{ending}"
+      expect not answered.has(word)
+    }
+
+    if not turn.is_right { spell(tab, "x") }
+    spell(tab, word)
+    _ = answered.add(word)
+  }
+}
+
 test "filling in only the gap isn't marked" {
   tab = start_round("train")
   spell_all(tab, "train")
