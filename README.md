@@ -55,6 +55,14 @@ true of an empty notebook, and every answer keeps it true. That the page records
 word as from memory is only tested. Stars that a browser has already saved are kept as they are, so
 one that an earlier version gave for a new word still counts.
 
+**A word that she has ever answered is never offered as a new word.** That includes a variant that
+she wrote or was corrected to, and a word whose list has been deleted. It's proved that every answer
+on record is among her familiar words, and that the picker takes none of the familiar words that it's
+given. It's also proved that skipping leaves no answered word as a round's next new word, in case
+another tab got there first. That the page gives the picker those words, and skips before each card,
+is only tested. A new word that's already on the screen when another tab answers it stays there, and
+its second answer counts neither toward the pattern nor in the report.
+
 **An exception is never offered as an example of the pattern it breaks.** Each bank word is checked
 against the page's recognizer on every call, and it's proved that an example can't be made from a
 word that the recognizer calls an exception. It's also proved that a miss of such a word is never
@@ -69,9 +77,8 @@ Also proved:
   after a miss.
 - A lineup's two rows are exactly what she wrote and exactly the word, and no letter is marked wrong
   against itself. That it's the closest lineup is only tested.
-- The word that's picked to test a pattern belongs to that pattern, and isn't among the familiar
-  words that the picker was given. Gathering those from her lists and answers, and finding a word
-  when there is one, are only tested.
+- The word that's picked to test a pattern belongs to that pattern. Leaving out the words on her
+  lists, and finding a word when there is one, are only tested.
 - A pattern isn't called known until at least three new words of it have been right. That they were
   in a row is only tested.
 

@@ -29,7 +29,9 @@ pub fn start(entries: [Entry]) {
 pub fn stop() { @round = none }
 
 pub fn next() {
-  if @phase is :right(_, _) { turn_to(@position + 1) }
+  if @phase is not :right(_, _) { return }
+  if edit @round is some(playing) { playing.skip_answered(saved.notebook) }
+  turn_to(@position + 1)
 }
 
 // A new word is never shown first, or it would only test her memory.

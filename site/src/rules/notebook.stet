@@ -88,6 +88,17 @@ pub fn Notebook.listed_words(self) -> Set<Text> {
   Set.of(@weeks.flat_map(week => week.entries.map(entry => entry.word)))
 }
 
+// These are in lower case, and include any variant that she wrote or was corrected to.
+pub fn Notebook.answered_words(self) -> Set<Text> {
+  var words = Set<Text>()
+  for attempt in @attempts {
+    _ = words.add(attempt.word.lower_ascii())
+    _ = words.add((attempt.correction else attempt.written).lower_ascii())
+  }
+
+  words
+}
+
 // Every word that's on a list or that she has ever answered, in lower case.
 pub fn Notebook.familiar_words(self) -> List<Text> {
   claim every attempt in @attempts {
@@ -96,7 +107,7 @@ pub fn Notebook.familiar_words(self) -> List<Text> {
   }
 
   listed = @weeks.flat_map(week => week.entries.flat_map(entry => entry.spellings()))
-  (@standings.keys() + listed).map(word => word.lower_ascii())
+  @answered_words().keys() + listed.map(word => word.lower_ascii())
 }
 
 pub fn Notebook.add_week(edit self, entries: List<Entry>, today: time.Date) {

@@ -74,6 +74,18 @@ pub fn Round.follow_up(edit self, attempt: Attempt, notebook: Notebook) {
   }
 }
 
+// Another tab may have answered a new word while it was waiting its turn here.
+pub fn Round.skip_answered(edit self, notebook: Notebook) {
+  claim if @cards.get(@results.size) is some(:new_word(example, _)) {
+    not notebook.answered_words().has(example.word)
+  }
+
+  while @cards.get(@results.size) is some(:new_word(example, _))
+      and notebook.answered_words().has(example.word) {
+    @cards.remove(@results.size)
+  }
+}
+
 // The first new word comes after one other card, so that she can't just copy the correction.
 fn Round.check_trouble(edit self, pattern: Pattern, like: Str, notebook: Notebook) {
   @add_new_word(pattern, like, notebook, at: min(@results.size + 1, @cards.size))

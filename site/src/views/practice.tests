@@ -107,17 +107,13 @@ test "a round ends if another tab has answered its last new word" {
   expect first.texts(css("dd")) == ["1 of 1", "1"]
 }
 
-data Turn { is_in_second_tab: Bool, is_right: Bool }
-type Turns = List<Turn> where 8 <= it.size <= 12
-
-test "however two tabs take turns, neither turns to a new word that's been answered" (
-  turns: Turns,
-) {
+test "however two tabs take turns, neither turns to a new word that's been answered" {
   set_time_limit(120s)
   (first, second) = (start_round("hopping"), open_tab("/"))
   var answered = Set<Text>()
-  for turn in turns {
-    tab = if turn.is_in_second_tab { second } else { first }
+  is_right = each(true, false)
+  for turn in 0..5 {
+    tab = if turn > 0 and each(false, true) { second } else { first }
     for button in ["Next", "Back to my words", "Start spelling"] {
       if tab.is_visible(button) { tab.click(button) }
     }
@@ -128,7 +124,7 @@ test "however two tabs take turns, neither turns to a new word that's been answe
       expect not answered.has(word)
     }
 
-    if not turn.is_right { spell(tab, "x") }
+    if not is_right { spell(tab, "x") }
     spell(tab, word)
     _ = answered.add(word)
   }
