@@ -14,6 +14,10 @@ pub type Notebook {
   standings: Map<Text, Standing> = Map(),  // This has every word that she has answered.
   next_id: Int = 1,
 }
+  // Whatever is done to her lists, by these methods or a later one, her answers and stars stay.
+  claim every method except [answer] {
+    @attempts == old @attempts and identical(@standings, old @standings)
+  }
 
 pub Notebook is Json
 
@@ -61,7 +65,11 @@ pub fn Notebook.answer(edit self, entry: Entry, typed: Str, task: Task, when: Wh
   claim result.task
     == if task is :new_word(_) and old @standings.has(entry.word) { :retype } else { task }
   claim @standings.has(entry.word)
-  claim every word, standing in old @standings { word == entry.word or @standing(word) == standing }
+  claim every word: Text {
+    word == entry.word or @standing(word) == (old self).standing(word)
+  }
+
+  claim @weeks == old @weeks
 
   // A right answer costs her no star and starts no wait, unless she was putting a miss right.
   claim if result.is_right() and task != :retype and earlier != :corrected {
@@ -111,12 +119,17 @@ pub fn Notebook.familiar_words(self) -> List<Text> {
 }
 
 pub fn Notebook.add_week(edit self, entries: List<Entry>, today: time.Date) {
+  claim @weeks == old @weeks + [Week { id: old @next_id, begun: today, entries }]
+
   @weeks.push(Week { id: @next_id, begun: today, entries })
   @next_id += 1
 }
 
 // If another tab has deleted the week, it's put back, so that the parent's typing isn't lost.
 pub fn Notebook.rewrite_week(edit self, week: Week) {
+  claim any kept in @weeks { kept.entries == week.entries }
+  claim every index, other in old @weeks { other.id == week.id or @weeks.get(index) == other }
+
   if @weeks.find_where(other => other.id == week.id) is some(index) {
     @weeks[index] = week
   } else {
@@ -124,7 +137,16 @@ pub fn Notebook.rewrite_week(edit self, week: Week) {
   }
 }
 
-pub fn Notebook.choose_week(edit self, id: Int) { @weeks.sort_by(week => week.id == id) }
+pub fn Notebook.choose_week(edit self, id: Int) {
+  claim is_permutation(@weeks, old @weeks)
+  claim if @weeks.any(week => week.id == id) { @weeks.last()?.id == id }
+
+  @weeks.sort_by(week => week.id == id)
+}
 
 // Her answers stay, so that a word she has practiced is never offered as new.
-pub fn Notebook.remove_week(edit self, id: Int) { @weeks.retain(week => week.id != id) }
+pub fn Notebook.remove_week(edit self, id: Int) {
+  claim @weeks == (old @weeks).filter(week => week.id != id)
+
+  @weeks.retain(week => week.id != id)
+}
