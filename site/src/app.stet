@@ -17,6 +17,10 @@ import ./voice { BrowserVoice, Voice }
 
 with Voice = BrowserVoice {}
 
+// Nothing is deleted until the parent has said yes.
+claim before saved.remove_week(_) { dialog.confirm returned true }
+claim before saved.erase_everything() { dialog.confirm returned true }
+
 const config = site.Config { base: "./" }
 
 table Section | label: Str {

@@ -68,3 +68,24 @@ test "a parent can change the list in one tab while the child practices in anoth
     expect tab.count(css(".words li")) == 3 and tab.count(css(".earned")) == 2
   }
 }
+
+test "a word comes back with its star and its answers, whatever was done to its list" {
+  tab = open_two_lists()
+  if each(true, false) {
+    tab.click(css("article:last-of-type button", text: "Delete"))
+    tab.click("Delete the list")
+  } else {
+    tab.click(css("article:last-of-type button", text: "Change"))
+    tab.type(words_field, "lion")
+    tab.click("Save the list")
+  }
+
+  expect not tab.screen().contains("zebra")
+  tab.reload()
+  tab.click("New list")
+  tab.type(words_field, "zebra")
+  tab.click("Save the list")
+  expect tab.screen().contains("zebra") and tab.count(css(".earned")) == 1
+  tab.click("Report")
+  expect tab.texts(css("tbody td"))[..4] == ["zebra", "", "1", "0"]
+}
