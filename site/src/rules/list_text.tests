@@ -52,3 +52,32 @@ test "a list that's opened for editing reads back the same" (pieces: List<Piece>
   entries = read_list(pieces.map(piece => piece.text).join("")).entries
   expect read_list(write_list(entries)) == Reading { entries }
 }
+
+table Spelling        | typed: Str    | meant: Str {
+  plain               | "polish"      | "polish"
+  capital             | "Polish"      | "Polish"
+  accent              | "cafe\u{301}" | "café"
+  hyphen              | "T-shirt"     | "T-shirt"
+  leading_apostrophe  | "’tis"        | "'tis"
+  trailing_apostrophe | "dogs’"       | "dogs'"
+  two_words           | "ice  cream"  | "ice cream"
+}
+
+table Bullet | text: Str {
+  bare       | ""
+  number     | "12. "
+  dash       | "- "
+  dot        | " •\t"
+}
+
+test "a line accepts just the spellings on it" (
+  bullet: Bullet,
+  first: Spelling,
+  others: List<Spelling>,
+) {
+  entered = [first] + others
+  reading = read_list(bullet.text + entered.map(spelling => spelling.typed).join(" /"))
+  expect reading.problems.is_empty()
+  expect reading.entries.map(entry => entry.spellings())
+    == [entered.map(spelling => Text(spelling.meant))]
+}
