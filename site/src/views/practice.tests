@@ -163,3 +163,12 @@ test "a near miss of a variant is lined up with that variant, and can be looked 
   tab.click("Look again")
   expect tab.texts(css(".needed")).join("") == "colour" and tab.is_visible("Just one l here.")
 }
+
+test "a covered word stays out of its sentence, at the first try and at a retype" {
+  tab = start_round("it: It's cold, so shut it.")
+  tab.click("Cover it")
+  expect tab.texts(css(".sentence")) == ["_____'s cold, so shut _____."]
+  answer(tab, "et")
+  tab.click("Cover it and try again")
+  expect tab.texts(css(".sentence")) == ["_____'s cold, so shut _____."]
+}
