@@ -38,7 +38,7 @@ var editing = Editing.closed
 live current_week: Week? = saved.notebook.weeks.last()
 
 // There are no tabs during a round, since they lead to the words that are covered.
-live has_tabs = @current_week is not none and @editing == :closed and drill.round is none
+live has_tabs = @current_week is not none and @editing == :closed and drill.session is none
 
 fn begin_list() {
   @editing = :open(none)
@@ -53,7 +53,7 @@ task reset_section {
 }
 
 view Page() {
-  <div class="desk" class.in-round={drill.round is not none}>
+  <div class="desk" class.in-round={drill.session is not none}>
     <header>
       <p class="name">
         <span>"Look, "</span> <span class="covered">"Cover, "</span> <span>"Spell"</span>
@@ -86,11 +86,11 @@ view Page() {
 view Screen() {
   if @editing is :open(week) {
     <Editor key={week?.id else 0} week={week} on.close={@editing = :closed}/>
-  } else if drill.round is some(round) {
-    if drill.card is some(card) {
-      <Practice round={round} card={card}/>
+  } else if drill.session is some(session) {
+    if session.card() is some(card) and session.face() is some(face) {
+      <Practice session={session} card={card} face={face}/>
     } else {
-      <Summary round={round}/>
+      <Summary round={session.round} stars_won={session.stars_won}/>
     }
   } else if @current_week is some(week) {
     <tabs.Panel id="sections"><OpenSection week={week}/></tabs.Panel>

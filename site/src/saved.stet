@@ -2,9 +2,10 @@
 import locale
 import storage
 import time
-import ./rules/attempt { Attempt, Task, When }
+import ./rules/attempt { When }
 import ./rules/entry { Entry }
 import ./rules/notebook { Notebook, Week }
+import ./rules/session { Session }
 
 live slot = storage.slot("look-cover-spell", Notebook())
 
@@ -23,9 +24,14 @@ pub fn add_week(entries: List<Entry>) {
 
 pub fn rewrite_week(week: Week) { @slot.change(it => it.rewrite_week(week)) }
 
-pub fn answer(entry: Entry, typed: Str, task: Task) -> Attempt {
+// Returns the session as it is after the answer.
+pub fn answer(session: Session, typed: Str) -> Session {
   when = now()
-  @slot.change(it => it.answer(entry, typed, task, when))
+  @slot.change((edit newest) => {
+    var answered = session
+    answered.check(edit newest, typed, when)
+    answered
+  })
 }
 
 pub fn choose_week(id: Int) { @slot.change(it => it.choose_week(id)) }

@@ -3,30 +3,28 @@ import icons { Icon }
 import ../drill
 import ../rules/entry { Entry }
 import ../rules/round { Card, Round }
+import ../rules/session { Face, Session }
 import ./correction { Correction }
 import ./hear { HearButton }
 import ./praise { Praise }
 import ./question { CoveredWord, NewWord }
 
-pub view Practice(round: Round, card: Card) {
+pub view Practice(session: Session, card: Card, face: Face) {
   // An Enter key that's held down would rush past a word or its correction.
   <div class="practice" on.keydown.enter={if event.repeat { event.prevent_default() }}>
     <div class="row">
-      <Trail round={round}/>
+      <Trail round={session.round} position={session.position()}/>
       <HearButton card={card}/>
       <button class="ghost" on.click={drill.stop()}>
         <Icon name={icons.x}/>"Stop for now"
       </button>
     </div>
-    <section class="paper" key={drill.position}>
-      match drill.phase {
-        :looking => <Look entry={card.entry()} is_second_try={card is :second_try(_)}/>
-        :spelling => if card is :new_word(example, _) {
-          <NewWord example={example}/>
-        } else {
-          <CoveredWord entry={card.entry()} heading="Spell it from memory"/>
-        }
-        :wrong(attempt) => {
+    <section class="paper" key={session.position()}>
+      match face {
+        :word(entry) => <Look entry={entry} is_second_try={card is :second_try(_)}/>
+        :covered(sentence) => <CoveredWord sentence={sentence} heading="Spell it from memory"/>
+        :cue(cue) => <NewWord cue={cue}/>
+        :correction(attempt) => {
           <h1>"Let's line them up"</h1>
           <Correction written={attempt.written} word={attempt.correction else attempt.word}/>
           <button
@@ -39,8 +37,11 @@ pub view Practice(round: Round, card: Card) {
             "Cover it and try again"
           </button>
         }
-        :retyping(_) => <CoveredWord entry={card.entry()} heading="Now put it right"/>
-        :right(attempt, earlier) => {
+        :covered_correction(sentence) => <CoveredWord
+          sentence={sentence}
+          heading="Now put it right"
+        />
+        :praise(attempt, earlier) => {
           <Praise attempt={attempt} earlier={earlier} card={card}/>
           <button
             id="next-step"
@@ -71,13 +72,13 @@ view Look(entry: Entry, is_second_try: Bool) {
 }
 
 // A dot for each card, which shows how its first answer went.
-view Trail(round: Round) {
-  <div class="trail" role="img" aria-label="Word {drill.position + 1} of {round.cards.size}">
+view Trail(round: Round, position: Int) {
+  <div class="trail" role="img" aria-label="Word {position + 1} of {round.cards.size}">
     for index, card in round.cards key index {
       result = round.results.get(index)?.is_right()
       <span
         class.new={card is :new_word(_, _)}
-        class.here={index == drill.position}
+        class.here={index == position}
         class.right={result == true}
         class.missed={result == false}
       ></span>

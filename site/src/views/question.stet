@@ -1,14 +1,13 @@
 // The two ways of asking for a word: under its cover, or by a cue.
 import icons { Icon }
 import ../drill
-import ../rules/entry { Entry, max_letters, tidy }
-import ../rules/example { Cue, Example }
-import ../rules/sentence { covered_sentence }
+import ../rules/entry { max_letters, tidy }
+import ../rules/example { Cue }
 
-pub view CoveredWord(entry: Entry, heading: Str) {
+pub view CoveredWord(sentence: Str, heading: Str) {
   <h1>{heading}</h1>
   <div class="stage"><Cover/></div>
-  if not entry.sentence.is_empty() { <p class="sentence">{covered_sentence(entry)}</p> }
+  if not sentence.is_empty() { <p class="sentence">{sentence}</p> }
   <Answer>
     <button type="button" class="ghost" on.click={drill.look_again()}>
       <Icon name={icons.eye}/>"Look again"
@@ -27,9 +26,9 @@ view Cover() {
   </div>
 }
 
-pub view NewWord(example: Example) {
+pub view NewWord(cue: Cue) {
   <h1>"A new word! Can you work it out?"</h1>
-  match example.cue {
+  match cue {
     :sum(root, ending) => {
       <div class="stage">
         <p class="word cue sum"><b>{root}</b> " + " <b class="ending">{ending}</b></p>
@@ -45,7 +44,7 @@ pub view NewWord(example: Example) {
       <p class="sentence">"Some letters are hidden. Write the whole word."</p>
     }
   }
-  <Answer cue={example.cue}></Answer>
+  <Answer cue={cue}></Answer>
 }
 
 view Answer(cue: Cue? = none, children: view()) {

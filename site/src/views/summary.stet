@@ -3,7 +3,7 @@ import ../drill
 import ../rules/round { Round, Score }
 import ./progress { PatternList }
 
-pub view Summary(round: Round) {
+pub view Summary(round: Round, stars_won: Int) {
   live new_words = round.score(card => card is :new_word(_, _))
 
   <section class="paper summary">
@@ -25,7 +25,7 @@ pub view Summary(round: Round) {
       if @new_words.asked > 0 {
         <div><dt>"New words worked out"</dt><dd>{shown(@new_words)}</dd></div>
       }
-      <div><dt>"Stars won"</dt><dd>"{drill.stars_won}"</dd></div>
+      <div><dt>"Stars won"</dt><dd>"{stars_won}"</dd></div>
     </dl>
     if @new_words.asked > 0 { <PatternList patterns={round.patterns_tested()}/> }
     <button class="primary big" autofocus on.click={drill.stop()}>"Back to my words"</button>
