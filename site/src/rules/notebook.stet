@@ -29,6 +29,8 @@ pub fn Notebook.new() -> Notebook {
 
 pub fn Notebook.standing(self, word: Str) -> Standing { @standings.get(word) else :untried }
 
+pub spec fn Notebook.has_answered(self, word: Str) -> Bool { @standings.has(word) }
+
 spec fn is_from_memory(attempt: Attempt, word: Str) -> Bool {
   attempt.word == word and attempt.task == :recall and attempt.is_right()
 }

@@ -28,16 +28,28 @@ pub fn Card.task(self) -> Task {
 }
 
 // `results` has her first answer to each card so far.
-pub type Round { pub readonly cards: List<Card>, pub readonly results: List<Attempt> = [] }
+pub type Round {
+  pub readonly cards: List<Card>,
+  pub readonly results: List<Attempt> = [],
+  pub readonly list: ProofOnly<List<Entry>>,  // This is the parent's list, as the round began.
+}
+  claim @results.size <= @cards.size
+  claim every card in @cards {
+    if card is :list_word(entry) | :second_try(entry) { @list.has(entry) }
+  }
 
 // It takes the words that are due, or if none is, all of them. Those that have waited longest come
 // first.
 pub fn Round.new(entries: [Entry], notebook: Notebook, now: When) -> Round {
+  claim result.list == entries and result.results.is_empty()
+  claim result.cards.is_empty() == entries.is_empty()
+  claim every card in result.cards { card is :list_word(_) }
+
   due = entries.filter(entry => notebook.standing(entry.word).is_due(now.day))
   var chosen: List<Entry> = if due.is_empty() { entries } else { due }
   chosen.sort_by(entry => notebook.attempts.find_last_where(it => it.word == entry.word) else -1)
   chosen.truncate(max_list_words)
-  Round { cards: chosen.map(entry => Card.list_word(entry)) }
+  Round { cards: chosen.map(entry => Card.list_word(entry)), list: proof_only(entries) }
 }
 
 pub data Score { right: Int = 0, asked: Int = 0 }
@@ -59,6 +71,9 @@ pub fn Round.patterns_tested(self) -> List<Pattern> {
 
 // Takes her answer to the next unanswered card, and adds the cards that it calls for.
 pub fn Round.follow_up(edit self, attempt: Attempt, notebook: Notebook) {
+  claim @results == old @results + [attempt] and @list == old @list
+  claim @cards[..@results.size] == (old @cards)[..@results.size]
+
   card = @cards[@results.size]
   @results.push(attempt)
   like = if card is :new_word(_, list_word) { list_word } else { attempt.word }
@@ -106,6 +121,10 @@ fn Round.check_success(edit self, pattern: Pattern, like: Str, notebook: Noteboo
 fn Round.new_word_count(self) -> Int { @cards.count(card => card is :new_word(_, _)) }
 
 fn Round.add_new_word(edit self, pattern: Pattern, like: Str, notebook: Notebook, at: Int? = none) {
+  proved require (at else @cards.size) >= @results.size
+  claim @results == old @results and @list == old @list
+  claim @cards[..@results.size] == (old @cards)[..@results.size]
+
   already = @cards.count(card => card.task() == :new_word(pattern))
   if already >= max_new_words_per_pattern { return }
 

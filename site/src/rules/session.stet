@@ -1,10 +1,10 @@
 // A round as it's played: what each card shows, and what an answer to it counts as.
 import ./attempt { Attempt, Task, When }
-import ./entry { Entry }
+import ./entry { Entry, tidy }
 import ./example { Cue }
 import ./notebook { Notebook }
 import ./round { Card, Round }
-import ./sentence { covered_sentence }
+import ./sentence { covered_sentence, hides }
 import ./standing { Standing }
 
 // What the page draws of a card. A covered one doesn't hold its word, so that can't be drawn.
@@ -28,8 +28,23 @@ pub type Session {
   pub readonly stars_won: Int = 0,
   phase: Phase = :looking,
 }
+  claim @phase is :looking | :spelling or not @round.results.is_empty()
+  claim if @phase == :looking {
+    @round.cards.get(@round.results.size) is not some(:new_word(_, _))
+  }
+  claim every method { @round.list == old @round.list }
+  // Once she has answered a card, it's never asked afresh, so a retype can't pass for a first try.
+  claim every method except [next] {
+    @position() == old @position()
+      and @card() == old @card()
+      and (@is_answered() or not old @is_answered())
+  }
+
+spec fn Session.is_answered(self) -> Bool { @phase is not :looking | :spelling }
 
 pub fn Session.new(entries: [Entry], notebook: Notebook, now: When) -> Session {
+  claim result.round.list == entries
+
   Session { round: Round(entries, notebook, now) }
 }
 
@@ -42,6 +57,18 @@ pub fn Session.position(self) -> Int {
 pub fn Session.card(self) -> Card? { @round.cards.get(@position()) }
 
 pub fn Session.face(self) -> Face? {
+  claim (result is none) == (@card() is none)
+  claim if result is some(face) and @card() is some(card) {
+    match face {
+      :word(entry) => @round.list.has(entry) and entry == card.entry() and not @is_answered()
+      :covered(sentence) =>
+        @round.list.has(card.entry()) and hides(sentence, card.entry()) and not @is_answered()
+      :cue(cue) => card is :new_word(example, _) and cue == example.cue and not @is_answered()
+      :covered_correction(sentence) => hides(sentence, card.entry()) and @is_answered()
+      :correction(_) | :praise(_, _) => @is_answered()
+    }
+  }
+
   card = try @card()
   match @phase {
     :looking => :word(card.entry())
@@ -54,6 +81,9 @@ pub fn Session.face(self) -> Face? {
 }
 
 pub fn Session.cover(edit self) {
+  claim if old @face() is some(:word(_)) { @face() is some(:covered(_)) }
+  claim if old @face() is some(:correction(_)) { @face() is some(:covered_correction(_)) }
+
   match @phase {
     :looking => @phase = :spelling
     :wrong(attempt) => @phase = :retyping(attempt)
@@ -70,6 +100,18 @@ pub fn Session.look_again(edit self) {
 }
 
 pub fn Session.next(edit self, notebook: Notebook) {
+  // She stays at a card until it's right.
+  claim if old @phase is :right(_, _) {
+    @position() == old @position() + 1
+  } else {
+    identical(self, old self)
+  }
+
+  // She never turns to a new word that she has answered, in any tab.
+  claim if @position() != old @position() and @card() is some(:new_word(example, _)) {
+    not notebook.answered_words().has(example.word)
+  }
+
   if @phase is not :right(_, _) { return }
   @round.skip_answered(notebook)
   @phase = first_phase(@round)
@@ -81,6 +123,45 @@ fn first_phase(round: Round) -> Phase {
 }
 
 pub fn Session.check(edit self, edit notebook: Notebook, typed: Str, when: When) {
+  spec face = old @face()
+  spec is_asking = face is some(:covered(_) | :covered_correction(_) | :cue(_))
+
+  // Nothing is taken for an answer while the word is showing.
+  claim if not is_asking {
+    identical(notebook, old notebook) and identical(self, old self)
+  }
+
+  // Otherwise it's marked against this card, and recorded as what she was looking at.
+  claim if is_asking {
+    @card() is some(card)
+      and notebook.attempts.last() is some(attempt)
+      and notebook.attempts == old notebook.attempts + [attempt]
+      and attempt.word == card.entry().word
+      and attempt.when == when
+      and attempt.is_right() == card.entry().spellings().has(tidy(typed))
+      and (attempt.task == :recall) == (face is some(:covered(_)))
+      and (if attempt.task is :new_word(pattern) {
+        face is some(:cue(_)) and card is :new_word(example, _) and pattern == example.pattern
+      })
+      and if attempt.is_right() {
+        @face() is some(:praise(_, _))
+      } else {
+        @face() == :correction(attempt)
+      }
+  }
+
+  claim if face is some(:cue(_)) and @card() is some(card) {
+    (notebook.attempts.last()?.task == :retype) == (old notebook).has_answered(card.entry().word)
+  }
+
+  // Only a word on the list, covered and spelled right at the first try, wins a star.
+  claim every word: Text {
+    if notebook.standing(word).stars() > (old notebook).standing(word).stars() {
+      face is some(:covered(_))
+        and any entry in @round.list { entry.word == word and entry.accepts(tidy(typed)) }
+    }
+  }
+
   card = @card() else return
   task: Task = match @phase {
     :spelling => card.task()

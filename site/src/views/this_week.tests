@@ -158,3 +158,19 @@ test "what the first release saved opens, with its list, answers and stars" {
   save_next_list(tab, "fraction, clapping")
   expect stars(tab) == [1, 0]
 }
+
+// A test begins just after 09:00 UTC, which is 18:00 in Tokyo.
+test "the two days are her own, and not Greenwich's" {
+  tab = open_blank_tab()
+  tab.set_time_zone("Asia/Tokyo")
+  tab.visit("/")
+  tab.click("Type in a list")
+  tab.type(words_field, "zebra")
+  tab.click("Save the list")
+  (until_first, until_second, expected) = each((5h, 2h, 2), (14h, 2h, 1))
+  wait(until_first)
+  expect practice(tab, "zebra") == first_star
+  wait(until_second)
+  _ = practice(tab, "zebra")
+  expect stars(tab) == [expected]
+}
