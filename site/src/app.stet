@@ -4,6 +4,7 @@ import widgets/tabs
 import widgets/toasts
 import ./drill
 import ./rules/notebook { Week }
+import ./rules/wording { Phrase }
 import ./saved
 import ./views/editor { Editor }
 import ./views/lists { Lists }
@@ -53,10 +54,17 @@ task reset_section {
 }
 
 view Page() {
+  live name = drill.wording(:page_name)
+
+  <title>{@name}</title>
   <div class="desk" class.in-round={drill.session is not none}>
     <header>
       <p class="name">
-        <span>"Look, "</span> <span class="covered">"Cover, "</span> <span>"Spell"</span>
+        if @name == Phrase.page_name.usual {
+          <span>"Look, "</span> <span class="covered">"Cover, "</span> <span>"Spell"</span>
+        } else {
+          {@name}
+        }
       </p>
       if @has_tabs {
         <tabs.Tabs

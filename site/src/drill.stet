@@ -1,9 +1,12 @@
 // The round that's being played. Each answer is saved at once, so she can stop at any point.
 import ./rules/entry { Entry }
 import ./rules/session { Session }
+import ./rules/wording { Phrase }
 import ./saved
 
 pub var session: Session? = none
+
+pub fn wording(phrase: Phrase) -> Text { @session?.wording(phrase) else phrase.usual }
 
 pub fn start(entries: [Entry]) { @session = Session(entries, saved.notebook, saved.now()) }
 

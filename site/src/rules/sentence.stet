@@ -42,10 +42,12 @@ spec fn Secret.is_in(self, text: [Char]) -> Bool {
   }
 }
 
-pub fn covered_sentence(entry: Entry) -> Text {
+pub fn covered_sentence(entry: Entry) -> Text { covered_text(entry.sentence, entry) }
+
+pub fn covered_text(text: Str, entry: Entry) -> Text {
   claim hides(result, entry)
 
-  Text.from_chars(blanked(entry.sentence.char_list(), secrets_of(entry)))
+  Text.from_chars(blanked(text.char_list(), secrets_of(entry)))
 }
 
 // Each word of a spelling such as "ice cream" gets its own blank, wherever it is.

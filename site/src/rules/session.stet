@@ -6,6 +6,7 @@ import ./notebook { Notebook }
 import ./round { Card, Round }
 import ./sentence { covered_sentence, hides }
 import ./standing { Standing }
+import ./wording { Phrase }
 
 // What the page draws of a card. A covered one doesn't hold its word, so that can't be drawn.
 pub type Face =
@@ -15,6 +16,8 @@ pub type Face =
   | correction(Attempt)
   | covered_correction(sentence: Text)
   | praise(attempt: Attempt, earlier: Standing)
+
+spec fn Face.is_asking(self) -> Bool { self is :covered(_) | :covered_correction(_) | :cue(_) }
 
 type Phase =
   | looking
@@ -80,6 +83,14 @@ pub fn Session.face(self) -> Face? {
   }
 }
 
+pub fn Session.wording(self, phrase: Phrase) -> Text {
+  claim if @face()?.is_asking() == true and @card() is some(card) { hides(result, card.entry()) }
+
+  if @phase is not :spelling | :retyping(_) { return phrase.usual }
+  card = @card() else return phrase.usual
+  phrase.hiding(card.entry())
+}
+
 pub fn Session.cover(edit self) {
   claim if old @face() is some(:word(_)) { @face() is some(:covered(_)) }
   claim if old @face() is some(:correction(_)) { @face() is some(:covered_correction(_)) }
@@ -124,7 +135,7 @@ fn first_phase(round: Round) -> Phase {
 
 pub fn Session.check(edit self, edit notebook: Notebook, typed: Str, when: When) {
   spec face = old @face()
-  spec is_asking = face is some(:covered(_) | :covered_correction(_) | :cue(_))
+  spec is_asking = face?.is_asking() == true
 
   // Nothing is taken for an answer while the word is showing.
   claim if not is_asking {

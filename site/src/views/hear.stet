@@ -1,10 +1,13 @@
 import icons { Icon }
 import widgets/toasts
+import ../drill
 import ../rules/round { Card }
 import ../voice { Voice }
 
 pub view HearButton(card: Card) {
-  <button class="ghost" on.click={read_aloud(card)}><Icon name={icons.volume_2}/>"Hear it"</button>
+  <button class="ghost" on.click={read_aloud(card)}>
+    <Icon name={icons.volume_2}/>{drill.wording(:hear)}
+  </button>
 }
 
 action read_aloud(card: Card) {
@@ -15,9 +18,7 @@ action read_aloud(card: Card) {
 
   // Some browsers load their voices only after they're first asked for one.
   await sleep(700ms)
-  if not Voice.say(dictation(card)) {
-    toasts.show("This device has no English voice to say it with.")
-  }
+  if not Voice.say(dictation(card)) { toasts.show(drill.wording(:no_voice)) }
 }
 
 // As in a spelling test, that's the word, a sentence, and the word again.

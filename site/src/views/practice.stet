@@ -16,13 +16,13 @@ pub view Practice(session: Session, card: Card, face: Face) {
       <Trail round={session.round} position={session.position()}/>
       <HearButton card={card}/>
       <button class="ghost" on.click={drill.stop()}>
-        <Icon name={icons.x}/>"Stop for now"
+        <Icon name={icons.x}/>{drill.wording(:stop)}
       </button>
     </div>
     <section class="paper" key={session.position()}>
       match face {
         :word(entry) => <Look entry={entry} is_second_try={card is :second_try(_)}/>
-        :covered(sentence) => <CoveredWord sentence={sentence} heading="Spell it from memory"/>
+        :covered(sentence) => <CoveredWord sentence={sentence} heading={:first_try}/>
         :cue(cue) => <NewWord cue={cue}/>
         :correction(attempt) => {
           <h1>"Let's line them up"</h1>
@@ -37,10 +37,7 @@ pub view Practice(session: Session, card: Card, face: Face) {
             "Cover it and try again"
           </button>
         }
-        :covered_correction(sentence) => <CoveredWord
-          sentence={sentence}
-          heading="Now put it right"
-        />
+        :covered_correction(sentence) => <CoveredWord sentence={sentence} heading={:retype}/>
         :praise(attempt, earlier) => {
           <Praise attempt={attempt} earlier={earlier} card={card}/>
           <button

@@ -1,5 +1,6 @@
 import test_tabs { BrowserTab, css, open_tab, wait }
-import ../page_helpers { answer, spell, spell_all, start_round }
+import unicode
+import ../page_helpers { answer, spell, spell_all, start_round, words_field }
 
 with test_tabs
 
@@ -171,4 +172,42 @@ test "a covered word stays out of its sentence, at the first try and at a retype
   answer(tab, "et")
   tab.click("Cover it and try again")
   expect tab.texts(css(".sentence")) == ["_____'s cold, so shut _____."]
+}
+
+// Covers the word, and reads all that's on the screen once she has been nudged. Then she misses it.
+fn words_around_the_cover(tab: BrowserTab) -> List<Text> {
+  tab.click(css("button#next-step"))
+  tab.press_in("Your spelling", "enter")
+  text = "{tab.title()} {tab.texts(css("h1, h2, h3, p, label, button")).join(" ")}".lower_ascii()
+  tab.type("Your spelling", "x")
+  tab.press("enter")
+  unicode
+    .split_where(text, c => not unicode.is_letter(c))
+    .filter(word => not word.is_empty())
+    .map(word => Text(word))
+}
+
+test "no title, heading or button spells a covered word for her" {
+  set_time_limit(120s)
+  tab = start_round("zebra")
+  page_words = Set.of(words_around_the_cover(tab) + words_around_the_cover(tab))
+  expect ["it", "again", "right", "first", "cover"].all(word => page_words.has(word))
+  for word in page_words {
+    tab.click("Stop for now")
+    tab.click("Change this list")
+    tab.type(words_field, word)
+    tab.click("Save the list")
+    tab.click("Start spelling")
+    expect (word, words_around_the_cover(tab).has(word)) == (word, false)
+    expect (word, words_around_the_cover(tab).has(word)) == (word, false)  // This is the retype.
+  }
+}
+
+test "nor does one spell a new word that she's putting right" {
+  tab = start_round("light, bright, tight")
+  spell_all(tab, "light bright tight")
+  expect tab.texts(css(".cue")) == ["Turn left, and then turn r?t."]
+  answer(tab, "rite")
+  tab.click("Cover it and try again")
+  expect tab.texts(css("h1")) == ["Try once more"] and not tab.screen().contains("right")
 }

@@ -3,14 +3,15 @@ import icons { Icon }
 import ../drill
 import ../rules/entry { max_letters, tidy }
 import ../rules/example { Cue }
+import ../rules/wording { Phrase }
 
-pub view CoveredWord(sentence: Str, heading: Str) {
-  <h1>{heading}</h1>
+pub view CoveredWord(sentence: Str, heading: Phrase) {
+  <h1>{drill.wording(heading)}</h1>
   <div class="stage"><Cover/></div>
   if not sentence.is_empty() { <p class="sentence">{sentence}</p> }
   <Answer>
     <button type="button" class="ghost" on.click={drill.look_again()}>
-      <Icon name={icons.eye}/>"Look again"
+      <Icon name={icons.eye}/>{drill.wording(:look_again)}
     </button>
   </Answer>
 }
@@ -27,13 +28,13 @@ view Cover() {
 }
 
 pub view NewWord(cue: Cue) {
-  <h1>"A new word! Can you work it out?"</h1>
+  <h1>{drill.wording(:new_word)}</h1>
   match cue {
     :sum(root, ending) => {
       <div class="stage">
         <p class="word cue sum"><b>{root}</b> " + " <b class="ending">{ending}</b></p>
       </div>
-      <p class="sentence">"Join them to make one word."</p>
+      <p class="sentence">{drill.wording(:how_to_join)}</p>
     }
     :gap(gap) => {
       <div class="stage">
@@ -41,7 +42,7 @@ pub view NewWord(cue: Cue) {
           {gap.opening} <b>{gap.head} <span class="gap">"?"</span> {gap.tail}</b> {gap.closing}
         </p>
       </div>
-      <p class="sentence">"Some letters are hidden. Write the whole word."</p>
+      <p class="sentence">{drill.wording(:how_to_fill)}</p>
     }
   }
   <Answer cue={cue}></Answer>
@@ -54,9 +55,9 @@ view Answer(cue: Cue? = none, children: view()) {
   fn submit() {
     answer = tidy(@typed)
     if answer.is_empty() {
-      @nudge = "Type the word first."
+      @nudge = drill.wording(:nothing_typed)
     } else if cue?.is_only_filling(answer) == true {
-      @nudge = "Write the whole word, not just the hidden letters."
+      @nudge = drill.wording(:only_filled)
     } else {
       return drill.check(answer)
     }
@@ -81,7 +82,7 @@ view Answer(cue: Cue? = none, children: view()) {
     />
     <p class="warning" role="status">{@nudge}</p>
     <div class="row">
-      <button class="primary big"><Icon name={icons.check}/>"Check"</button>
+      <button class="primary big"><Icon name={icons.check}/>{drill.wording(:check)}</button>
       children()
     </div>
   </form>

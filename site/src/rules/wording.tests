@@ -1,0 +1,21 @@
+import unicode
+
+test "a phrase is reworded only if it would give the word away" {
+  expect Phrase.look_again.hiding(Entry { word: "zebra" }) == "Look again"
+  expect Phrase.look_again.hiding(Entry { word: each("again", "look", "gain") }) == "Peek"
+  expect Phrase.look_again.hiding(Entry { word: "look", variants: ["peek"] }) == "_____"
+}
+
+test "no one word rules out both wordings, which would leave a blank on a button" {
+  for phrase in Phrase.all {
+    for word in unicode.split_where(phrase.other, c => not unicode.is_letter(c)) {
+      for from in 0..word.size {
+        for to in from + 1..=word.size {
+          part = word[from..to]
+          expect (phrase, part, phrase.hiding(Entry { word: part }).has('_'))
+            == (phrase, part, false)
+        }
+      }
+    }
+  }
+}
