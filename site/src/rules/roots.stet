@@ -8,16 +8,17 @@ pub const verbs = word_set("""
   close combine compare compete complete confuse continue create decide describe determine dine
   divide dye escape excite excuse exercise explode explore fire glue guide ignore imagine include
   invite measure paste prepare promise provide refuse rescue scare score share snore stare store
-  suppose surprise taste type use waste
+  suppose surprise taste type use waste abuse accuse
   add answer ask bang boil brush build burn buzz call camp catch chew clean climb cook count crash
   draw dream dress drink eat end fall feel fill find finish fish float follow grow help hunt jump
   kick kiss land laugh learn lift look meet melt miss need paint park pick plant point pull push
   rain read rest roll sail shout show sing sleep snow speak spell stand start talk teach tell thank
   think turn wait walk want wash watch wish work yell bring hang ring smell swing
+  bias boycott butt ebb egg
   annoy buy carry copy cry delay destroy dry enjoy fly fry hurry marry obey pay play pray reply say
   spray spy stay study try worry
   box enter fix garden happen limit listen mix offer open order relax remember suffer visit wax
-  whisper wonder cover deliver develop discover gallop
+  whisper wonder cover deliver develop discover gallop bus chagrin combat debut
   control occur patrol prefer refer star stir
   """)
 
@@ -53,7 +54,9 @@ pub const other_sums = word_set("""
 pub const lookalikes = word_set("""
   pudding inning during darling duckling dumpling sibling seedling sapling naked rugged ragged
   jagged wedding brownies calories cookies movies series species zombies goalies smoothies unties
-  untied taxied skied dying viking priest
+  untied taxied skied dying viking priest cunning lemming fledgling foundling wyoming putted
+  rabies pixies genies prairies collies aunties birdies budgies hoodies selfies rookies magpies
+  neckties belies belied underlies veggies beanies sweeties eeriest eeriness
   """)
 
 fn word_set(text: Str) -> Set<Text> { Set.of(text.words().list().map(word => Text(word))) }

@@ -142,8 +142,9 @@ test "filling in only the gap isn't marked" {
 }
 
 test "an exception is called one, and gets no examples or related words" {
-  tab = start_round("weird")
-  spell(tab, "wierd")
+  (word, typed) = each(("weird", "wierd"), ("zealous", "zelous"), ("cleanliness", "clenliness"))
+  tab = start_round(word)
+  spell(tab, typed)
   expect tab.texts(css(".lesson h3")) == ["A rule breaker"] and tab.count(css(".examples")) == 0
   expect tab.attribute(css(".trail"), "aria-label") == "Word 1 of 1"
 }

@@ -1,0 +1,73 @@
+// The recognizer goes by spelling, so these words were sorted by ear, and by their real roots.
+import ./sites { breaks, follows }
+
+// Each of these has its pattern's letters, but not its sound or its sum.
+table impostors(pattern: Pattern) -> Str {
+  :doubling => "egged ebbed ebbing butted putted boycotted silhouetted pirouetted cunning lemming"
+  :drop_e   => "biased bused busing debuted combating chagrined Wyoming fledgling foundling"
+  :y_to_i   => """
+    rabies pixies genies prairies collies aunties birdies budgies hoodies selfies rookies magpies
+    neckties belies belied underlies veggies beanies sweeties eeriest eeriness
+    """
+  :ai_ay    => "quay Uruguay Paraguay chaplain chieftain dais Thailand Judaism renaissance haiku balalaika"
+  :ee_ea    => """
+    lineage linear realize realistic meander preamble reassure readjust reaffirm deactivate caveat
+    permeate delineate pancreas hereafter whereas whereabouts acreage Seattle Korean Sean Caribbean
+    genealogy miscreant nauseated matinee fiancee entree puree toupee melee Beethoven reenter
+    reelect reenact preexisting preempt
+    """
+  :oa_ow    => "coalition coagulate boas Croatia proactive retroactive disallow disallowed"
+  :oi_oy    => "stoic egoist oboist connoisseur chamois Illinois bourgeois Mesozoic"
+  :ou_ow    => "uncouth ragout boudoir Plymouth subroutine"
+  :igh      => "bighead bighorn pigheaded"
+  :silent   => "Thumbelina"
+  :le       => "bleed Charles Sophocles"
+  :tion     => "equation"
+  else      => ""
+}
+
+// These do follow it, and many are only a letter or two from a word that doesn't.
+table true_examples(pattern: Pattern) -> Str {
+  :doubling => "putting begged webbed rebutted stunning"
+  :drop_e   => "based abused debating combining kindling"
+  :keep_e   => "lovely statement"
+  :y_to_i   => "fairies puppies bellies policies cleanliness readied"
+  :just_add => "egged ebbing boycotted cleaner"
+  :ai_ay    => "daisy daisies maintain plain explain playful always essay"
+  :ee_ea    => """
+    zeal clean cleans cleaner cleanest heave heaving lead leader leave read reading reader real
+    really reason reach breathe wreath sheath beneath creature mean please treat season
+    coffee committee tree reel reef preen green degree
+    """
+  :ie_ei    => "believe chief ceiling receipt pieces"
+  :oa_ow    => "coal boast boat coax croak swallow shallow"
+  :oi_oy    => "moist hoist noise poison cowboy"
+  :ou_ow    => "mouth south scout without allow disallow county sprouting"
+  :igh      => "high lightning thigh"
+  :ck       => "chicken pocket"
+  :tch      => "kitchen hatch"
+  :dge      => "badger gadget"
+  :silent   => "thumb thumbed thumbnail climber"
+  :le       => "able tables circles uncles idle"
+  :tion     => "nation vacation mention"
+}
+
+test "a word that only looks like a pattern isn't taken to follow it" {
+  pattern = each(Pattern.all)
+  expect impostors(pattern).words().list().filter(word => follows(word, pattern)) == []
+}
+
+test "ruling those out leaves the words that do follow it" {
+  pattern = each(Pattern.all)
+  expect true_examples(pattern).words().list().filter(word => not follows(word, pattern)) == []
+}
+
+test "every form of a word with a short ea is called an exception" {
+  words = """
+    jealous jealousy zealous zealously overzealous zealot cleanliness cleanse cleanser cleansing
+    treasure treasury treasuring measurable measurement pleasurable pleasantly heaviness heavenly
+    readiness readied readier steadily leaden leaven unleavened breaths breathy breathtaking
+    breathlessly breadth healthier wealthiest stealthy threaten deafening sweater weapons
+    """
+  expect words.words().list().filter(word => not breaks(word, :ee_ea)) == []
+}
