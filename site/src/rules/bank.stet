@@ -3,6 +3,7 @@
 import unicode
 import ./example { Cue, Example, Gap }
 import ./pattern { Pattern }
+import ./sites { breaks }
 
 data Candidate { word: Text, pattern: Pattern, cue: Cue }
 
@@ -13,6 +14,8 @@ const candidates = read_bank(bank_text)
 const shown_count = 2
 
 pub fn shown_examples(pattern: Pattern) -> List<Example> {
+  claim every example in result { not breaks(example.word, pattern) }
+
   checked(candidates_for(pattern)[..shown_count], pattern)
 }
 

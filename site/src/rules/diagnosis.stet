@@ -1,11 +1,15 @@
 // Works out which patterns a misspelling is about.
 import ./lineup { Column, distance, line_up }
-import ./sites { Site, plain_letters, sites_of }
+import ./sites { Site, breaks, plain_letters, sites_of }
 import ./slips { slips_in }
 import ./sums { Join, Sum, joined }
 
 // The sites of the word that she got wrong. Capitals are no part of any pattern.
 pub fn troubles(written: Str, word: Str) -> List<Site> {
+  // A correction calls a word a rule breaker just when it is one, and otherwise teaches the
+  // pattern.
+  claim every site in result { site.is_exception == breaks(word, site.pattern) }
+
   (hers, right) = (plain_letters(written), plain_letters(word))
   letters = right.char_list()
   columns = line_up(hers.char_list(), letters)

@@ -11,13 +11,33 @@ pub type Place = letters(Span) | join(Sum)
 pub data Site { pattern: Pattern, place: Place, is_exception: Bool }
 
 pub fn sites_of(word: Str) -> List<Site> {
+  // A word that breaks a pattern is never also tagged or explained as following it.
+  claim every site in result {
+    every other in result {
+      site.pattern != other.pattern or site.is_exception == other.is_exception
+    }
+  }
+
   letters = plain_letters(word)
   var sites = List<Site>()
   if sum_of(letters) is some(sum) {
     sites.push(Site { pattern: sum.pattern(), is_exception: sum.is_exception(), place: :join(sum) })
   }
 
-  for family in families { sites.append(family_sites(family, letters)) }
+  for index, family in families {
+    invariant every site in sites {
+      every later in index..families.size { families[later].pattern != site.pattern }
+    }
+
+    invariant every site in sites {
+      every other in sites {
+        site.pattern != other.pattern or site.is_exception == other.is_exception
+      }
+    }
+
+    sites.append(family_sites(family, letters))
+  }
+
   sites
 }
 
@@ -32,6 +52,10 @@ pub fn breaks(word: Str, pattern: Pattern) -> Bool {
 }
 
 pub fn patterns_followed(words: [Text]) -> List<Pattern> {
+  claim every pattern in result {
+    any word in words { follows(word, pattern) }
+  }
+
   sites = words.flat_map(word => sites_of(word))
   Pattern.all.filter(
     pattern => sites.any(site => site.pattern == pattern and not site.is_exception)
@@ -49,6 +73,10 @@ pub fn plain_letters(word: Str) -> Text {
 }
 
 fn family_sites(family: Family, letters: Str) -> List<Site> {
+  claim every site in result {
+    site.pattern == family.pattern and site.is_exception == result[0].is_exception
+  }
+
   exceptions = spans_in(letters, family.exceptions, family.lookalikes)
   is_exception = not exceptions.is_empty()
   spans = if is_exception {
