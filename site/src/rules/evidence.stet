@@ -1,6 +1,6 @@
 // Weighs her answers, to say whether she has learned a pattern or only its words.
 import ./attempt { Attempt }
-import ./notebook { Notebook }
+import ./notebook { Notebook, Week, is_listed }
 import ./pattern { Pattern }
 import ./sites { follows }
 
@@ -22,18 +22,43 @@ spec fn new_words_right(attempts: [Attempt], pattern: Pattern) -> Int {
   attempts.count(attempt => attempt.task == :new_word(pattern) and attempt.is_right())
 }
 
+// She missed the pattern in a new word, or from memory in a word that's still on a list.
+spec fn ends_streak(attempt: Attempt, pattern: Pattern, weeks: [Week]) -> Bool {
+  not attempt.is_right() and attempt.missed_patterns.has(pattern) and match attempt.task {
+    :new_word(_) => true
+    :recall => is_listed(attempt.word, weeks)
+    :retype => false
+  }
+}
+
+spec fn since_last_miss(attempts: [Attempt], pattern: Pattern, weeks: [Week]) -> [Attempt] {
+  attempts[(attempts.find_last_where(it => ends_streak(it, pattern, weeks)) else -1) + 1..]
+}
+
 pub fn evidence_for(notebook: Notebook, pattern: Pattern) -> Evidence {
   // However well she spells her list, only new words can show that she knows a pattern.
   claim if result.verdict == :known { new_words_right(notebook.attempts, pattern) >= 3 }
+
+  // They have to be in a row, and three in a row are enough.
+  spec in_a_row =
+    new_words_right(since_last_miss(notebook.attempts, pattern, notebook.weeks), pattern)
+  claim result.streak == in_a_row
+  claim (result.verdict == :known) == (in_a_row >= 3)
 
   // A word that's no longer on any list may have been the parent's own typing mistake.
   listed = notebook.listed_words()
   var evidence = Evidence { pattern }
   for index, attempt in notebook.attempts {
     invariant evidence.streak <= new_words_right(notebook.attempts[..index], pattern)
+    invariant evidence.streak == new_words_right(
+      since_last_miss(notebook.attempts[..index], pattern, notebook.weeks),
+      pattern,
+    )
 
-    is_missed = attempt.missed_patterns.has(pattern)
-    if attempt.task == :new_word(pattern) {
+    is_missed = not attempt.is_right() and attempt.missed_patterns.has(pattern)
+
+    // "Knock" is there to test its k, but "knok" still misses ck.
+    if attempt.task == :new_word(pattern) or (attempt.task is :new_word(_) and is_missed) {
       evidence.new_words.push(attempt)
       if attempt.is_right() { evidence.streak += 1 } else if is_missed { evidence.streak = 0 }
     } else if attempt.task == :recall and is_missed and listed.has(attempt.word) {

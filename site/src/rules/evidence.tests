@@ -43,3 +43,14 @@ test "exceptions, retypes and words that left the list aren't held against a pat
   spell(edit notebook, "writting", "writing")
   expect evidence_for(notebook, :doubling) == Evidence { pattern: :doubling }
 }
+
+test "missing a pattern starts its count again, even in a word that was testing another" {
+  var notebook = notebook_with("back, knee")
+  for word in ["clock", "stick"] { spell(edit notebook, word, word, :new_word(:ck)) }
+  spell(edit notebook, "knock", "knok", :new_word(:silent))
+  expect evidence_for(notebook, :ck).verdict == :tricky
+  spell(edit notebook, "neck", "neck", :new_word(:ck))
+  evidence = evidence_for(notebook, :ck)
+  expect evidence.streak == 1 and evidence.verdict == :growing
+  expect evidence.new_words.map(attempt => attempt.written) == ["clock", "stick", "knok", "neck"]
+}

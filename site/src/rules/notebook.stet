@@ -23,6 +23,7 @@ pub Notebook is Json
 
 pub fn Notebook.new() -> Notebook {
   claim every word: Text { result.are_stars_earned(word) }
+  claim result.are_new_words_new()
 
   Notebook {}
 }
@@ -51,6 +52,16 @@ spec fn Notebook.are_stars_earned(self, word: Str) -> Bool {
   }
 }
 
+// An answer is on record as a new word only if it's the first to that word, so the three that make a
+// pattern known are three different words.
+spec fn Notebook.are_new_words_new(self) -> Bool {
+  every index, attempt in @attempts {
+    @has_answered(attempt.word) and if attempt.task is :new_word(_) {
+      every earlier in 0..index { @attempts[earlier].word != attempt.word }
+    }
+  }
+}
+
 // This is the only way to record an answer, or to change a word's standing.
 pub fn Notebook.answer(edit self, entry: Entry, typed: Str, task: Task, when: When) -> Attempt {
   spec earlier = old @standing(entry.word)
@@ -61,6 +72,7 @@ pub fn Notebook.answer(edit self, entry: Entry, typed: Str, task: Task, when: Wh
     if (old self).are_stars_earned(word) { @are_stars_earned(word) }
   }
 
+  claim if (old self).are_new_words_new() { @are_new_words_new() }
   claim @standing(entry.word) == earlier.after(Attempt { ..result, task })
   claim if task == :retype or earlier == :corrected { @standing(entry.word).stars() == 0 }
   claim if earlier is :retyped(at) and when.at - at < 15m { @standing(entry.word).stars() == 0 }
@@ -94,7 +106,13 @@ pub fn Notebook.learned_in(self, week: Week) -> Int {
   week.entries.count(entry => @standing(entry.word) == :learned)
 }
 
+pub spec fn is_listed(word: Str, weeks: [Week]) -> Bool {
+  any week in weeks { any entry in week.entries { entry.word == word } }
+}
+
 pub fn Notebook.listed_words(self) -> Set<Text> {
+  claim every word: Text { result.has(word) == is_listed(word, @weeks) }
+
   Set.of(@weeks.flat_map(week => week.entries.map(entry => entry.word)))
 }
 
