@@ -134,6 +134,10 @@ pub fn Notebook.familiar_words(self) -> List<Text> {
       and result.has((attempt.correction else attempt.written).lower_ascii())
   }
 
+  claim every week in @weeks {
+    every entry in week.entries { every spelling in entry.spellings() { result.has(spelling.lower_ascii()) } }
+  }
+
   listed = @weeks.flat_map(week => week.entries.flat_map(entry => entry.spellings()))
   @answered_words().keys() + listed.map(word => word.lower_ascii())
 }

@@ -11,11 +11,24 @@ pub fn related_word(pattern: Pattern, like: Str, familiar: [Text]) -> Example? {
     example.pattern == pattern and not familiar.has(example.word)
   }
 
+  // It finds a word whenever the bank has a fresh one, and takes no other.
+  claim if result is some(example) {
+    test_examples(pattern).has(example) and is_fresh(example, familiar)
+  } else {
+    every example in test_examples(pattern) { not is_fresh(example, familiar) }
+  }
+
   fresh =
     test_examples(pattern).filter(example => not familiar.any(word => gives_away(word, example)))
   wanted = key_letters(like, pattern)
   index = fresh.find_where(example => key_letters(example.word, pattern) == wanted) else 0
   fresh.get(index)
+}
+
+// No familiar word begins as this one does, up to its ending or its last e.
+pub spec fn is_fresh(example: Example, familiar: [Text]) -> Bool {
+  ending = if example.cue is :sum(_, added) { added } else { "e" }
+  every word in familiar { not word.starts_with(example.word.trim_suffix(ending)) }
 }
 
 // "Hopped" is no test after "hopping", nor "snail" after "snails".

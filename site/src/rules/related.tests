@@ -18,3 +18,10 @@ test "when the bank runs out, nothing is repeated" {
   expect pick(:dge, "lodge", familiar: familiar) is none
   expect pick(:dge, "lodge", familiar: familiar[1..]) == "fridge"
 }
+
+test "every pattern gives a dozen words, one after another" {
+  pattern = each(Pattern.all)
+  var familiar = List<Text>()
+  while pick(pattern, "", familiar: familiar) is some(word) { familiar.push(word) }
+  expect familiar.size >= 12
+}

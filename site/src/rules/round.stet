@@ -69,10 +69,15 @@ pub fn Round.patterns_tested(self) -> List<Pattern> {
   Pattern.all.filter(pattern => @cards.any(card => card.task() == :new_word(pattern)))
 }
 
+spec fn is_unfamiliar(card: Card, notebook: Notebook) -> Bool {
+  if card is :new_word(example, _) { not notebook.familiar_words().has(example.word) } else { true }
+}
+
 // Takes her answer to the next unanswered card, and adds the cards that it calls for.
 pub fn Round.follow_up(edit self, attempt: Attempt, notebook: Notebook) {
   claim @results == old @results + [attempt] and @list == old @list
   claim @cards[..@results.size] == (old @cards)[..@results.size]
+  claim every card in @cards { (old @cards).has(card) or is_unfamiliar(card, notebook) }
 
   card = @cards[@results.size]
   @results.push(attempt)
@@ -124,6 +129,7 @@ fn Round.add_new_word(edit self, pattern: Pattern, like: Str, notebook: Notebook
   proved require (at else @cards.size) >= @results.size
   claim @results == old @results and @list == old @list
   claim @cards[..@results.size] == (old @cards)[..@results.size]
+  claim every card in @cards { (old @cards).has(card) or is_unfamiliar(card, notebook) }
 
   already = @cards.count(card => card.task() == :new_word(pattern))
   if already >= max_new_words_per_pattern { return }
