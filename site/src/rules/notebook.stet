@@ -52,13 +52,14 @@ spec fn Notebook.are_stars_earned(self, word: Str) -> Bool {
   }
 }
 
-// An answer is on record as a new word only if it's the first to that word, so the three that make a
-// pattern known are three different words.
+// An answer is on record as a new word only if it's the first to that word, so the three that make
+// a pattern known are three different words.
 spec fn Notebook.are_new_words_new(self) -> Bool {
   every index, attempt in @attempts {
-    @has_answered(attempt.word) and if attempt.task is :new_word(_) {
-      every earlier in 0..index { @attempts[earlier].word != attempt.word }
-    }
+    @has_answered(attempt.word)
+      and if attempt.task is :new_word(_) {
+        every earlier in 0..index { @attempts[earlier].word != attempt.word }
+      }
   }
 }
 
@@ -107,7 +108,9 @@ pub fn Notebook.learned_in(self, week: Week) -> Int {
 }
 
 pub spec fn is_listed(word: Str, weeks: [Week]) -> Bool {
-  any week in weeks { any entry in week.entries { entry.word == word } }
+  any week in weeks {
+    any entry in week.entries { entry.word == word }
+  }
 }
 
 pub fn Notebook.listed_words(self) -> Set<Text> {
@@ -118,6 +121,11 @@ pub fn Notebook.listed_words(self) -> Set<Text> {
 
 // These are in lower case, and include any variant that she wrote or was corrected to.
 pub fn Notebook.answered_words(self) -> Set<Text> {
+  claim every attempt in @attempts {
+    result.has(attempt.word.lower_ascii())
+      and result.has((attempt.correction else attempt.written).lower_ascii())
+  }
+
   var words = Set<Text>()
   for attempt in @attempts {
     _ = words.add(attempt.word.lower_ascii())
@@ -135,7 +143,9 @@ pub fn Notebook.familiar_words(self) -> List<Text> {
   }
 
   claim every week in @weeks {
-    every entry in week.entries { every spelling in entry.spellings() { result.has(spelling.lower_ascii()) } }
+    every entry in week.entries {
+      every spelling in entry.spellings() { result.has(spelling.lower_ascii()) }
+    }
   }
 
   listed = @weeks.flat_map(week => week.entries.flat_map(entry => entry.spellings()))

@@ -25,10 +25,14 @@ pub fn related_word(pattern: Pattern, like: Str, familiar: [Text]) -> Example? {
   fresh.get(index)
 }
 
-// No familiar word begins as this one does, up to its ending or its last e.
-pub spec fn is_fresh(example: Example, familiar: [Text]) -> Bool {
+// The word begins as the example does, up to its ending or its last e.
+pub spec fn is_form_of(word: Str, example: Example) -> Bool {
   ending = if example.cue is :sum(_, added) { added } else { "e" }
-  every word in familiar { not word.starts_with(example.word.trim_suffix(ending)) }
+  word.starts_with(example.word.trim_suffix(ending))
+}
+
+pub spec fn is_fresh(example: Example, familiar: [Text]) -> Bool {
+  every word in familiar { not is_form_of(word, example) }
 }
 
 // "Hopped" is no test after "hopping", nor "snail" after "snails".

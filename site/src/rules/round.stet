@@ -1,11 +1,12 @@
 // A round of practice. It begins as some words from the list, and grows with her answers.
 import ./attempt { Attempt, Task, When }
+import ./bank { test_examples }
 import ./entry { Entry }
 import ./evidence { evidence_for }
 import ./example { Example }
 import ./notebook { Notebook }
 import ./pattern { Pattern }
-import ./related { related_word }
+import ./related { is_form_of, is_fresh, related_word }
 import ./sites { sites_of }
 
 // These keep a round to a few minutes. A pattern that troubles her always gets its first new word.
@@ -73,16 +74,33 @@ spec fn is_unfamiliar(card: Card, notebook: Notebook) -> Bool {
   if card is :new_word(example, _) { not notebook.familiar_words().has(example.word) } else { true }
 }
 
+spec fn is_seen_to(pattern: Pattern, cards: [Card], notebook: Notebook) -> Bool {
+  (any card in cards { card.task() == :new_word(pattern) })
+    or every example in test_examples(pattern) {
+      not is_fresh(example, notebook.familiar_words())
+        or any card in cards { is_form_of(card.entry().word, example) }
+    }
+}
+
 // Takes her answer to the next unanswered card, and adds the cards that it calls for.
 pub fn Round.follow_up(edit self, attempt: Attempt, notebook: Notebook) {
   claim @results == old @results + [attempt] and @list == old @list
   claim @cards[..@results.size] == (old @cards)[..@results.size]
   claim every card in @cards { (old @cards).has(card) or is_unfamiliar(card, notebook) }
 
+  // Each pattern that she missed gets a new word, unless the bank has none left.
+  claim every pattern in attempt.missed_patterns { is_seen_to(pattern, @cards, notebook) }
+
   card = @cards[@results.size]
   @results.push(attempt)
   like = if card is :new_word(_, list_word) { list_word } else { attempt.word }
-  for pattern in attempt.missed_patterns { @check_trouble(pattern, like, notebook) }
+  for index, pattern in attempt.missed_patterns {
+    invariant every earlier in attempt.missed_patterns[..index] {
+      is_seen_to(earlier, @cards, notebook)
+    }
+
+    @check_trouble(pattern, like, notebook)
+  }
 
   :list_word(entry) = card else return
   if attempt.is_right() {
@@ -130,6 +148,8 @@ fn Round.add_new_word(edit self, pattern: Pattern, like: Str, notebook: Notebook
   claim @results == old @results and @list == old @list
   claim @cards[..@results.size] == (old @cards)[..@results.size]
   claim every card in @cards { (old @cards).has(card) or is_unfamiliar(card, notebook) }
+  claim every card in old @cards { @cards.has(card) }
+  claim is_seen_to(pattern, @cards, notebook)
 
   already = @cards.count(card => card.task() == :new_word(pattern))
   if already >= max_new_words_per_pattern { return }
