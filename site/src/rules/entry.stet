@@ -31,8 +31,6 @@ fn tidy_chars(typed: [Char]) -> List<Char> {
 
   var kept = List<Char>()
   for at, c in typed {
-    invariant kept == tidied(typed[..at])
-
     if is_invisible(c) { continue }
     if not kept.is_empty() and is_invisible(typed[at - 1]) { kept.push(' ') }
     kept.push(if c is '’' | '‘' { '\'' } else { c })

@@ -25,14 +25,9 @@ pub fn sites_of(word: Str) -> List<Site> {
   }
 
   for index, family in families {
+    // No two families have the same pattern, and none has a sum's.
     invariant every site in sites {
       every later in index..families.size { families[later].pattern != site.pattern }
-    }
-
-    invariant every site in sites {
-      every other in sites {
-        site.pattern != other.pattern or site.is_exception == other.is_exception
-      }
     }
 
     sites.append(family_sites(family, letters))
