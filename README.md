@@ -35,41 +35,93 @@ Everything is saved in the browser, for one child. "Hear it" needs an English vo
   in the 15 minutes after that.
 - **A pattern is known** after three new words in a row are right. Missing the pattern, in a list
   word or a new one, starts the count again. A mistake elsewhere in a word leaves the count alone.
+  So does a missed retype, and a miss of a word that's no longer on any list.
+- **While a word is covered,** it's blanked in its sentence, along with any longer word that has it
+  inside. One or two letters are blanked only where they stand apart, as in "It's", or have an
+  ending, as in "going". A heading or a button that would spell the word is reworded.
 - **When the bank runs out** of fresh words for a pattern, none is repeated, and the report says so.
 
 ## The rules, and how each is checked
 
-**Only the exact spelling, or a variant that the parent entered, is correct.** It's proved that an
-answer is recorded as right just when, once tidied, it equals one of those. The tidying, and the
-reading of the parent's list, are only tested.
+The proofs are about the rules in site/src/rules/, for calls that return. That the page passes her
+typing and the time to those rules, saves what they give back and draws it, is only tested.
 
-**A word retyped right after its correction doesn't count as learned.** It's proved that a miss
-leaves a word with no star, and so do the answer that follows it, any retype, and an answer within
-15 minutes of the retype. It's also proved that a word becomes learned just when it has one star and
-is right, from memory, on another day. That a reload or a second tab can't get round this is only
-tested. The page trusts the device's clock.
+**Only the exact spelling, or a variant that the parent entered, is correct.**
+
+- Proved: an answer is recorded as right just when, once tidied, it equals one of those. Tidying
+  joins accents to their letters, by Stet's Unicode library, straightens apostrophes, trims the ends
+  and makes each gap one space. It loses, adds and changes nothing else.
+- Only tested: reading the parent's list.
+
+**A word retyped right after its correction doesn't count as learned.**
+
+- Proved: a miss brings up the correction, and every later answer to that card is a retype. A miss
+  leaves a word with no star, and so do the answer that follows it, any retype, and an answer within
+  15 minutes of the retype. A word becomes learned just when it has one star and is right, from
+  memory, on another day.
+- Only tested: that a reload or a second tab can't get round this.
+- The page trusts the device's clock. Stars and waits go by a line's first spelling, so
+  `gray / grey` and `grey / gray` are two words.
 
 **A word is learned only once she has spelled it from memory, as a list word, on two different
-days.** It's proved that each star stands for a different day with such an answer on record: that's
-true of an empty notebook, and every answer keeps it true. That the page records just a covered list
-word as from memory is only tested. Stars that a browser has already saved are kept as they are, so
-one that an earlier version gave for a new word still counts.
+days.**
+
+- Proved: an answer is recorded as from memory just when it's the first to a covered card, whose
+  word is on the round's list. No other answer wins a star, and none is taken while the card shows
+  the word. Each star stands for a different day with such an answer on record: that's true of an
+  empty notebook, and every answer keeps it true.
+- Checked by the compiler: only session.stet, where that's proved, may record an answer.
+- Only tested: that the days are those of her own time zone.
+- Stars that a browser has already saved are kept as they are, so one that an earlier version gave
+  for a new word still counts.
+
+**A covered word is off the screen.**
+
+- Proved: neither the word nor a variant can be read, in capitals or not, in a covered card's
+  sentence, or in the title, headings, buttons and messages that are listed in wording.stet. One or
+  two letters may still show inside a longer word, as "it" does in "kitten".
+- Only tested: that the page draws no other text there, that the rest of the sentence stays, that
+  "going" is blanked for "go" and "cream" for "ice cream", and that a sentence from the bank doesn't
+  give its word away.
+- The few names that only a screen reader says, such as "Your spelling", aren't reworded. Nothing
+  stops her from opening her list in another tab.
+
+**Adding, changing, choosing or deleting a list leaves her stars and answers alone.**
+
+- Proved: that holds for every method of the notebook but the one that records an answer, including
+  any that's added later. Each of those four keeps the other lists, and an answer changes no list
+  and no other word's stars. No handler deletes a list, or erases everything, without a yes from the
+  parent.
+- Checked by the compiler: only saved.stet may use the browser's storage.
+- Only tested: that saved.stet calls those methods, and that a notebook reads back as it was saved.
 
 **A word that she has ever answered is never offered as a new word.** That includes a variant that
-she wrote or was corrected to, and a word whose list has been deleted. It's proved that every answer
-on record is among her familiar words, and that the picker takes none of the familiar words that it's
-given. It's also proved that skipping leaves no answered word as a round's next new word, in case
-another tab got there first. That the page gives the picker those words, and skips before each card,
-is only tested. A new word that's already on the screen when another tab answers it stays there, and
-its second answer counts neither toward the pattern nor in the report.
+she wrote or was corrected to, and a word whose list has been deleted.
 
-**An exception is never offered as an example of the pattern it breaks.** Each bank word is checked
-against the page's recognizer on every call, and it's proved that an example can't be made from a
-word that the recognizer calls an exception. It's also proved that a miss of such a word is never
-marked as a miss of its pattern. Labeling the exceptions on a parent's list is only tested. So is
-whether the recognizer is right about English, on the whole bank and on about a hundred well-known
-exceptions. It goes by spelling and by lists of words, and has no dictionary, so a word on a
-parent's list may get no pattern, or now and then the wrong one.
+- Proved: a round adds no new word that she has answered, or that's on any list. She never turns to
+  one that has been answered since, as it may have been in another tab.
+- A new word that's already on the screen when another tab answers it stays there. Its second answer
+  is proved to go on record as a retype, which counts neither toward the pattern nor in the report.
+
+**An exception is never offered as an example of the pattern it breaks.**
+
+- Checked on every call: each bank word, against the page's recognizer.
+- Proved, of a word that the recognizer calls an exception: it can't be made into an example, or be
+  shown beside that pattern's tip. On her list, it's never marked as following the pattern, and
+  doesn't put the pattern among her stickers to win. A miss of it isn't a miss of the pattern.
+- Only tested: whether the recognizer is right about English. The tests have the whole bank, over
+  200 exceptions and lookalikes, and about a hundred of their near neighbors. It goes by spelling
+  and by lists of words, and has no dictionary, so a word on a parent's list may get no pattern, or
+  now and then the wrong one.
+
+**A pattern is known after three new words in a row.**
+
+- Proved: it's known just when three of its new words have been right since she last missed it. No
+  word is on record as new twice: that's true of an empty notebook, and every answer keeps it true.
+  The picker gives a word of the pattern whenever the bank has one that isn't a form of a familiar
+  word. A round in which she misses a pattern has a new word for it, unless there's none left.
+- Only tested: tracing a mistake to its pattern, that the bank has at least a dozen words for each,
+  and when a right answer brings in a new word.
 
 Also proved:
 
@@ -77,18 +129,15 @@ Also proved:
   after a miss.
 - A lineup's two rows are exactly what she wrote and exactly the word, and no letter is marked wrong
   against itself. That it's the closest lineup is only tested.
-- The word that's picked to test a pattern belongs to that pattern. Leaving out the words on her
-  lists, and finding a word when there is one, are only tested.
-- A pattern isn't called known until at least three new words of it have been right. That they were
-  in a row is only tested.
 
-Tracing a mistake to its pattern, the order of a round, and all that the page shows are only tested.
-Speech is tested with a fake voice, and hasn't been heard with a real one.
+The order of a round, and the report's counts, are only tested. Speech is tested with a fake voice,
+and hasn't been heard with a real one.
 
 ## The code
 
 - site/src/rules/ has the rules, with no vars or views. To add words, edit bank.txt. To teach the
-  recognizer, edit roots.stet for endings, or families.stet for letters.
+  recognizer, edit roots.stet for endings, or families.stet for letters. Any text that shows beside
+  a covered word belongs in wording.stet.
 - saved.stet and drill.stet, in site/src/, hold the state, and site/src/views/ draws it.
 
 The page uses Stet's look, icons, tabs, dialog, toasts and data table. It leaves out diff_view, which
