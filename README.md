@@ -100,6 +100,7 @@ she wrote or was corrected to, and a word whose list has been deleted.
 
 - Proved: a round adds no new word that she has answered, or that's on any list. She never turns to
   one that has been answered since, as it may have been in another tab.
+- Only tested: that the bank's words are in lower case, which is how they're compared with hers.
 - A new word that's already on the screen when another tab answers it stays there. Its second answer
   is proved to go on record as a retype, which counts neither toward the pattern nor in the report.
 

@@ -46,3 +46,9 @@ test "a sentence hides its pattern's letters, and doesn't give its word away" {
       == (example.word, true)
   }
 }
+
+// Her familiar words are in lower case, so a word that began its sentence would never be among
+// them.
+test "every word in the bank is in lower case" {
+  expect candidates.filter(candidate => candidate.word != candidate.word.lower_ascii()) == []
+}
