@@ -79,6 +79,28 @@ test "a new word that was missed has to wait after its retype" {
   expect stars(tab) == [1]
 }
 
+test "a corrected word has to wait, though its line has been changed" {
+  tab = start_round("colour")
+  spell(tab, "culer")
+  save_next_list(tab, "color / colour")
+  expect practice(tab, "colour") == too_soon
+  expect stars(tab) == [0]
+  wait(15m)
+  expect practice(tab, "colour") == first_star
+}
+
+test "a word that was just corrected on one list isn't learned on another" {
+  tab = start_round("gray / grey")
+  spell(tab, "grey")
+  wait(24h)
+  save_next_list(tab, "grey")
+  tab.click("Start spelling")
+  spell_all(tab, "grei grey")
+  save_next_list(tab, "gray / grey")
+  expect practice(tab, "grey") == too_soon
+  expect stars(tab) == [1] and tab.is_visible("0 of 1 learned")
+}
+
 // Both are asking for "clap + ing".
 fn open_two_at_a_new_word() -> (BrowserTab, BrowserTab) {
   first = start_round("hopping")
