@@ -28,6 +28,11 @@ pub Attempt is Json
 
 pub fn Attempt.is_right(self) -> Bool { @correction is none }
 
+// Two lists may give a word different variants, or put them in another order.
+pub fn Attempt.is_answer_to(self, entry: Entry) -> Bool {
+  entry.accepts(@word) or entry.accepts(@correction else @written)
+}
+
 pub fn mark(entry: Entry, typed: Str, task: Task, when: When) -> Attempt {
   claim result.is_right() == entry.accepts(tidy(typed))
   claim if result.correction is some(shown) { entry.accepts(shown) }

@@ -63,6 +63,20 @@ spec fn Notebook.are_new_words_new(self) -> Bool {
   }
 }
 
+// She put each miss of the word right, and did so at least 15 minutes ago.
+spec fn have_corrections_worn_off(attempts: [Attempt], entry: Entry, now: Moment) -> Bool {
+  every index, miss in attempts {
+    if miss.is_answer_to(entry) and not miss.is_right() {
+      any later, retype in attempts {
+        later > index
+          and retype.is_answer_to(entry)
+          and retype.is_right()
+          and now - retype.when.at >= 15m
+      }
+    }
+  }
+}
+
 // This is the only way to record an answer, or to change a word's standing.
 pub fn Notebook.answer(edit self, entry: Entry, typed: Str, task: Task, when: When) -> Attempt {
   spec earlier = old @standing(entry.word)
@@ -85,6 +99,11 @@ pub fn Notebook.answer(edit self, entry: Entry, typed: Str, task: Task, when: Wh
   }
 
   claim @weeks == old @weeks
+
+  // No star is won right after a correction, whichever list or line she saw that on.
+  claim if @standing(entry.word).stars() > earlier.stars() {
+    have_corrections_worn_off(old @attempts, entry, when.at)
+  }
 
   // A right answer costs her no star and starts no wait, unless she was putting a miss right.
   claim if result.is_right() and task != :retype and earlier != :corrected {
