@@ -57,11 +57,12 @@ typing and the time to those rules, saves what they give back and draws it, is o
 
 - Proved: a miss brings up the correction, and every later answer to that card is a retype. A miss
   leaves a word with no star, and so do the answer that follows it, any retype, and an answer within
-  15 minutes of the retype. A word becomes learned just when it has one star and is right, from
-  memory, on another day.
+  15 minutes of the retype. Nor does a line win a star that soon after a correction to any of its
+  spellings, on any list. Otherwise a word becomes learned just when it has one star and is right,
+  from memory, on another day.
 - Only tested: that a reload or a second tab can't get round this.
-- The page trusts the device's clock. Stars and waits go by a line's first spelling, so
-  `gray / grey` and `grey / gray` are two words.
+- The page trusts the device's clock. Stars go by a line's first spelling, whichever variant she
+  wrote, so `gray / grey` shares its stars with `gray` and not with `grey / gray`.
 
 **A word is learned only once she has spelled it from memory, as a list word, on two different
 days.**

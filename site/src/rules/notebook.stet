@@ -3,7 +3,7 @@ import json { Json }
 import time
 import ./attempt { Attempt, Task, When, mark }
 import ./entry { Entry, tidy }
-import ./standing { Standing }
+import ./standing { Standing, settling_time }
 
 pub data Week { key id: Int, begun: time.Date, entries: List<Entry> }
 pub Week is Json
@@ -77,6 +77,15 @@ spec fn have_corrections_worn_off(attempts: [Attempt], entry: Entry, now: Moment
   }
 }
 
+// A standing goes by a line's first spelling, so it knows nothing of a miss on another line.
+fn has_fresh_correction(attempts: [Attempt], entry: Entry, now: Moment) -> Bool {
+  claim result == not have_corrections_worn_off(attempts, entry, now)
+
+  miss =
+    attempts.find_last_where(it => it.is_answer_to(entry) and not it.is_right()) else return false
+  not attempts[miss + 1..].any(it => it.is_answer_to(entry) and now - it.when.at >= settling_time)
+}
+
 // This is the only way to record an answer, or to change a word's standing.
 pub fn Notebook.answer(edit self, entry: Entry, typed: Str, task: Task, when: When) -> Attempt {
   spec earlier = old @standing(entry.word)
@@ -89,6 +98,9 @@ pub fn Notebook.answer(edit self, entry: Entry, typed: Str, task: Task, when: Wh
 
   claim if (old self).are_new_words_new() { @are_new_words_new() }
   claim @standing(entry.word) == earlier.after(Attempt { ..result, task })
+    or (@standing(entry.word) == earlier
+      and earlier.after(Attempt { ..result, task }).stars() > earlier.stars()
+      and not have_corrections_worn_off(old @attempts, entry, when.at))
   claim if task == :retype or earlier == :corrected { @standing(entry.word).stars() == 0 }
   claim if earlier is :retyped(at) and when.at - at < 15m { @standing(entry.word).stars() == 0 }
   claim result.task
@@ -113,7 +125,10 @@ pub fn Notebook.answer(edit self, entry: Entry, typed: Str, task: Task, when: Wh
 
   is_stale = task is :new_word(_) and @standings.has(entry.word)
   var attempt = mark(entry, typed, task, when)
-  @standings[entry.word] = @standing(entry.word).after(attempt)
+  standing = @standing(entry.word)
+  next = standing.after(attempt)
+  is_too_soon = next.stars() > standing.stars() and has_fresh_correction(@attempts, entry, when.at)
+  @standings[entry.word] = if is_too_soon { standing } else { next }
 
   // A word is new only once, though two tabs may both have asked for it. The later answer goes on
   // record as a retype, which neither its pattern nor the report counts.

@@ -49,6 +49,18 @@ test "a clock that was years ahead neither gives a star nor blocks one" {
   ]) == [0, 0, 0, 1]
 }
 
+test "a correction on another line wears off a quarter of an hour after its retype" {
+  var notebook = Notebook(), stars = List<Int>()
+  _ = notebook.answer(Entry { word: "gray", variants: ["grey"] }, "grei", :recall, later(0s))
+  entry = each(Entry { word: "grey" }, Entry { word: "grey", variants: ["gray"] })
+  for passed in [24h, 24h + 899s, 24h + 15m] {
+    _ = notebook.answer(entry, "grey", :recall, later(passed))
+    stars.push(notebook.standing("grey").stars())
+  }
+
+  expect stars == [0, 0, 1]
+}
+
 test "a miss is corrected toward the spelling that she was nearest to" {
   var notebook = Notebook()
   entry = Entry { word: "color", variants: ["colour"] }

@@ -15,7 +15,7 @@ pub type Face =
   | cue(Cue)
   | correction(Attempt)
   | covered_correction(sentence: Text)
-  | praise(attempt: Attempt, earlier: Standing)
+  | praise(attempt: Attempt, earlier: Standing, standing: Standing)
 
 spec fn Face.is_asking(self) -> Bool { self is :covered(_) | :covered_correction(_) | :cue(_) }
 
@@ -24,7 +24,7 @@ type Phase =
   | spelling
   | wrong(Attempt)
   | retyping(after: Attempt)
-  | right(attempt: Attempt, earlier: Standing)
+  | right(attempt: Attempt, earlier: Standing, standing: Standing)
 
 pub type Session {
   pub readonly round: Round,
@@ -68,7 +68,7 @@ pub fn Session.face(self) -> Face? {
         @round.list.has(card.entry()) and hides(sentence, card.entry()) and not @is_answered()
       :cue(cue) => card is :new_word(example, _) and cue == example.cue and not @is_answered()
       :covered_correction(sentence) => hides(sentence, card.entry()) and @is_answered()
-      :correction(_) | :praise(_, _) => @is_answered()
+      :correction(_) | :praise(_, _, _) => @is_answered()
     }
   }
 
@@ -79,7 +79,7 @@ pub fn Session.face(self) -> Face? {
     :spelling => :covered(covered_sentence(card.entry()))
     :wrong(attempt) => :correction(attempt)
     :retyping(_) => :covered_correction(covered_sentence(card.entry()))
-    :right(attempt, earlier) => :praise(attempt, earlier)
+    :right(attempt, earlier, standing) => :praise(attempt, earlier, standing)
   }
 }
 
@@ -112,7 +112,7 @@ pub fn Session.look_again(edit self) {
 
 pub fn Session.next(edit self, notebook: Notebook) {
   // She stays at a card until it's right.
-  claim if old @phase is :right(_, _) {
+  claim if old @phase is :right(_, _, _) {
     @position() == old @position() + 1
   } else {
     identical(self, old self)
@@ -123,7 +123,7 @@ pub fn Session.next(edit self, notebook: Notebook) {
     not notebook.answered_words().has(example.word)
   }
 
-  if @phase is not :right(_, _) { return }
+  if @phase is not :right(_, _, _) { return }
   @round.skip_answered(notebook)
   @phase = first_phase(@round)
 }
@@ -155,7 +155,7 @@ pub fn Session.check(edit self, edit notebook: Notebook, typed: Str, when: When)
         face is some(:cue(_)) and card is :new_word(example, _) and pattern == example.pattern
       })
       and if attempt.is_right() {
-        @face() is some(:praise(_, _))
+        @face() is some(:praise(_, _, _))
       } else {
         @face() == :correction(attempt)
       }
@@ -184,6 +184,7 @@ pub fn Session.check(edit self, edit notebook: Notebook, typed: Str, when: When)
   earlier = notebook.standing(entry.word)
   attempt = notebook.answer(entry, typed, task, when)
   if @phase == :spelling { @round.follow_up(attempt, notebook) }
-  if notebook.standing(entry.word).stars() > earlier.stars() { @stars_won += 1 }
-  @phase = if attempt.is_right() { :right(attempt, earlier) } else { :wrong(attempt) }
+  standing = notebook.standing(entry.word)
+  if standing.stars() > earlier.stars() { @stars_won += 1 }
+  @phase = if attempt.is_right() { :right(attempt, earlier, standing) } else { :wrong(attempt) }
 }

@@ -38,8 +38,8 @@ pub view Practice(session: Session, card: Card, face: Face) {
           </button>
         }
         :covered_correction(sentence) => <CoveredWord sentence={sentence} heading={:retype}/>
-        :praise(attempt, earlier) => {
-          <Praise attempt={attempt} earlier={earlier} card={card}/>
+        :praise(attempt, earlier, standing) => {
+          <Praise attempt={attempt} earlier={earlier} standing={standing} card={card}/>
           <button
             id="next-step"
             class="primary big"

@@ -7,9 +7,7 @@ import ../saved
 import ./parts { Stars }
 import ./progress { PatternProgress }
 
-pub view Praise(attempt: Attempt, earlier: Standing, card: Card) {
-  live standing = earlier.after(attempt)
-
+pub view Praise(attempt: Attempt, earlier: Standing, standing: Standing, card: Card) {
   <h1>
     if attempt.task == :retype { "That's it" } else { "Yes, every letter!" }
   </h1>
@@ -32,15 +30,20 @@ pub view Praise(attempt: Attempt, earlier: Standing, card: Card) {
       }
     </p>
   } else {
-    <div class="prize stars"><Stars count={@standing.stars()}/></div>
-    <p id="praise" class="sentence">{star_news(earlier, @standing)}</p>
+    <div class="prize stars"><Stars count={standing.stars()}/></div>
+    <p id="praise" class="sentence">
+      if standing.is_due(attempt.when.day) {
+        "No star so soon after a correction. Try it again in 15 minutes."
+      } else {
+        {star_news(earlier, standing)}
+      }
+    </p>
   }
 }
 
 table star_news(earlier: Standing, now: Standing) -> Str {
   :learned     | :learned     => "You still know it."
   _            | :learned     => "That's two stars. You've learned it!"
-  :one_star(_) | :one_star(_) => "You have today's star for this one. The second comes on another day."
-  _            | :one_star(_) => "You won a star! Spell it on another day for the second."
-  _            | _            => "No star so soon after a correction. Try it again in 15 minutes."
+  :one_star(_) | _ => "You have today's star for this one. The second comes on another day."
+  _            | _ => "You won a star! Spell it on another day for the second."
 }
