@@ -1,5 +1,5 @@
 import test_tabs { BrowserTab, css, open_tab }
-import ../page_helpers { spell_all, start_round, words_field }
+import ../page_helpers { open_with_list, spell_all, start_round, words_field }
 
 with test_tabs
 
@@ -67,6 +67,26 @@ test "a parent can change the list in one tab while the child practices in anoth
   for tab in [child, parent] {
     expect tab.count(css(".words li")) == 3 and tab.count(css(".earned")) == 2
   }
+}
+
+test "a list that's changed in two tabs keeps what was typed in both" {
+  (first, second) = (open_with_list("cat"), open_tab("/"))
+  for tab in [first, second] { tab.click("Change this list") }
+  first.type(words_field, "cat, hen")
+  second.type(words_field, "cat, dog")
+  for tab in [first, second] { tab.click("Save the list") }
+  second.click("Lists")
+  expect second.texts(css("article .word")) == ["cat, dog", "cat, hen"]
+}
+
+test "an editor that was open when all was erased doesn't save over the next list" {
+  (first, second) = (open_with_list("cat"), open_tab("/"))
+  first.click("Change this list")
+  for button in ["Lists", "Erase everything", "Erase", "Type in a list"] { second.click(button) }
+  second.type(words_field, "hen")
+  for tab in [second, first] { tab.click("Save the list") }
+  first.click("Lists")
+  expect first.texts(css("article .word")) == ["cat", "hen"]
 }
 
 test "a word comes back with its star and its answers, whatever was done to its list" {
