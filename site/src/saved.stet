@@ -22,7 +22,9 @@ pub fn add_week(entries: List<Entry>) {
   @slot.change(it => it.add_week(entries, today))
 }
 
-pub fn rewrite_week(week: Week) { @slot.change(it => it.rewrite_week(week)) }
+pub fn rewrite_week(opened: Week, entries: List<Entry>) {
+  @slot.change(it => it.rewrite_week(opened, entries))
+}
 
 // Returns the session as it is after the answer.
 pub fn answer(session: Session, typed: Str) -> Session {

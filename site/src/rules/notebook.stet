@@ -194,14 +194,17 @@ pub fn Notebook.add_week(edit self, entries: List<Entry>, today: time.Date) {
 }
 
 // If another tab has deleted the week, it's put back, so that the parent's typing isn't lost.
-pub fn Notebook.rewrite_week(edit self, week: Week) {
-  claim any kept in @weeks { kept.entries == week.entries }
-  claim every index, other in old @weeks { other.id == week.id or @weeks.get(index) == other }
+pub fn Notebook.rewrite_week(edit self, opened: Week, entries: List<Entry>) {
+  claim any kept in @weeks { kept.entries == entries }
 
-  if @weeks.find_where(other => other.id == week.id) is some(index) {
-    @weeks[index] = week
+  // Nothing is replaced but what the parent had in front of them.
+  claim every index, other in old @weeks { other == opened or @weeks.get(index) == other }
+  claim if (old @weeks).has(opened) { @weeks.size == old @weeks.size }
+
+  if @weeks.find_where(other => other.id == opened.id) is some(index) {
+    @weeks[index].entries = entries
   } else {
-    @add_week(week.entries, week.begun)
+    @add_week(entries, opened.begun)
   }
 }
 

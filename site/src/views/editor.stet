@@ -23,7 +23,7 @@ pub view Editor(week: Week?, on.close) {
   fn save() {
     if not @can_save { return }
     if week is some(edited) {
-      saved.rewrite_week(Week { ..edited, entries: @reading.entries })
+      saved.rewrite_week(edited, @reading.entries)
     } else {
       saved.add_week(@reading.entries)
     }
