@@ -39,6 +39,7 @@ Everything is saved in the browser, for one child. "Hear it" needs an English vo
 - **While a word is covered,** it's blanked in its sentence, along with any longer word that has it
   inside. One or two letters are blanked only where they stand apart, as in "It's", or have an
   ending, as in "going". A heading or a button that would spell the word is reworded.
+- **A list that another tab has changed or deleted** while it was being edited is saved as a new one.
 - **When the bank runs out** of fresh words for a pattern, none is repeated, and the report says so.
 
 ## The rules, and how each is checked
@@ -91,8 +92,8 @@ days.**
 
 - Proved: that holds for every method of the notebook but the one that records an answer, including
   any that's added later. Each of those four keeps the other lists, and an answer changes no list
-  and no other word's stars. No handler deletes a list, or erases everything, without a yes from the
-  parent.
+  and no other word's stars. Saving a list replaces only the version that the parent opened. No
+  handler deletes a list, or erases everything, without a yes from the parent.
 - Checked by the compiler: only saved.stet may use the browser's storage.
 - Only tested: that saved.stet calls those methods, and that a notebook reads back as it was saved.
 

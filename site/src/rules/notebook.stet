@@ -193,7 +193,7 @@ pub fn Notebook.add_week(edit self, entries: List<Entry>, today: time.Date) {
   @next_id += 1
 }
 
-// If another tab has deleted the week, it's put back, so that the parent's typing isn't lost.
+// If another tab has changed or deleted the week, this adds a new one, so that no typing is lost.
 pub fn Notebook.rewrite_week(edit self, opened: Week, entries: List<Entry>) {
   claim any kept in @weeks { kept.entries == entries }
 
@@ -201,7 +201,7 @@ pub fn Notebook.rewrite_week(edit self, opened: Week, entries: List<Entry>) {
   claim every index, other in old @weeks { other == opened or @weeks.get(index) == other }
   claim if (old @weeks).has(opened) { @weeks.size == old @weeks.size }
 
-  if @weeks.find_where(other => other.id == opened.id) is some(index) {
+  if @weeks.find(opened) is some(index) {
     @weeks[index].entries = entries
   } else {
     @add_week(entries, opened.begun)
