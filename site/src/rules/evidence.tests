@@ -54,3 +54,12 @@ test "missing a pattern starts its count again, even in a word that was testing 
   expect evidence.streak == 1 and evidence.verdict == :growing
   expect evidence.new_words.map(attempt => attempt.written) == ["clock", "stick", "knok", "neck"]
 }
+
+test "deleting a list doesn't join up the new words on either side of a miss" {
+  var notebook = notebook_with("hopping")
+  for word in ["clapping", "digging"] { _ = try_new(edit notebook, word, word) }
+  spell(edit notebook, "hopping", "hoping")
+  expect try_new(edit notebook, "muddy", "muddy") == :growing
+  notebook.remove_week(1)
+  expect verdict(notebook) == :growing and evidence_for(notebook, :doubling).streak == 1
+}
