@@ -42,8 +42,8 @@ pub view Praise(attempt: Attempt, earlier: Standing, standing: Standing, card: C
 }
 
 table star_news(earlier: Standing, now: Standing) -> Str {
-  :learned     | :learned     => "You still know it."
-  _            | :learned     => "That's two stars. You've learned it!"
-  :one_star(_) | _ => "You have today's star for this one. The second comes on another day."
-  _            | _ => "You won a star! Spell it on another day for the second."
+  :learned     | :learned => "You still know it."
+  _            | :learned => "That's two stars. You've learned it!"
+  :one_star(_) | _        => "You have today's star for this one. The second comes on another day."
+  _            | _        => "You won a star! Spell it on another day for the second."
 }
