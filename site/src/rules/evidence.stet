@@ -1,6 +1,6 @@
 // Weighs her answers, to say whether she has learned a pattern or only its words.
 import ./attempt { Attempt }
-import ./notebook { Notebook, Week, is_listed }
+import ./notebook { Notebook }
 import ./pattern { Pattern }
 import ./sites { follows }
 
@@ -22,17 +22,13 @@ spec fn new_words_right(attempts: [Attempt], pattern: Pattern) -> Int {
   attempts.count(attempt => attempt.task == :new_word(pattern) and attempt.is_right())
 }
 
-// She missed the pattern in a new word, or from memory in a word that's still on a list.
-spec fn ends_streak(attempt: Attempt, pattern: Pattern, weeks: [Week]) -> Bool {
-  not attempt.is_right() and attempt.missed_patterns.has(pattern) and match attempt.task {
-    :new_word(_) => true
-    :recall => is_listed(attempt.word, weeks)
-    :retype => false
-  }
+// She missed the pattern in a list word or a new one, whatever has happened to her lists since.
+spec fn ends_streak(attempt: Attempt, pattern: Pattern) -> Bool {
+  not attempt.is_right() and attempt.missed_patterns.has(pattern) and attempt.task != :retype
 }
 
-spec fn since_last_miss(attempts: [Attempt], pattern: Pattern, weeks: [Week]) -> [Attempt] {
-  attempts[(attempts.find_last_where(it => ends_streak(it, pattern, weeks)) else -1) + 1..]
+spec fn since_last_miss(attempts: [Attempt], pattern: Pattern) -> [Attempt] {
+  attempts[(attempts.find_last_where(it => ends_streak(it, pattern)) else -1) + 1..]
 }
 
 pub fn evidence_for(notebook: Notebook, pattern: Pattern) -> Evidence {
@@ -40,8 +36,7 @@ pub fn evidence_for(notebook: Notebook, pattern: Pattern) -> Evidence {
   claim if result.verdict == :known { new_words_right(notebook.attempts, pattern) >= 3 }
 
   // They have to be in a row, and three in a row are enough.
-  spec in_a_row =
-    new_words_right(since_last_miss(notebook.attempts, pattern, notebook.weeks), pattern)
+  spec in_a_row = new_words_right(since_last_miss(notebook.attempts, pattern), pattern)
   claim result.streak == in_a_row
   claim (result.verdict == :known) == (in_a_row >= 3)
 
@@ -50,10 +45,8 @@ pub fn evidence_for(notebook: Notebook, pattern: Pattern) -> Evidence {
   var evidence = Evidence { pattern }
   for index, attempt in notebook.attempts {
     invariant evidence.streak <= new_words_right(notebook.attempts[..index], pattern)
-    invariant evidence.streak == new_words_right(
-      since_last_miss(notebook.attempts[..index], pattern, notebook.weeks),
-      pattern,
-    )
+    invariant evidence.streak
+      == new_words_right(since_last_miss(notebook.attempts[..index], pattern), pattern)
 
     is_missed = not attempt.is_right() and attempt.missed_patterns.has(pattern)
 

@@ -141,7 +141,7 @@ pub fn Notebook.learned_in(self, week: Week) -> Int {
   week.entries.count(entry => @standing(entry.word) == :learned)
 }
 
-pub spec fn is_listed(word: Str, weeks: [Week]) -> Bool {
+spec fn is_listed(word: Str, weeks: [Week]) -> Bool {
   any week in weeks {
     any entry in week.entries { entry.word == word }
   }
