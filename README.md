@@ -35,7 +35,7 @@ Everything is saved in the browser, for one child. "Hear it" needs an English vo
   in the 15 minutes after that.
 - **A pattern is known** after three new words in a row are right. Missing the pattern, in a list
   word or a new one, starts the count again. A mistake elsewhere in a word leaves the count alone.
-  So does a missed retype, and a miss of a word that's no longer on any list.
+  So does a missed retype. Deleting a list takes its misses off the report, but changes no count.
 - **While a word is covered,** it's blanked in its sentence, along with any longer word that has it
   inside. One or two letters are blanked only where they stand apart, as in "It's", or have an
   ending, as in "going". A heading or a button that would spell the word is reworded.

@@ -40,7 +40,7 @@ pub fn evidence_for(notebook: Notebook, pattern: Pattern) -> Evidence {
   claim result.streak == in_a_row
   claim (result.verdict == :known) == (in_a_row >= 3)
 
-  // A word that's no longer on any list may have been the parent's own typing mistake.
+  // A word that's no longer on any list isn't reported, though its miss still ended a streak.
   listed = notebook.listed_words()
   var evidence = Evidence { pattern }
   for index, attempt in notebook.attempts {
@@ -54,8 +54,8 @@ pub fn evidence_for(notebook: Notebook, pattern: Pattern) -> Evidence {
     if attempt.task == :new_word(pattern) or (attempt.task is :new_word(_) and is_missed) {
       evidence.new_words.push(attempt)
       if attempt.is_right() { evidence.streak += 1 } else if is_missed { evidence.streak = 0 }
-    } else if attempt.task == :recall and is_missed and listed.has(attempt.word) {
-      evidence.list_misses.push(attempt)
+    } else if attempt.task == :recall and is_missed {
+      if listed.has(attempt.word) { evidence.list_misses.push(attempt) }
       evidence.streak = 0
     }
   }
@@ -71,7 +71,8 @@ fn judge(evidence: Evidence, notebook: Notebook) -> Verdict {
     return if has_starred_word(notebook, evidence.pattern) { :only_words } else { :tricky }
   }
 
-  if evidence.list_misses.is_empty() { :untested } else { :tricky }
+  had_a_streak = evidence.new_words.any(attempt => attempt.is_right())
+  if had_a_streak or not evidence.list_misses.is_empty() { :tricky } else { :untested }
 }
 
 fn has_starred_word(notebook: Notebook, pattern: Pattern) -> Bool {

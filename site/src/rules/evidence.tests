@@ -63,3 +63,11 @@ test "deleting a list doesn't join up the new words on either side of a miss" {
   notebook.remove_week(1)
   expect verdict(notebook) == :growing and evidence_for(notebook, :doubling).streak == 1
 }
+
+test "nor does it bring back a sticker that a miss took away" {
+  var notebook = notebook_with("hopping")
+  for word in ["clapping", "digging", "muddy"] { _ = try_new(edit notebook, word, word) }
+  spell(edit notebook, "hopping", "hoping")
+  notebook.remove_week(1)
+  expect verdict(notebook) == :tricky
+}
