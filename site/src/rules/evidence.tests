@@ -71,3 +71,12 @@ test "nor does it bring back a sticker that a miss took away" {
   notebook.remove_week(1)
   expect verdict(notebook) == :tricky
 }
+
+test "a slip in a list word doesn't mean that she knows only list words" {
+  var notebook = notebook_with("hopping, stopped")
+  spell(edit notebook, "stopped", "stopped")
+  expect try_new(edit notebook, "clapping", "claping") == :only_words
+  for word in ["grabbed", "digging", "muddy"] { _ = try_new(edit notebook, word, word) }
+  spell(edit notebook, "hopping", "hoping")
+  expect verdict(notebook) == :tricky
+}
