@@ -31,6 +31,12 @@ spec fn since_last_miss(attempts: [Attempt], pattern: Pattern) -> [Attempt] {
   attempts[(attempts.find_last_where(it => ends_streak(it, pattern)) else -1) + 1..]
 }
 
+// A new word tells nothing about a pattern if its only mistake was elsewhere.
+spec fn is_a_test_of(attempt: Attempt, pattern: Pattern) -> Bool {
+  attempt.task is :new_word(asked)
+    and if attempt.is_right() { asked == pattern } else { attempt.missed_patterns.has(pattern) }
+}
+
 pub fn evidence_for(notebook: Notebook, pattern: Pattern) -> Evidence {
   // However well she spells her list, only new words can show that she knows a pattern.
   claim if result.verdict == :known { new_words_right(notebook.attempts, pattern) >= 3 }
@@ -39,6 +45,11 @@ pub fn evidence_for(notebook: Notebook, pattern: Pattern) -> Evidence {
   spec in_a_row = new_words_right(since_last_miss(notebook.attempts, pattern), pattern)
   claim result.streak == in_a_row
   claim (result.verdict == :known) == (in_a_row >= 3)
+
+  // She isn't said to know only the words unless she missed the pattern in its latest new word.
+  claim if result.verdict == :only_words {
+    notebook.attempts.last_where(it => is_a_test_of(it, pattern))?.is_right() == false
+  }
 
   // A word that's no longer on any list isn't reported, though its miss still ended a streak.
   listed = notebook.listed_words()
