@@ -122,7 +122,8 @@ she wrote or was corrected to, and a word whose list has been deleted.
 - Proved: it's known just when three of its new words have been right since she last missed it. No
   word is on record as new twice: that's true of an empty notebook, and every answer keeps it true.
   The picker gives a word of the pattern whenever the bank has one that isn't a form of a familiar
-  word. A round in which she misses a pattern has a new word for it, unless there's none left.
+  word. A round in which she misses a pattern has a new word for it, unless there's none left. The
+  verdict is "only in list words" only if she missed the pattern in the last new word to test it.
 - Only tested: tracing a mistake to its pattern, that the bank has at least a dozen words for each,
   and when a right answer brings in a new word.
 

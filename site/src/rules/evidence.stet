@@ -54,10 +54,13 @@ pub fn evidence_for(notebook: Notebook, pattern: Pattern) -> Evidence {
   // A word that's no longer on any list isn't reported, though its miss still ended a streak.
   listed = notebook.listed_words()
   var evidence = Evidence { pattern }
+  var was_last_test_right: Bool? = none
   for index, attempt in notebook.attempts {
     invariant evidence.streak <= new_words_right(notebook.attempts[..index], pattern)
     invariant evidence.streak
       == new_words_right(since_last_miss(notebook.attempts[..index], pattern), pattern)
+    invariant was_last_test_right
+      == notebook.attempts[..index].last_where(it => is_a_test_of(it, pattern))?.is_right()
 
     is_missed = not attempt.is_right() and attempt.missed_patterns.has(pattern)
 
@@ -65,25 +68,25 @@ pub fn evidence_for(notebook: Notebook, pattern: Pattern) -> Evidence {
     if attempt.task == :new_word(pattern) or (attempt.task is :new_word(_) and is_missed) {
       evidence.new_words.push(attempt)
       if attempt.is_right() { evidence.streak += 1 } else if is_missed { evidence.streak = 0 }
+      if attempt.is_right() or is_missed { was_last_test_right = attempt.is_right() }
     } else if attempt.task == :recall and is_missed {
       if listed.has(attempt.word) { evidence.list_misses.push(attempt) }
       evidence.streak = 0
     }
   }
 
-  evidence.verdict = judge(evidence, notebook)
+  evidence.verdict = judge(evidence, was_last_test_right, notebook)
   evidence
 }
 
-fn judge(evidence: Evidence, notebook: Notebook) -> Verdict {
+fn judge(evidence: Evidence, was_last_test_right: Bool?, notebook: Notebook) -> Verdict {
   if evidence.streak >= streak_to_know { return :known }
   if evidence.streak > 0 { return :growing }
-  if evidence.new_words.any(attempt => attempt.missed_patterns.has(evidence.pattern)) {
-    return if has_starred_word(notebook, evidence.pattern) { :only_words } else { :tricky }
+  if was_last_test_right == false and has_starred_word(notebook, evidence.pattern) {
+    return :only_words
   }
 
-  had_a_streak = evidence.new_words.any(attempt => attempt.is_right())
-  if had_a_streak or not evidence.list_misses.is_empty() { :tricky } else { :untested }
+  if was_last_test_right is none and evidence.list_misses.is_empty() { :untested } else { :tricky }
 }
 
 fn has_starred_word(notebook: Notebook, pattern: Pattern) -> Bool {
