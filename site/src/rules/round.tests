@@ -62,6 +62,11 @@ test "a variant that she has answered isn't new, even once its list has gone" {
   expect not play(edit notebook).has("snail")
 }
 
+test "a word that's part of one on her list isn't new" {
+  var notebook = notebook_with("o'clock")
+  expect play(edit notebook) == ["o'clock", "stick"]
+}
+
 test "over a month of mistakes, no new word is one that she has met or been shown" {
   var notebook = notebook_with("badges, hedge, snail, clapped")
   mistakes = [("hedge", "hege"), ("snail", "snale"), ("clapped", "claped")]
