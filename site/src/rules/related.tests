@@ -13,6 +13,13 @@ test "another form of a familiar word isn't new" {
   expect pick(:ie_ei, "ceiling", familiar: ["receiving"]) == "deceive"
 }
 
+test "no word is new that she has met as part of a phrase" {
+  pattern = each(Pattern.all)
+  (before, after) = each(("ice ", ""), ("T-", "s"), ("o'", ""), ("", "'s"), ("a ", "-up"))
+  phrases = test_examples(pattern).map(example => "{before}{example.word}{after}".lower_ascii())
+  expect pick(pattern, "", familiar: phrases) is none
+}
+
 test "when the bank runs out, nothing is repeated" {
   familiar = test_examples(:dge).map(example => example.word)
   expect pick(:dge, "lodge", familiar: familiar) is none
