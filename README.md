@@ -31,6 +31,8 @@ Everything is saved in the browser, for one child. "Hear it" needs an English vo
   the stars away.
 - **A new word wins no star,** whether it's a sum or a sentence. It counts toward its pattern, and is
   never offered as new again. A right answer starts no wait, and a miss is corrected like any other.
+- **A word isn't new** if it's a form of one that she has met, or a separate part of one, as "clock"
+  is of "o'clock". The end of a compound can still be new, as "coat" can after "raincoat".
 - **Right after the correction** is the next answer to that word, whenever it comes, and any other
   in the 15 minutes after that.
 - **A pattern is known** after three new words in a row are right. Missing the pattern, in a list

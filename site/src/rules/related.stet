@@ -25,19 +25,29 @@ pub fn related_word(pattern: Pattern, like: Str, familiar: [Text]) -> Example? {
   fresh.get(index)
 }
 
-// The word begins as the example does, up to its ending or its last e.
+// The word, or a part of it, begins as the example does, up to its ending or its last e.
 pub spec fn is_form_of(word: Str, example: Example) -> Bool {
   ending = if example.cue is :sum(_, added) { added } else { "e" }
-  word.starts_with(example.word.trim_suffix(ending))
+  stem = example.word.trim_suffix(ending)
+  word.starts_with(stem) or any at in 0..word.size {
+    word[at] is ' ' | '-' | '\'' and word.bytes[at + 1..].starts_with(stem)
+  }
 }
 
 pub spec fn is_fresh(example: Example, familiar: [Text]) -> Bool {
   every word in familiar { not is_form_of(word, example) }
 }
 
-// "Hopped" is no test after "hopping", nor "snail" after "snails".
+// "Hopped" is no test after "hopping", nor "snail" after "snails", nor "clock" after "o'clock".
 fn gives_away(familiar: Str, example: Example) -> Bool {
-  familiar == example.word or familiar.starts_with(stem_of(example))
+  claim result == is_form_of(familiar, example)
+
+  stem = stem_of(example)
+  for at, byte in familiar.bytes {
+    if byte is ' ' | '-' | '\'' and familiar.bytes[at + 1..].starts_with(stem) { return true }
+  }
+
+  familiar.starts_with(stem)
 }
 
 fn stem_of(example: Example) -> Str {
