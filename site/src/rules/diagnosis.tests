@@ -12,7 +12,11 @@ test "a child's mistake is traced to its pattern" {
     ("writting", "writing", "drop_e"),
     ("riteing", "writing", "drop_e silent"),
     ("lovly", "lovely", "keep_e"),
+    ("safily", "safely", "keep_e"),
     ("babys", "babies", "y_to_i"),
+    ("luckly", "luckily", "y_to_i"),
+    ("storeys", "stories", "y_to_i"),
+    ("carring", "carrying", "just_add"),
     ("jumpping", "jumping", "just_add"),
     ("trane", "train", "ai_ay"),
     ("beech", "beach", "ee_ea"),
@@ -48,6 +52,11 @@ test "a slip elsewhere in the word isn't blamed on its pattern" {
     ("trrain", "train"),
     ("reseive", "receive"),
     ("litle", "little"),
+    ("tabble", "table"),
+    ("hellping", "helping"),
+    ("danscing", "dancing"),
+    ("acktion", "action"),
+    ("ducks", "duck"),
     ("zzzzz", "train"),
     ("", "train"),
     ("train", "train"),
