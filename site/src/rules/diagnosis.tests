@@ -1,3 +1,7 @@
+import ./bank { test_examples }
+import ./example { Example }
+import ./pattern { Pattern }
+
 fn named_troubles(written: Str, word: Str) -> Text {
   found = troubles(written, word)
   found.map(site => "{if site.is_exception { "!" } else { "" }}{site.pattern.name}").join(" ")
@@ -62,6 +66,45 @@ test "a slip elsewhere in the word isn't blamed on its pattern" {
     ("train", "train"),
   ] {
     expect (written, named_troubles(written, word)) == (written, "")
+  }
+}
+
+fn is_blamed(written: Str, example: Example) -> Bool {
+  troubles(written, example.word).any(site => site.pattern == example.pattern)
+}
+
+test "losing or changing the e or y where a sum joins is a miss of its pattern" {
+  for example in test_examples(each(Pattern.keep_e, Pattern.y_to_i, Pattern.just_add)) {
+    :sum(root, ending) = example.cue else panic("these patterns have only sums")
+
+    // After a vowel, a y is half of a vowel pair.
+    if root.last_bytes(1) is not "e" | "y" or root.last_bytes(2) is "ay" | "oy" { continue }
+    for instead in ["", "a", "e", "i", "y", "ey"] {
+      written = "{root[..root.size - 1]}{instead}{ending}"
+      expect (written, is_blamed(written, example)) == (written, written != example.word)
+    }
+  }
+}
+
+// The letters on each side of those that the bank says the pattern is about.
+fn surroundings(example: Example) -> (Text, Text) {
+  match example.cue {
+    :gap(gap) => (gap.head, gap.tail)
+    :sum(root, ending) => (root[..root.trim_suffix("e").size - 1], ending)
+  }
+}
+
+test "doubling a consonant elsewhere, or adding an s, is never a miss of the pattern" {
+  for example in test_examples(each(Pattern.all)) {
+    word = example.word
+    (head, tail) = surroundings(example)
+    var mistakes: List<Text> = ["{word}s"]
+    for at, letter in word.bytes {
+      is_elsewhere = at < head.size or at >= word.size - tail.size
+      if is_elsewhere and not "aeiouy".has(letter) { mistakes.push("{word[..at + 1]}{word[at..]}") }
+    }
+
+    expect mistakes.filter(written => is_blamed(written, example)) == []
   }
 }
 
