@@ -1,8 +1,9 @@
 // Works out which patterns a misspelling is about.
 import ./lineup { Column, distance, line_up }
-import ./sites { Site, breaks, plain_letters, sites_of }
+import ./shapes { Span }
+import ./sites { Place, Site, breaks, plain_letters, sites_of }
 import ./slips { slips_in }
-import ./sums { Join, Sum, joined }
+import ./sums { Join, Sum, joined, outline }
 
 // The sites of the word that she got wrong. Capitals are no part of any pattern.
 pub fn troubles(written: Str, word: Str) -> List<Site> {
@@ -16,10 +17,23 @@ pub fn troubles(written: Str, word: Str) -> List<Site> {
   slips = slips_in(columns)
   suspects =
     sites_of(word).filter(site => not is_far_off(columns) or keeps_the_rest(hers, right, site))
-  suspects.filter(site => match site.place {
-    :letters(span) => slips.any(slip => slip.touches(span, letters))
-    :join(sum) => wrong_joins(sum).any(rival => distance(hers, rival) < distance(hers, right))
+  suspects.filter(site => {
+    if site.place is :join(sum) and is_joined_wrongly(hers, right, sum) { return true }
+    span = span_of(site.place) else return false
+    slips.any(slip => slip.touches(span, letters, site.is_exception))
   })
+}
+
+// A join has a letter of its own where it keeps an e, or keeps or changes a y.
+fn span_of(place: Place) -> Span? {
+  match place {
+    :letters(span) => span
+    :join(sum) => {
+      keeps_e = sum.root.ends_with("e") and sum.join == :plain
+      if not keeps_e and not outline(sum.root).ends_with("Cy") { return none }
+      Span { from: sum.root.size - 1, to: sum.root.size }
+    }
+  }
 }
 
 // A different word, or a fistful of keys, says nothing about any pattern.
@@ -33,14 +47,20 @@ fn keeps_the_rest(hers: Str, right: Str, site: Site) -> Bool {
   hers.starts_with(right[..span.from]) and hers.ends_with(right[span.to..])
 }
 
-fn wrong_joins(sum: Sum) -> List<Text> {
-  var rivals =
-    Join.all.filter(join => join != sum.join).filter_map(join => joined(sum.root, sum.ending, join))
+// Whether what she wrote is nearer to another way of joining the sum.
+fn is_joined_wrongly(hers: Str, right: Str, sum: Sum) -> Bool {
+  var rivals = Join.all.filter(join => join != sum.join).map(join => (sum.root, join))
 
   // She may both drop the e and double, as in "writting".
-  if sum.root.strip_suffix("e") is some(stem) and joined(stem, sum.ending, :doubled) is some(both) {
-    rivals.push(both)
+  if sum.root.strip_suffix("e") is some(stem) { rivals.push((stem, :doubled)) }
+
+  for (root, join) in rivals {
+    // "Hellping" is nearer to "helpping", but it isn't the p that she doubled. A k doubles as ck.
+    is_doubled = hers.replace("ck", "kk").contains(root.last_bytes(1).repeat(2))
+    if join == :doubled and not is_doubled { continue }
+    rival = joined(root, sum.ending, join) else continue
+    if distance(hers, rival) < distance(hers, right) { return true }
   }
 
-  rivals
+  false
 }

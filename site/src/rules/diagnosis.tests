@@ -13,6 +13,7 @@ test "a child's mistake is traced to its pattern" {
     ("hopeing", "hopping", "doubling"),
     ("stopt", "stopped", "doubling"),
     ("makeing", "making", "drop_e"),
+    ("backing", "baking", "drop_e"),
     ("writting", "writing", "drop_e"),
     ("riteing", "writing", "drop_e silent"),
     ("lovly", "lovely", "keep_e"),
@@ -31,6 +32,7 @@ test "a child's mistake is traced to its pattern" {
     ("nite", "night", "igh"),
     ("hy", "high", "igh"),
     ("duk", "duck", "ck"),
+    ("duckk", "duck", "ck"),
     ("cach", "catch", "tch"),
     ("brige", "bridge", "dge"),
     ("littel", "little", "le"),

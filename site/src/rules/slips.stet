@@ -23,15 +23,20 @@ pub fn slips_in(columns: [Column]) -> List<Slip> {
 }
 
 // An extra letter at the edge of a span belongs to it only if it could be part of the same sound,
-// as the t is in "ritch" but the second r isn't in "trrain".
-pub fn Slip.touches(self, span: Span, word: [Char]) -> Bool {
+// as the e is in "daye" but the second r isn't in "trrain".
+pub fn Slip.touches(self, span: Span, word: [Char], is_exception: Bool) -> Bool {
   if not @needed.is_empty() {
     return @at < span.to and span.from < @at + @needed.char_count()
   }
 
   if not (span.from <= @at <= span.to) { return false }
   if span.from < @at < span.to { return true }
-  @written.char_list().any(letter => is_vowel(letter) == is_vowel(word[span.from]))
+  extras = @written.char_list()
+  if is_vowel(word[span.from]) { return extras.any(is_vowel) }
+
+  // That's so of "duckk", and of following a pattern into "ritch", but not of "ducks" or "tabble".
+  edge = word[if @at == span.from { span.from } else { span.to - 1 }]
+  extras.any(letter => not is_vowel(letter) and (is_exception or letter == edge))
 }
 
 // Says what went wrong, in words for a child.
