@@ -7,6 +7,7 @@ fn advice_for(written: Str, word: Str) -> Text {
 
 test "each slip is put into words" {
   expect advice_for("neccesary", "necessary") == "Just one c here. Double the s."
+  expect advice_for("hoppping", "hopping") == "That's one p too many."
   expect advice_for("rane", "rain") == "The i is missing. Leave out the e."
   expect advice_for("recieve", "receive") == "Swap them: ei, not ie."
   expect advice_for("cryed", "cried") == "Write i, not y."
