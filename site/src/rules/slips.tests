@@ -17,3 +17,14 @@ test "each slip is put into words" {
   expect advice_for("CAT", "cat") == "Check the capital letters."
   expect advice_for("cat", "cat") == ""
 }
+
+test "she's told to write just one only where the word has just one" {
+  (before, repeated, after) =
+    each(("ho", "p", "ing"), ("", "e", "l"), ("be", "l", ""), ("ba", "na", "s"))
+  (needed, written) = (each(0..=2), each(0..=3))
+  advice = advice_for(
+    "{before}{repeated.repeat(written)}{after}",
+    "{before}{repeated.repeat(needed)}{after}",
+  )
+  expect advice.contains("Just one") == (needed == 1 and written == 2)
+}
