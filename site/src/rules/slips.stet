@@ -43,6 +43,7 @@ pub fn Slip.touches(self, span: Span, word: [Char], is_exception: Bool) -> Bool 
 pub fn Slip.advice(self, word: Str) -> Text {
   previous = word.first_chars(@at)
   if @needed.is_empty() {
+    if previous.ends_with(@written.repeat(2)) { return "That's one {@written} too many." }
     if previous.ends_with(@written) { return "Just one {@written} here." }
     return "Leave out the {named(@written)}."
   }
