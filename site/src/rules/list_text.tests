@@ -20,6 +20,12 @@ test "a word can have variants and a sentence" {
     == [Entry { word: "gray", variants: ["grey"], sentence: "The sky is gray, and dull: rain!" }]
 }
 
+test "letters that a PDF has joined are read as she'll type them" {
+  expect words_of("oﬀ, ﬁsh, ﬂy, diﬃcult, waﬄe, laﬅ, ﬆop")
+    == ["off", "fish", "fly", "difficult", "waffle", "last", "stop"]
+  expect read_list("field: A ﬁeld of 2½ acres…").entries[0].sentence == "A field of 2½ acres…"
+}
+
 test "each line that can't be read is named, and the others are kept" {
   text = "cat\nc4t\ncat\ndog/\na, b: Two words.\n: No word.\n{"a".repeat(31)}\nkat/cat\n'\nhen"
   expect words_of(text) == ["cat", "hen"]
