@@ -26,7 +26,8 @@ Everything is saved in the browser, for one child. "Hear it" needs an English vo
 ## Where the brief was silent
 
 - **Exact** includes capitals, accents, hyphens and apostrophes. Only a keyboard's own habits are
-  undone: stray spaces, curly apostrophes, and an accent that's sent apart from its letter.
+  undone: stray spaces, curly apostrophes, and an accent that's sent apart from its letter. In a
+  pasted list, a ligature such as "ﬁ" is read as its letters.
 - **Learned** is two stars, for spelling a list word from memory on two different days. A miss takes
   the stars away.
 - **A new word wins no star,** whether it's a sum or a sentence. It counts toward its pattern, and is

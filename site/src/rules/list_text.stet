@@ -13,7 +13,7 @@ type Refusal { message: Text }
 
 pub fn read_list(text: Str) -> Reading {
   var reading = Reading {}
-  for index, line in text.lines() {
+  for index, line in without_ligatures(text).lines() {
     reading.add_line(line) catch refusal {
       reading.problems.push(Problem { line_number: index + 1, message: refusal.message })
     }
@@ -49,6 +49,13 @@ fn Reading.add_entry(edit self, entry: Entry) {
   }
 
   @entries.push(entry)
+}
+
+// Text from a PDF may have "fi" as one character, which she couldn't type.
+fn without_ligatures(text: Str) -> Text {
+  text.char_list()
+    .map(c => if c is '\u{fb00}'..='\u{fb06}' { unicode.nfkc("{c}") } else { "{c}" })
+    .join("")
 }
 
 // A list that's pasted from a school's letter often has numbers or bullets.
