@@ -212,3 +212,9 @@ test "nor does one spell a new word that she's putting right" {
   tab.click("Cover it and try again")
   expect tab.texts(css("h1")) == ["Try once more"] and not tab.screen().contains("right")
 }
+
+test "a screen reader isn't given the covered word as the name of its field" {
+  tab = start_round("spelling")
+  tab.click("Cover it")
+  expect tab.attribute(css("input"), "aria-label") == "Answer"
+}
