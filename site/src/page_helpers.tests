@@ -1,6 +1,13 @@
 import test_tabs { BrowserTab, open_tab, role }
+import ./voice { Voice }
 
 pub const words_field = "Words, one to a line"
+
+pub data FakeVoice { can_speak: Bool }
+
+pub FakeVoice is Voice {
+  fn say(self, _text: Str) -> Bool { @can_speak }
+}
 
 pub fn open_with_list(list: Str) -> BrowserTab {
   tab = open_tab("/")

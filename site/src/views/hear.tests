@@ -1,11 +1,5 @@
 import test_tabs
-import ../page_helpers { spell_all, start_round }
-
-type FakeVoice { can_speak: Bool }
-
-FakeVoice is Voice {
-  fn say(self, _text: Str) -> Bool { @can_speak }
-}
+import ../page_helpers { FakeVoice, spell_all, start_round }
 
 test "a word is dictated with its sentence" with test_tabs, Voice = FakeVoice { can_speak: true } {
   tab = start_round("train")

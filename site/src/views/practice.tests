@@ -1,6 +1,7 @@
 import test_tabs { BrowserTab, css, open_tab, wait }
 import unicode
-import ../page_helpers { answer, spell, spell_all, start_round, words_field }
+import ../page_helpers { FakeVoice, answer, spell, spell_all, start_round, words_field }
+import ../voice { Voice }
 
 with test_tabs
 
@@ -175,12 +176,15 @@ test "a covered word stays out of its sentence, at the first try and at a retype
   expect tab.texts(css(".sentence")) == ["_____'s cold, so shut _____."]
 }
 
-// Covers the word, and reads all that's on the screen once she has been nudged. Then she misses it.
+// She asks to hear the word, covers it and is nudged. This reads all that she or a screen reader
+// can then find on the page, and misses the word.
 fn words_around_the_cover(tab: BrowserTab) -> List<Text> {
+  tab.click("Hear it")
+  wait(1s)
   tab.click(css("button#next-step"))
-  tab.press_in("Your spelling", "enter")
-  text = "{tab.title()} {tab.texts(css("h1, h2, h3, p, label, button")).join(" ")}".lower_ascii()
-  tab.type("Your spelling", "x")
+  tab.press_in(css("input"), "enter")
+  text = "{tab.title()} {tab.screen().trim_prefix("at /")}".lower_ascii()
+  tab.type(css("input"), "x")
   tab.press("enter")
   unicode
     .split_where(text, c => not unicode.is_letter(c))
@@ -188,11 +192,14 @@ fn words_around_the_cover(tab: BrowserTab) -> List<Text> {
     .map(word => Text(word))
 }
 
-test "no title, heading or button spells a covered word for her" {
+test "no title, label or message spells a covered word"
+    with Voice = FakeVoice { can_speak: false } {
   set_time_limit(120s)
   tab = start_round("zebra")
   page_words = Set.of(words_around_the_cover(tab) + words_around_the_cover(tab))
-  expect ["it", "again", "right", "first", "cover"].all(word => page_words.has(word))
+  expect ["it", "again", "right", "first", "cover", "voice", "your"].all(
+    word => page_words.has(word)
+  )
   for word in page_words {
     tab.click("Stop for now")
     tab.click("Change this list")
