@@ -83,13 +83,14 @@ days.**
 **A covered word is off the screen.**
 
 - Proved: neither the word nor a variant can be read, in capitals or not, in a covered card's
-  sentence, or in the title, headings, buttons and messages that are listed in wording.stet. One or
-  two letters may still show inside a longer word, as "it" does in "kitten".
+  sentence, or in the title, headings, buttons, messages and names for a screen reader that are
+  listed in wording.stet. One or two letters may still show inside a longer word, as "it" does in
+  "kitten".
 - Only tested: that the page draws no other text there, that the rest of the sentence stays, that
   "going" is blanked for "go" and "cream" for "ice cream", and that a sentence from the bank doesn't
   give its word away.
-- The few names that only a screen reader says, such as "Your spelling", aren't reworded. Nothing
-  stops her from opening her list in another tab.
+- The two warnings that the browser couldn't save or read her notebook aren't reworded. Nothing
+  stops her from pasting the word, or from opening her list in another tab.
 
 **Adding, changing, choosing or deleting a list leaves her stars and answers alone.**
 
@@ -147,6 +148,7 @@ and hasn't been heard with a real one.
   a covered word belongs in wording.stet.
 - saved.stet and drill.stet, in site/src/, hold the state, and site/src/views/ draws it.
 
-The page uses Stet's look, icons, tabs, dialog, toasts and data table. It leaves out diff_view, which
-marks changed words and lines where this needs single letters in columns, and the combobox's chips,
-since a list with variants and sentences is quicker to type or paste as plain text.
+The page uses Stet's look, icons, tabs, dialog and data table. It leaves out diff_view, which marks
+changed words and lines where this needs single letters in columns; toasts, which can't be reworded
+when a word is covered; and the combobox's chips, since a list with variants and sentences is
+quicker to type or paste as plain text.

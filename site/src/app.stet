@@ -1,7 +1,6 @@
 import site
 import widgets/dialog
 import widgets/tabs
-import widgets/toasts
 import ./drill
 import ./rules/notebook { Week }
 import ./rules/wording { Phrase }
@@ -87,7 +86,6 @@ view Page() {
       <Screen/>
     </main>
     <dialog.ConfirmDialog/>
-    <toasts.ToastList/>
   </div>
 }
 

@@ -17,6 +17,10 @@ pub table Phrase | usual: Str                         | other: Str {
   look_again     | "Look again"                       | "Peek"
   hear           | "Hear it"                          | "Listen"
   stop           | "Stop for now"                     | "Take a break"
+  cover          | "The word is covered"              | "A sticky note"
+  answer_field   | "Your spelling"                    | "Answer"
+  position       | "Word"                             | "Step"
+  out_of         | "of"                               | "/"
 }
 
 pub fn Phrase.hiding(self, entry: Entry) -> Text {

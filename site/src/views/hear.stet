@@ -1,24 +1,26 @@
 import icons { Icon }
-import widgets/toasts
 import ../drill
 import ../rules/round { Card }
 import ../voice { Voice }
 
-pub view HearButton(card: Card) {
-  <button class="ghost" on.click={read_aloud(card)}>
+pub view HearButton(card: Card, edit has_no_voice: Bool) {
+  action read_aloud() {
+    restart if running
+
+    Window.focus("next-step")
+    if Voice.say(dictation(card)) {
+      @has_no_voice = false
+      return
+    }
+
+    // Some browsers load their voices only after they're first asked for one.
+    await sleep(700ms)
+    @has_no_voice = not Voice.say(dictation(card))
+  }
+
+  <button class="ghost" on.click={read_aloud()}>
     <Icon name={icons.volume_2}/>{drill.wording(:hear)}
   </button>
-}
-
-action read_aloud(card: Card) {
-  restart if running
-
-  Window.focus("next-step")
-  if Voice.say(dictation(card)) { return }
-
-  // Some browsers load their voices only after they're first asked for one.
-  await sleep(700ms)
-  if not Voice.say(dictation(card)) { toasts.show(drill.wording(:no_voice)) }
 }
 
 // As in a spelling test, that's the word, a sentence, and the word again.

@@ -10,15 +10,21 @@ import ./praise { Praise }
 import ./question { CoveredWord, NewWord }
 
 pub view Practice(session: Session, card: Card, face: Face) {
+  var has_no_voice = false
+
   // An Enter key that's held down would rush past a word or its correction.
   <div class="practice" on.keydown.enter={if event.repeat { event.prevent_default() }}>
     <div class="row">
       <Trail round={session.round} position={session.position()}/>
-      <HearButton card={card}/>
+      <HearButton card={card} has_no_voice={edit @has_no_voice}/>
       <button class="ghost" on.click={drill.stop()}>
         <Icon name={icons.x}/>{drill.wording(:stop)}
       </button>
     </div>
+    // A toast would keep its wording after she had covered one of its words.
+    if @has_no_voice {
+      <p class="alert" role="alert">{drill.wording(:no_voice)}</p>
+    }
     <section class="paper" key={session.position()}>
       match face {
         :word(entry) => <Look entry={entry} is_second_try={card is :second_try(_)}/>
@@ -70,7 +76,9 @@ view Look(entry: Entry, is_second_try: Bool) {
 
 // A dot for each card, which shows how its first answer went.
 view Trail(round: Round, position: Int) {
-  <div class="trail" role="img" aria-label="Word {position + 1} of {round.cards.size}">
+  label = "{drill.wording(:position)} {position + 1} {drill.wording(:out_of)} {round.cards.size}"
+
+  <div class="trail" role="img" aria-label={label}>
     for index, card in round.cards key index {
       result = round.results.get(index)?.is_right()
       <span

@@ -19,7 +19,7 @@ pub view CoveredWord(sentence: Str, heading: Phrase) {
 // A sticky note, with its eyes shut.
 view Cover() {
   <div class="cover">
-    <svg viewBox="0 0 120 60" role="img" aria-label="The word is covered">
+    <svg viewBox="0 0 120 60" role="img" aria-label={drill.wording(:cover)}>
       <circle cx="14" cy="38" r="8"/>
       <circle cx="106" cy="38" r="8"/>
       <path d="M18 16q13 14 26 0M76 16q13 14 26 0M48 42q12 11 24 0"/>
@@ -70,7 +70,7 @@ view Answer(cue: Cue? = none, children: view()) {
     <input
       id="next-step"
       class="word"
-      aria-label="Your spelling"
+      aria-label={drill.wording(:answer_field)}
       autofocus
       autocapitalize="off"
       autocomplete="off"
