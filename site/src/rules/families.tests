@@ -4,21 +4,26 @@ import ./sites { breaks, follows }
 // Each of these has its pattern's letters, but not its sound or its sum.
 table impostors(pattern: Pattern) -> Str {
   :doubling => "egged ebbed ebbing butted putted boycotted silhouetted pirouetted cunning lemming"
-  :drop_e   => "biased bused busing debuted combating chagrined Wyoming fledgling foundling"
+  :drop_e   => """
+    biased bused busing debuted combating chagrined Wyoming fledgling foundling revved revving arced
+    aliased biped middling stripling
+    """
   :y_to_i   => """
     rabies pixies genies prairies collies aunties birdies budgies hoodies selfies rookies magpies
-    neckties belies belied underlies veggies beanies sweeties eeriest eeriness
+    neckties belies belied underlies veggies beanies sweeties eeriest eeriness cuties freebies
+    newbies nighties onesies toasties retied
     """
   :ai_ay    => "quay Uruguay Paraguay chaplain chieftain dais Thailand Judaism renaissance haiku balalaika"
   :ee_ea    => """
     lineage linear realize realistic meander preamble reassure readjust reaffirm deactivate caveat
     permeate delineate pancreas hereafter whereas whereabouts acreage Seattle Korean Sean Caribbean
     genealogy miscreant nauseated matinee fiancee entree puree toupee melee Beethoven reenter
-    reelect reenact preexisting preempt
+    reelect reenact preexisting preempt noticeably interchangeably azaleas corneas oleander readmit
+    reanimate reagent seance Chilean Neanderthal
     """
-  :oa_ow    => "coalition coagulate boas Croatia proactive retroactive disallow disallowed"
-  :oi_oy    => "stoic egoist oboist connoisseur chamois Illinois bourgeois Mesozoic"
-  :ou_ow    => "uncouth ragout boudoir Plymouth subroutine"
+  :oa_ow    => "coalition coagulate boas Croatia proactive retroactive disallow disallowed coalesce Noah"
+  :oi_oy    => "stoic egoist oboist connoisseur chamois Illinois bourgeois Mesozoic jingoism"
+  :ou_ow    => "uncouth ragout boudoir Plymouth subroutine crouton Gouda Portsmouth"
   :igh      => "bighead bighorn pigheaded"
   :silent   => "Thumbelina"
   :le       => "bleed Charles Sophocles"
@@ -37,7 +42,7 @@ table true_examples(pattern: Pattern) -> Str {
   :ee_ea    => """
     zeal clean cleans cleaner cleanest heave heaving lead leader leave read reading reader real
     really reason reach breathe wreath sheath beneath creature mean please treat season
-    coffee committee tree reel reef preen green degree
+    coffee committee tree reel reef preen green degree cleaned leaning seal
     """
   :ie_ei    => "believe chief ceiling receipt pieces"
   :oa_ow    => "coal boast boat coax croak swallow shallow"
