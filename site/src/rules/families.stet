@@ -34,11 +34,12 @@ pub const families = [
       """,
     lookalikes: """
       [ea]r [ee]r ^b[ee]n$ cr[ea]te cr[ea]ti cr[ea]to oc[ea]n cer[ea]l id[ea] ^ar[ea] r[ea]ct
-      ^th[ea]t r[ea]li r[ea]pp g[ea]n [ea]ble ^y[ea] mil[ea]ge europ[ea]n ran[ea]n br[ea]thed
+      ^th[ea]t r[ea]li r[ea]pp g[ea]n [ea]bl ^y[ea] mil[ea]ge europ[ea]n ran[ea]n br[ea]thed
       br[ea]thing tr[ea]cher end[ea]v lin[ea] m[ea]nder pr[ea]mble r[ea]ss r[ea]dj r[ea]ff d[ea]ct
       cav[ea]t perm[ea] pancr[ea]s her[ea] acr[ea]ge s[ea]ttle kor[ea]n ^s[ea]n$ bb[ea]n gen[ea]l
       cr[ea]nt naus[ea] matin[ee] fianc[ee] ^entr[ee] pur[ee] toup[ee] ^mel[ee] b[ee]thoven
-      ^r[ee]n ^r[ee]lect pr[ee]x pr[ee]mpt
+      ^r[ee]n ^r[ee]lect pr[ee]x pr[ee]mpt azal[ea] corn[ea] ol[ea]nder r[ea]dmi r[ea]nim r[ea]gent
+      s[ea]nce chil[ea]n n[ea]nder
       """,
   ),
   family(
@@ -60,6 +61,7 @@ pub const families = [
     exceptions: "b[ow]l ^[ow]n coc[oa] br[oa]d ^t[oe]$ th[ough]$",
     lookalikes: """
       [oa]r k[oa]la ^[oa]sis ^all[ow] disall[ow] c[oa]liti c[oa]gul ^b[oa]s$ cr[oa]ti [oa]ct
+      c[oa]lesc ^n[oa]h
       """,
   ),
   family(
@@ -68,7 +70,7 @@ pub const families = [
     exceptions: "[oy]ster r[oy]al l[oy]al v[oy]age b[oy]cott garg[oy]le",
     lookalikes: """
       [oi]ng [oi]r tort[oi]se porp[oi]se her[oi] c[oi]nci sol[oi]st st[oi]c eg[oi]s ob[oi]st z[oi]c
-      conn[oi]ss cham[oi]s illin[oi]s bourge[oi]s
+      conn[oi]ss cham[oi]s illin[oi]s bourge[oi]s [oi]sm
       """,
   ),
   family(
@@ -83,7 +85,7 @@ pub const families = [
       """,
     lookalikes: """
       b[ow]l w[ou]nd c[ou]ntr ^r[ou]t r[ou]tine y[ou] s[ou]thern t[ou]ch b[ou]tique c[ou]th
-      rag[ou]t b[ou]doir plym[ou]th
+      rag[ou]t b[ou]doir plym[ou]th portsm[ou]th cr[ou]ton g[ou]da
       """,
   ),
   family(:igh, "C[igh]", lookalikes: "b[igh]V p[igh]V"),

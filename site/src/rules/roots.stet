@@ -14,7 +14,7 @@ pub const verbs = word_set("""
   kick kiss land laugh learn lift look meet melt miss need paint park pick plant point pull push
   rain read rest roll sail shout show sing sleep snow speak spell stand start talk teach tell thank
   think turn wait walk want wash watch wish work yell bring hang ring smell swing
-  bias boycott butt ebb egg
+  alias arc bias boycott butt ebb egg rev
   annoy buy carry copy cry delay destroy dry enjoy fly fry hurry marry obey pay play pray reply say
   spray spy stay study try worry
   box enter fix garden happen limit listen mix offer open order relax remember suffer visit wax
@@ -56,7 +56,8 @@ pub const lookalikes = word_set("""
   jagged wedding brownies calories cookies movies series species zombies goalies smoothies unties
   untied taxied skied dying viking priest cunning lemming fledgling foundling wyoming putted
   rabies pixies genies prairies collies aunties birdies budgies hoodies selfies rookies magpies
-  neckties belies belied underlies veggies beanies sweeties eeriest eeriness
+  neckties belies belied underlies veggies beanies sweeties eeriest eeriness cuties freebies newbies
+  nighties onesies toasties retied biped middling stripling
   """)
 
 fn word_set(text: Str) -> Set<Text> { Set.of(text.words().list().map(word => Text(word))) }
