@@ -30,6 +30,10 @@ pub fn Attempt.is_right(self) -> Bool { @correction is none }
 
 // Two lists may give a word different variants, or put them in another order.
 pub fn Attempt.is_answer_to(self, entry: Entry) -> Bool {
+  // The claim that a correction has worn off rests on these.
+  claim if @correction is some(shown) and entry.accepts(shown) { result }
+  claim if result and @is_right() { entry.accepts(@word) or entry.accepts(@written) }
+
   entry.accepts(@word) or entry.accepts(@correction else @written)
 }
 
