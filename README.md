@@ -9,6 +9,24 @@ Stet, whose pages are experimental, and it has been tried only in Chromium.
     stet prove          # proves the claims
     stet release        # writes the site to site/dist
 
+## Questions for the owner
+
+1. **Should stars belong to each spelling?** They go by a line's first spelling. So changing
+   `gray / grey` to `grey / gray` hides them, and if she learns `colour / color` by writing only
+   "color", a later list's `colour` arrives learned. Stars for each spelling would mend both, but
+   she would have to write the same one on both days.
+2. **May a new word come round again after some weeks?** A pattern has as few as 12, and a round can
+   use two. If she uses them up without three in a row, she can never win that sticker.
+3. **Should a round follow changes in another tab?** It keeps the list that it began with, so a
+   variant that the parent removes is right until the round ends. A new word that's already on the
+   screen stays there too, though it counts toward its pattern only once.
+4. **Is a word new if she has only seen it,** in a sentence or at the end of a compound? It is now.
+   Ruling those out would use up the bank sooner.
+5. **Should the page name a pattern only in words that it has on file?** It goes by spelling, so it
+   gets some rare words wrong. Without that, many list words would get no pattern.
+6. **Should "Erase everything" erase a damaged notebook too?** The browser keeps a copy of one that
+   couldn't be read, which only a developer could recover.
+
 ## Using it
 
 1. **A parent types in the week's list,** a word to a line. `gray / grey` accepts either spelling,
@@ -61,9 +79,9 @@ typing and the time to those rules, saves what they give back and draws it, is o
 
 - Proved: a miss brings up the correction, and every later answer to that card is a retype. A miss
   leaves a word with no star, and so do the answer that follows it, any retype, and an answer within
-  15 minutes of the retype. Nor does a line win a star that soon after a correction to any of its
-  spellings, on any list. Otherwise a word becomes learned just when it has one star and is right,
-  from memory, on another day.
+  15 minutes of the retype. Another line that accepts the corrected spelling, on any list, keeps its
+  stars but wins none in that time. Outside it, a word becomes learned just when it has one star and
+  is right, from memory, on another day.
 - Only tested: that a reload or a second tab can't get round this.
 - The page trusts the device's clock. Stars go by a line's first spelling, whichever variant she
   wrote, so `gray / grey` shares its stars with `gray` and not with `grey / gray`.
@@ -126,8 +144,9 @@ she wrote or was corrected to, and a word whose list has been deleted.
 - Proved: it's known just when three of its new words have been right since she last missed it. No
   word is on record as new twice: that's true of an empty notebook, and every answer keeps it true.
   The picker gives a word of the pattern whenever the bank has one that isn't a form of a familiar
-  word. A round in which she misses a pattern has a new word for it, unless there's none left. The
-  verdict is "only in list words" only if she missed the pattern in the last new word to test it.
+  word. A round in which she misses a pattern, other than in a retype, has a new word for it, unless
+  there's none left. That may be one that she has already answered in the round. The verdict is "only
+  in list words" only if she missed the pattern in the last new word to test it.
 - Only tested: tracing a mistake to its pattern, that the bank has at least a dozen words for each,
   and when a right answer brings in a new word.
 
