@@ -9,24 +9,6 @@ Stet, whose pages are experimental, and it has been tried only in Chromium.
     stet prove          # proves the claims
     stet release        # writes the site to site/dist
 
-## Questions for the owner
-
-1. **Should stars belong to each spelling?** They go by a line's first spelling. So changing
-   `gray / grey` to `grey / gray` hides them, and if she learns `colour / color` by writing only
-   "color", a later list's `colour` arrives learned. Stars for each spelling would mend both, but
-   she would have to write the same one on both days.
-2. **May a new word come round again after some weeks?** A pattern has as few as 12, and a round can
-   use two. If she uses them up without three in a row, she can never win that sticker.
-3. **Should a round follow changes in another tab?** It keeps the list that it began with, so a
-   variant that the parent removes is right until the round ends. A new word that's already on the
-   screen stays there too, though it counts toward its pattern only once.
-4. **Is a word new if she has only seen it,** in a sentence or at the end of a compound? It is now.
-   Ruling those out would use up the bank sooner.
-5. **Should the page name a pattern only in words that it has on file?** It goes by spelling, so it
-   gets some rare words wrong. Without that, many list words would get no pattern.
-6. **Should "Erase everything" erase a damaged notebook too?** The browser keeps a copy of one that
-   couldn't be read, which only a developer could recover.
-
 ## Using it
 
 1. **A parent types in the week's list,** a word to a line. `gray / grey` accepts either spelling,
@@ -51,17 +33,32 @@ Everything is saved in the browser, for one child. "Hear it" needs an English vo
 - **A new word wins no star,** whether it's a sum or a sentence. It counts toward its pattern, and is
   never offered as new again. A right answer starts no wait, and a miss is corrected like any other.
 - **A word isn't new** if it's a form of one that she has met, or a separate part of one, as "clock"
-  is of "o'clock". The end of a compound can still be new, as "coat" can after "raincoat".
+  is of "o'clock". One that she has only seen in a sentence is still new, and so is the end of a
+  compound, as "coat" is after "raincoat".
+- **Patterns go by spelling.** The page has no dictionary, so it gets some rare words and names wrong.
+- **A round keeps the list that it began with,** so a variant that the parent removes in another tab
+  is right until the round ends.
 - **Right after the correction** is the next answer to that word, whenever it comes, and any other
   in the 15 minutes after that.
 - **A pattern is known** after three new words in a row are right. Missing the pattern, in a list
   word or a new one, starts the count again. A mistake elsewhere in a word leaves the count alone.
-  So does a missed retype. Deleting a list takes its misses off the report, but changes no count.
+  So does a missed retype. Deleting or mending a list takes its misses off the report, but changes
+  no count and restores no sticker.
 - **While a word is covered,** it's blanked in its sentence, along with any longer word that has it
   inside. One or two letters are blanked only where they stand apart, as in "It's", or have an
   ending, as in "going". A heading or a button that would spell the word is reworded.
 - **A list that another tab has changed or deleted** while it was being edited is saved as a new one.
-- **When the bank runs out** of fresh words for a pattern, none is repeated, and the report says so.
+- **A bank word comes back** where a round would have added a new word, and its pattern has no fresh
+  one left. The one that she answered longest ago comes first.
+  - She must have last answered it, or any form of it, at least 28 days ago by her calendar. A retype
+    is an answer too.
+  - It doesn't come back if it or a form of it is on any list, or if she has ever answered it as a
+    list word. Nor does one that she has never answered, though she has met a form of it.
+  - It's asked like a new word, within the same limits for a round, and wins no star. It counts
+    toward its pattern as a new word does, but the three in a row must be three different words.
+  - It's never called new. Its card, the round's score and the report say "from a while ago".
+  - While a pattern that isn't known has no word available, the report gives the date when one can
+    come back, or says that none will.
 
 ## The rules, and how each is checked
 
