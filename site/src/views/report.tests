@@ -1,4 +1,4 @@
-import test_tabs { css }
+import test_tabs { css, wait }
 import ../page_helpers { open_with_list, spell_all, start_round, words_field }
 
 with test_tabs
@@ -40,6 +40,21 @@ test "the table marks the exact letters that went wrong, and leaves out retypes"
   ]
   expect tab.texts(css("mark")) == ["^", "s", "a"] and tab.texts(css("mark.often")) == ["s"]
   expect tab.count(css(".earned")) == 1
+}
+
+test "reordering a line's spellings keeps its answers, its star and its missed pattern" {
+  tab = start_round("gray / grey")
+  spell_all(tab, "grai gray")
+  tab.click("Stop for now")
+  wait(24h)
+  tab.click("Start spelling")
+  spell_all(tab, "gray")
+  for button in ["Stop for now", "Change this list"] { tab.click(button) }
+  tab.type(words_field, "grey / gray")
+  for button in ["Save the list", "Report"] { tab.click(button) }
+  expect tab.texts(css("tbody td"))[1..] == ["grai", "1", "1", "", "This week"]
+  expect tab.count(css(".earned")) == 1 and tab.texts(css("mark")) == ["y"]
+  expect tab.texts(css("article h3")) == ["ai or ay"] and tab.is_visible("Tricky for now")
 }
 
 test "the report says when the bank has run out" {

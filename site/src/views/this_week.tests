@@ -1,10 +1,11 @@
 import test_tabs { BrowserTab, css, open_blank_tab, open_tab, wait }
-import ../page_helpers { spell, spell_all, start_round, words_field }
+import ../page_helpers { open_with_list, spell, spell_all, start_round, words_field }
 
 with test_tabs
 
 const first_star = "You won a star! Spell it on another day for the second."
 const second_star = "That's two stars. You've learned it!"
+const same_star = "You have today's star for this one. The second comes on another day."
 const too_soon = "No star so soon after a correction. Try it again in 15 minutes."
 
 // The stars beside each of this week's words.
@@ -15,9 +16,12 @@ fn stars(tab: BrowserTab) -> List<Int> {
   )
 }
 
-// Leaves the round, and saves another week's list.
+// Leaves any round, and saves another week's list.
 fn save_next_list(tab: BrowserTab, list: Str) {
-  tab.click(if tab.is_visible("Stop for now") { "Stop for now" } else { "Back to my words" })
+  for button in ["Stop for now", "Back to my words"] {
+    if tab.is_visible(button) { tab.click(button) }
+  }
+
   tab.click("New list")
   tab.type(words_field, list)
   tab.click("Save the list")
@@ -99,6 +103,46 @@ test "a word that was just corrected on one list isn't learned on another" {
   save_next_list(tab, "gray / grey")
   expect practice(tab, "grey") == too_soon
   expect stars(tab) == [1] and tab.is_visible("0 of 1 learned")
+}
+
+test "a star belongs to the spelling that she wrote" {
+  tab = start_round("colour / color")
+  spell(tab, "color")
+  tab.click("Stop for now")
+  wait(24h)
+  expect practice(tab, "color") == second_star
+  for (list, expected) in [("colour", 0), ("color", 2), ("color / colour", 2)] {
+    save_next_list(tab, list)
+    expect (list, stars(tab)) == (list, [expected])
+  }
+}
+
+test "a line is learned on two days, whichever of its spellings she writes" {
+  tab = open_with_list("gray / grey")
+  expect practice(tab, "gray") == first_star
+  (pause, news, count) = each((24h, second_star, 2), (1h, same_star, 1))
+  wait(pause)
+  expect practice(tab, "grey") == news
+  expect stars(tab) == [count] and tab.is_visible("{count - 1} of 1 learned")
+  save_next_list(tab, "gray, grey")
+  expect stars(tab) == [1, 1]
+}
+
+test "a miss takes the stars of all its line's spellings" {
+  tab = open_with_list("grey")
+  for news in [first_star, second_star] {
+    expect practice(tab, "grey") == news
+    wait(24h)
+  }
+
+  save_next_list(tab, "gray / grey")
+  expect stars(tab) == [2]
+  tab.click("Start spelling")
+  spell_all(tab, "grai gray")
+  tab.click("Stop for now")
+  expect stars(tab) == [0]
+  for button in ["Lists", "Practice this list"] { tab.click(button) }
+  expect tab.texts(css(".words .word")) == ["grey"] and stars(tab) == [0]
 }
 
 // Both are asking for "clap + ing".
