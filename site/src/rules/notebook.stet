@@ -33,7 +33,7 @@ pub fn Notebook.standing(self, word: Str) -> Standing { @standings.get(word) els
 pub spec fn Notebook.has_answered(self, word: Str) -> Bool { @standings.has(word) }
 
 spec fn is_from_memory(attempt: Attempt, word: Str) -> Bool {
-  attempt.word == word and attempt.task == :recall and attempt.is_right()
+  attempt.written == word and attempt.task == :recall and attempt.is_right()
 }
 
 // Each of a word's stars stands for a different day on which she spelled it from memory. This isn't

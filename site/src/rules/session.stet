@@ -165,11 +165,12 @@ pub fn Session.check(edit self, edit notebook: Notebook, typed: Str, when: When)
     (notebook.attempts.last()?.task == :retype) == (old notebook).has_answered(card.entry().word)
   }
 
-  // Only a word on the list, covered and spelled right at the first try, wins a star.
+  // Only the spelling that she wrote wins a star, at the first try of a covered word on the list.
   claim every word: Text {
     if notebook.standing(word).stars() > (old notebook).standing(word).stars() {
       face is some(:covered(_))
-        and any entry in @round.list { entry.word == word and entry.accepts(tidy(typed)) }
+        and word == tidy(typed)
+        and any entry in @round.list { entry.accepts(word) }
     }
   }
 
