@@ -28,8 +28,12 @@ Everything is saved in the browser, for one child. "Hear it" needs an English vo
 - **Exact** includes capitals, accents, hyphens and apostrophes. Only a keyboard's own habits are
   undone: stray spaces, curly apostrophes, and an accent that's sent apart from its letter. In a
   pasted list, a ligature such as "ﬁ" is read as its letters.
-- **Learned** is two stars, for spelling a list word from memory on two different days. A miss takes
-  the stars away.
+- **Learned** is two stars, for spelling a list word from memory on two different days.
+- **A star belongs to the spelling that she wrote.** A line shows one for each different day on which
+  any of its spellings won one, up to two. A miss takes away the stars of all the line's spellings.
+- **The order of a line's spellings** changes neither its stars, nor whether it's due, nor which
+  answers the report counts for it. Those are the ones in which she was asked for one of its
+  spellings, wrote one or was corrected to one. A card asks for its line's first.
 - **A new word wins no star,** whether it's a sum or a sentence. It counts toward its pattern, and is
   never offered as new again. A right answer starts no wait, and a miss is corrected like any other.
 - **A word isn't new** if it's a form of one that she has met, or a separate part of one, as "clock"
@@ -39,7 +43,8 @@ Everything is saved in the browser, for one child. "Hear it" needs an English vo
 - **A round keeps the list that it began with,** so a variant that the parent removes in another tab
   is right until the round ends.
 - **Right after the correction** is the next answer to that word, whenever it comes, and any other
-  in the 15 minutes after that.
+  in the 15 minutes after that. That goes for any line with the spelling that she was asked for or
+  corrected to. A line with neither doesn't wait, though it may have lost stars by the miss.
 - **A pattern is known** after three new words in a row are right. Missing the pattern, in a list
   word or a new one, starts the count again. A mistake elsewhere in a word leaves the count alone.
   So does a missed retype. Deleting or mending a list takes its misses off the report, but changes
@@ -75,25 +80,26 @@ typing and the time to those rules, saves what they give back and draws it, is o
 **A word retyped right after its correction doesn't count as learned.**
 
 - Proved: a miss brings up the correction, and every later answer to that card is a retype. A miss
-  leaves a word with no star, and so do the answer that follows it, any retype, and an answer within
-  15 minutes of the retype. Another line that accepts the corrected spelling, on any list, keeps its
-  stars but wins none in that time. Outside it, a word becomes learned just when it has one star and
-  is right, from memory, on another day.
+  or a retype leaves none of its line's spellings a star. The answer that follows a miss wins none,
+  and nor does one within 15 minutes of the retype, on that line or on any other that accepts the
+  corrected spelling. Outside a wait, a spelling becomes learned just when it has one star and she
+  writes it, from memory, on another day.
 - Only tested: that a reload or a second tab can't get round this.
-- The page trusts the device's clock. Stars go by a line's first spelling, whichever variant she
-  wrote, so `gray / grey` shares its stars with `gray` and not with `grey / gray`.
+- The page trusts the device's clock.
 
 **A word is learned only once she has spelled it from memory, as a list word, on two different
 days.**
 
 - Proved: an answer is recorded as from memory just when it's the first to a covered card, whose
   word is on the round's list. No other answer wins a star, and none is taken while the card shows
-  the word. Each star stands for a different day with such an answer on record: that's true of an
-  empty notebook, and every answer keeps it true.
+  the word. Each of a line's stars stands for a different day with such an answer on record, in which
+  she wrote a spelling that the line accepts: that's true of an empty notebook, and every answer
+  keeps it true. A line's stars are just the days of its spellings' stars, in any order.
 - Checked by the compiler: only session.stet, where that's proved, may record an answer.
 - Only tested: that the days are those of her own time zone.
-- Stars that a browser has already saved are kept as they are, so one that an earlier version gave
-  for a new word still counts.
+- Stars that a browser has already saved are kept as they are. So one that an earlier version gave
+  for a new word still counts, and one that it gave for a variant stays with the line's first
+  spelling.
 
 **A covered word is off the screen.**
 
@@ -111,7 +117,7 @@ days.**
 
 - Proved: that holds for every method of the notebook but the one that records an answer, including
   any that's added later. Each of those four keeps the other lists, and an answer changes no list
-  and no other word's stars. Saving a list replaces only the version that the parent opened. No
+  and no stars but its line's. Saving a list replaces only the version that the parent opened. No
   handler deletes a list, or erases everything, without a yes from the parent.
 - Checked by the compiler: only saved.stet may use the browser's storage.
 - Only tested: that saved.stet calls those methods, and that a notebook reads back as it was saved.

@@ -70,7 +70,8 @@ pub fn evidence_for(notebook: Notebook, pattern: Pattern) -> Evidence {
       if attempt.is_right() { evidence.streak += 1 } else if is_missed { evidence.streak = 0 }
       if attempt.is_right() or is_missed { was_last_test_right = attempt.is_right() }
     } else if attempt.task == :recall and is_missed {
-      if listed.has(attempt.word) { evidence.list_misses.push(attempt) }
+      is_listed = listed.has(attempt.word) or listed.has(attempt.correction else attempt.written)
+      if is_listed { evidence.list_misses.push(attempt) }
       evidence.streak = 0
     }
   }

@@ -11,7 +11,7 @@ pub Week is Json
 pub type Notebook {
   pub readonly weeks: List<Week> = [],  // The last is the one that she's practicing.
   pub readonly attempts: List<Attempt> = [],
-  standings: Map<Text, Standing> = Map(),  // This has every word that she has answered.
+  standings: Map<Text, Standing> = Map(),  // Each spelling has its own.
   next_id: Int = 1,
 }
   // Whatever is done to her lists, by these methods or a later one, her answers and stars stay.
@@ -30,7 +30,25 @@ pub fn Notebook.new() -> Notebook {
 
 pub fn Notebook.standing(self, word: Str) -> Standing { @standings.get(word) else :untried }
 
-pub spec fn Notebook.has_answered(self, word: Str) -> Bool { @standings.has(word) }
+// A line has a star for each day on which one of its spellings won one. With none, it's untried.
+pub fn Notebook.line_standing(self, entry: Entry) -> Standing {
+  // None of these depends on the order of the spellings.
+  claim (result == :untried) == every word in entry.spellings() { @standing(word).stars() == 0 }
+  claim (result == :learned) == any word in entry.spellings() {
+    @standing(word) == :learned or any other in entry.spellings() {
+      @standing(word) is :one_star(day) and @standing(other) is :one_star(second) and day != second
+    }
+  }
+
+  claim result is :untried | :learned
+    or (result is :one_star(_) and any word in entry.spellings() { @standing(word) == result })
+
+  starred = entry.spellings().filter(word => @standing(word).stars() > 0)
+  first = @standing(starred.first() else return :untried)
+  if starred.all(word => @standing(word) == first) { first } else { :learned }
+}
+
+pub fn Notebook.has_answered(self, word: Str) -> Bool { @attempts.any(it => it.word == word) }
 
 spec fn is_from_memory(attempt: Attempt, word: Str) -> Bool {
   attempt.written == word and attempt.task == :recall and attempt.is_right()
@@ -52,14 +70,32 @@ spec fn Notebook.are_stars_earned(self, word: Str) -> Bool {
   }
 }
 
+// So each star beside a line stands for a different day on which she wrote a spelling that it
+// accepts.
+pub proof fn line_stars_are_earned(notebook: Notebook, entry: Entry) {
+  require every word in entry.spellings() { notebook.are_stars_earned(word) }
+  claim if notebook.line_standing(entry).stars() > 0 {
+    any first in notebook.attempts {
+      entry.accepts(first.written)
+        and is_from_memory(first, first.written)
+        and if notebook.line_standing(entry) == :learned {
+          any second in notebook.attempts {
+            entry.accepts(second.written)
+              and is_from_memory(second, second.written)
+              and second.when.day != first.when.day
+          }
+        }
+    }
+  }
+}
+
 // An answer is on record as a new word only if it's the first to that word, so the three that make
 // a pattern known are three different words.
 spec fn Notebook.are_new_words_new(self) -> Bool {
   every index, attempt in @attempts {
-    @has_answered(attempt.word)
-      and if attempt.task is :new_word(_) {
-        every earlier in 0..index { @attempts[earlier].word != attempt.word }
-      }
+    if attempt.task is :new_word(_) {
+      every earlier in 0..index { @attempts[earlier].word != attempt.word }
+    }
   }
 }
 
@@ -77,7 +113,13 @@ spec fn have_corrections_worn_off(attempts: [Attempt], entry: Entry, now: Moment
   }
 }
 
-// A standing goes by a line's first spelling, so it knows nothing of a miss on another line.
+spec fn Notebook.is_wait_over(self, entry: Entry, now: Moment) -> Bool {
+  have_corrections_worn_off(@attempts, entry, now) and every word in entry.spellings() {
+    @standing(word) != :corrected and if @standing(word) is :retyped(at) { now - at >= 15m }
+  }
+}
+
+// A wait is kept with a line's first spelling, though the correction may have been a variant.
 fn has_fresh_correction(attempts: [Attempt], entry: Entry, now: Moment) -> Bool {
   claim result == not have_corrections_worn_off(attempts, entry, now)
 
@@ -86,49 +128,67 @@ fn has_fresh_correction(attempts: [Attempt], entry: Entry, now: Moment) -> Bool 
   not attempts[miss + 1..].any(it => it.is_answer_to(entry) and now - it.when.at >= settling_time)
 }
 
-// This is the only way to record an answer, or to change a word's standing.
+// This is the only way to record an answer, or to change a spelling's standing.
 pub fn Notebook.answer(edit self, entry: Entry, typed: Str, task: Task, when: When) -> Attempt {
-  spec earlier = old @standing(entry.word)
   claim result.is_right() == (tidy(typed) == entry.word or entry.variants.has(tidy(typed)))
   claim @attempts == old @attempts + [result]
-  claim result.word == entry.word and result.when == when
+  claim result.word == entry.word and result.written == tidy(typed) and result.when == when
   claim every word: Text {
     if (old self).are_stars_earned(word) { @are_stars_earned(word) }
   }
 
   claim if (old self).are_new_words_new() { @are_new_words_new() }
-  claim @standing(entry.word) == earlier.after(Attempt { ..result, task })
-    or (@standing(entry.word) == earlier
-      and earlier.after(Attempt { ..result, task }).stars() > earlier.stars()
-      and not have_corrections_worn_off(old @attempts, entry, when.at))
-  claim if task == :retype or earlier == :corrected { @standing(entry.word).stars() == 0 }
-  claim if earlier is :retyped(at) and when.at - at < 15m { @standing(entry.word).stars() == 0 }
   claim result.task
-    == if task is :new_word(_) and old @standings.has(entry.word) { :retype } else { task }
-  claim @standings.has(entry.word)
+    == if task is :new_word(_) and (old self).has_answered(entry.word) { :retype } else { task }
   claim every word: Text {
-    word == entry.word or @standing(word) == (old self).standing(word)
+    entry.accepts(word) or @standing(word) == (old self).standing(word)
   }
 
   claim @weeks == old @weeks
 
+  // A miss or a retype leaves none of the line's spellings a star, and the line has to wait.
+  claim if not result.is_right() or task == :retype {
+    @standing(entry.word)
+        == (if result.is_right() { Standing.retyped(when.at) } else { :corrected })
+      and every word in entry.spellings() { @standing(word).stars() == 0 }
+  }
+
+  // The answer after a miss starts the 15 minutes, however it's reached, and none cuts them short.
+  claim every word in entry.spellings() {
+    if (old self).standing(word).is_waiting(when.at) { @standing(word).is_waiting(when.at) }
+  }
+
+  claim if (old self).standing(entry.word).is_waiting(when.at) {
+    @standing(entry.word) == (old self).standing(entry.word).after(Attempt { ..result, task })
+  }
+
   // No star is won right after a correction, whichever list or line she saw that on.
-  claim if @standing(entry.word).stars() > earlier.stars() {
-    have_corrections_worn_off(old @attempts, entry, when.at)
+  claim every word: Text {
+    if @standing(word).stars() > (old self).standing(word).stars() {
+      word == result.written and task == :recall and (old self).is_wait_over(entry, when.at)
+    }
+  }
+
+  // At any other time, the spelling that she wrote gets its due.
+  claim if result.is_right() and task != :retype and (old self).is_wait_over(entry, when.at) {
+    @standing(result.written)
+      == (old self).standing(result.written).after(Attempt { ..result, task })
   }
 
   // A right answer costs her no star and starts no wait, unless she was putting a miss right.
-  claim if result.is_right() and task != :retype and earlier != :corrected {
-    @standing(entry.word).stars() >= earlier.stars()
-      and if @standing(entry.word) is :retyped(since) { earlier is :retyped(at) and since <= at }
+  claim every word: Text {
+    earlier = (old self).standing(word)
+    if result.is_right() and task != :retype and earlier != :corrected {
+      @standing(word).stars() >= earlier.stars()
+        and if @standing(word) is :retyped(since) { earlier is :retyped(at) and since <= at }
+    }
   }
 
-  is_stale = task is :new_word(_) and @standings.has(entry.word)
+  is_stale = task is :new_word(_) and @has_answered(entry.word)
   var attempt = mark(entry, typed, task, when)
-  standing = @standing(entry.word)
-  next = standing.after(attempt)
-  is_too_soon = next.stars() > standing.stars() and has_fresh_correction(@attempts, entry, when.at)
-  @standings[entry.word] = if is_too_soon { standing } else { next }
+  is_too_soon = has_fresh_correction(@attempts, entry, when.at)
+    or entry.spellings().any(word => @standing(word).is_waiting(when.at))
+  update_spellings(edit @standings, entry, attempt, is_too_soon)
 
   // A word is new only once, though two tabs may both have asked for it. The later answer goes on
   // record as a retype, which neither its pattern nor the report counts.
@@ -137,20 +197,38 @@ pub fn Notebook.answer(edit self, entry: Entry, typed: Str, task: Task, when: Wh
   attempt
 }
 
+fn update_spellings(
+  edit standings: Map<Text, Standing>,
+  entry: Entry,
+  attempt: Attempt,
+  is_too_soon: Bool,
+) {
+  claim every word: Text {
+    earlier = (old standings).get(word) else Standing.untried
+    (standings.get(word) else :untried)
+      == if entry.accepts(word) { earlier.after_line(word, attempt, is_too_soon) } else { earlier }
+  }
+
+  // A line may have the same spelling twice.
+  for word in Set.of(entry.spellings()) {
+    standings[word] = (standings.get(word) else :untried).after_line(word, attempt, is_too_soon)
+  }
+}
+
 pub fn Notebook.learned_in(self, week: Week) -> Int {
-  week.entries.count(entry => @standing(entry.word) == :learned)
+  week.entries.count(entry => @line_standing(entry) == :learned)
 }
 
 spec fn is_listed(word: Str, weeks: [Week]) -> Bool {
   any week in weeks {
-    any entry in week.entries { entry.word == word }
+    any entry in week.entries { entry.accepts(word) }
   }
 }
 
 pub fn Notebook.listed_words(self) -> Set<Text> {
   claim every word: Text { result.has(word) == is_listed(word, @weeks) }
 
-  Set.of(@weeks.flat_map(week => week.entries.map(entry => entry.word)))
+  Set.of(@weeks.flat_map(week => week.entries.flat_map(entry => entry.spellings())))
 }
 
 // These are in lower case, and include any variant that she wrote or was corrected to.

@@ -61,6 +61,26 @@ test "a correction on another line wears off a quarter of an hour after its rety
   expect stars == [0, 0, 1]
 }
 
+test "neither another spelling nor another order gets round a line's wait" {
+  var notebook = Notebook(), stars = List<Int>()
+  line = Entry { word: "gray", variants: ["grey"] }
+  _ = notebook.answer(line, each("grai", "grei"), :recall, later(0s))
+  entry = each(line, Entry { word: "grey", variants: ["gray"] })
+  for passed in [24h, 24h + 899s, 24h + 15m] {
+    _ = notebook.answer(entry, each("gray", "grey"), :recall, later(passed))
+    stars.push(notebook.line_standing(entry).stars())
+  }
+
+  expect stars == [0, 0, 1]
+}
+
+test "a variant that she never wrote or was shown can still count as a new word" {
+  var notebook = Notebook()
+  _ = notebook.answer(Entry { word: "slug", variants: ["snail"] }, "slag", :recall, later(0s))
+  spell(edit notebook, "snail", "snail", :new_word(:ai_ay))
+  expect notebook.attempts[1].task == :new_word(:ai_ay)
+}
+
 test "a miss is corrected toward the spelling that she was nearest to" {
   var notebook = Notebook()
   entry = Entry { word: "color", variants: ["colour"] }

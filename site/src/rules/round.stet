@@ -46,9 +46,9 @@ pub fn Round.new(entries: [Entry], notebook: Notebook, now: When) -> Round {
   claim result.cards.is_empty() == entries.is_empty()
   claim every card in result.cards { card is :list_word(_) }
 
-  due = entries.filter(entry => notebook.standing(entry.word).is_due(now.day))
+  due = entries.filter(entry => notebook.line_standing(entry).is_due(now.day))
   var chosen: List<Entry> = if due.is_empty() { entries } else { due }
-  chosen.sort_by(entry => notebook.attempts.find_last_where(it => it.word == entry.word) else -1)
+  chosen.sort_by(entry => notebook.attempts.find_last_where(it => it.is_answer_to(entry)) else -1)
   chosen.truncate(max_list_words)
   Round { cards: chosen.map(entry => Card.list_word(entry)), list: proof_only(entries) }
 }

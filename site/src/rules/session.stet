@@ -182,10 +182,10 @@ pub fn Session.check(edit self, edit notebook: Notebook, typed: Str, when: When)
   }
 
   entry = card.entry()
-  earlier = notebook.standing(entry.word)
+  earlier = notebook.line_standing(entry)
   attempt = notebook.answer(entry, typed, task, when)
   if @phase == :spelling { @round.follow_up(attempt, notebook) }
-  standing = notebook.standing(entry.word)
+  standing = notebook.line_standing(entry)
   if standing.stars() > earlier.stars() { @stars_won += 1 }
   @phase = if attempt.is_right() { :right(attempt, earlier, standing) } else { :wrong(attempt) }
 }

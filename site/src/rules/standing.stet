@@ -1,4 +1,4 @@
-// How far a child has got with one word. Two stars make it learned.
+// How far a child has got with one spelling, or with a line. Two stars make it learned.
 import json { Json }
 import time
 import ./attempt { Attempt }
@@ -21,6 +21,10 @@ pub fn Standing.stars(self) -> Int {
 // Whether it could still get a star today.
 pub fn Standing.is_due(self, today: time.Date) -> Bool {
   self != :learned and self != :one_star(today)
+}
+
+pub fn Standing.is_waiting(self, now: Moment) -> Bool {
+  self == :corrected or (self is :retyped(at) and now - at < settling_time)
 }
 
 pub fn Standing.after(self, attempt: Attempt) -> Standing {
@@ -64,6 +68,22 @@ pub fn Standing.after(self, attempt: Attempt) -> Standing {
     :one_star(day) if day == today => self
     :one_star(_) | :learned => :learned
   }
+}
+
+// Where any one of a line's spellings stands after an answer to that line.
+pub fn Standing.after_line(self, spelling: Str, attempt: Attempt, is_too_soon: Bool) -> Standing {
+  next = @after(attempt)
+  if next.stars() > @stars() {
+    return if spelling == attempt.written and not is_too_soon { next } else { self }
+  }
+
+  // A variant loses its stars, but the wait is kept with the spelling that was on her card.
+  starts_wait = self != :corrected and (not attempt.is_right() or attempt.task == :retype)
+  if starts_wait and spelling != attempt.word {
+    return if @stars() > 0 { :untried } else { self }
+  }
+
+  next
 }
 
 // Wherever she stood, a miss, its retype and another answer within 15 minutes leave no star.

@@ -63,6 +63,7 @@ test "a line has a star for each day that one of its spellings won one" (turns: 
     events.push(play(edit notebook, turn, now))
     for line in Spelling.all.flat_map(first => Spelling.all.map(it => line_of(first, it))) {
       days = Set.of(line.spellings().flat_map(spelling => starred_days(spelling, events)))
+      expect (line, notebook.line_standing(line).stars()) == (line, min(days.size, 2))
       week = Week { id: 1, begun: now.day, entries: [line] }
       expect (line, notebook.learned_in(week) == 1) == (line, days.size >= 2)
 

@@ -1,5 +1,6 @@
 // What a parent is told about one word: how often it was right, and which letters went wrong.
 import ./attempt { Attempt }
+import ./entry { Entry }
 import ./lineup { line_up }
 import ./slips { slips_in }
 
@@ -9,13 +10,13 @@ pub data Spot { letter: Char?, misses: Int }
 pub data WordReport { right: Int, misspellings: List<Text>, spots: List<Spot> }
 
 // Retypes are left out, since she had the answer in front of her a moment before.
-pub fn report_on(word: Str, attempts: [Attempt]) -> WordReport {
-  tries = attempts.filter(attempt => attempt.word == word and attempt.task != :retype)
+pub fn report_on(entry: Entry, attempts: [Attempt]) -> WordReport {
+  tries = attempts.filter(attempt => attempt.is_answer_to(entry) and attempt.task != :retype)
   misses = tries.filter(attempt => not attempt.is_right())
   WordReport {
     right: tries.size - misses.size,
     misspellings: misses.map(attempt => attempt.written),
-    spots: spots_in(misses.last()?.correction else word, misses),
+    spots: spots_in(misses.last()?.correction else entry.word, misses),
   }
 }
 

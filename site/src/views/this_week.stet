@@ -29,7 +29,7 @@ pub view ThisWeek(week: Week, on.change_list, on.new_list) {
               <span class="word">{entry.spellings().join(" / ")}</span>
               <PatternTags word={entry.word}/>
             </div>
-            <Stars count={saved.notebook.standing(entry.word).stars()}/>
+            <Stars count={saved.notebook.line_standing(entry).stars()}/>
           </li>
         }
       </ol>

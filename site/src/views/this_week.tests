@@ -95,14 +95,15 @@ test "a corrected word has to wait, though its line has been changed" {
 
 test "a word that was just corrected on one list isn't learned on another" {
   tab = start_round("gray / grey")
-  spell(tab, "grey")
+  (written, kept) = each(("gray", 1), ("grey", 0))
+  spell(tab, written)
   wait(24h)
   save_next_list(tab, "grey")
   tab.click("Start spelling")
   spell_all(tab, "grei grey")
   save_next_list(tab, "gray / grey")
   expect practice(tab, "grey") == too_soon
-  expect stars(tab) == [1] and tab.is_visible("0 of 1 learned")
+  expect stars(tab) == [kept] and tab.is_visible("0 of 1 learned")
 }
 
 test "a star belongs to the spelling that she wrote" {

@@ -1,12 +1,22 @@
 // Every list word, with the letters that go wrong in it.
 import fields
 import extra/data_table { DataTable, column }
+import ../rules/entry { Entry }
 import ../rules/notebook { Notebook }
-import ../rules/word_report { Spot, report_on }
+import ../rules/word_report { report_on }
 import ../saved
 import ./parts { Stars }
 
-data Row { word: Text, list: Text, stars: Int, right: Int, missed: Int, written: Text }
+data Row {
+  word: Text,
+  variants: List<Text>,
+  list: Text,
+  stars: Int,
+  right: Int,
+  missed: Int,
+  written: Text,
+}
+
 pub Row is fields.Fields
 
 const misspellings_shown = 4
@@ -17,21 +27,21 @@ fn rows_of(notebook: Notebook) -> List<Row> {
   for age, week in notebook.weeks.reversed() {
     for entry in week.entries {
       if rows.has(entry.word) { continue }
-      rows[entry.word] =
-        row_of(notebook, entry.word, if age == 0 { "This week" } else { "Earlier" })
+      rows[entry.word] = row_of(notebook, entry, if age == 0 { "This week" } else { "Earlier" })
     }
   }
 
   rows.values()
 }
 
-fn row_of(notebook: Notebook, word: Str, list: Str) -> Row {
-  report = report_on(word, notebook.attempts)
+fn row_of(notebook: Notebook, entry: Entry, list: Str) -> Row {
+  report = report_on(entry, notebook.attempts)
   latest = report.misspellings.reversed()
   Row {
-    word,
+    word: entry.word,
+    variants: entry.variants,
     list,
-    stars: notebook.standing(word).stars(),
+    stars: notebook.line_standing(entry).stars(),
     right: report.right,
     missed: latest.size,
     written: latest[..min(latest.size, misspellings_shown)].join(", "),
@@ -53,7 +63,7 @@ pub view WordTable() {
   <DataTable table={@table} label="Words">
     view cell(row, field) {
       match field {
-        "word" => <MarkedWord spots={report_on(row.word, saved.notebook.attempts).spots}/>
+        "word" => <MarkedWord entry={Entry { word: row.word, variants: row.variants }}/>
         "stars" => <Stars count={row.stars}/>
         else => "{@table.cell_text(row, field)}"
       }
@@ -61,7 +71,9 @@ pub view WordTable() {
   </DataTable>
 }
 
-view MarkedWord(spots: List<Spot>) {
+view MarkedWord(entry: Entry) {
+  spots = report_on(entry, saved.notebook.attempts).spots
+
   <span class="word">
     for index, spot in spots key index {
       shown = "{spot.letter else '^'}"
