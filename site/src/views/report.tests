@@ -57,6 +57,18 @@ test "reordering a line's spellings keeps its answers, its star and its missed p
   expect tab.texts(css("article h3")) == ["ai or ay"] and tab.is_visible("Tricky for now")
 }
 
+test "lines share a row just when they have the same spellings, in any order" {
+  (earlier, current) = (each("colour / color", "color / colour"), each("colour", "colour / color"))
+  tab = start_round(earlier)
+  spell_all(tab, "color")
+  for button in ["Back to my words", "New list"] { tab.click(button) }
+  tab.type(words_field, current)
+  for button in ["Save the list", "Report"] { tab.click(button) }
+  rows: List<Text> = if current == "colour" { [current, earlier] } else { [current] }
+  expect tab.count(css(".earned")) == 1 and tab.count(css("tbody tr:last-child .earned")) == 1
+  expect tab.texts(css("tbody .word")) == rows
+}
+
 test "the report says when the bank has run out" {
   others = "fridge, judge, edge, fudge, dodge, hedge, smudge, budge, ledge, nudge, wedge, pledge"
   tab = start_round("lodge, {others}")
