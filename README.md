@@ -33,7 +33,8 @@ Everything is saved in the browser, for one child. "Hear it" needs an English vo
   any of its spellings won one, up to two. A miss takes away the stars of all the line's spellings.
 - **The order of a line's spellings** changes neither its stars, nor whether it's due, nor which
   answers the report counts for it. Those are the ones in which she was asked for one of its
-  spellings, wrote one or was corrected to one. A card asks for its line's first.
+  spellings, wrote one or was corrected to one. A card asks for its line's first. Lines share a row
+  of the report if they have the same spellings, and the row shows them all.
 - **A new word wins no star,** whether it's a sum or a sentence. It counts toward its pattern, and is
   never offered as new again. A right answer starts no wait, and a miss is corrected like any other.
 - **A word isn't new** if it's a form of one that she has met, or a separate part of one, as "clock"

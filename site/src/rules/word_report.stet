@@ -7,20 +7,24 @@ import ./slips { slips_in }
 // A letter of the word, or if that's none, a place where she has put letters that don't belong.
 pub data Spot { letter: Char?, misses: Int }
 
-pub data WordReport { right: Int, misspellings: List<Text>, spots: List<Spot> }
+pub data WordReport { right: Int, misspellings: List<Text>, spelling: Text, spots: List<Spot> }
 
 // Retypes are left out, since she had the answer in front of her a moment before.
 pub fn report_on(entry: Entry, attempts: [Attempt]) -> WordReport {
   tries = attempts.filter(attempt => attempt.is_answer_to(entry) and attempt.task != :retype)
   misses = tries.filter(attempt => not attempt.is_right())
+
+  // The marks go on whichever of the line's spellings she was last aiming at.
+  corrections = misses.filter_map(attempt => attempt.correction)
+  spelling = corrections.last_where(shown => entry.accepts(shown)) else entry.word
   WordReport {
     right: tries.size - misses.size,
     misspellings: misses.map(attempt => attempt.written),
-    spots: spots_in(misses.last()?.correction else entry.word, misses),
+    spelling,
+    spots: spots_in(spelling, misses),
   }
 }
 
-// A word with variants is shown in the spelling that she was last aiming at.
 fn spots_in(spelling: Str, misses: [Attempt]) -> List<Spot> {
   letters = spelling.char_list()
   aimed_here = misses.filter(attempt => attempt.correction == spelling)

@@ -3,13 +3,13 @@ import fields
 import extra/data_table { DataTable, column }
 import ../rules/entry { Entry }
 import ../rules/notebook { Notebook }
-import ../rules/word_report { report_on }
+import ../rules/word_report { Spot, report_on }
 import ../saved
 import ./parts { Stars }
 
 data Row {
   word: Text,
-  variants: List<Text>,
+  entry: Entry,
   list: Text,
   stars: Int,
   right: Int,
@@ -21,13 +21,14 @@ pub Row is fields.Fields
 
 const misspellings_shown = 4
 
-// The newest list comes first, and a word that's on several has one row.
+// The newest list comes first, and lines with the same spellings have one row.
 fn rows_of(notebook: Notebook) -> List<Row> {
-  var rows = Map<Text, Row>()
+  var rows = Map<List<Text>, Row>()
   for age, week in notebook.weeks.reversed() {
     for entry in week.entries {
-      if rows.has(entry.word) { continue }
-      rows[entry.word] = row_of(notebook, entry, if age == 0 { "This week" } else { "Earlier" })
+      spellings = entry.spellings().sorted()
+      if rows.has(spellings) { continue }
+      rows[spellings] = row_of(notebook, entry, if age == 0 { "This week" } else { "Earlier" })
     }
   }
 
@@ -38,8 +39,8 @@ fn row_of(notebook: Notebook, entry: Entry, list: Str) -> Row {
   report = report_on(entry, notebook.attempts)
   latest = report.misspellings.reversed()
   Row {
-    word: entry.word,
-    variants: entry.variants,
+    word: entry.spellings().join(" / "),
+    entry,
     list,
     stars: notebook.line_standing(entry).stars(),
     right: report.right,
@@ -63,7 +64,7 @@ pub view WordTable() {
   <DataTable table={@table} label="Words">
     view cell(row, field) {
       match field {
-        "word" => <MarkedWord entry={Entry { word: row.word, variants: row.variants }}/>
+        "word" => <MarkedLine entry={row.entry}/>
         "stars" => <Stars count={row.stars}/>
         else => "{@table.cell_text(row, field)}"
       }
@@ -71,13 +72,20 @@ pub view WordTable() {
   </DataTable>
 }
 
-view MarkedWord(entry: Entry) {
-  spots = report_on(entry, saved.notebook.attempts).spots
+view MarkedLine(entry: Entry) {
+  live report = report_on(entry, saved.notebook.attempts)
 
   <span class="word">
-    for index, spot in spots key index {
-      shown = "{spot.letter else '^'}"
-      if spot.misses == 0 { {shown} } else { <mark class.often={spot.misses > 1}>{shown}</mark> }
+    for index, spelling in entry.spellings() key index {
+      if index > 0 { " / " }
+      if spelling == @report.spelling { <Marks spots={@report.spots}/> } else { {spelling} }
     }
   </span>
+}
+
+view Marks(spots: List<Spot>) {
+  for index, spot in spots key index {
+    shown = "{spot.letter else '^'}"
+    if spot.misses == 0 { {shown} } else { <mark class.often={spot.misses > 1}>{shown}</mark> }
+  }
 }
