@@ -3,6 +3,8 @@ import ./attempt { Task, When }
 import ./entry { Entry }
 import ./list_text { read_list }
 import ./notebook { Notebook }
+import ./round { Card }
+import ./session { Session }
 
 // This long after four o'clock on a Monday afternoon.
 pub fn later(passed: Duration) -> When {
@@ -24,4 +26,32 @@ pub fn spell(
   passed: Duration = 0s,
 ) {
   _ = notebook.answer(Entry { word }, typed, task, later(passed))
+}
+
+// Plays a round of this week's list, putting each miss right. Gives the words that the bank added.
+pub fn play_round(edit notebook: Notebook, when: When, first_try: fn(Card) -> Text) -> List<Text> {
+  var session = Session(notebook.weeks[notebook.weeks.size - 1].entries, notebook, when)
+  var added = List<Text>()
+  while session.card() is some(card) {
+    if card.task() != :recall { added.push(card.entry().word) }
+    for typed in [first_try(card), card.entry().word] {
+      session.cover()
+      session.check(edit notebook, typed, when)
+    }
+
+    session.next(notebook)
+  }
+
+  added
+}
+
+pub fn rightly(card: Card) -> Text { card.entry().word }
+
+pub fn without_t(card: Card) -> Text { card.entry().word.replace("tch", "ch") }
+
+// She uses up the twelve new words of tch, from 4 to 9 January.
+pub fn after_missing_tch() -> Notebook {
+  var notebook = notebook_with("itch, pitch")
+  for day in 0..6 { _ = play_round(edit notebook, later(24h * day), without_t) }
+  notebook
 }
