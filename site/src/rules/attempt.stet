@@ -21,12 +21,23 @@ pub data Attempt {
   correction: Text? = none,  // This is the spelling that she was shown, if she was wrong.
   missed_patterns: List<Pattern> = [],
   task: Task,
+  is_returning: Bool = false,  // It was asked like a new word, but is one from a while ago.
   when: When,
 }
 
-pub Attempt is Json
+pub Attempt is Json { omits_defaults = true }
 
 pub fn Attempt.is_right(self) -> Bool { @correction is none }
+
+// What she was asked for, and what she wrote or was corrected to, in lower case.
+pub fn Attempt.words(self) -> List<Text> {
+  [@word.lower_ascii(), (@correction else @written).lower_ascii()]
+}
+
+// Only a list has variants, and she may first write one in a retype.
+pub fn Attempt.is_from_list(self) -> Bool {
+  @task == :recall or (@correction else @written) != @word
+}
 
 // Two lists may give a word different variants, or put them in another order.
 pub fn Attempt.is_answer_to(self, entry: Entry) -> Bool {

@@ -13,13 +13,13 @@ pub type Verdict = only_words | tricky | growing | known | untested
 pub data Evidence {
   key pattern: Pattern,
   list_misses: List<Attempt> = [],
-  new_words: List<Attempt> = [],
-  streak: Int = 0,  // This counts the new words that were right since she last missed the pattern.
+  new_words: List<Attempt> = [],  // Words that have come back count as new ones do.
+  streak: Int = 0,  // This counts the different ones that were right since she last missed it.
   verdict: Verdict = :untested,
 }
 
-spec fn new_words_right(attempts: [Attempt], pattern: Pattern) -> Int {
-  attempts.count(attempt => attempt.task == :new_word(pattern) and attempt.is_right())
+spec fn new_words_right(attempts: [Attempt], pattern: Pattern) -> [Text] {
+  attempts.filter(it => it.task == :new_word(pattern) and it.is_right()).map(it => it.word)
 }
 
 // She missed the pattern in a list word or a new one, whatever has happened to her lists since.
@@ -39,10 +39,11 @@ spec fn is_a_test_of(attempt: Attempt, pattern: Pattern) -> Bool {
 
 pub fn evidence_for(notebook: Notebook, pattern: Pattern) -> Evidence {
   // However well she spells her list, only new words can show that she knows a pattern.
-  claim if result.verdict == :known { new_words_right(notebook.attempts, pattern) >= 3 }
+  claim if result.verdict == :known { new_words_right(notebook.attempts, pattern).size >= 3 }
 
-  // They have to be in a row, and three in a row are enough.
-  spec in_a_row = new_words_right(since_last_miss(notebook.attempts, pattern), pattern)
+  // They have to be different words in a row, and three of those are enough.
+  spec in_a_row =
+    SpecSet.of(new_words_right(since_last_miss(notebook.attempts, pattern), pattern)).size()
   claim result.streak == in_a_row
   claim (result.verdict == :known) == (in_a_row >= 3)
 
@@ -54,10 +55,11 @@ pub fn evidence_for(notebook: Notebook, pattern: Pattern) -> Evidence {
   // A word that's no longer on any list isn't reported, though its miss still ended a streak.
   listed = notebook.listed_words()
   var evidence = Evidence { pattern }
+  var streak_words = List<Text>()
   var was_last_test_right: Bool? = none
   for index, attempt in notebook.attempts {
-    invariant evidence.streak <= new_words_right(notebook.attempts[..index], pattern)
-    invariant evidence.streak
+    invariant streak_words.size <= new_words_right(notebook.attempts[..index], pattern).size
+    invariant streak_words
       == new_words_right(since_last_miss(notebook.attempts[..index], pattern), pattern)
     invariant was_last_test_right
       == notebook.attempts[..index].last_where(it => is_a_test_of(it, pattern))?.is_right()
@@ -67,15 +69,21 @@ pub fn evidence_for(notebook: Notebook, pattern: Pattern) -> Evidence {
     // "Knock" is there to test its k, but "knok" still misses ck.
     if attempt.task == :new_word(pattern) or (attempt.task is :new_word(_) and is_missed) {
       evidence.new_words.push(attempt)
-      if attempt.is_right() { evidence.streak += 1 } else if is_missed { evidence.streak = 0 }
+      if attempt.is_right() {
+        streak_words.push(attempt.word)
+      } else if is_missed {
+        streak_words.clear()
+      }
+
       if attempt.is_right() or is_missed { was_last_test_right = attempt.is_right() }
     } else if attempt.task == :recall and is_missed {
       is_listed = listed.has(attempt.word) or listed.has(attempt.correction else attempt.written)
       if is_listed { evidence.list_misses.push(attempt) }
-      evidence.streak = 0
+      streak_words.clear()
     }
   }
 
+  evidence.streak = Set.of(streak_words).size
   evidence.verdict = judge(evidence, was_last_test_right, notebook)
   evidence
 }

@@ -1,4 +1,4 @@
-import ./helpers { notebook_with, spell }
+import ./helpers { later, notebook_with, spell, spell_returning }
 
 fn verdict(notebook: Notebook) -> Verdict { evidence_for(notebook, :doubling).verdict }
 
@@ -79,4 +79,22 @@ test "a slip in a list word doesn't mean that she knows only list words" {
   for word in ["grabbed", "digging", "muddy"] { _ = try_new(edit notebook, word, word) }
   spell(edit notebook, "hopping", "hoping")
   expect verdict(notebook) == :tricky
+}
+
+test "a word that comes back counts as a new one does, but only once in a row" {
+  var notebook = notebook_with("itch"), streaks = List<Int>()
+  for month, (word, typed) in [
+    ("match", "match"),
+    ("fetch", "fetch"),
+    ("match", "match"),
+    ("fetch", "fatch"),
+    ("hatch", "hatch"),
+    ("match", "mach"),
+    ("fetch", "fetch"),
+  ] {
+    spell_returning(edit notebook, word, typed, later(24h * 28 * month))
+    streaks.push(evidence_for(notebook, :tch).streak)
+  }
+
+  expect streaks == [1, 2, 2, 2, 3, 0, 1]
 }

@@ -28,6 +28,10 @@ pub fn spell(
   _ = notebook.answer(Entry { word }, typed, task, later(passed))
 }
 
+pub fn spell_returning(edit notebook: Notebook, word: Str, typed: Str, when: When) {
+  _ = notebook.answer(Entry { word }, typed, :new_word(:tch), when, is_returning: true)
+}
+
 // Plays a round of this week's list, putting each miss right. Gives the words that the bank added.
 pub fn play_round(edit notebook: Notebook, when: When, first_try: fn(Card) -> Text) -> List<Text> {
   var session = Session(notebook.weeks[notebook.weeks.size - 1].entries, notebook, when)

@@ -5,6 +5,9 @@ import ./attempt { Attempt, Task, When, mark }
 import ./entry { Entry, tidy }
 import ./standing { Standing, settling_time }
 
+// A bank word can't come back until this many days after she last answered it.
+pub const resting_days = 28
+
 pub data Week { key id: Int, begun: time.Date, entries: List<Entry> }
 pub Week is Json
 
@@ -48,7 +51,16 @@ pub fn Notebook.line_standing(self, entry: Entry) -> Standing {
   if starred.all(word => @standing(word) == first) { first } else { :learned }
 }
 
-pub fn Notebook.has_answered(self, word: Str) -> Bool { @attempts.any(it => it.word == word) }
+pub fn Notebook.has_answered(self, word: Str) -> Bool {
+  @attempts.any(it => it.words().has(word.lower_ascii()))
+}
+
+pub fn Notebook.has_answered_lately(self, word: Str, today: time.Date) -> Bool {
+  @attempts.any(it => {
+    today.day_number() - it.when.day.day_number() < resting_days
+      and it.words().has(word.lower_ascii())
+  })
+}
 
 spec fn is_from_memory(attempt: Attempt, word: Str) -> Bool {
   attempt.written == word and attempt.task == :recall and attempt.is_right()
@@ -89,12 +101,17 @@ pub proof fn line_stars_are_earned(notebook: Notebook, entry: Entry) {
   }
 }
 
-// An answer is on record as a new word only if it's the first to that word, so the three that make
-// a pattern known are three different words.
+// An answer is on record as a new word only if it's the first to that word, and as one from a while
+// ago only if all the others were at least 28 days before.
 spec fn Notebook.are_new_words_new(self) -> Bool {
   every index, attempt in @attempts {
     if attempt.task is :new_word(_) {
-      every earlier in 0..index { @attempts[earlier].word != attempt.word }
+      every earlier in 0..index {
+        if @attempts[earlier].words().has(attempt.word.lower_ascii()) {
+          attempt.is_returning
+            and attempt.when.day.day_number() - @attempts[earlier].when.day.day_number() >= 28
+        }
+      }
     }
   }
 }
@@ -129,7 +146,14 @@ fn has_fresh_correction(attempts: [Attempt], entry: Entry, now: Moment) -> Bool 
 }
 
 // This is the only way to record an answer, or to change a spelling's standing.
-pub fn Notebook.answer(edit self, entry: Entry, typed: Str, task: Task, when: When) -> Attempt {
+pub fn Notebook.answer(
+  edit self,
+  entry: Entry,
+  typed: Str,
+  task: Task,
+  when: When,
+  is_returning: Bool = false,
+) -> Attempt {
   claim result.is_right() == (tidy(typed) == entry.word or entry.variants.has(tidy(typed)))
   claim @attempts == old @attempts + [result]
   claim result.word == entry.word and result.written == tidy(typed) and result.when == when
@@ -138,8 +162,14 @@ pub fn Notebook.answer(edit self, entry: Entry, typed: Str, task: Task, when: Wh
   }
 
   claim if (old self).are_new_words_new() { @are_new_words_new() }
-  claim result.task
-    == if task is :new_word(_) and (old self).has_answered(entry.word) { :retype } else { task }
+  spec is_repeat = if is_returning {
+    (old self).has_answered_lately(entry.word, when.day)
+  } else {
+    (old self).has_answered(entry.word)
+  }
+
+  claim result.task == if task is :new_word(_) and is_repeat { :retype } else { task }
+  claim result.is_returning == is_returning
   claim every word: Text {
     entry.accepts(word) or @standing(word) == (old self).standing(word)
   }
@@ -184,13 +214,19 @@ pub fn Notebook.answer(edit self, entry: Entry, typed: Str, task: Task, when: Wh
     }
   }
 
-  is_stale = task is :new_word(_) and @has_answered(entry.word)
-  var attempt = mark(entry, typed, task, when)
+  is_stale = task is :new_word(_)
+    and if is_returning {
+      @has_answered_lately(entry.word, when.day)
+    } else {
+      @has_answered(entry.word)
+    }
+
+  var attempt = Attempt { ..mark(entry, typed, task, when), is_returning }
   is_too_soon = has_fresh_correction(@attempts, entry, when.at)
     or entry.spellings().any(word => @standing(word).is_waiting(when.at))
   update_spellings(edit @standings, entry, attempt, is_too_soon)
 
-  // A word is new only once, though two tabs may both have asked for it. The later answer goes on
+  // A bank word counts once, though two tabs may both have asked for it. The later answer goes on
   // record as a retype, which neither its pattern nor the report counts.
   if is_stale { attempt.task = :retype }
   @attempts.push(attempt)

@@ -1,4 +1,4 @@
-import ./helpers { later, notebook_with, spell }
+import ./helpers { later, notebook_with, spell, spell_returning }
 
 // Spells "cat" in each of these ways in turn, and gives its stars after each.
 fn stars_after(answers: [(Str, Task, Duration)]) -> List<Int> {
@@ -94,6 +94,25 @@ test "a word from the bank is new only the first time" {
   spell(edit notebook, "snail", each("snale", "snail"), :new_word(:ai_ay))
   spell(edit notebook, "snail", "snail", :new_word(:ai_ay))
   expect notebook.attempts.map(attempt => attempt.task) == [:new_word(:ai_ay), :retype]
+}
+
+test "nor is it new if another tab has had it as a variant, or with a capital" {
+  var notebook = Notebook()
+  entry = each(Entry { word: "slug", variants: ["snail"] }, Entry { word: "Snail" })
+  _ = notebook.answer(entry, "snail", :recall, later(0s))
+  spell(edit notebook, "snail", "snail", :new_word(:ai_ay), each(0s, 24h * 28))
+  expect notebook.attempts[1].task == :retype
+}
+
+test "a word that comes back counts only once in 28 days" {
+  var notebook = Notebook()
+  spell(edit notebook, "match", "match", :new_word(:tch))
+  for day in [28, 28, 55, 83] {
+    spell_returning(edit notebook, "match", "match", later(24h * day))
+  }
+
+  expect notebook.attempts.map(it => it.task != :retype) == [true, true, false, false, true]
+  expect json.try_decode<Notebook>(json.encode(notebook)) == notebook
 }
 
 test "weeks are chosen, rewritten and removed, and her answers outlast them" {
