@@ -39,7 +39,7 @@ pub spec fn is_fresh(example: Example, familiar: [Text]) -> Bool {
 }
 
 // "Hopped" is no test after "hopping", nor "snail" after "snails", nor "clock" after "o'clock".
-fn gives_away(familiar: Str, example: Example) -> Bool {
+pub fn gives_away(familiar: Str, example: Example) -> Bool {
   claim result == is_form_of(familiar, example)
 
   stem = stem_of(example)

@@ -1,4 +1,5 @@
 // A round of practice. It begins as some words from the list, and grows with her answers.
+import time
 import ./attempt { Attempt, Task, When }
 import ./bank { test_examples }
 import ./entry { Entry }
@@ -7,6 +8,7 @@ import ./example { Example }
 import ./notebook { Notebook }
 import ./pattern { Pattern }
 import ./related { is_form_of, is_fresh, related_word }
+import ./returning { can_return, may_return, returning_word }
 import ./sites { sites_of }
 
 // These keep a round to a few minutes. A pattern that troubles her always gets its first new word.
@@ -15,18 +17,24 @@ const max_new_words_per_pattern = 2
 const room_for_spot_checks = 3
 const room_for_second_checks = 6
 
-pub type Card = list_word(Entry) | second_try(Entry) | new_word(example: Example, like: Text)
+// A bank word that has come back is asked and counted like a new one.
+pub type Card =
+  | list_word(Entry)
+  | second_try(Entry)
+  | new_word(example: Example, like: Text, is_returning: Bool)
 
 pub fn Card.entry(self) -> Entry {
   match self {
     :list_word(entry) | :second_try(entry) => entry
-    :new_word(example, _) => Entry { word: example.word }
+    :new_word(example, _, _) => Entry { word: example.word }
   }
 }
 
 pub fn Card.task(self) -> Task {
-  if self is :new_word(example, _) { :new_word(example.pattern) } else { :recall }
+  if self is :new_word(example, _, _) { :new_word(example.pattern) } else { :recall }
 }
+
+pub fn Card.is_returning(self) -> Bool { self is :new_word(_, _, true) }
 
 // `results` has her first answer to each card so far.
 pub type Round {
@@ -70,14 +78,26 @@ pub fn Round.patterns_tested(self) -> List<Pattern> {
   Pattern.all.filter(pattern => @cards.any(card => card.task() == :new_word(pattern)))
 }
 
-spec fn is_unfamiliar(card: Card, notebook: Notebook) -> Bool {
-  if card is :new_word(example, _) { not notebook.familiar_words().has(example.word) } else { true }
+spec fn has_no_fresh_word(pattern: Pattern, cards: [Card], notebook: Notebook) -> Bool {
+  every example in test_examples(pattern) {
+    not is_fresh(example, notebook.familiar_words())
+      or any card in cards { is_form_of(card.entry().word, example) }
+  }
 }
 
-spec fn is_seen_to(pattern: Pattern, cards: [Card], notebook: Notebook) -> Bool {
+spec fn may_add(card: Card, cards: [Card], notebook: Notebook, today: time.Date) -> Bool {
+  :new_word(example, _, is_returning) = card else return true
+  if is_returning {
+    may_return(example, notebook, today) and has_no_fresh_word(example.pattern, cards, notebook)
+  } else {
+    not notebook.familiar_words().has(example.word)
+  }
+}
+
+spec fn is_seen_to(pattern: Pattern, cards: [Card], notebook: Notebook, today: time.Date) -> Bool {
   (any card in cards { card.task() == :new_word(pattern) })
     or every example in test_examples(pattern) {
-      not is_fresh(example, notebook.familiar_words())
+      not (is_fresh(example, notebook.familiar_words()) or may_return(example, notebook, today))
         or any card in cards { is_form_of(card.entry().word, example) }
     }
 }
@@ -86,77 +106,110 @@ spec fn is_seen_to(pattern: Pattern, cards: [Card], notebook: Notebook) -> Bool 
 pub fn Round.follow_up(edit self, attempt: Attempt, notebook: Notebook) {
   claim @results == old @results + [attempt] and @list == old @list
   claim @cards[..@results.size] == (old @cards)[..@results.size]
-  claim every card in @cards { (old @cards).has(card) or is_unfamiliar(card, notebook) }
+  claim every card in @cards {
+    (old @cards).has(card) or may_add(card, @cards, notebook, attempt.when.day)
+  }
 
-  // Each pattern that she missed gets a new word, unless the bank has none left.
-  claim every pattern in attempt.missed_patterns { is_seen_to(pattern, @cards, notebook) }
+  // Each pattern that she missed gets a bank word, unless none is fresh and none may come back.
+  claim every pattern in attempt.missed_patterns {
+    is_seen_to(pattern, @cards, notebook, attempt.when.day)
+  }
 
-  card = @cards[@results.size]
+  (card, today) = (@cards[@results.size], attempt.when.day)
   @results.push(attempt)
-  like = if card is :new_word(_, list_word) { list_word } else { attempt.word }
+  like = if card is :new_word(_, list_word, _) { list_word } else { attempt.word }
   for index, pattern in attempt.missed_patterns {
     invariant every earlier in attempt.missed_patterns[..index] {
-      is_seen_to(earlier, @cards, notebook)
+      is_seen_to(earlier, @cards, notebook, today)
     }
 
-    @check_trouble(pattern, like, notebook)
+    @check_trouble(pattern, like, notebook, today)
   }
 
   :list_word(entry) = card else return
   if attempt.is_right() {
     for site in sites_of(entry.word) {
-      if not site.is_exception { @check_success(site.pattern, like, notebook) }
+      if not site.is_exception { @check_success(site.pattern, like, notebook, today) }
     }
   } else if @results.size < @cards.size {
     @cards.push(:second_try(entry))
   }
 }
 
-// Another tab may have answered a new word while it was waiting its turn here.
-pub fn Round.skip_answered(edit self, notebook: Notebook) {
-  claim if @cards.get(@results.size) is some(:new_word(example, _)) {
-    not notebook.answered_words().has(example.word)
-  }
+// She may have answered a bank word while it was waiting its turn here, as in another tab.
+pub fn Round.skip_answered(edit self, notebook: Notebook, today: time.Date) {
+  claim if @cards.get(@results.size) is some(card) { not card.is_spent(notebook, today) }
 
-  while @cards.get(@results.size) is some(:new_word(example, _))
-      and notebook.answered_words().has(example.word) {
+  while @cards.get(@results.size) is some(card) and card.is_spent(notebook, today) {
     @cards.remove(@results.size)
   }
 }
 
+fn Card.is_spent(self, notebook: Notebook, today: time.Date) -> Bool {
+  :new_word(example, _, is_returning) = self else return false
+  if is_returning {
+    not can_return(example, notebook, today)
+  } else {
+    notebook.answered_words().has(example.word)
+  }
+}
+
 // The first new word comes after one other card, so that she can't just copy the correction.
-fn Round.check_trouble(edit self, pattern: Pattern, like: Str, notebook: Notebook) {
-  @add_new_word(pattern, like, notebook, at: min(@results.size + 1, @cards.size))
-  if @new_word_count() < room_for_second_checks { @add_new_word(pattern, like, notebook) }
+fn Round.check_trouble(
+  edit self,
+  pattern: Pattern,
+  like: Str,
+  notebook: Notebook,
+  today: time.Date,
+) {
+  @add_new_word(pattern, like, notebook, today, at: min(@results.size + 1, @cards.size))
+  if @new_word_count() < room_for_second_checks { @add_new_word(pattern, like, notebook, today) }
 }
 
 // Getting a list word right may only mean that she has learned that word.
-fn Round.check_success(edit self, pattern: Pattern, like: Str, notebook: Notebook) {
+fn Round.check_success(
+  edit self,
+  pattern: Pattern,
+  like: Str,
+  notebook: Notebook,
+  today: time.Date,
+) {
   is_wanted = match evidence_for(notebook, pattern).verdict {
     :only_words | :tricky => true
     :growing | :untested => @new_word_count() < room_for_spot_checks
     :known => false
   }
 
-  if is_wanted { @add_new_word(pattern, like, notebook) }
+  if is_wanted { @add_new_word(pattern, like, notebook, today) }
 }
 
-fn Round.new_word_count(self) -> Int { @cards.count(card => card is :new_word(_, _)) }
+fn Round.new_word_count(self) -> Int { @cards.count(card => card is :new_word(_, _, _)) }
 
-fn Round.add_new_word(edit self, pattern: Pattern, like: Str, notebook: Notebook, at: Int? = none) {
+fn Round.add_new_word(
+  edit self,
+  pattern: Pattern,
+  like: Str,
+  notebook: Notebook,
+  today: time.Date,
+  at: Int? = none,
+) {
   proved require (at else @cards.size) >= @results.size
   claim @results == old @results and @list == old @list
   claim @cards[..@results.size] == (old @cards)[..@results.size]
-  claim every card in @cards { (old @cards).has(card) or is_unfamiliar(card, notebook) }
+  claim every card in @cards {
+    (old @cards).has(card) or may_add(card, @cards, notebook, today)
+  }
+
   claim every card in old @cards { @cards.has(card) }
-  claim is_seen_to(pattern, @cards, notebook)
+  claim is_seen_to(pattern, @cards, notebook, today)
 
   already = @cards.count(card => card.task() == :new_word(pattern))
   if already >= max_new_words_per_pattern { return }
 
   // Only the first is matched to her word, or the answer would be the same every time.
   model = if already == 0 { like } else { "" }
-  familiar = notebook.familiar_words() + @cards.map(card => card.entry().word)
-  example = related_word(pattern, model, familiar) else return
-  @cards.insert(at else @cards.size, :new_word(example, like))
+  in_round = @cards.map(card => card.entry().word)
+  fresh = related_word(pattern, model, notebook.familiar_words() + in_round)
+  example = fresh else returning_word(pattern, notebook, today, in_round) else return
+  @cards.insert(at else @cards.size, :new_word(example, like, is_returning: fresh is none))
 }

@@ -9,7 +9,8 @@ fn play(edit notebook: Notebook, mistakes: [(Str, Str)] = [], passed: Duration =
     entry = card.entry()
     typed = mistakes.first_where(mistake => mistake.0 == entry.word).map(mistake => Text(mistake.1))
       else entry.word
-    attempt = notebook.answer(entry, typed, card.task(), later(passed))
+    attempt =
+      notebook.answer(entry, typed, card.task(), later(passed), is_returning: card.is_returning())
     round.follow_up(attempt, notebook)
   }
 
@@ -75,7 +76,7 @@ test "over a month of mistakes, no new word is one that she has met or been show
   var met = notebook.listed_words()
   for attempt in notebook.attempts {
     :new_word(pattern) = attempt.task else continue
-    expect not met.has(attempt.word)
+    expect met.has(attempt.word) == attempt.is_returning
     expect not shown_examples(pattern).any(example => example.word == attempt.word)
     _ = met.add(attempt.word)
   }

@@ -3,6 +3,7 @@ import ./attempt { Attempt, Task, When }
 import ./entry { Entry, tidy }
 import ./example { Cue }
 import ./notebook { Notebook }
+import ./returning { may_return }
 import ./round { Card, Round }
 import ./sentence { covered_sentence, hides }
 import ./standing { Standing }
@@ -33,7 +34,7 @@ pub type Session {
 }
   claim @phase is :looking | :spelling or not @round.results.is_empty()
   claim if @phase == :looking {
-    @round.cards.get(@round.results.size) is not some(:new_word(_, _))
+    @round.cards.get(@round.results.size) is not some(:new_word(_, _, _))
   }
   claim every method { @round.list == old @round.list }
   // Once she has answered a card, it's never asked afresh, so a retype can't pass for a first try.
@@ -66,7 +67,7 @@ pub fn Session.face(self) -> Face? {
       :word(entry) => @round.list.has(entry) and entry == card.entry() and not @is_answered()
       :covered(sentence) =>
         @round.list.has(card.entry()) and hides(sentence, card.entry()) and not @is_answered()
-      :cue(cue) => card is :new_word(example, _) and cue == example.cue and not @is_answered()
+      :cue(cue) => card is :new_word(example, _, _) and cue == example.cue and not @is_answered()
       :covered_correction(sentence) => hides(sentence, card.entry()) and @is_answered()
       :correction(_) | :praise(_, _, _) => @is_answered()
     }
@@ -75,7 +76,7 @@ pub fn Session.face(self) -> Face? {
   card = try @card()
   match @phase {
     :looking => :word(card.entry())
-    :spelling if card is :new_word(example, _) => :cue(example.cue)
+    :spelling if card is :new_word(example, _, _) => :cue(example.cue)
     :spelling => :covered(covered_sentence(card.entry()))
     :wrong(attempt) => :correction(attempt)
     :retyping(_) => :covered_correction(covered_sentence(card.entry()))
@@ -118,19 +119,24 @@ pub fn Session.next(edit self, notebook: Notebook) {
     identical(self, old self)
   }
 
-  // She never turns to a new word that she has answered, in any tab.
-  claim if @position() != old @position() and @card() is some(:new_word(example, _)) {
-    not notebook.answered_words().has(example.word)
+  // Whatever she has answered in any tab, she never turns to a word that's wrongly called new, or
+  // to one that may not come back.
+  claim if @position() != old @position() and @card() is some(:new_word(example, _, is_returning)) {
+    if is_returning {
+      old @phase is :right(last, _, _) and may_return(example, notebook, last.when.day)
+    } else {
+      not notebook.answered_words().has(example.word)
+    }
   }
 
-  if @phase is not :right(_, _, _) { return }
-  @round.skip_answered(notebook)
+  :right(attempt, _, _) = @phase else return
+  @round.skip_answered(notebook, attempt.when.day)
   @phase = first_phase(@round)
 }
 
 // A new word is never shown first, or it would only test her memory.
 fn first_phase(round: Round) -> Phase {
-  if round.cards.get(round.results.size) is some(:new_word(_, _)) { :spelling } else { :looking }
+  if round.cards.get(round.results.size) is some(:new_word(_, _, _)) { :spelling } else { :looking }
 }
 
 pub fn Session.check(edit self, edit notebook: Notebook, typed: Str, when: When) {
@@ -149,10 +155,11 @@ pub fn Session.check(edit self, edit notebook: Notebook, typed: Str, when: When)
       and notebook.attempts == old notebook.attempts + [attempt]
       and attempt.word == card.entry().word
       and attempt.when == when
+      and attempt.is_returning == (card is :new_word(_, _, true))
       and attempt.is_right() == card.entry().spellings().has(tidy(typed))
       and (attempt.task == :recall) == (face is some(:covered(_)))
       and (if attempt.task is :new_word(pattern) {
-        face is some(:cue(_)) and card is :new_word(example, _) and pattern == example.pattern
+        face is some(:cue(_)) and card is :new_word(example, _, _) and pattern == example.pattern
       })
       and if attempt.is_right() {
         @face() is some(:praise(_, _, _))
@@ -162,7 +169,12 @@ pub fn Session.check(edit self, edit notebook: Notebook, typed: Str, when: When)
   }
 
   claim if face is some(:cue(_)) and @card() is some(card) {
-    (notebook.attempts.last()?.task == :retype) == (old notebook).has_answered(card.entry().word)
+    (notebook.attempts.last()?.task == :retype)
+      == if card.is_returning() {
+        (old notebook).has_answered_lately(card.entry().word, when.day)
+      } else {
+        (old notebook).has_answered(card.entry().word)
+      }
   }
 
   // Only the spelling that she wrote wins a star, at the first try of a covered word on the list.
@@ -183,7 +195,7 @@ pub fn Session.check(edit self, edit notebook: Notebook, typed: Str, when: When)
 
   entry = card.entry()
   earlier = notebook.line_standing(entry)
-  attempt = notebook.answer(entry, typed, task, when)
+  attempt = notebook.answer(entry, typed, task, when, is_returning: card.is_returning())
   if @phase == :spelling { @round.follow_up(attempt, notebook) }
   standing = notebook.line_standing(entry)
   if standing.stars() > earlier.stars() { @stars_won += 1 }

@@ -8,6 +8,7 @@ pub table Phrase | usual: Str                         | other: Str {
   first_try      | "Spell it from memory"             | "Your turn"
   retype         | "Now put it right"                 | "Try once more"
   new_word       | "A new word! Can you work it out?" | "Here's something different"
+  returning_word | "A word from a while ago! Can you work it out?" | "Remember this one?"
   how_to_join    | "Join them to make one word."      | "Add both parts."
   how_to_fill    | "Some letters are hidden. Write the whole word." | "Spell it in full."
   only_filled    | "Write the whole word, not just the hidden letters." | "Please spell it in full."

@@ -1,4 +1,6 @@
 import unicode
+import ./bank { test_examples }
+import ./pattern { Pattern }
 
 test "a phrase is reworded only if it would give the word away" {
   expect Phrase.look_again.hiding(Entry { word: "zebra" }) == "Look again"
@@ -17,5 +19,11 @@ test "no one word rules out both wordings, which would leave a blank on a button
         }
       }
     }
+  }
+}
+
+test "every bank word's card can say that it's from a while ago" {
+  for example in test_examples(each(Pattern.all)) {
+    expect Phrase.returning_word.hiding(Entry { word: example.word }).contains("from a while ago")
   }
 }

@@ -29,7 +29,7 @@ pub view Practice(session: Session, card: Card, face: Face) {
       match face {
         :word(entry) => <Look entry={entry} is_second_try={card is :second_try(_)}/>
         :covered(sentence) => <CoveredWord sentence={sentence} heading={:first_try}/>
-        :cue(cue) => <NewWord cue={cue}/>
+        :cue(cue) => <NewWord cue={cue} is_returning={card.is_returning()}/>
         :correction(attempt) => {
           <h1>"Let's line them up"</h1>
           <Correction written={attempt.written} word={attempt.correction else attempt.word}/>
@@ -82,7 +82,7 @@ view Trail(round: Round, position: Int) {
     for index, card in round.cards key index {
       result = round.results.get(index)?.is_right()
       <span
-        class.new={card is :new_word(_, _)}
+        class.new={card is :new_word(_, _, _)}
         class.here={index == position}
         class.right={result == true}
         class.missed={result == false}

@@ -18,7 +18,7 @@ pub view Praise(attempt: Attempt, earlier: Standing, standing: Standing, card: C
       }
     </p>
   </div>
-  if card is :new_word(example, _) {
+  if card is :new_word(example, _, _) {
     <div class="prize">
       <PatternProgress evidence={evidence_for(saved.notebook, example.pattern)}/>
     </div>

@@ -27,8 +27,10 @@ view Cover() {
   </div>
 }
 
-pub view NewWord(cue: Cue) {
-  <h1>{drill.wording(:new_word)}</h1>
+pub view NewWord(cue: Cue, is_returning: Bool) {
+  <h1>
+    {drill.wording(if is_returning { :returning_word } else { :new_word })}
+  </h1>
   match cue {
     :sum(root, ending) => {
       <div class="stage">

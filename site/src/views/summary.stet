@@ -4,7 +4,7 @@ import ../rules/round { Round, Score }
 import ./progress { PatternList }
 
 pub view Summary(round: Round, stars_won: Int) {
-  live new_words = round.score(card => card is :new_word(_, _))
+  live new_words = round.score(card => card is :new_word(_, _, _))
 
   <section class="paper summary">
     <div class="confetti" aria-hidden="true">
