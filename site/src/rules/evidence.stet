@@ -18,6 +18,9 @@ pub data Evidence {
   verdict: Verdict = :untested,
 }
 
+// If so, its words can't all be called new.
+pub fn Evidence.has_returning_word(self) -> Bool { @new_words.any(it => it.is_returning) }
+
 spec fn new_words_right(attempts: [Attempt], pattern: Pattern) -> [Text] {
   attempts.filter(it => it.task == :new_word(pattern) and it.is_right()).map(it => it.word)
 }

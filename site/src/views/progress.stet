@@ -35,11 +35,12 @@ pub view PatternProgress(evidence: Evidence) {
 }
 
 fn short_verdict(evidence: Evidence) -> Text {
+  words = if evidence.has_returning_word() { "words" } else { "new words" }
   match evidence.verdict {
     :untested => "Not tested yet"
     :tricky => "Tricky for now"
     :only_words => "Only in list words so far"
-    :growing => "{evidence.streak} of {streak_to_know} new words in a row"
+    :growing => "{evidence.streak} of {streak_to_know} {words} in a row"
     :known => "Sticker won!"
   }
 }

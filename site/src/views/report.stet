@@ -42,7 +42,11 @@ view Finding(evidence: Evidence) {
     <PatternProgress evidence={evidence}/>
     <p class="meaning">{meaning(evidence)}</p>
     <Answers title="List words missed" attempts={evidence.list_misses} pattern={evidence.pattern}/>
-    <Answers title="New words" attempts={evidence.new_words} pattern={evidence.pattern}/>
+    <Answers
+      title={if evidence.has_returning_word() { "Bank words" } else { "New words" }}
+      attempts={evidence.new_words}
+      pattern={evidence.pattern}
+    />
     if @has_run_out and evidence.verdict != :known {
       <p class="muted">"The bank has no unseen words left to test this pattern with."</p>
     }
@@ -50,13 +54,13 @@ view Finding(evidence: Evidence) {
 }
 
 fn meaning(evidence: Evidence) -> Text {
+  word = if evidence.has_returning_word() { "bank word" } else { "new word" }
   match evidence.verdict {
-    :only_words =>
-      "Your child can spell a list word with this pattern, but missed it in a new word."
-    :tricky => "This pattern has gone wrong, and no new word has been right since."
-    :growing => "It's carrying over to new words. {streak_to_know - evidence.streak} more in a row will show that it's known."
+    :only_words => "Your child can spell a list word with this pattern, but missed it in a {word}."
+    :tricky => "This pattern has gone wrong, and no {word} has been right since."
+    :growing => "It's carrying over to {word}s. {streak_to_know - evidence.streak} more in a row will show that it's known."
     :known =>
-      "Your child knows this pattern, and has used it in {evidence.streak} new words in a row."
+      "Your child knows this pattern, and has used it in {evidence.streak} {word}s in a row."
     :untested => "The mistakes so far weren't about this pattern, so it's too soon to say."
   }
 }
@@ -78,6 +82,7 @@ view Answers(title: Str, attempts: List<Attempt>, pattern: Pattern) {
           } else {
             <Icon name={icons.check}/> {attempt.word}
           }
+          if attempt.is_returning { <small>" (from a while ago)"</small> }
         </li>
       }
     </ul>

@@ -4,7 +4,8 @@ import ../rules/round { Round, Score }
 import ./progress { PatternList }
 
 pub view Summary(round: Round, stars_won: Int) {
-  live new_words = round.score(card => card is :new_word(_, _, _))
+  live new_words = round.score(card => card is :new_word(_, _, false))
+  live returning_words = round.score(card => card.is_returning())
 
   <section class="paper summary">
     <div class="confetti" aria-hidden="true">
@@ -25,9 +26,14 @@ pub view Summary(round: Round, stars_won: Int) {
       if @new_words.asked > 0 {
         <div><dt>"New words worked out"</dt><dd>{shown(@new_words)}</dd></div>
       }
+      if @returning_words.asked > 0 {
+        <div><dt>"Words from a while ago"</dt><dd>{shown(@returning_words)}</dd></div>
+      }
       <div><dt>"Stars won"</dt><dd>"{stars_won}"</dd></div>
     </dl>
-    if @new_words.asked > 0 { <PatternList patterns={round.patterns_tested()}/> }
+    if @new_words.asked + @returning_words.asked > 0 {
+      <PatternList patterns={round.patterns_tested()}/>
+    }
     <button class="primary big" autofocus on.click={drill.stop()}>"Back to my words"</button>
   </section>
 }

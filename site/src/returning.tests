@@ -1,0 +1,93 @@
+// Words that come back from the bank, on each screen that shows them.
+import clock { FakeClock }
+import json
+import test_tabs { BrowserTab, css, open_blank_tab, open_tab, wait }
+import ./page_helpers { spell, spell_all, words_field }
+import ./rules/helpers { after_missing_tch }
+
+with test_tabs
+
+// It's 16:00 on 31 January 2027.
+with Clock = FakeClock { ms: 1_801_411_200_000 }
+
+fn open_after_missing_tch() -> BrowserTab {
+  tab = open_blank_tab()
+  tab.store(:local, "look-cover-spell", json.encode(after_missing_tch()))
+  tab.visit("/")
+  tab
+}
+
+fn turn_to_bank_word(tab: BrowserTab) {
+  tab.click("Start spelling")
+  spell_all(tab, "itch pitch")
+}
+
+fn says_new_word(tab: BrowserTab) -> Bool { tab.screen().lower_ascii().contains("new word") }
+
+test "words from a while ago win the sticker and no star, and are never called new" {
+  set_time_limit(120s)
+  tab = open_after_missing_tch()
+  tab.click("Report")
+  expect says_new_word(tab)
+  tab.click("This week")
+  wait(24h)
+  turn_to_bank_word(tab)
+  for word in ["match", "fetch"] {
+    expect tab.texts(css("h1")) == ["A word from a while ago! Can you work it out?"]
+    expect not tab.screen().contains(word) and not says_new_word(tab)
+    spell(tab, word)
+    expect not says_new_word(tab)
+    tab.click("Next")
+  }
+
+  expect tab.texts(css("dt"))[1] == "Words from a while ago" and not says_new_word(tab)
+  expect tab.texts(css("dd")) == ["2 of 2", "2 of 2", "2"]
+  expect tab.texts(css(".verdict")) == ["2 of 3 words in a row"]
+  tab.reload()
+  for section in ["Stickers", "This week", "Report"] {
+    tab.click(section)
+    expect (section, says_new_word(tab)) == (section, false)
+  }
+
+  expect tab.texts(css("article li.right"))
+    == ["match (from a while ago)", "fetch (from a while ago)"]
+  expect tab.has_text(css(".meaning"), ". 1 more in a row will show")
+  wait(24h)
+  tab.click("This week")
+  turn_to_bank_word(tab)
+  spell(tab, "scratch")
+  expect tab.texts(css(".verdict")) == ["Sticker won!"]
+  for button in ["Stop for now", "New list"] { tab.click(button) }
+  tab.type(words_field, "match")
+  tab.click("Save the list")
+  expect tab.count(css(".stars")) == 1 and tab.count(css(".earned")) == 0
+}
+
+test "a word that has come back in two tabs counts once, by its first answer" {
+  set_time_limit(120s)
+  (first, second) = (open_after_missing_tch(), open_tab("/"))
+  wait(24h)
+  for tab in [first, second] { turn_to_bank_word(tab) }
+  (typed, shown, verdict) = each(
+    ("match", "match (from a while ago)", "1 of 3 words in a row"),
+    ("mach", "mach match (from a while ago)", "Only in list words so far"),
+  )
+  spell(first, typed)
+  spell(second, each("match", "mach"))
+  for button in ["Stop for now", "Report"] { second.click(button) }
+  expect second.texts(css("article li")).filter(it => it.contains("a while ago")) == [shown]
+  expect second.texts(css(".verdict")) == [verdict] and not says_new_word(second)
+}
+
+test "one that's still to come is left out once another tab has answered it" {
+  set_time_limit(120s)
+  (first, second) = (open_after_missing_tch(), open_tab("/"))
+  wait(24h)
+  first.click("Start spelling")
+  spell_all(first, "itch")
+  spell(first, "pitch")
+  turn_to_bank_word(second)
+  spell(second, "match")
+  first.click("Next")
+  expect first.texts(css(".cue")) == ["Dogs love to fe? a ball."]
+}
