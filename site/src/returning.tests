@@ -17,12 +17,30 @@ fn open_after_missing_tch() -> BrowserTab {
   tab
 }
 
-fn turn_to_bank_word(tab: BrowserTab) {
+fn spell_the_list(tab: BrowserTab) {
   tab.click("Start spelling")
   spell_all(tab, "itch pitch")
 }
 
 fn says_new_word(tab: BrowserTab) -> Bool { tab.screen().lower_ascii().contains("new word") }
+
+test "the report gives the date when a word can come back, by her own calendar" {
+  set_time_limit(120s)
+  tab = open_after_missing_tch()
+  spell_the_list(tab)
+  for button in ["Back to my words", "Report"] { tab.click(button) }
+  expect tab.is_visible("A word can come back on February 1, 2027.")
+
+  // It's already 1 February there.
+  tokyo = open_blank_tab()
+  tokyo.set_time_zone("Asia/Tokyo")
+  tokyo.visit("/")
+  tokyo.click("Report")
+  expect tokyo.is_visible("A word from a while ago can come back now.")
+  tokyo.click("This week")
+  spell_the_list(tokyo)
+  expect tokyo.texts(css(".cue")) == ["Light the candle with a ma?."]
+}
 
 test "words from a while ago win the sticker and no star, and are never called new" {
   set_time_limit(120s)
@@ -31,7 +49,7 @@ test "words from a while ago win the sticker and no star, and are never called n
   expect says_new_word(tab)
   tab.click("This week")
   wait(24h)
-  turn_to_bank_word(tab)
+  spell_the_list(tab)
   for word in ["match", "fetch"] {
     expect tab.texts(css("h1")) == ["A word from a while ago! Can you work it out?"]
     expect not tab.screen().contains(word) and not says_new_word(tab)
@@ -54,7 +72,7 @@ test "words from a while ago win the sticker and no star, and are never called n
   expect tab.has_text(css(".meaning"), ". 1 more in a row will show")
   wait(24h)
   tab.click("This week")
-  turn_to_bank_word(tab)
+  spell_the_list(tab)
   spell(tab, "scratch")
   expect tab.texts(css(".verdict")) == ["Sticker won!"]
   for button in ["Stop for now", "New list"] { tab.click(button) }
@@ -67,7 +85,7 @@ test "a word that has come back in two tabs counts once, by its first answer" {
   set_time_limit(120s)
   (first, second) = (open_after_missing_tch(), open_tab("/"))
   wait(24h)
-  for tab in [first, second] { turn_to_bank_word(tab) }
+  for tab in [first, second] { spell_the_list(tab) }
   (typed, shown, verdict) = each(
     ("match", "match (from a while ago)", "1 of 3 words in a row"),
     ("mach", "mach match (from a while ago)", "Only in list words so far"),
@@ -86,7 +104,7 @@ test "one that's still to come is left out once another tab has answered it" {
   first.click("Start spelling")
   spell_all(first, "itch")
   spell(first, "pitch")
-  turn_to_bank_word(second)
+  spell_the_list(second)
   spell(second, "match")
   first.click("Next")
   expect first.texts(css(".cue")) == ["Dogs love to fe? a ball."]

@@ -1,9 +1,11 @@
 // For the parent: which patterns their child knows, and the answers that show it.
 import icons { Icon }
+import locale
 import ../rules/attempt { Attempt }
 import ../rules/evidence { Evidence, evidence_for, streak_to_know }
 import ../rules/pattern { Pattern }
 import ../rules/related { related_word }
+import ../rules/returning { first_return }
 import ../saved
 import ./progress { PatternProgress }
 import ./word_table { WordTable }
@@ -49,8 +51,22 @@ view Finding(evidence: Evidence) {
     />
     if @has_run_out and evidence.verdict != :known {
       <p class="muted">"The bank has no unseen words left to test this pattern with."</p>
+      <FirstReturn pattern={evidence.pattern}/>
     }
   </article>
+}
+
+view FirstReturn(pattern: Pattern) {
+  var today = saved.now().day
+  live first = first_return(pattern, saved.notebook)
+
+  <p class="muted">
+    match @first {
+      none => "No word will come back."
+      some(day) if day <= @today => "A word from a while ago can come back now."
+      some(day) => "A word can come back on {locale.date(day, style: :long)}."
+    }
+  </p>
 }
 
 fn meaning(evidence: Evidence) -> Text {

@@ -77,6 +77,7 @@ test "the report says when the bank has run out" {
   tab.click("Stop for now")
   tab.click("Report")
   expect tab.is_visible("The bank has no unseen words left to test this pattern with.")
+  expect tab.is_visible("No word will come back.")
 }
 
 test "the report counts down to a known pattern, across lists" {
