@@ -54,6 +54,8 @@ Everything is saved in the browser, for one child. "Hear it" needs an English vo
   inside. One or two letters are blanked only where they stand apart, as in "It's", or have an
   ending, as in "going". A heading or a button that would spell the word is reworded.
 - **A list that another tab has changed or deleted** while it was being edited is saved as a new one.
+- **"Erase everything"** also removes the browser's copies of any notebook that couldn't be read in
+  full. It leaves what other pages at the same address have stored.
 - **A bank word comes back** where a round would have added a new word, and its pattern has no fresh
   one left. The one that she answered longest ago comes first.
   - She must have last answered it, or any form of it, at least 28 days ago by her calendar. A retype
@@ -121,7 +123,8 @@ days.**
   and no stars but its line's. Saving a list replaces only the version that the parent opened. No
   handler deletes a list, or erases everything, without a yes from the parent.
 - Checked by the compiler: only saved.stet may use the browser's storage.
-- Only tested: that saved.stet calls those methods, and that a notebook reads back as it was saved.
+- Only tested: that saved.stet calls those methods, that a notebook reads back as it was saved, and
+  what erasing leaves in the browser.
 
 **A word that she has ever answered is never offered as a new word.** That includes a variant that
 she wrote or was corrected to, and a word whose list has been deleted.

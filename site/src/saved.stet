@@ -7,7 +7,9 @@ import ./rules/entry { Entry }
 import ./rules/notebook { Notebook, Week }
 import ./rules/session { Session }
 
-live slot = storage.slot("look-cover-spell", Notebook())
+const notebook_key = "look-cover-spell"
+
+live slot = storage.slot(notebook_key, Notebook())
 
 pub live notebook = @slot.value
 pub live is_unreadable = @slot.is_unreadable
@@ -40,4 +42,18 @@ pub fn choose_week(id: Int) { @slot.change(it => it.choose_week(id)) }
 
 pub fn remove_week(id: Int) { @slot.change(it => it.remove_week(id)) }
 
-pub fn erase_everything() { @slot.set(Notebook()) }
+// The notebook's own text goes too, or saving over a damaged one would make another copy.
+pub fn erase_everything() {
+  for key in Storage.keys(:local) {
+    if holds_a_notebook(key) { _ = Storage.set(:local, key, none) }
+  }
+
+  @slot.set(Notebook())
+}
+
+// A slot keeps each text that it couldn't read, and the last that lost a field in a save.
+fn holds_a_notebook(key: Str) -> Bool {
+  suffix = key.strip_prefix(notebook_key) else return false
+  if suffix.strip_prefix(".unread.") is some(number) { return number.parse_digits(10) is not none }
+  suffix is "" | ".unread" | ".replaced"
+}

@@ -2,8 +2,6 @@ import test_tabs { BrowserTab, TabStorageArea, open_blank_tab }
 
 with test_tabs
 
-const notebook_key = "look-cover-spell"
-
 // The page finds this text where its notebook should be, and the parent tries the sample list.
 fn start_afresh(tab: BrowserTab, text: Str) {
   tab.store(:local, notebook_key, text)
@@ -53,7 +51,11 @@ test "whatever has happened to the notebook, erasing leaves just what other page
   for number in 0..count { start_afresh(tab, mishap.text.replace("#", "{number}")) }
 
   // It may happen again while the page is open, and there may be no room for another copy.
-  if each(false, true) { tab.store(:local, notebook_key, mishap.text) }
+  if each(false, true) {
+    saved_text = tab.stored(:local, notebook_key) else panic("the sample list was saved")
+    tab.store(:local, notebook_key, mishap.text.replace(`}`, ",") + saved_text[1..])
+  }
+
   tab.set_storage_full(each(false, true))
   erase(tab)
   expect not is_stored(tab, "zebra") and not is_stored(tab, "hopping")
