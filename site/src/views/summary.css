@@ -40,3 +40,8 @@ dd { margin: 0; color: var(--primary-text); font: 700 clamp(1.1rem, 4.5vw, 2rem)
 }
 
 @keyframes fall { from { translate: 0 -5rem; rotate: -200deg; } }
+
+/* Four scores don't fit across a phone. */
+@media (max-width: 600px) {
+  dl:has(> :nth-child(4)) { display: grid; grid-template-columns: 1fr 1fr; }
+}
