@@ -43,7 +43,9 @@ pub view ThisWeek(week: Week, on.change_list, on.new_list) {
     if not @patterns.is_empty() {
       <section class="stack">
         <h2>"Stickers to win"</h2>
-        <p class="muted">"Use a pattern in three different words in a row, without being shown them."</p>
+        <p class="muted">
+          "Use a pattern in three different words in a row, without being shown them."
+        </p>
         <PatternList patterns={@patterns}/>
       </section>
     }

@@ -226,6 +226,22 @@ test "what the first release saved opens, with its list, answers and stars" {
   expect stars(tab) == [1, 0]
 }
 
+// A star used to go to its line's first spelling, whatever had happened to the others.
+const notebook_with_variants = `{"weeks":[{"id":1,"begun":"2027-02-01","entries":[`
+  + `{"word":"colour","variants":["color"]},{"word":"gray","variants":["grey"]}]}],"next_id":2,`
+  + `"standings":{"colour":"learned","color":"corrected","gray":{"one_star":"2027-02-01"}}}`
+
+test "a saved line with variants keeps its stars, and adds to them" {
+  tab = open_blank_tab()
+  tab.store(:local, "look-cover-spell", notebook_with_variants)
+  tab.visit("/")
+  expect stars(tab) == [2, 1]
+  expect practice(tab, "grey") == second_star
+  expect practice(tab, "color") == "You still know it."
+  save_next_list(tab, "color / colour, grey / gray")
+  expect stars(tab) == [2, 2]
+}
+
 // A test begins just after 09:00 UTC, which is 18:00 in Tokyo.
 test "the two days are her own, and not Greenwich's" {
   tab = open_blank_tab()
