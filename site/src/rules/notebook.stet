@@ -274,13 +274,7 @@ pub fn Notebook.answered_words(self) -> Set<Text> {
       and result.has((attempt.correction else attempt.written).lower_ascii())
   }
 
-  var words = Set<Text>()
-  for attempt in @attempts {
-    _ = words.add(attempt.word.lower_ascii())
-    _ = words.add((attempt.correction else attempt.written).lower_ascii())
-  }
-
-  words
+  Set.of(@attempts.flat_map(attempt => attempt.words()))
 }
 
 // Every word that's on a list or that she has ever answered, in lower case.

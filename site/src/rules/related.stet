@@ -27,6 +27,7 @@ pub fn related_word(pattern: Pattern, like: Str, familiar: [Text]) -> Example? {
 
 // The word, or a part of it, begins as the example does, up to its ending or its last e.
 pub spec fn is_form_of(word: Str, example: Example) -> Bool {
+  opaque
   ending = if example.cue is :sum(_, added) { added } else { "e" }
   stem = example.word.trim_suffix(ending)
   word.starts_with(stem) or any at in 0..word.size {

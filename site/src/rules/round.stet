@@ -119,6 +119,7 @@ pub fn Round.follow_up(edit self, attempt: Attempt, notebook: Notebook) {
   @results.push(attempt)
   like = if card is :new_word(_, list_word, _) { list_word } else { attempt.word }
   for index, pattern in attempt.missed_patterns {
+    invariant every it in @cards { (old @cards).has(it) or may_add(it, @cards, notebook, today) }
     invariant every earlier in attempt.missed_patterns[..index] {
       is_seen_to(earlier, @cards, notebook, today)
     }
@@ -129,6 +130,8 @@ pub fn Round.follow_up(edit self, attempt: Attempt, notebook: Notebook) {
   :list_word(entry) = card else return
   if attempt.is_right() {
     for site in sites_of(entry.word) {
+      invariant every it in @cards { (old @cards).has(it) or may_add(it, @cards, notebook, today) }
+
       if not site.is_exception { @check_success(site.pattern, like, notebook, today) }
     }
   } else if @results.size < @cards.size {
