@@ -17,7 +17,8 @@ Stet, whose pages are experimental, and it has been tried only in Chromium.
    miss, her letters are lined up with the right ones, the pattern is explained if the page knows
    it, and she puts the word right.
 3. **New words turn up** from a bank of over 300, in 18 patterns. She isn't shown them. She gets a
-   sum, such as *clap + ing*, or a sentence with the pattern's letters hidden.
+   sum, such as *clap + ing*, or a sentence with the pattern's letters hidden. Once a pattern's
+   words are used up, they come back after four weeks.
 4. **The report** tells the parent whether each pattern carries over to new words, and marks the
    letters that go wrong in each list word.
 
@@ -135,6 +136,21 @@ she wrote or was corrected to, and a word whose list has been deleted.
 - A new word that's already on the screen when another tab answers it stays there. Its second answer
   is proved to go on record as a retype, which counts neither toward the pattern nor in the report.
 
+**A word never comes back from the bank within 28 days.**
+
+- Proved: a round adds a word that she has answered only if its pattern has no fresh one left, she
+  has answered no form of it within 28 days, no form of it is on a list, and she has never answered
+  it as a list word. The last three are still true when she turns to it. The picker gives a word
+  whenever one may come back and has no form in the round, and takes the one that she answered
+  longest ago. The report's date is the first day on which one may, and there's none just if none may.
+- Proved: its answer is on record as from a while ago just when its card was one that came back. If
+  she has answered that word within 28 days, as in a second tab, it goes on record as a retype.
+- Only tested: telling which answers were to list words and which was a word's last, a round's
+  limits, that no screen calls the word new, and that each pattern's sticker can be won after its
+  words are used up.
+- A form of a word is one that begins as it does, up to its ending or its last e, as for a new word.
+  So "matches" is a form of "match", but "clap" isn't one of "clapping".
+
 **An exception is never offered as an example of the pattern it breaks.**
 
 - Checked on every call: each bank word, against the page's recognizer.
@@ -146,14 +162,15 @@ she wrote or was corrected to, and a word whose list has been deleted.
   and by lists of words, and has no dictionary, so a word on a parent's list may get no pattern, or
   now and then the wrong one.
 
-**A pattern is known after three new words in a row.**
+**A pattern is known after three different bank words in a row.**
 
-- Proved: it's known just when three of its new words have been right since she last missed it. No
-  word is on record as new twice: that's true of an empty notebook, and every answer keeps it true.
-  The picker gives a word of the pattern whenever the bank has one that isn't a form of a familiar
-  word. A round in which she misses a pattern, other than in a retype, has a new word for it, unless
-  there's none left. That may be one that she has already answered in the round. The verdict is "only
-  in list words" only if she missed the pattern in the last new word to test it.
+- Proved: it's known just when three different words of its own, new or from a while ago, have been
+  right since she last missed it. No word is on record as new twice: that's true of an empty notebook,
+  and every answer keeps it true. The picker gives a new word whenever the pattern has one that isn't
+  a form of a familiar word. A round in which she misses a pattern, other than in a retype, has a bank
+  word for it, unless none is fresh and none may come back. That may be one that she has already
+  answered in the round. The verdict is "only in list words" only if she missed the pattern in the
+  last bank word to test it.
 - Only tested: tracing a mistake to its pattern, that the bank has at least a dozen words for each,
   and when a right answer brings in a new word.
 
