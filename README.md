@@ -21,6 +21,9 @@ Stet, whose pages are experimental, and it has been tried only in Chromium.
    words are used up, they come back after four weeks.
 4. **The report** tells the parent whether each pattern carries over to new words, and marks the
    letters that go wrong in each list word.
+5. **A practice test** tells whether she's ready for the school's. The device or a grown-up reads
+   the words out, and nothing is marked until she hands it in. Words which sound alike, such as
+   "their" and "there", need a sentence on the list.
 
 Everything is saved in the browser, for one child. "Hear it" needs an English voice on the device.
 
@@ -68,6 +71,38 @@ Everything is saved in the browser, for one child. "Hear it" needs an English vo
   - It's never called new. Its card, the round's score and the report say "from a while ago".
   - While a pattern that isn't known has no word available, the report gives the date when one can
     come back, or says that none will.
+  - A sticker may be out of reach while lists rule out all but two of its bank words.
+
+## A practice test
+
+- **It asks every line of this week's list,** shuffled, and then up to five lines from other lists
+  that aren't learned and have a miss in the report. It skips any that shares a spelling with a line
+  already in the test, and has no bank words.
+  - The line that she last answered longest ago comes first, and a retype is an answer too. A test's
+    answers all have the time when it was handed in.
+  - A tie goes to the newer list, by its date and then by which was typed in later. Within a list,
+    it goes to the line that's higher up.
+- **It begins when she presses "Practice test",** and keeps the lines that it had then.
+- **The device reads,** if it has a voice, **or a grown-up does,** from a script that's gone once the
+  questions begin. The device says the word, its sentence if it has one, and the word again.
+- **No word of the test is on the screen** at any question, but for what she has typed there. Nor is
+  any sentence. A heading, button or message that would spell one of the words is reworded.
+- **She can leave a blank, or go back,** until she hands it in. Handing in with blanks asks first,
+  and so does stopping. A test that's stopped or reloaded records nothing.
+- **Each answer counts as a list word spelled from memory,** with three differences.
+  - A blank is a miss, but blames no pattern and marks no letter. Its correction is the line's first
+    spelling.
+  - If its line was waiting after a correction at any time since the test began, in any tab, a right
+    answer scores, but is "just corrected" and wins no star.
+  - A test that's handed in on a later day than it began wins no star. Its date is the later day.
+- **The results are her correction.** "Put them right" has her retype each missed word, however many
+  there are, and brings bank words as a round would. It has no second tries, and changes no score.
+- **"Ready for the test"** shows just when every line now on the list accepts an answer that was
+  right in the list's latest test, and not "just corrected", and she hasn't missed the line since.
+  That answer may have been to one of the test's earlier words.
+- **The report lists the tests,** newest first. Changing a list changes neither their scores nor
+  their misses. Deleting one takes its own tests off the report, and leaves her stars. If it's
+  deleted while she's taking its test, her answers count, but the test isn't listed.
 
 ## The rules, and how each is checked
 
