@@ -29,6 +29,12 @@ pub Attempt is Json { omits_defaults = true }
 
 pub fn Attempt.is_right(self) -> Bool { @correction is none }
 
+// Only a practice test lets her leave one.
+pub fn Attempt.is_blank(self) -> Bool { @written.is_empty() }
+
+// This is how a report shows what she wrote.
+pub fn Attempt.misspelling(self) -> Str { if @is_blank() { "(blank)" } else { @written } }
+
 // What she was asked for, and what she wrote or was corrected to, in lower case.
 pub fn Attempt.words(self) -> List<Text> {
   [@word.lower_ascii(), (@correction else @written).lower_ascii()]
@@ -57,8 +63,12 @@ pub fn mark(entry: Entry, typed: Str, task: Task, when: When) -> Attempt {
     result.correction is some(shown) and not breaks(shown, pattern)
   }
 
+  // Nor does a blank say anything about one.
+  claim if result.is_blank() { result.missed_patterns.is_empty() }
+
   (word, written) = (entry.word, tidy(typed))
   if entry.accepts(written) { return Attempt { word, written, task, when } }
+  if written.is_empty() { return Attempt { word, written, correction: word, task, when } }
 
   correction = nearest_spelling(entry, written)
   found = troubles(written, correction).map(site => site.pattern)

@@ -14,14 +14,15 @@ pub fn report_on(entry: Entry, attempts: [Attempt]) -> WordReport {
   tries = attempts.filter(attempt => attempt.is_answer_to(entry) and attempt.task != :retype)
   misses = tries.filter(attempt => not attempt.is_right())
 
-  // The marks go on whichever of the line's spellings she was last aiming at.
-  corrections = misses.filter_map(attempt => attempt.correction)
+  // The marks go on whichever of the line's spellings she was last aiming at. A blank aims at none.
+  written = misses.filter(attempt => not attempt.is_blank())
+  corrections = written.filter_map(attempt => attempt.correction)
   spelling = corrections.last_where(shown => entry.accepts(shown)) else entry.word
   WordReport {
     right: tries.size - misses.size,
-    misspellings: misses.map(attempt => attempt.written),
+    misspellings: misses.map(attempt => attempt.misspelling()),
     spelling,
-    spots: spots_in(spelling, misses),
+    spots: spots_in(spelling, written),
   }
 }
 
