@@ -14,8 +14,12 @@ pub fn later(passed: Duration) -> When {
 
 pub fn notebook_with(list: Str) -> Notebook {
   var notebook = Notebook()
-  notebook.add_week(read_list(list).entries, later(0s).day)
+  add_list(edit notebook, list)
   notebook
+}
+
+pub fn add_list(edit notebook: Notebook, list: Str) {
+  notebook.add_week(read_list(list).entries, later(0s).day)
 }
 
 pub fn spell(

@@ -1,0 +1,84 @@
+// Which lines a practice test asks.
+import random
+import ./entry { Entry }
+import ./notebook { Notebook, Week }
+
+const max_earlier_lines = 5
+
+pub fn shuffled(entries: [Entry], seed: Int) -> List<Entry> {
+  claim is_permutation(result, entries)
+
+  var lines: List<Entry> = entries, rng = random.new(seed)
+  rng.shuffle(edit lines)
+  lines
+}
+
+// It's on another list, isn't learned, and has a miss in the report.
+pub spec fn is_unfinished(entry: Entry, week: Week, notebook: Notebook) -> Bool {
+  (any other in notebook.weeks { other.id != week.id and other.entries.has(entry) })
+    and notebook.line_standing(entry) != :learned
+    and any attempt in notebook.attempts {
+      attempt.is_answer_to(entry) and not attempt.is_right() and attempt.task != :retype
+    }
+}
+
+spec fn are_apart(a: Entry, b: Entry) -> Bool {
+  every word in a.spellings() { not b.accepts(word) }
+}
+
+// The lines from other lists that follow this week's, in the order in which they're asked.
+pub fn earlier_lines(week: Week, notebook: Notebook) -> List<Entry> {
+  claim result.size <= 5
+  claim every line in result { is_unfinished(line, week, notebook) }
+  claim every line in result {
+    every other in week.entries { are_apart(line, other) }
+  }
+
+  claim every index, line in result {
+    every earlier in 0..index { are_apart(line, result[earlier]) }
+  }
+
+  // A line is left out only for want of room, or because the test has one of its spellings.
+  claim result.size == 5 or every line: Entry {
+    if is_unfinished(line, week, notebook) {
+      (any other in week.entries { not are_apart(line, other) })
+        or any other in result { not are_apart(line, other) }
+    }
+  }
+
+  var lines = List<Entry>()
+  for line in unfinished_lines(week, notebook) {
+    is_new = not shares_a_spelling(line, week.entries) and not shares_a_spelling(line, lines)
+    if is_new and lines.size < max_earlier_lines { lines.push(line) }
+  }
+
+  lines
+}
+
+fn shares_a_spelling(line: Entry, others: [Entry]) -> Bool {
+  others.any(other => line.spellings().any(word => other.accepts(word)))
+}
+
+// The one that she answered longest ago comes first, and a tie goes to the newer list.
+fn unfinished_lines(week: Week, notebook: Notebook) -> List<Entry> {
+  claim every line: Entry { result.has(line) == is_unfinished(line, week, notebook) }
+
+  // A notebook keeps its lists in the order in which they were last chosen.
+  newest_first = notebook.weeks.sorted_by(it => (it.begun, it.id)).reversed()
+  misses = notebook.attempts.filter(it => not it.is_right() and it.task != :retype)
+  newest_first
+    .filter(other => other.id != week.id)
+    .flat_map(other => other.entries)
+    .filter(line => {
+      notebook.line_standing(line) != :learned and misses.any(it => it.is_answer_to(line))
+    })
+    .map(line => (line, last_answered(line, notebook)))
+    .sorted_by(it => it.1)
+    .map(it => it.0)
+}
+
+fn last_answered(line: Entry, notebook: Notebook) -> Moment {
+  last = notebook.attempts.last_where(it => it.is_answer_to(line))
+    else panic("a line with a miss has been answered")
+  last.when.at
+}
