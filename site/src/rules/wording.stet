@@ -30,3 +30,37 @@ pub fn Phrase.hiding(self, entry: Entry) -> Text {
   usual = covered_text(@usual, entry)
   if usual == @usual { usual } else { covered_text(@other, entry) }
 }
+
+// All of a practice test's words are hidden at once, and between them they may rule out both
+// wordings. So each of its phrases also has a sign, with no letters.
+pub table TestPhrase | usual: Str                  | other: Str                  | sign: Str {
+  page_name          | "Look, Cover, Spell"        | "Dictation"                 | "✎"
+  position           | "Word"                      | "Number"                    | "#"
+  out_of             | "of"                        | "/"                         | "/"
+  blank              | "blank"                     | "empty"                     | "∅"
+  listen             | "Listen to your grown-up."  | "Ears open!"                | "♪"
+  hear               | "Hear it"                   | "Repeat"                    | "♪"
+  no_voice           | "This device has no English voice to say it with." | "Speech won't work here." | "♪ ✕"
+  answer_field       | "Your spelling"             | "Answer"                    | "✎"
+  back               | "Back"                      | "Previous"                  | "−1"
+  next               | "Next"                      | "Forward"                   | "+1"
+  hand_in            | "Hand it in"                | "Submit"                    | "✓"
+  ask_hand_in        | "Hand it in with blanks?"   | "Submit unfinished?"        | "∅ ✓ ?"
+  hand_in_detail     | "A blank counts as a miss." | "Empty answers score zero." | "∅ = 0"
+  do_hand_in         | "Yes, hand it in"           | "Submit anyway"             | "✓"
+  stop               | "Stop"                      | "Quit"                      | "✕"
+  ask_stop           | "Stop this test?"           | "Really quit?"              | "✕ ?"
+  stop_detail        | "Nothing will be saved."    | "Answers get erased."       | "⚠"
+  do_stop            | "Yes, stop"                 | "Quit anyway"               | "✕"
+  keep_going         | "Keep going"                | "Cancel"                    | "↩"
+}
+
+pub fn TestPhrase.hiding(self, entries: [Entry]) -> Text {
+  claim every entry in entries { hides(result, entry) }
+
+  for text in [@usual, @other, @sign] {
+    if entries.all(entry => covered_text(text, entry) == text) { return text }
+  }
+
+  ""
+}

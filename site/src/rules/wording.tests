@@ -27,3 +27,24 @@ test "every bank word's card can say that it's from a while ago" {
     expect Phrase.returning_word.hiding(Entry { word: example.word }).contains("from a while ago")
   }
 }
+
+fn lines_of(words: Str) -> List<Entry> { words.words().map(word => Entry { word }) }
+
+test "a test's phrase gives none of its words away, and is never left empty" {
+  expect TestPhrase.hear.hiding(lines_of("zebra lion")) == "Hear it"
+  expect TestPhrase.hear.hiding(lines_of("zebra ear")) == "Repeat"
+  expect TestPhrase.hear.hiding(lines_of("eat it")) == "♪"
+  for phrase in TestPhrase.all { expect not phrase.sign.char_list().any(unicode.is_letter) }
+}
+
+test "no one word brings a test's phrase down to its sign" {
+  for phrase in TestPhrase.all {
+    for from in 0..phrase.other.size {
+      for to in from + 1..=phrase.other.size {
+        part = phrase.other[from..to]
+        if not part.char_list().all(unicode.is_letter) { break }
+        expect [phrase.usual, phrase.other].has(phrase.hiding(lines_of(part)))
+      }
+    }
+  }
+}
