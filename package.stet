@@ -7,7 +7,8 @@ limits site
   // The claims about the notebook would mean little if any module could save over it.
   only site/src/saved may use Storage, site/src/rules/notebook.Notebook.new
 
-  // A session is proved to say rightly how a word was asked for, so nothing else records an answer.
-  only site/src/rules/session may use site/src/rules/notebook.Notebook.answer
+  // These two are proved to say rightly how a word was asked for, so nothing else records an answer.
+  only site/src/rules/session, site/src/rules/practice_test may use site/src/rules/notebook.Notebook.answer
+  only site/src/rules/practice_test may use site/src/rules/notebook.Notebook.add_test
 
 ui site/

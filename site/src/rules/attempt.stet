@@ -33,7 +33,9 @@ pub fn Attempt.is_right(self) -> Bool { @correction is none }
 pub fn Attempt.is_blank(self) -> Bool { @written.is_empty() }
 
 // This is how a report shows what she wrote.
-pub fn Attempt.misspelling(self) -> Str { if @is_blank() { "(blank)" } else { @written } }
+pub fn Attempt.misspelling(self) -> Str {
+  if @is_blank() { "(blank)" } else { @written }
+}
 
 // What she was asked for, and what she wrote or was corrected to, in lower case.
 pub fn Attempt.words(self) -> List<Text> {
@@ -68,7 +70,9 @@ pub fn mark(entry: Entry, typed: Str, task: Task, when: When) -> Attempt {
 
   (word, written) = (entry.word, tidy(typed))
   if entry.accepts(written) { return Attempt { word, written, task, when } }
-  if written.is_empty() { return Attempt { word, written, correction: word, task, when } }
+  if written.is_empty() {
+    return Attempt { word, written, correction: word, task, when }
+  }
 
   correction = nearest_spelling(entry, written)
   found = troubles(written, correction).map(site => site.pattern)

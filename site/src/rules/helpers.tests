@@ -3,6 +3,7 @@ import ./attempt { Task, When }
 import ./entry { Entry }
 import ./list_text { read_list }
 import ./notebook { Notebook }
+import ./practice_test { PracticeTest, Results }
 import ./round { Card }
 import ./session { Session }
 
@@ -51,6 +52,26 @@ pub fn play_round(edit notebook: Notebook, when: When, first_try: fn(Card) -> Te
   }
 
   added
+}
+
+// Begins a test of this week's list, and writes `typed` for each line.
+pub fn write_test(notebook: Notebook, when: When, typed: fn(Entry) -> Text) -> PracticeTest {
+  var taken = PracticeTest(notebook.weeks[notebook.weeks.size - 1], notebook, when, 7)
+  taken.choose(:grown_up)
+  :script(lines) = taken.sheet() else panic("a grown-up gets the script")
+  taken.close_script()
+  for position, line in lines {
+    taken.turn_to(position)
+    taken.write(typed(line))
+  }
+
+  taken
+}
+
+pub fn results_of(take taken: PracticeTest, edit notebook: Notebook, when: When) -> Results {
+  taken.hand_in(edit notebook, when)
+  :results(results) = taken.sheet() else panic("it has been handed in")
+  results
 }
 
 pub fn rightly(card: Card) -> Text { card.entry().word }

@@ -1,8 +1,9 @@
-// All that's saved: the weekly lists, every answer, and where each word stands.
+// All that's saved: the weekly lists, every answer, her practice tests, and where each word stands.
 import json { Json }
 import time
 import ./attempt { Attempt, Task, When, mark }
 import ./entry { Entry, tidy }
+import ./marked_test { MarkedTest, TestAnswer }
 import ./standing { Standing, settling_time }
 
 // A bank word can't come back until this many days after she last answered it.
@@ -14,13 +15,16 @@ pub Week is Json
 pub type Notebook {
   pub readonly weeks: List<Week> = [],  // The last is the one that she's practicing.
   pub readonly attempts: List<Attempt> = [],
-  standings: Map<Text, Standing> = Map(),  // Each spelling has its own.
+  pub readonly tests: List<MarkedTest> = [],  // The last is the newest.
+  standings: Map<Text, Standing> = Map(),     // Each spelling has its own.
   next_id: Int = 1,
 }
   // Whatever is done to her lists, by these methods or a later one, her answers and stars stay.
   claim every method except [answer] {
     @attempts == old @attempts and identical(@standings, old @standings)
   }
+  // Nor does changing a list, or any later answer, change a past score.
+  claim every method except [add_test, remove_week] { @tests == old @tests }
 
 pub Notebook is Json
 
@@ -68,7 +72,7 @@ spec fn is_from_memory(attempt: Attempt, word: Str) -> Bool {
 
 // Each of a word's stars stands for a different day on which she spelled it from memory. This isn't
 // a claim on the type, since a notebook that was saved with other stars still has to open.
-spec fn Notebook.are_stars_earned(self, word: Str) -> Bool {
+pub spec fn Notebook.are_stars_earned(self, word: Str) -> Bool {
   match @standing(word) {
     :one_star(day) => any attempt in @attempts {
       is_from_memory(attempt, word) and attempt.when.day == day
@@ -103,7 +107,7 @@ pub proof fn line_stars_are_earned(notebook: Notebook, entry: Entry) {
 
 // An answer is on record as a new word only if it's the first to that word, and as one from a while
 // ago only if all the others were at least 28 days before.
-spec fn Notebook.are_new_words_new(self) -> Bool {
+pub spec fn Notebook.are_new_words_new(self) -> Bool {
   every index, attempt in @attempts {
     if attempt.task is :new_word(_) {
       every earlier in 0..index {
@@ -130,7 +134,7 @@ spec fn have_corrections_worn_off(attempts: [Attempt], entry: Entry, now: Moment
   }
 }
 
-spec fn Notebook.is_wait_over(self, entry: Entry, now: Moment) -> Bool {
+pub spec fn Notebook.is_wait_over(self, entry: Entry, now: Moment) -> Bool {
   have_corrections_worn_off(@attempts, entry, now) and every word in entry.spellings() {
     @standing(word) != :corrected and if @standing(word) is :retyped(at) { now - at >= 15m }
   }
@@ -145,6 +149,13 @@ fn has_fresh_correction(attempts: [Attempt], entry: Entry, now: Moment) -> Bool 
   not attempts[miss + 1..].any(it => it.is_answer_to(entry) and now - it.when.at >= settling_time)
 }
 
+pub fn Notebook.is_waiting(self, entry: Entry, now: Moment) -> Bool {
+  claim result == not @is_wait_over(entry, now)
+
+  has_fresh_correction(@attempts, entry, now)
+    or entry.spellings().any(word => @standing(word).is_waiting(now))
+}
+
 // This is the only way to record an answer, or to change a spelling's standing.
 pub fn Notebook.answer(
   edit self,
@@ -153,6 +164,7 @@ pub fn Notebook.answer(
   task: Task,
   when: When,
   is_returning: Bool = false,
+  may_win_star: Bool = true,
 ) -> Attempt {
   claim result.is_right() == (tidy(typed) == entry.word or entry.variants.has(tidy(typed)))
   claim @attempts == old @attempts + [result]
@@ -195,12 +207,18 @@ pub fn Notebook.answer(
   // No star is won right after a correction, whichever list or line she saw that on.
   claim every word: Text {
     if @standing(word).stars() > (old self).standing(word).stars() {
-      word == result.written and task == :recall and (old self).is_wait_over(entry, when.at)
+      word == result.written
+        and task == :recall
+        and may_win_star
+        and (old self).is_wait_over(entry, when.at)
     }
   }
 
   // At any other time, the spelling that she wrote gets its due.
-  claim if result.is_right() and task != :retype and (old self).is_wait_over(entry, when.at) {
+  claim if may_win_star
+      and result.is_right()
+      and task != :retype
+      and (old self).is_wait_over(entry, when.at) {
     @standing(result.written)
       == (old self).standing(result.written).after(Attempt { ..result, task })
   }
@@ -222,8 +240,7 @@ pub fn Notebook.answer(
     }
 
   var attempt = Attempt { ..mark(entry, typed, task, when), is_returning }
-  is_too_soon = has_fresh_correction(@attempts, entry, when.at)
-    or entry.spellings().any(word => @standing(word).is_waiting(when.at))
+  is_too_soon = not may_win_star or @is_waiting(entry, when.at)
   update_spellings(edit @standings, entry, attempt, is_too_soon)
 
   // A bank word counts once, though two tabs may both have asked for it. The later answer goes on
@@ -249,6 +266,19 @@ fn update_spellings(
   for word in Set.of(entry.spellings()) {
     standings[word] = (standings.get(word) else :untried).after_line(word, attempt, is_too_soon)
   }
+}
+
+// Its answers have just been recorded. A list that has been deleted gets no test.
+pub fn Notebook.add_test(edit self, week_id: Int, day: time.Date, answers: List<TestAnswer>) {
+  claim @weeks == old @weeks
+  claim if @weeks.any(week => week.id == week_id) {
+    @tests == old @tests + [MarkedTest { week_id, day, answers, answers_so_far: @attempts.size }]
+  } else {
+    @tests == old @tests
+  }
+
+  if not @weeks.any(week => week.id == week_id) { return }
+  @tests.push(MarkedTest { week_id, day, answers, answers_so_far: @attempts.size })
 }
 
 pub fn Notebook.learned_in(self, week: Week) -> Int {
@@ -326,6 +356,8 @@ pub fn Notebook.choose_week(edit self, id: Int) {
 // Her answers stay, so that a word she has practiced is never offered as new.
 pub fn Notebook.remove_week(edit self, id: Int) {
   claim @weeks == (old @weeks).filter(week => week.id != id)
+  claim @tests == (old @tests).filter(marked => marked.week_id != id)
 
   @weeks.retain(week => week.id != id)
+  @tests.retain(marked => marked.week_id != id)
 }

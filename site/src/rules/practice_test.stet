@@ -1,6 +1,7 @@
 // A practice test as it's taken. Her answers stay here, unmarked, until she hands it in.
 import ./attempt { When }
 import ./entry { Entry, tidy }
+import ./marked_test { MarkedTest, TestAnswer }
 import ./notebook { Notebook, Week }
 import ./sentence { hides }
 import ./test_lines { earlier_lines, shuffled }
@@ -11,15 +12,20 @@ pub type Reader = device | grown_up
 // It holds no word but what she has typed here, and nothing that depends on her being right.
 pub data Question { reader: Reader, position: Int, typed: Text, blanks: List<Bool> }
 
-// What the page draws of a test.
-pub type Sheet = choice_of_reader | script(List<Entry>) | question(Question)
+// There's an answer for each line. A late test was handed in on a later day than it began.
+pub data Results { lines: List<Entry>, answers: List<TestAnswer>, is_late: Bool }
 
-type Phase = choosing | briefing | asking(Reader)
+// What the page draws of a test.
+pub type Sheet = choice_of_reader | script(List<Entry>) | question(Question) | results(Results)
+
+type Phase = choosing | briefing | asking(Reader) | marked(Results)
 
 pub type PracticeTest {
+  week_id: Int,
   lines: List<Entry>,
   own_lines: Int,  // This many come from this week's list, and the rest from earlier ones.
   began: When,
+  waiting_at_first: List<Entry>,
   wordings: Map<TestPhrase, Text>,
   answers: List<Text>,
   position: Int = 0,
@@ -32,20 +38,30 @@ pub type PracticeTest {
   claim every method { @lines == old @lines and @began == old @began }
   // Once the questions have begun, there's no way back to the script.
   claim every method { @has_begun() or not old @has_begun() }
+  // It's marked only when she hands it in, and is then never asked again.
+  claim every method except [hand_in] { @is_marked() == old @is_marked() }
 
 spec fn PracticeTest.has_begun(self) -> Bool { @phase is not :choosing | :briefing }
+
+pub fn PracticeTest.is_marked(self) -> Bool { @phase is :marked(_) }
 
 pub fn PracticeTest.new(week: Week, notebook: Notebook, now: When, seed: Int) -> PracticeTest {
   require not week.entries.is_empty()
   claim result.own_lines == week.entries.size and result.began == now
   claim is_permutation(result.lines[..week.entries.size], week.entries)
   claim result.lines[week.entries.size..] == earlier_lines(week, notebook)
+  claim result.week_id == week.id and not result.has_begun()
+  claim every line in result.lines {
+    result.waiting_at_first.has(line) == not notebook.is_wait_over(line, now.at)
+  }
 
   lines = shuffled(week.entries, seed) + earlier_lines(week, notebook)
   PracticeTest {
+    week_id: week.id,
     lines,
     own_lines: week.entries.size,
     began: now,
+    waiting_at_first: lines.filter(line => notebook.is_waiting(line, now.at)),
     wordings: Map.of(TestPhrase.all, phrase => (phrase, phrase.hiding(lines))),
     answers: List.filled(lines.size, ""),
   }
@@ -53,6 +69,7 @@ pub fn PracticeTest.new(week: Week, notebook: Notebook, now: When, seed: Int) ->
 
 pub fn PracticeTest.sheet(self) -> Sheet {
   claim (result is :question(_)) == @is_asking()
+  claim (result is :results(_)) == @is_marked()
   claim if result is :script(lines) { lines == @lines and not @has_begun() }
   claim if result is :question(question) {
     question.position == @position
@@ -63,6 +80,7 @@ pub fn PracticeTest.sheet(self) -> Sheet {
   match @phase {
     :choosing => :choice_of_reader
     :briefing => :script(@lines)
+    :marked(results) => :results(results)
     :asking(reader) => :question(Question {
       reader,
       position: @position,
@@ -114,4 +132,36 @@ pub fn PracticeTest.write(edit self, typed: Str) {
   }
 
   if @is_asking() { @answers[@position] = typed }
+}
+
+// This is the only method that can change a notebook.
+pub fn PracticeTest.hand_in(edit self, edit notebook: Notebook, now: When) {
+  claim if not old @is_asking() {
+    identical(notebook, old notebook) and identical(self, old self)
+  }
+
+  if not @is_asking() { return }
+  is_late = now.day > @began.day
+  waited = @lines.map(line => @has_waited(line, notebook, now.at))
+  var answers = List<TestAnswer>()
+  for index, line in @lines {
+    may_win_star = not is_late and not waited[index]
+    attempt = notebook.answer(line, @answers[index], :recall, now, may_win_star: may_win_star)
+    is_just_corrected = attempt.is_right() and waited[index]
+    answers.push(TestAnswer { attempt, is_earlier: index >= @own_lines, is_just_corrected })
+  }
+
+  notebook.add_test(@week_id, now.day, answers)
+  @phase = :marked(Results { lines: @lines, answers, is_late })
+}
+
+// Whether the line was waiting after a correction at any time since the test began. Another tab may
+// have started a wait since then, and seen it out.
+fn PracticeTest.has_waited(self, line: Entry, notebook: Notebook, now: Moment) -> Bool {
+  @waiting_at_first.has(line)
+    or notebook.is_waiting(line, @began.at)
+    or notebook.is_waiting(line, now)
+    or notebook.attempts.any(it => {
+      it.task == :retype and line.accepts(it.word) and @began.at <= it.when.at <= now
+    })
 }
