@@ -53,6 +53,10 @@ button.big {
   .paper { padding: 1rem; }
 }
 
+@media print {
+  html, body { background: none; }
+}
+
 @media (prefers-reduced-motion: reduce) {
   * { animation: none !important; }
 }

@@ -26,3 +26,7 @@ main { outline: none; }
 @media (max-width: 600px) {
   .in-round header { display: none; }
 }
+
+@media print {
+  .in-round header { display: none; }
+}

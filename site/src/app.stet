@@ -1,6 +1,7 @@
 import site
 import widgets/dialog
 import widgets/tabs
+import ./dictation
 import ./drill
 import ./rules/notebook { Week }
 import ./rules/wording { Phrase }
@@ -11,6 +12,7 @@ import ./views/practice { Practice }
 import ./views/report { Report }
 import ./views/sticker_book { StickerBook }
 import ./views/summary { Summary }
+import ./views/test_sheet { TestSheet }
 import ./views/this_week { ThisWeek }
 import ./views/welcome { Welcome }
 import ./voice { BrowserVoice, Voice }
@@ -20,6 +22,9 @@ with Voice = BrowserVoice {}
 // Nothing is deleted until the parent has said yes.
 claim before saved.remove_week(_) { dialog.confirm returned true }
 claim before saved.erase_everything() { dialog.confirm returned true }
+
+// Nor does she lose a test's answers without one.
+claim before dictation.stop() { dialog.confirm returned true }
 
 const config = site.Config { base: "./" }
 
@@ -37,8 +42,10 @@ var editing = Editing.closed
 
 live current_week: Week? = saved.notebook.weeks.last()
 
-// There are no tabs during a round, since they lead to the words that are covered.
-live has_tabs = @current_week is not none and @editing == :closed and drill.session is none
+live is_spelling = drill.session is not none or dictation.taken is not none
+
+// There are no tabs during a round or a test, since they lead to the words that are hidden.
+live has_tabs = @current_week is not none and @editing == :closed and not @is_spelling
 
 fn begin_list() {
   @editing = :open(none)
@@ -53,10 +60,10 @@ task reset_section {
 }
 
 view Page() {
-  live name = drill.wording(:page_name)
+  live name = if dictation.is_asking { dictation.wording(:page_name) } else { drill.wording(:page_name) }
 
   <title>{@name}</title>
-  <div class="desk" class.in-round={drill.session is not none}>
+  <div class="desk" class.in-round={@is_spelling}>
     <header>
       <p class="name">
         if @name == Phrase.page_name.usual {
@@ -78,7 +85,7 @@ view Page() {
       }
     </header>
     <main tabindex="-1">
-      if saved.is_unreadable {
+      if saved.is_unreadable and not dictation.is_asking {
         <p class="alert warning" role="alert">
           "What this browser had saved couldn't be read, so the page has started afresh."
         </p>
@@ -98,6 +105,8 @@ view Screen() {
     } else {
       <Summary round={session.round} stars_won={session.stars_won}/>
     }
+  } else if dictation.taken is some(taken) {
+    <TestSheet sheet={taken.sheet()}/>
   } else if @current_week is some(week) {
     <tabs.Panel id="sections"><OpenSection week={week}/></tabs.Panel>
   } else {

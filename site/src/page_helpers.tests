@@ -1,4 +1,4 @@
-import test_tabs { BrowserTab, open_tab, role }
+import test_tabs { BrowserTab, css, open_tab, role }
 import ./voice { Voice }
 
 pub const words_field = "Words, one to a line"
@@ -6,6 +6,7 @@ pub const words_field = "Words, one to a line"
 pub data FakeVoice { can_speak: Bool }
 
 pub FakeVoice is Voice {
+  fn is_available(self) -> Bool { @can_speak }
   fn say(self, _text: Str) -> Bool { @can_speak }
 }
 
@@ -42,5 +43,21 @@ pub fn spell_all(tab: BrowserTab, answers: Str) {
   for typed in answers.words() {
     spell(tab, typed)
     if tab.is_visible("Next") { tab.click("Next") }
+  }
+}
+
+// Begins a test that a grown-up reads. Returns the script's words.
+pub fn begin_test(tab: BrowserTab) -> List<Text> {
+  for button in ["Practice test", "A grown-up"] { tab.click(button) }
+  words = tab.texts(css(".script .word"))
+  tab.click("Begin the questions")
+  words
+}
+
+// Writes an answer to each of these words in turn, and stays at a test's last.
+pub fn write_answers(tab: BrowserTab, words: [Text], typed: fn(Str) -> Text) {
+  for word in words {
+    tab.type(css("input"), typed(word))
+    tab.press("enter")
   }
 }

@@ -2,6 +2,8 @@
 import browser
 
 pub port Voice {
+  is_available() -> Bool
+
   // Returns false if there's no voice to say it with.
   say(text: Str) -> Bool
 }
@@ -9,6 +11,8 @@ pub port Voice {
 pub data BrowserVoice {}
 
 pub BrowserVoice is Voice {
+  fn is_available(self) -> Bool { english_voice() is not none }
+
   fn say(self, text: Str) -> Bool {
     speaker = english_voice() else return false
     utterance = SpeechSynthesisUtterance(text)

@@ -1,5 +1,6 @@
 // The child's own screen, with her words and their stars.
 import icons { Icon }
+import ../dictation
 import ../drill
 import ../rules/notebook { Week }
 import ../rules/sites { patterns_followed }
@@ -17,9 +18,14 @@ pub view ThisWeek(week: Week, on.change_list, on.new_list) {
       <p class="muted">
         "Spell a word from memory to win a star. Do it again on another day, and it's learned."
       </p>
-      <button class="primary big" on.click={drill.start(week.entries)}>
-        <Icon name={icons.play}/>"Start spelling"
-      </button>
+      <div class="row">
+        <button class="primary big" on.click={drill.start(week.entries)}>
+          <Icon name={icons.play}/>"Start spelling"
+        </button>
+        <button class="big" on.click={dictation.start(week)}>
+          <Icon name={icons.ear}/>"Practice test"
+        </button>
+      </div>
     </section>
     <section class="stack sheet">
       <ol class="paper words">

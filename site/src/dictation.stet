@@ -1,0 +1,43 @@
+// The practice test that's being taken. Nothing is saved until she hands it in.
+import ./rules/notebook { Week }
+import ./rules/practice_test { PracticeTest, Reader }
+import ./rules/wording { TestPhrase }
+import ./saved
+import ./voice { Voice }
+
+pub var taken: PracticeTest? = none
+pub var has_lost_voice = false
+
+pub live is_asking = @taken?.is_asking() == true
+
+pub fn wording(phrase: TestPhrase) -> Text { @taken?.wording(phrase) else phrase.usual }
+
+pub fn start(week: Week) {
+  @taken = PracticeTest(week, saved.notebook, saved.now(), Random.below(Int.max_value()))
+  @has_lost_voice = false
+}
+
+pub fn stop() { @taken = none }
+
+pub fn choose(reader: Reader) {
+  if edit @taken is some(open) { open.choose(reader) }
+  read_aloud()
+}
+
+pub fn close_script() {
+  if edit @taken is some(open) { open.close_script() }
+}
+
+pub fn turn_to(position: Int) {
+  if edit @taken is some(open) { open.turn_to(position) }
+  read_aloud()
+}
+
+pub fn write(typed: Str) {
+  if edit @taken is some(open) { open.write(typed) }
+}
+
+// Handlers call this, and not a task, since a phone may speak only in answer to a press.
+pub fn read_aloud() {
+  if @taken?.speech() is some(speech) { @has_lost_voice = not Voice.say(speech) }
+}

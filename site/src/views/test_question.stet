@@ -1,0 +1,80 @@
+// One question of a practice test. All of its text comes from dictation.wording.
+import icons { Icon }
+import ../dictation { wording }
+import ../rules/entry { max_letters }
+import ../rules/practice_test { Question }
+
+pub view TestQuestion(question: Question) {
+  Question { position, blanks, .. } = question
+
+  if dictation.has_lost_voice { <p class="alert" role="alert">{wording(:no_voice)}</p> }
+  <section class="paper" key={position}>
+    <h1 id="question">"{wording(:position)} {position + 1} {wording(:out_of)} {blanks.size}"</h1>
+    <div class="stage">
+      match question.reader {
+        :device => <button class="reader" on.click={hear_again()}>
+          <Icon name={icons.volume_2}/>{wording(:hear)}
+        </button>
+        :grown_up => <p class="reader"><Icon name={icons.ear}/>{wording(:listen)}</p>
+      }
+    </div>
+    <Answer typed={question.typed} position={position} is_last={position == blanks.size - 1}/>
+  </section>
+  <Numbers blanks={blanks} position={position}/>
+}
+
+fn hear_again() {
+  Window.focus("answer")
+  dictation.read_aloud()
+}
+
+view Answer(typed: Text, position: Int, is_last: Bool) {
+  <form on.submit={if not is_last { dictation.turn_to(position + 1) }}>
+    // A browser mustn't spell it for her.
+    <input
+      id="answer"
+      class="word"
+      aria-label={wording(:answer_field)}
+      aria-describedby="question"
+      autofocus
+      autocapitalize="off"
+      autocomplete="off"
+      autocorrect="off"
+      spellcheck="false"
+      maxlength={max_letters}
+      value={typed}
+      on.input={dictation.write(value)}
+    />
+    <div class="row">
+      <button
+        type="button"
+        class="ghost big"
+        disabled={position == 0}
+        on.click={dictation.turn_to(position - 1)}
+      >
+        <Icon name={icons.arrow_left}/>{wording(:back)}
+      </button>
+      if not is_last {
+        <button class="primary big">{wording(:next)}<Icon name={icons.arrow_right}/></button>
+      }
+    </div>
+  </form>
+}
+
+// A button for each question, which shows whether she has written anything there.
+view Numbers(blanks: List<Bool>, position: Int) {
+  <div class="numbers">
+    for index, is_blank in blanks key index {
+      name = "{wording(:position)} {index + 1}"
+      <button
+        class="plain"
+        class.written={not is_blank}
+        aria-label={if is_blank { "{name}, {wording(:blank)}" } else { name }}
+        aria-current={if index == position { "step" } else { "false" }}
+        on.click={dictation.turn_to(index)}
+      >
+        "{index + 1}"
+      </button>
+    }
+  </div>
+}

@@ -1,0 +1,38 @@
+// A practice test, from choosing who reads it to its results.
+import icons { Icon }
+import widgets/dialog
+import ../dictation
+import ../rules/practice_test { Sheet }
+import ./test_question { TestQuestion }
+import ./test_reader { ReaderChoice, Script }
+
+pub view TestSheet(sheet: Sheet) {
+  // An Enter key that's held down would rush past the words.
+  <div class="test" on.keydown.enter={if event.repeat { event.prevent_default() }}>
+    <div class="row tools">
+      <button class="ghost end" on.click={stop()}>
+        <Icon name={icons.x}/>{dictation.wording(:stop)}
+      </button>
+    </div>
+    match sheet {
+      :choice_of_reader => <ReaderChoice/>
+      :script(lines) => <Script lines={lines}/>
+      :question(question) => <TestQuestion question={question}/>
+      :results(_) => {}
+    }
+  </div>
+}
+
+action stop() {
+  skip if running
+
+  if await dialog.confirm(
+    dictation.wording(:ask_stop),
+    detail: dictation.wording(:stop_detail),
+    accept: dictation.wording(:do_stop),
+    decline: dictation.wording(:keep_going),
+    is_destructive: true,
+  ) {
+    dictation.stop()
+  }
+}
