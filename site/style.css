@@ -74,3 +74,24 @@ button.big {
 
 .huge { font-size: clamp(1.1rem, 135cqw / var(--count), 4.2rem); line-height: 1.2; user-select: none; }
 .sentence { color: var(--muted-foreground); font-size: 1.2rem; overflow-wrap: anywhere; }
+
+/* The scores at the end of a round or a test. */
+.scores { display: flex; gap: 0.6rem; width: 100%; margin: 0; }
+
+.scores div {
+  display: flex;
+  flex: 1;
+  flex-direction: column-reverse;
+  justify-content: start;
+  padding: 0.9rem 0.4rem;
+  border-radius: 14px;
+  background: var(--selected);
+}
+
+.scores dt { color: var(--muted-foreground); font-size: 0.9rem; }
+.scores dd { margin: 0; color: var(--primary-text); font: 700 clamp(1.1rem, 4.5vw, 2rem) / 1.4 var(--font-heading); }
+
+/* Four scores don't fit across a phone. */
+@media (max-width: 600px) {
+  .scores:has(> :nth-child(4)) { display: grid; grid-template-columns: 1fr 1fr; }
+}

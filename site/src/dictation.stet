@@ -1,4 +1,5 @@
 // The practice test that's being taken. Nothing is saved until she hands it in.
+import widgets/dialog
 import ./rules/notebook { Week }
 import ./rules/practice_test { PracticeTest, Reader }
 import ./rules/wording { TestPhrase }
@@ -35,6 +36,27 @@ pub fn turn_to(position: Int) {
 
 pub fn write(typed: Str) {
   if edit @taken is some(open) { open.write(typed) }
+}
+
+pub action hand_in() {
+  skip if running
+
+  if @taken?.blanks().has(true) == true {
+    is_sure = await dialog.confirm(
+      wording(:ask_hand_in),
+      detail: wording(:hand_in_detail),
+      accept: wording(:do_hand_in),
+      decline: wording(:keep_going),
+      is_destructive: true,
+    )
+    if not is_sure { return }
+  }
+
+  if @taken is some(open) { @taken = saved.hand_in(open) }
+}
+
+pub fn close_results() {
+  if @taken?.is_marked() == true { @taken = none }
 }
 
 // Handlers call this, and not a task, since a phone may speak only in answer to a press.

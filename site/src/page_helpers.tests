@@ -61,3 +61,15 @@ pub fn write_answers(tab: BrowserTab, words: [Text], typed: fn(Str) -> Text) {
     tab.press("enter")
   }
 }
+
+// Takes a whole test, and stays at its results.
+pub fn take_test(tab: BrowserTab, typed: fn(Str) -> Text) {
+  write_answers(tab, begin_test(tab), typed)
+  tab.click("Hand it in")
+}
+
+// The stars beside one of this week's lines.
+pub fn stars_of(tab: BrowserTab, line: Str) -> Int {
+  index = tab.texts(css(".words .word")).find(line) else panic("it's on the list")
+  tab.count(css(".words li:nth-child({index + 1}) .earned"))
+}

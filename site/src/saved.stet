@@ -5,6 +5,7 @@ import time
 import ./rules/attempt { When }
 import ./rules/entry { Entry }
 import ./rules/notebook { Notebook, Week }
+import ./rules/practice_test { PracticeTest }
 import ./rules/session { Session }
 
 const notebook_key = "look-cover-spell"
@@ -35,6 +36,16 @@ pub fn answer(session: Session, typed: Str) -> Session {
     var answered = session
     answered.check(edit newest, typed, when)
     answered
+  })
+}
+
+// Returns the test as it's marked. All of it goes into one save.
+pub fn hand_in(taken: PracticeTest) -> PracticeTest {
+  when = now()
+  @slot.change((edit newest) => {
+    var marked = taken
+    marked.hand_in(edit newest, when)
+    marked
   })
 }
 

@@ -63,6 +63,8 @@ pub fn Round.new(entries: [Entry], notebook: Notebook, now: When) -> Round {
 
 pub data Score { right: Int = 0, asked: Int = 0 }
 
+pub fn Score.text(self) -> Text { "{@right} of {@asked}" }
+
 pub fn Round.score(self, counts: fn(Card) -> Bool) -> Score {
   var score = Score {}
   for index, attempt in @results {

@@ -15,10 +15,7 @@ pub view Correction(written: Str, word: Str) {
   live sites = troubles(written, word)
 
   <div class="correction">
-    <Lineup
-      columns={@columns}
-      label="You wrote {spelled_out(written)}. The word is {spelled_out(word)}."
-    />
+    <Lineup written={written} word={word}/>
     <p id="advice" class="advice">{advice(@columns, word)}</p>
     for pattern in Pattern.all {
       site = @sites.first_where(it => it.pattern == pattern) else continue
@@ -43,7 +40,10 @@ fn advice(columns: [Column], word: Str) -> Text {
   slips.map(slip => slip.advice(word)).join(" ")
 }
 
-view Lineup(columns: List<Column>, label: Str) {
+pub view Lineup(written: Str, word: Str) {
+  columns = line_up(written.char_list(), word.char_list())
+  label = "You wrote {spelled_out(written)}. The word is {spelled_out(word)}."
+
   <div class="lineup" role="img" aria-label={label} style.--count="{columns.size}">
     <div class="column captions"><span>"You"</span><span>"Word"</span></div>
     for index, column in columns key index {

@@ -10,21 +10,6 @@
   text-align: center;
 }
 
-dl { display: flex; gap: 0.6rem; width: 100%; margin: 0; }
-
-dl div {
-  display: flex;
-  flex: 1;
-  flex-direction: column-reverse;
-  justify-content: start;
-  padding: 0.9rem 0.4rem;
-  border-radius: 14px;
-  background: var(--selected);
-}
-
-dt { color: var(--muted-foreground); font-size: 0.9rem; }
-dd { margin: 0; color: var(--primary-text); font: 700 clamp(1.1rem, 4.5vw, 2rem) / 1.4 var(--font-heading); }
-
 .confetti { position: absolute; inset: 0 0 auto; }
 
 .confetti span {
@@ -40,8 +25,3 @@ dd { margin: 0; color: var(--primary-text); font: 700 clamp(1.1rem, 4.5vw, 2rem)
 }
 
 @keyframes fall { from { translate: 0 -5rem; rotate: -200deg; } }
-
-/* Four scores don't fit across a phone. */
-@media (max-width: 600px) {
-  dl:has(> :nth-child(4)) { display: grid; grid-template-columns: 1fr 1fr; }
-}

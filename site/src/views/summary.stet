@@ -1,6 +1,6 @@
 // The end of a round.
 import ../drill
-import ../rules/round { Round, Score }
+import ../rules/round { Round }
 import ./progress { PatternList }
 
 pub view Summary(round: Round, stars_won: Int) {
@@ -18,16 +18,16 @@ pub view Summary(round: Round, stars_won: Int) {
       }
     </div>
     <h1>"That's the round done!"</h1>
-    <dl>
+    <dl class="scores">
       <div>
         <dt>"List words right first time"</dt>
-        <dd>{shown(round.score(card => card is :list_word(_)))}</dd>
+        <dd>{round.score(card => card is :list_word(_)).text()}</dd>
       </div>
       if @new_words.asked > 0 {
-        <div><dt>"New words worked out"</dt><dd>{shown(@new_words)}</dd></div>
+        <div><dt>"New words worked out"</dt><dd>{@new_words.text()}</dd></div>
       }
       if @returning_words.asked > 0 {
-        <div><dt>"Words from a while ago"</dt><dd>{shown(@returning_words)}</dd></div>
+        <div><dt>"Words from a while ago"</dt><dd>{@returning_words.text()}</dd></div>
       }
       <div><dt>"Stars won"</dt><dd>"{stars_won}"</dd></div>
     </dl>
@@ -37,5 +37,3 @@ pub view Summary(round: Round, stars_won: Int) {
     <button class="primary big" autofocus on.click={drill.stop()}>"Back to my words"</button>
   </section>
 }
-
-fn shown(score: Score) -> Text { "{score.right} of {score.asked}" }

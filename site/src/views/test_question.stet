@@ -29,7 +29,8 @@ fn hear_again() {
 }
 
 view Answer(typed: Text, position: Int, is_last: Bool) {
-  <form on.submit={if not is_last { dictation.turn_to(position + 1) }}>
+  // Enter at the last word only goes to the button, since there's no way back from handing in.
+  <form on.submit={if is_last { Window.focus("hand-in") } else { dictation.turn_to(position + 1) }}>
     // A browser mustn't spell it for her.
     <input
       id="answer"
@@ -54,7 +55,11 @@ view Answer(typed: Text, position: Int, is_last: Bool) {
       >
         <Icon name={icons.arrow_left}/>{wording(:back)}
       </button>
-      if not is_last {
+      if is_last {
+        <button id="hand-in" type="button" class="primary big" on.click={dictation.hand_in()}>
+          <Icon name={icons.check}/>{wording(:hand_in)}
+        </button>
+      } else {
         <button class="primary big">{wording(:next)}<Icon name={icons.arrow_right}/></button>
       }
     </div>

@@ -5,20 +5,23 @@ import ../dictation
 import ../rules/practice_test { Sheet }
 import ./test_question { TestQuestion }
 import ./test_reader { ReaderChoice, Script }
+import ./test_results { TestResults }
 
 pub view TestSheet(sheet: Sheet) {
   // An Enter key that's held down would rush past the words.
   <div class="test" on.keydown.enter={if event.repeat { event.prevent_default() }}>
-    <div class="row tools">
-      <button class="ghost end" on.click={stop()}>
-        <Icon name={icons.x}/>{dictation.wording(:stop)}
-      </button>
-    </div>
+    if sheet is not :results(_) {
+      <div class="row tools">
+        <button class="ghost end" on.click={stop()}>
+          <Icon name={icons.x}/>{dictation.wording(:stop)}
+        </button>
+      </div>
+    }
     match sheet {
       :choice_of_reader => <ReaderChoice/>
       :script(lines) => <Script lines={lines}/>
       :question(question) => <TestQuestion question={question}/>
-      :results(_) => {}
+      :results(results) => <TestResults results={results}/>
     }
   </div>
 }
