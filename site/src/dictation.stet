@@ -11,6 +11,13 @@ pub var has_lost_voice = false
 
 pub live is_asking = @taken?.is_asking() == true
 
+// If another tab erases everything, the next list may get the id that this test's list had.
+task forget_lost_list {
+  run while @taken?.week_id is some(id) and not saved.notebook.weeks.any(week => week.id == id)
+
+  if edit @taken is some(open) { open.forget_list() }
+}
+
 pub fn wording(phrase: TestPhrase) -> Text { @taken?.wording(phrase) else phrase.usual }
 
 pub fn start(week: Week) {

@@ -21,7 +21,7 @@ pub type Sheet = choice_of_reader | script(List<Entry>) | question(Question) | r
 type Phase = choosing | briefing | asking(Reader) | marked(Results)
 
 pub type PracticeTest {
-  week_id: Int,
+  pub readonly week_id: Int?,  // This is none once its list has gone.
   lines: List<Entry>,
   own_lines: Int,  // This many come from this week's list, and the rest from earlier ones.
   began: When,
@@ -134,6 +134,8 @@ pub fn PracticeTest.write(edit self, typed: Str) {
   if @is_asking() { @answers[@position] = typed }
 }
 
+pub fn PracticeTest.forget_list(edit self) { @week_id = none }
+
 // This is the only method that can change a notebook.
 pub fn PracticeTest.hand_in(edit self, edit notebook: Notebook, now: When) {
   claim if not old @is_asking() {
@@ -151,7 +153,7 @@ pub fn PracticeTest.hand_in(edit self, edit notebook: Notebook, now: When) {
     answers.push(TestAnswer { attempt, is_earlier: index >= @own_lines, is_just_corrected })
   }
 
-  notebook.add_test(@week_id, now.day, answers)
+  if @week_id is some(id) { notebook.add_test(id, now.day, answers) }
   @phase = :marked(Results { lines: @lines, answers, is_late })
 }
 

@@ -33,26 +33,27 @@ pub fn Phrase.hiding(self, entry: Entry) -> Text {
 
 // All of a practice test's words are hidden at once, and between them they may rule out both
 // wordings. So each of its phrases also has a sign, with no letters.
-pub table TestPhrase | usual: Str                  | other: Str                  | sign: Str {
-  page_name          | "Look, Cover, Spell"        | "Dictation"                 | "✎"
-  position           | "Word"                      | "Number"                    | "#"
-  out_of             | "of"                        | "/"                         | "/"
-  blank              | "blank"                     | "empty"                     | "∅"
-  listen             | "Listen to your grown-up."  | "Ears open!"                | "♪"
-  hear               | "Hear it"                   | "Repeat"                    | "♪"
+pub table TestPhrase | usual: Str                  | other: Str                                 | sign: Str {
+  page_name          | "Look, Cover, Spell"        | "Dictation"                                | "✎"
+  position           | "Word"                      | "Number"                                   | "#"
+  out_of             | "of"                        | "/"                                        | "/"
+  blank              | "blank"                     | "empty"                                    | "∅"
+  listen             | "Listen to your grown-up."  | "Ears open!"                               | "♪"
+  hear               | "Hear it"                   | "Repeat"                                   | "♪"
   no_voice           | "This device has no English voice to say it with." | "Speech won't work here." | "♪ ✕"
-  answer_field       | "Your spelling"             | "Answer"                    | "✎"
-  back               | "Back"                      | "Previous"                  | "−1"
-  next               | "Next"                      | "Forward"                   | "+1"
-  hand_in            | "Hand it in"                | "Submit"                    | "✓"
-  ask_hand_in        | "Hand it in with blanks?"   | "Submit unfinished?"        | "∅ ✓ ?"
-  hand_in_detail     | "A blank counts as a miss." | "Empty answers score zero." | "∅ = 0"
-  do_hand_in         | "Yes, hand it in"           | "Submit anyway"             | "✓"
-  stop               | "Stop"                      | "Quit"                      | "✕"
-  ask_stop           | "Stop this test?"           | "Really quit?"              | "✕ ?"
-  stop_detail        | "Nothing will be saved."    | "Answers get erased."       | "⚠"
-  do_stop            | "Yes, stop"                 | "Quit anyway"               | "✕"
-  keep_going         | "Keep going"                | "Cancel"                    | "↩"
+  answer_field       | "Your spelling"             | "Answer"                                   | "✎"
+  back               | "Back"                      | "Previous"                                 | "−1"
+  next               | "Next"                      | "Forward"                                  | "+1"
+  hand_in            | "Hand it in"                | "Submit"                                   | "✓"
+  ask_hand_in        | "Hand it in with blanks?"   | "Submit unfinished?"                       | "∅ ✓ ?"
+  hand_in_detail     | "A blank counts as a miss." | "Empty answers score zero."                | "∅ = 0"
+  do_hand_in         | "Yes, hand it in"           | "Submit anyway"                            | "✓"
+  stop               | "Stop"                      | "Quit"                                     | "✕"
+  ask_stop           | "Stop this test?"           | "Really quit?"                             | "✕ ?"
+  stop_detail        | "Nothing will be saved."    | "Answers get erased."                      | "⚠"
+  do_stop            | "Yes, stop"                 | "Quit anyway"                              | "✕"
+  not_saved          | "Your changes couldn't be saved on this device." | "Storage has failed." | "⚠"
+  keep_going         | "Keep going"                | "Cancel"                                   | "↩"
 }
 
 pub fn TestPhrase.hiding(self, entries: [Entry]) -> Text {

@@ -51,7 +51,7 @@ pub view Lists(on.change_list: Week, on.new_list, on.chosen) {
 action delete(id: Int) {
   skip if running
 
-  detail = "Its words will leave the report. Answers to new words are kept."
+  detail = "Its words and its tests will leave the report. Answers to new words are kept."
   if await dialog.confirm(
     "Delete this list?",
     detail: detail,

@@ -8,6 +8,7 @@ import ../rules/related { related_word }
 import ../rules/returning { first_return }
 import ../saved
 import ./progress { PatternProgress }
+import ./test_table { TestTable }
 import ./word_table { WordTable }
 
 const answers_shown = 5
@@ -26,6 +27,13 @@ pub view Report() {
     <div class="findings">
       for evidence in @findings { <Finding evidence={evidence}/> }
     </div>
+    if not saved.notebook.tests.is_empty() {
+      <section class="paper stack">
+        <h2>"Practice tests"</h2>
+        <p class="muted">"Each word that was missed is followed by what your child wrote."</p>
+        <TestTable/>
+      </section>
+    }
     <section class="paper stack">
       <h2>"Letter by letter"</h2>
       <p class="muted">

@@ -1,5 +1,6 @@
 // A practice test, from choosing who reads it to its results.
 import icons { Icon }
+import notices { Notices }
 import widgets/dialog
 import ../dictation
 import ../rules/practice_test { Sheet }
@@ -16,6 +17,14 @@ pub view TestSheet(sheet: Sheet) {
           <Icon name={icons.x}/>{dictation.wording(:stop)}
         </button>
       </div>
+    }
+    // Stet's own warning that an earlier save failed might spell one of the words.
+    if sheet is :question(_) {
+      <Notices status>
+        view show(_notice) {
+          <p class="alert warning">{dictation.wording(:not_saved)}</p>
+        }
+      </Notices>
     }
     match sheet {
       :choice_of_reader => <ReaderChoice/>

@@ -1,5 +1,6 @@
 import test_tabs { BrowserTab, css, wait }
-import ../page_helpers { FakeVoice, begin_test, open_with_list, write_answers }
+import unicode
+import ../page_helpers { FakeVoice, begin_test, open_with_list, words_field, write_answers }
 import ../voice { Voice }
 
 with test_tabs, Voice = FakeVoice { can_speak: false }
@@ -102,4 +103,57 @@ test "a test that's stopped or reloaded at the nineteenth word records nothing" 
   }
 
   expect tab.is_visible("Practice test") and tab.stored(:local, "look-cover-spell") == stored
+}
+
+// All that she or a screen reader can find at the first and last questions, and in both dialogs.
+fn words_at_the_questions(tab: BrowserTab) -> Set<Text> {
+  var text = ""
+  for button in [
+    css(".numbers button:last-child"),
+    css("#hand-in"),
+    css("dialog button:first-child"),
+    css(".tools button"),
+    css("dialog button:last-child"),
+  ] {
+    text.add(" {tab.title()} {tab.screen().trim_prefix("at /")}")
+    tab.click(button)
+  }
+
+  // These are the test's own words for what's on the screen.
+  text = text.replace(", disabled", "").replace("(dialog:", "").replace(", current", "")
+  words = unicode.split_where(text.lower_ascii(), c => not unicode.is_letter(c))
+  Set.of(words.filter(word => not word.is_empty()).map(word => Text(word)))
+}
+
+test "no title, label, dialog or warning spells a word of the test"
+    with Voice = FakeVoice { can_speak: true } {
+  set_time_limit(120s)
+  tab = open_with_list("zebra")
+  reader = each("This device", "A grown-up")
+  tab.set_storage_full(true)
+  var listed = Set.of(["zebra", "lion"].map(word => Text(word)))
+
+  // Each list also has every word that the page used for the last, until it has no more to use.
+  for pass in 0..3 {
+    tab.click("Change this list")
+    tab.type(words_field, listed.keys().join(", "))
+    for button in ["Save the list", "Practice test", reader] { tab.click(button) }
+    if reader == "A grown-up" { tab.click("Begin the questions") }
+    shown = words_at_the_questions(tab)
+    expect shown.keys().filter(word => listed.has(word)) == []
+    if pass == 0 {
+      expect ["cover", "hand", "miss", "going", "device"].all(it => shown.has(it))
+    }
+
+    listed = Set.of(listed.keys() + shown.keys())
+  }
+}
+
+test "nor does the warning that another tab has damaged the notebook" {
+  tab = open_with_list("could")
+  _ = begin_test(tab)
+  tab.store(:local, "look-cover-spell", "damaged")
+  expect not tab.screen().contains("could")
+  for button in ["Stop", "Yes, stop"] { tab.click(button) }
+  expect tab.screen().contains("couldn't be read")
 }

@@ -1,8 +1,11 @@
 // The child's own screen, with her words and their stars.
 import icons { Icon }
+import locale
 import ../dictation
 import ../drill
+import ../rules/marked_test { MarkedTest, score_of }
 import ../rules/notebook { Week }
+import ../rules/readiness { is_ready, latest_test }
 import ../rules/sites { patterns_followed }
 import ../saved
 import ./parts { PatternTags, Stars }
@@ -26,6 +29,9 @@ pub view ThisWeek(week: Week, on.change_list, on.new_list) {
           <Icon name={icons.ear}/>"Practice test"
         </button>
       </div>
+      if latest_test(saved.notebook, week) is some(marked) {
+        <LatestTest marked={marked} is_ready={is_ready(saved.notebook, week)}/>
+      }
     </section>
     <section class="stack sheet">
       <ol class="paper words">
@@ -54,6 +60,25 @@ pub view ThisWeek(week: Week, on.change_list, on.new_list) {
         </p>
         <PatternList patterns={@patterns}/>
       </section>
+    }
+  </div>
+}
+
+view LatestTest(marked: MarkedTest, is_ready: Bool) {
+  earlier = score_of(marked.answers, is_earlier: true)
+
+  <div class="paper latest">
+    <p class="muted">"Practice test on {locale.date(marked.day, style: :long)}"</p>
+    <p>
+      <b class="score">{score_of(marked.answers, is_earlier: false).text()}</b>
+      if earlier.asked > 0 { ", and {earlier.text()} earlier words" }
+    </p>
+    if is_ready {
+      <p class="ready"><Icon name={icons.badge_check}/>"Ready for the test"</p>
+    } else {
+      <small class="muted">
+        "To be ready, get every word right in one test, with none just corrected or missed since."
+      </small>
     }
   </div>
 }
