@@ -1,7 +1,7 @@
 // Practice tests over several days, as This week and the report show them.
 import clock { FakeClock }
 import test_tabs { BrowserTab, css, open_tab, wait }
-import ./page_helpers { FakeVoice, begin_test, open_with_list, spell, spell_all, stars_of }
+import ./page_helpers { FakeVoice, begin_test, open_with_list, spell_all, stars_of }
 import ./page_helpers { start_round, take_test, words_field, write_answers }
 
 with test_tabs, Voice = FakeVoice { can_speak: false }
@@ -35,9 +35,11 @@ test "she's ready after a test with nothing just corrected, until she misses a w
   tab = open_with_list("hopping, because, gray / grey")
   expect latest(tab) == [] and reported_tests(tab) == []
   take_test(tab, word => word.replace("pp", "p").replace("gray", "grey"))
-  for button in ["Back to my words", "Start spelling"] { tab.click(button) }
-  spell(tab, "hopping")
-  tab.click("Stop for now")
+  tab.click("Put them right")
+  spell_all(tab, "hopping clapping grabbed")
+  expect tab.texts(css("dt")) == ["Words put right", "New words worked out"]
+  expect tab.texts(css("dd")) == ["1", "2 of 2"]
+  tab.click("Back to my words")
   expect latest(tab) == ["Practice test on January 4, 2027", "2 of 3"] and stars(tab) == [0, 1, 1]
 
   wait(10m)

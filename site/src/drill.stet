@@ -1,4 +1,5 @@
 // The round that's being played. Each answer is saved at once, so she can stop at any point.
+import ./rules/attempt { Attempt }
 import ./rules/entry { Entry }
 import ./rules/session { Session }
 import ./rules/wording { Phrase }
@@ -9,6 +10,8 @@ pub var session: Session? = none
 pub fn wording(phrase: Phrase) -> Text { @session?.wording(phrase) else phrase.usual }
 
 pub fn start(entries: [Entry]) { @session = Session(entries, saved.notebook, saved.now()) }
+
+pub fn put_right(misses: [(Entry, Attempt)]) { @session = Session.putting_right(misses, saved.notebook) }
 
 pub fn stop() { @session = none }
 

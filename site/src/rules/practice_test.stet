@@ -1,5 +1,5 @@
 // A practice test as it's taken. Her answers stay here, unmarked, until she hands it in.
-import ./attempt { When }
+import ./attempt { Attempt, When }
 import ./entry { Entry, tidy }
 import ./marked_test { MarkedTest, TestAnswer }
 import ./notebook { Notebook, Week }
@@ -14,6 +14,15 @@ pub data Question { reader: Reader, position: Int, typed: Text, blanks: List<Boo
 
 // There's an answer for each line. A late test was handed in on a later day than it began.
 pub data Results { lines: List<Entry>, answers: List<TestAnswer>, is_late: Bool }
+
+pub fn Results.misses(self) -> List<(Entry, Attempt)> {
+  var misses = List<(Entry, Attempt)>()
+  for index, answer in @answers {
+    if not answer.attempt.is_right() { misses.push((@lines[index], answer.attempt)) }
+  }
+
+  misses
+}
 
 // What the page draws of a test.
 pub type Sheet = choice_of_reader | script(List<Entry>) | question(Question) | results(Results)

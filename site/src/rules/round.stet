@@ -17,15 +17,17 @@ const max_new_words_per_pattern = 2
 const room_for_spot_checks = 3
 const room_for_second_checks = 6
 
-// A bank word that has come back is asked and counted like a new one.
+// A bank word that has come back is asked and counted like a new one. A word that she missed in a
+// practice test has had its first answer already.
 pub type Card =
   | list_word(Entry)
   | second_try(Entry)
+  | test_miss(entry: Entry, answer: Attempt)
   | new_word(example: Example, like: Text, is_returning: Bool)
 
 pub fn Card.entry(self) -> Entry {
   match self {
-    :list_word(entry) | :second_try(entry) => entry
+    :list_word(entry) | :second_try(entry) | :test_miss(entry, _) => entry
     :new_word(example, _, _) => Entry { word: example.word }
   }
 }
@@ -59,6 +61,17 @@ pub fn Round.new(entries: [Entry], notebook: Notebook, now: When) -> Round {
   chosen.sort_by(entry => notebook.attempts.find_last_where(it => it.is_answer_to(entry)) else -1)
   chosen.truncate(max_list_words)
   Round { cards: chosen.map(entry => Card.list_word(entry)), list: proof_only(entries) }
+}
+
+// It begins as the words that she missed in a practice test, however many there are.
+pub fn Round.putting_right(misses: [(Entry, Attempt)]) -> Round {
+  claim result.results.is_empty()
+  claim result.cards == misses.map(((entry, answer)) => Card.test_miss(entry, answer))
+
+  Round {
+    cards: misses.map(((entry, answer)) => Card.test_miss(entry, answer)),
+    list: proof_only(misses.map(miss => miss.0)),
+  }
 }
 
 pub data Score { right: Int = 0, asked: Int = 0 }

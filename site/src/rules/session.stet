@@ -36,6 +36,10 @@ pub type Session {
   claim if @phase == :looking {
     @round.cards.get(@round.results.size) is not some(:new_word(_, _, _))
   }
+  // A word that she missed in a test is only ever retyped.
+  claim if not @is_answered() {
+    @round.cards.get(@round.results.size) is not some(:test_miss(_, _))
+  }
   claim every method { @round.list == old @round.list }
   // Once she has answered a card, it's never asked afresh, so a retype can't pass for a first try.
   claim every method except [next] {
@@ -50,6 +54,12 @@ pub fn Session.new(entries: [Entry], notebook: Notebook, now: When) -> Session {
   claim result.round.list == entries
 
   Session { round: Round(entries, notebook, now) }
+}
+
+pub fn Session.putting_right(misses: [(Entry, Attempt)], notebook: Notebook) -> Session {
+  var round = Round.putting_right(misses)
+  phase = turn_up(edit round, notebook)
+  Session { round, phase }
 }
 
 // A card stays up after its first answer, until she turns to the next.
@@ -131,7 +141,15 @@ pub fn Session.next(edit self, notebook: Notebook) {
 
   :right(attempt, _, _) = @phase else return
   @round.skip_answered(notebook, attempt.when.day)
-  @phase = first_phase(@round)
+  @phase = turn_up(edit @round, notebook)
+}
+
+// A test's miss opens at its correction, and brings in bank words as if she had just made it.
+fn turn_up(edit round: Round, notebook: Notebook) -> Phase {
+  card = copy round.cards.get(round.results.size)
+  some(:test_miss(_, answer)) = card else return first_phase(round)
+  round.follow_up(answer, notebook)
+  :wrong(answer)
 }
 
 // A new word is never shown first, or it would only test her memory.

@@ -31,8 +31,12 @@ pub view Practice(session: Session, card: Card, face: Face) {
         :covered(sentence) => <CoveredWord sentence={sentence} heading={:first_try}/>
         :cue(cue) => <NewWord cue={cue} is_returning={card.is_returning()}/>
         :correction(attempt) => {
-          <h1>"Let's line them up"</h1>
-          <Correction written={attempt.written} word={attempt.correction else attempt.word}/>
+          if attempt.is_blank() {
+            <Blank word={attempt.word}/>
+          } else {
+            <h1>"Let's line them up"</h1>
+            <Correction written={attempt.written} word={attempt.correction else attempt.word}/>
+          }
           <button
             id="next-step"
             class="primary big"
@@ -72,6 +76,13 @@ view Look(entry: Entry, is_second_try: Bool) {
   <button id="next-step" class="primary big" autofocus on.click={drill.cover()}>
     <Icon name={icons.eye_off}/>"Cover it"
   </button>
+}
+
+// There's nothing to line up with a word that she left blank in a test.
+view Blank(word: Str) {
+  <h1>"You left this one blank"</h1>
+  <div class="stage"><p class="word huge" style.--count="{word.char_count()}">{word}</p></div>
+  <p id="advice" class="sentence">"Take a good look at the whole word."</p>
 }
 
 // A dot for each card, which shows how its first answer went.

@@ -4,6 +4,7 @@ import ../rules/round { Round }
 import ./progress { PatternList }
 
 pub view Summary(round: Round, stars_won: Int) {
+  live put_right = round.cards.count(card => card is :test_miss(_, _))
   live new_words = round.score(card => card is :new_word(_, _, false))
   live returning_words = round.score(card => card.is_returning())
 
@@ -19,17 +20,21 @@ pub view Summary(round: Round, stars_won: Int) {
     </div>
     <h1>"That's the round done!"</h1>
     <dl class="scores">
-      <div>
-        <dt>"List words right first time"</dt>
-        <dd>{round.score(card => card is :list_word(_)).text()}</dd>
-      </div>
+      if @put_right > 0 {
+        <div><dt>"Words put right"</dt><dd>"{@put_right}"</dd></div>
+      } else {
+        <div>
+          <dt>"List words right first time"</dt>
+          <dd>{round.score(card => card is :list_word(_)).text()}</dd>
+        </div>
+      }
       if @new_words.asked > 0 {
         <div><dt>"New words worked out"</dt><dd>{@new_words.text()}</dd></div>
       }
       if @returning_words.asked > 0 {
         <div><dt>"Words from a while ago"</dt><dd>{@returning_words.text()}</dd></div>
       }
-      <div><dt>"Stars won"</dt><dd>"{stars_won}"</dd></div>
+      if @put_right == 0 { <div><dt>"Stars won"</dt><dd>"{stars_won}"</dd></div> }
     </dl>
     if @new_words.asked + @returning_words.asked > 0 {
       <PatternList patterns={round.patterns_tested()}/>

@@ -1,5 +1,6 @@
 // A test that has been handed in. Each misspelling is lined up with its word.
 import ../dictation
+import ../drill
 import ../rules/entry { Entry }
 import ../rules/marked_test { TestAnswer, score_of }
 import ../rules/practice_test { Results }
@@ -9,7 +10,12 @@ import ./parts { Stars }
 
 pub view TestResults(results: Results) {
   live earlier = score_of(results.answers, is_earlier: true)
-  live has_misses = results.answers.any(answer => not answer.attempt.is_right())
+  live has_misses = not results.misses().is_empty()
+
+  fn put_right() {
+    drill.put_right(results.misses())
+    dictation.close_results()
+  }
 
   <section class="paper results">
     // The focus starts here, so that a second Enter can't rush past her corrections.
@@ -37,6 +43,9 @@ pub view TestResults(results: Results) {
       }
     </ol>
     <div class="row">
+      if @has_misses {
+        <button class="primary big" on.click={put_right()}>"Put them right"</button>
+      }
       <button class="big" class.primary={not @has_misses} on.click={dictation.close_results()}>
         "Back to my words"
       </button>

@@ -103,3 +103,34 @@ test "if the browser has no room, none of a test is saved until all of it can be
   tab.reload()
   expect word_rows(tab) == "zebra||1|0||This week|lion||1|0||This week"
 }
+
+test "a test can be taken, and its miss put right, by the keyboard alone" {
+  tab = open_with_list("zebra, lion")
+  tab.focus("Practice test")
+  for _ in 0..2 { tab.press("enter") }
+  words = tab.texts(css(".script .word"))
+  for key in ["tab", "enter", "x", "enter", "tab", "tab", "enter", "enter"] { tab.press(key) }
+  expect tab.texts(css("h1")) == ["Word 2 of 2"]
+  tab.type("Your spelling", words[1])
+  tab.press("enter")
+  expect tab.is_focused("Hand it in")
+
+  // One Enter too many doesn't leave the results.
+  for _ in 0..2 { tab.press("enter") }
+  expect tab.texts(css("dd")) == ["1 of 2"]
+  for key in ["tab", "enter"] { tab.press(key) }
+  expect tab.texts(css(".needed")).join("") == words[0]
+  tab.press("enter")
+  expect tab.is_focused("Your spelling") and not tab.screen().contains(words[0])
+}
+
+test "a blank is put right with no letter marked, and brings no bank word" {
+  tab = open_with_list("hopping")
+  take_test(tab, _ => "")
+  for button in ["Yes, hand it in", "Put them right"] { tab.click(button) }
+  expect tab.is_visible("hopping") and tab.count(css(".slip")) == 0
+  spell_all(tab, "hoping hopping")
+  expect tab.texts(css("dd")) == ["1"]
+  tab.click("Back to my words")
+  expect stars_of(tab, "hopping") == 0 and word_rows(tab) == "hopping|(blank)|0|1||This week"
+}
