@@ -60,7 +60,11 @@ task reset_section {
 }
 
 view Page() {
-  live name = if dictation.is_asking { dictation.wording(:page_name) } else { drill.wording(:page_name) }
+  live name = if dictation.is_asking {
+    dictation.wording(:page_name)
+  } else {
+    drill.wording(:page_name)
+  }
 
   <title>{@name}</title>
   <div class="desk" class.in-round={@is_spelling}>

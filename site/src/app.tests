@@ -1,5 +1,5 @@
 import test_tabs { css, open_tab }
-import ./page_helpers { spell, spell_all, start_round }
+import ./page_helpers { open_with_list, spell, spell_all, start_round }
 
 with test_tabs
 
@@ -46,4 +46,49 @@ test "clicking and typing at random never breaks the page" {
   tab.click("Start spelling")
   spell_all(tab, "hoping hopping riteing")
   tab.run_random_steps(120)
+}
+
+test "no screen of a practice test is wider than a phone" {
+  set_time_limit(120s)
+  tab = open_with_list("{"w".repeat(30)}: {"m".repeat(60)}\na, b, c, d, e, f, g, h, i, j, k")
+  tab.resize(360, 740)
+  for button in [
+    "Practice test",
+    "A grown-up",
+    "Begin the questions",
+    "Word 12, blank",
+    "Hand it in",
+    "Yes, hand it in",
+    "Back to my words",
+    "Report",
+  ] {
+    tab.click(button)
+    if button == "Begin the questions" {
+      for _ in 0..11 {
+        tab.type("Your spelling", "a".repeat(30))
+        tab.press("enter")
+      }
+    }
+
+    expect (button, tab.overflows_horizontally(css("html"))) == (button, false)
+    if button == "Back to my words" { expect tab.bounding_box(css("h1")).y >= 0.0 }
+  }
+}
+
+test "the script prints with its sentences, and with nothing else of the page" {
+  set_time_limit(120s)
+  tab = open_with_list("their: They lost their ball.")
+  for button in ["Practice test", "A grown-up"] { tab.click(button) }
+  others = [css("header"), css(".alert"), css(".tools button"), css(".script .primary")]
+  expect others.all(it => tab.is_visible(it))
+  tab.set_printing(true)
+  expect tab.is_visible("their") and tab.is_visible("They lost their ball.")
+  expect not others.any(it => tab.is_visible(it))
+}
+
+test "clicking and typing at random never breaks a practice test" {
+  set_time_limit(120s)
+  tab = open_with_list("hopping, train")
+  tab.click("Practice test")
+  tab.run_random_steps(80)
 }

@@ -63,7 +63,9 @@ pub action hand_in() {
 }
 
 pub fn close_results() {
-  if @taken?.is_marked() == true { @taken = none }
+  if @taken?.is_marked() != true { return }
+  @taken = none
+  Window.scroll("html", 0, 0)
 }
 
 // Handlers call this, and not a task, since a phone may speak only in answer to a press.

@@ -3,7 +3,6 @@ import time
 import ./attempt { When }
 import ./helpers { add_list, later, notebook_with, results_of, spell, write_test }
 import ./list_text { read_list }
-import ./practice_test { PracticeTest }
 
 fn sit(edit notebook: Notebook, typed: fn(Entry) -> Text) {
   _ = results_of(write_test(notebook, later(0s), typed), edit notebook, later(0s))

@@ -21,14 +21,13 @@
 .readers :global(svg) { width: 2.75rem; height: 2.75rem; stroke-width: 1.5; }
 
 .script { display: grid; gap: 0.75rem; }
-.script h1 { font-size: clamp(1.5rem, 4vw, 1.9rem); }
+.script h1 { font-size: clamp(1.5rem, 4vw, 1.9rem); outline: none; }
 ol { margin: 0; padding-left: 2.5rem; }
 li { margin: 0; padding: 0.5rem 0.4rem; border-bottom: 1px solid var(--ruling); overflow-wrap: anywhere; break-inside: avoid; }
 li::marker { color: var(--muted-foreground); }
 li b { margin-right: 0.8rem; font-size: 1.15rem; }
 
-/* It sticks, so that taking the focus doesn't scroll the top of a long script out of sight. */
-.row { position: sticky; bottom: 0; justify-content: center; padding-block: 0.75rem; background: var(--paper); }
+.row { justify-content: center; margin-top: 0.75rem; }
 
 @media print {
   .script { display: block; padding: 0; background: none; box-shadow: none; }

@@ -39,8 +39,8 @@ pub view ReaderChoice() {
 
 pub view Script(lines: List<Entry>) {
   <section class="paper script">
-    <h1>"The grown-up's script"</h1>
-    <p class="muted">"Say the word, its sentence, and the word again."</p>
+    <h1 tabindex="-1" autofocus>"The grown-up's script"</h1>
+    <p class="muted">"{lines.size.with_noun("word", "words")}. Say the word, its sentence, and the word again."</p>
     <p class="alert warning">
       "Keep this from your child. Print it or copy it out now, since it can't be opened again once the questions begin."
     </p>
@@ -53,7 +53,7 @@ pub view Script(lines: List<Entry>) {
       }
     </ol>
     <div class="row">
-      <button class="big" autofocus on.click={Window.print()}>
+      <button class="big" on.click={Window.print()}>
         <Icon name={icons.printer}/>"Print"
       </button>
       <button class="primary big" on.click={dictation.close_script()}>

@@ -1,4 +1,4 @@
-.results { display: grid; grid-template-columns: minmax(0, 1fr); gap: 1rem; padding-block: 1.75rem 0.75rem; text-align: center; }
+.results { display: grid; grid-template-columns: minmax(0, 1fr); gap: 1rem; padding-block: 1.75rem; text-align: center; }
 h1 { outline: none; }
 
 ol { margin: 0; padding: 0; list-style: none; text-align: start; }
@@ -17,6 +17,6 @@ li {
 li::before { content: counter(word); color: var(--muted-foreground); text-align: end; }
 .heading { display: flex; flex-wrap: wrap; gap: 0.1rem 0.7rem; align-items: center; }
 .word { font-size: 1.25rem; }
-.letters { grid-column: 1 / -1; padding-bottom: 0.4rem; container-type: inline-size; }
+.letters { grid-column: 1 / -1; justify-self: center; width: min(100%, 28rem); padding-bottom: 0.4rem; container-type: inline-size; }
 
-.row { position: sticky; bottom: 0; justify-content: center; padding-block: 0.75rem; background: var(--paper); }
+.row { justify-content: center; margin-top: 0.5rem; }

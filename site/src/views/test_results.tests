@@ -109,7 +109,10 @@ test "a test can be taken, and its miss put right, by the keyboard alone" {
   tab.focus("Practice test")
   for _ in 0..2 { tab.press("enter") }
   words = tab.texts(css(".script .word"))
-  for key in ["tab", "enter", "x", "enter", "tab", "tab", "enter", "enter"] { tab.press(key) }
+  for key in ["tab", "tab", "enter", "x", "enter", "tab", "tab", "enter", "enter"] {
+    tab.press(key)
+  }
+
   expect tab.texts(css("h1")) == ["Word 2 of 2"]
   tab.type("Your spelling", words[1])
   tab.press("enter")

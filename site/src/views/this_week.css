@@ -4,6 +4,9 @@
 .intro { align-items: start; justify-items: start; }
 .tally { color: var(--primary-text); font-size: 1.3rem; font-weight: 700; }
 
+.intro .row { width: 100%; }
+.intro button { flex: auto; }
+
 .latest { display: grid; gap: 0.3rem; width: 100%; margin-top: 0.4rem; padding: 1rem 1.25rem; }
 .score { color: var(--primary-text); font: 700 1.5rem var(--font-heading); }
 .ready { display: flex; gap: 0.4rem; align-items: center; color: var(--success); font-size: 1.15rem; font-weight: 700; }
