@@ -26,6 +26,9 @@ claim before saved.erase_everything() { dialog.confirm returned true }
 // Nor does she lose a test's answers without one.
 claim before dictation.stop() { dialog.confirm returned true }
 
+// A test is handed in with blanks only after one too.
+claim before saved.hand_in(taken) { not taken.blanks().has(true) or dialog.confirm returned true }
+
 const config = site.Config { base: "./" }
 
 table Section | label: Str {

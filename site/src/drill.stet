@@ -11,7 +11,9 @@ pub fn wording(phrase: Phrase) -> Text { @session?.wording(phrase) else phrase.u
 
 pub fn start(entries: [Entry]) { @session = Session(entries, saved.notebook, saved.now()) }
 
-pub fn put_right(misses: [(Entry, Attempt)]) { @session = Session.putting_right(misses, saved.notebook) }
+pub fn put_right(misses: [(Entry, Attempt)]) {
+  @session = Session.putting_right(misses, saved.notebook)
+}
 
 pub fn stop() { @session = none }
 

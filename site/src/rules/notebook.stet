@@ -72,7 +72,7 @@ spec fn is_from_memory(attempt: Attempt, word: Str) -> Bool {
 
 // Each of a word's stars stands for a different day on which she spelled it from memory. This isn't
 // a claim on the type, since a notebook that was saved with other stars still has to open.
-pub spec fn Notebook.are_stars_earned(self, word: Str) -> Bool {
+spec fn Notebook.are_stars_earned(self, word: Str) -> Bool {
   match @standing(word) {
     :one_star(day) => any attempt in @attempts {
       is_from_memory(attempt, word) and attempt.when.day == day
@@ -107,7 +107,7 @@ pub proof fn line_stars_are_earned(notebook: Notebook, entry: Entry) {
 
 // An answer is on record as a new word only if it's the first to that word, and as one from a while
 // ago only if all the others were at least 28 days before.
-pub spec fn Notebook.are_new_words_new(self) -> Bool {
+spec fn Notebook.are_new_words_new(self) -> Bool {
   every index, attempt in @attempts {
     if attempt.task is :new_word(_) {
       every earlier in 0..index {
@@ -182,6 +182,7 @@ pub fn Notebook.answer(
 
   claim result.task == if task is :new_word(_) and is_repeat { :retype } else { task }
   claim result.is_returning == is_returning
+  claim if result.is_blank() { result.missed_patterns.is_empty() }
   claim every word: Text {
     entry.accepts(word) or @standing(word) == (old self).standing(word)
   }
@@ -208,6 +209,7 @@ pub fn Notebook.answer(
   claim every word: Text {
     if @standing(word).stars() > (old self).standing(word).stars() {
       word == result.written
+        and result.is_right()
         and task == :recall
         and may_win_star
         and (old self).is_wait_over(entry, when.at)

@@ -3,6 +3,7 @@ import ./attempt { Attempt, When }
 import ./entry { Entry, tidy }
 import ./marked_test { MarkedTest, TestAnswer }
 import ./notebook { Notebook, Week }
+import ./readiness { is_ready }
 import ./sentence { hides }
 import ./test_lines { earlier_lines, shuffled }
 import ./wording { TestPhrase }
@@ -145,30 +146,128 @@ pub fn PracticeTest.write(edit self, typed: Str) {
 
 pub fn PracticeTest.forget_list(edit self) { @week_id = none }
 
-// This is the only method that can change a notebook.
+// The line wasn't waiting when the test began, and she has neither missed nor retyped it since.
+spec fn PracticeTest.has_been_free(self, line: Entry, notebook: Notebook, now: Moment) -> Bool {
+  not @waiting_at_first.has(line)
+    and notebook.is_wait_over(line, @began.at)
+    and notebook.is_wait_over(line, now)
+    and every it in notebook.attempts {
+      not (it.task == :retype and line.accepts(it.word) and @began.at <= it.when.at <= now)
+    }
+}
+
+// What she left at this question counts as its line, spelled from memory.
+spec fn PracticeTest.is_marked_rightly(
+  self,
+  index: Int,
+  answer: TestAnswer,
+  notebook: Notebook,
+  now: When,
+) -> Bool {
+  (line, attempt) = (@lines[index], answer.attempt)
+  attempt.word == line.word
+    and attempt.written == tidy(@answers[index])
+    and attempt.is_right() == line.accepts(attempt.written)
+    and attempt.task == :recall
+    and attempt.when == now
+    and answer.is_earlier == (index >= @own_lines)
+    and answer.is_just_corrected
+      == (attempt.is_right() and not @has_been_free(line, notebook, now.at))
+}
+
+spec fn wins_star(answer: TestAnswer, word: Str) -> Bool {
+  answer.attempt.written == word and answer.attempt.is_right() and not answer.is_just_corrected
+}
+
+// This is the only public method that can change a notebook.
 pub fn PracticeTest.hand_in(edit self, edit notebook: Notebook, now: When) {
-  claim if not old @is_asking() {
+  // Her answers are recorded all together and once, or not at all.
+  claim if old @is_asking() {
+    @phase is :marked(results)
+      and results.lines == @lines
+      and results.answers.size == @lines.size
+      and notebook.attempts == old notebook.attempts + results.answers.map(it => it.attempt)
+      and every index, answer in results.answers {
+        @is_marked_rightly(index, answer, old notebook, now)
+      }
+  } else {
     identical(notebook, old notebook) and identical(self, old self)
   }
 
+  // The test that's kept is the one whose results she sees.
+  claim if old @is_asking() and @phase is :marked(Results { answers, .. }) {
+    if @week_id is some(week_id) and notebook.weeks.any(week => week.id == week_id) {
+      notebook.tests
+        == old notebook.tests
+          + [MarkedTest { week_id, day: now.day, answers, answers_so_far: notebook.attempts.size }]
+    } else {
+      notebook.tests == old notebook.tests
+    }
+  }
+
+  // It makes her ready only if she typed each line of the list, with no correction fresh in mind.
+  claim every week in notebook.weeks {
+    if old @is_asking() and @week_id == week.id and is_ready(notebook, week) {
+      every line in week.entries {
+        any index, typed in @answers {
+          line.accepts(tidy(typed)) and @has_been_free(@lines[index], old notebook, now.at)
+        }
+      }
+    }
+  }
+
+  claim every word: Text {
+    if notebook.standing(word).stars() > (old notebook).standing(word).stars() {
+      now.day <= @began.day
+        and @phase is :marked(results)
+        and any answer in results.answers { wins_star(answer, word) }
+    }
+  }
+
   if not @is_asking() { return }
-  is_late = now.day > @began.day
+  answers = @record(edit notebook, now)
+  if @week_id is some(id) { notebook.add_test(id, now.day, answers) }
+  @phase = :marked(Results { lines: @lines, answers, is_late: now.day > @began.day })
+}
+
+fn PracticeTest.record(self, edit notebook: Notebook, now: When) -> List<TestAnswer> {
+  claim result.size == @lines.size
+  claim notebook.attempts == old notebook.attempts + result.map(it => it.attempt)
+  claim notebook.weeks == old notebook.weeks and notebook.tests == old notebook.tests
+  claim every index, answer in result { @is_marked_rightly(index, answer, old notebook, now) }
+  claim every word: Text {
+    if notebook.standing(word).stars() > (old notebook).standing(word).stars() {
+      now.day <= @began.day and any answer in result { wins_star(answer, word) }
+    }
+  }
+
   waited = @lines.map(line => @has_waited(line, notebook, now.at))
   var answers = List<TestAnswer>()
   for index, line in @lines {
-    may_win_star = not is_late and not waited[index]
+    invariant answers.size == index
+    invariant notebook.attempts == old notebook.attempts + answers.map(it => it.attempt)
+    invariant notebook.weeks == old notebook.weeks and notebook.tests == old notebook.tests
+    invariant every at, answer in answers { @is_marked_rightly(at, answer, old notebook, now) }
+    invariant every word: Text {
+      if notebook.standing(word).stars() > (old notebook).standing(word).stars() {
+        now.day <= @began.day and any answer in answers { wins_star(answer, word) }
+      }
+    }
+
+    may_win_star = now.day <= @began.day and not waited[index]
     attempt = notebook.answer(line, @answers[index], :recall, now, may_win_star: may_win_star)
     is_just_corrected = attempt.is_right() and waited[index]
     answers.push(TestAnswer { attempt, is_earlier: index >= @own_lines, is_just_corrected })
   }
 
-  if @week_id is some(id) { notebook.add_test(id, now.day, answers) }
-  @phase = :marked(Results { lines: @lines, answers, is_late })
+  answers
 }
 
 // Whether the line was waiting after a correction at any time since the test began. Another tab may
 // have started a wait since then, and seen it out.
 fn PracticeTest.has_waited(self, line: Entry, notebook: Notebook, now: Moment) -> Bool {
+  claim result == not @has_been_free(line, notebook, now)
+
   @waiting_at_first.has(line)
     or notebook.is_waiting(line, @began.at)
     or notebook.is_waiting(line, now)

@@ -4,23 +4,22 @@ import ./marked_test { MarkedTest }
 import ./notebook { Notebook, Week }
 
 pub fn latest_test(notebook: Notebook, week: Week) -> MarkedTest? {
-  claim result == notebook.tests.last_where(marked => marked.week_id == week.id)
-
   notebook.tests.last_where(marked => marked.week_id == week.id)
 }
 
 pub fn is_ready(notebook: Notebook, week: Week) -> Bool {
   claim result
-    == (latest_test(notebook, week) is some(marked) and every line in week.entries {
-      (any answer in marked.answers {
-        line.accepts(answer.attempt.written)
-          and answer.attempt.is_right()
-          and not answer.is_just_corrected
+    == (notebook.tests.last_where(it => it.week_id == week.id) is some(marked)
+      and every line in week.entries {
+        (any answer in marked.answers {
+          line.accepts(answer.attempt.written)
+            and answer.attempt.is_right()
+            and not answer.is_just_corrected
+        })
+          and every index, later in notebook.attempts {
+            if index >= marked.answers_so_far and later.is_answer_to(line) { later.is_right() }
+          }
       })
-        and every index, later in notebook.attempts {
-          if index >= marked.answers_so_far and later.is_answer_to(line) { later.is_right() }
-        }
-    })
 
   marked = latest_test(notebook, week) else return false
   week.entries.all(

@@ -117,6 +117,17 @@ spec fn is_seen_to(pattern: Pattern, cards: [Card], notebook: Notebook, today: t
     }
 }
 
+// It has all that it had, and the cards that are new may be added.
+spec fn Round.is_added_to(self, earlier: Round, notebook: Notebook, today: time.Date) -> Bool {
+  @results == earlier.results
+    and @list == earlier.list
+    and @cards[..@results.size] == earlier.cards[..@results.size]
+    and (every card in earlier.cards { @cards.has(card) })
+    and every card in @cards {
+      earlier.cards.has(card) or may_add(card, @cards, notebook, today)
+    }
+}
+
 // Takes her answer to the next unanswered card, and adds the cards that it calls for.
 pub fn Round.follow_up(edit self, attempt: Attempt, notebook: Notebook) {
   claim @results == old @results + [attempt] and @list == old @list
@@ -180,6 +191,9 @@ fn Round.check_trouble(
   notebook: Notebook,
   today: time.Date,
 ) {
+  claim @is_added_to(old self, notebook, today)
+  claim is_seen_to(pattern, @cards, notebook, today)
+
   @add_new_word(pattern, like, notebook, today, at: min(@results.size + 1, @cards.size))
   if @new_word_count() < room_for_second_checks { @add_new_word(pattern, like, notebook, today) }
 }
@@ -192,6 +206,8 @@ fn Round.check_success(
   notebook: Notebook,
   today: time.Date,
 ) {
+  claim @is_added_to(old self, notebook, today)
+
   is_wanted = match evidence_for(notebook, pattern).verdict {
     :only_words | :tricky => true
     :growing | :untested => @new_word_count() < room_for_spot_checks

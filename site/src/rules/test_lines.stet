@@ -23,7 +23,7 @@ pub spec fn is_unfinished(entry: Entry, week: Week, notebook: Notebook) -> Bool 
 }
 
 spec fn are_apart(a: Entry, b: Entry) -> Bool {
-  every word in a.spellings() { not b.accepts(word) }
+  not b.accepts(a.word) and every variant in a.variants { not b.accepts(variant) }
 }
 
 // The lines from other lists that follow this week's, in the order in which they're asked.
@@ -47,7 +47,13 @@ pub fn earlier_lines(week: Week, notebook: Notebook) -> List<Entry> {
   }
 
   var lines = List<Entry>()
-  for line in unfinished_lines(week, notebook) {
+  unfinished = unfinished_lines(week, notebook)
+  for index, line in unfinished {
+    invariant lines.size == 5 or every seen in unfinished[..index] {
+      (any other in week.entries { not are_apart(seen, other) })
+        or any other in lines { not are_apart(seen, other) }
+    }
+
     is_new = not shares_a_spelling(line, week.entries) and not shares_a_spelling(line, lines)
     if is_new and lines.size < max_earlier_lines { lines.push(line) }
   }
@@ -56,6 +62,8 @@ pub fn earlier_lines(week: Week, notebook: Notebook) -> List<Entry> {
 }
 
 fn shares_a_spelling(line: Entry, others: [Entry]) -> Bool {
+  claim result == any other in others { not are_apart(line, other) }
+
   others.any(other => line.spellings().any(word => other.accepts(word)))
 }
 
@@ -63,18 +71,33 @@ fn shares_a_spelling(line: Entry, others: [Entry]) -> Bool {
 fn unfinished_lines(week: Week, notebook: Notebook) -> List<Entry> {
   claim every line: Entry { result.has(line) == is_unfinished(line, week, notebook) }
 
-  // A notebook keeps its lists in the order in which they were last chosen.
-  newest_first = notebook.weeks.sorted_by(it => (it.begun, it.id)).reversed()
   misses = notebook.attempts.filter(it => not it.is_right() and it.task != :retype)
-  newest_first
-    .filter(other => other.id != week.id)
-    .flat_map(other => other.entries)
-    .filter(line => {
-      notebook.line_standing(line) != :learned and misses.any(it => it.is_answer_to(line))
-    })
-    .map(line => (line, last_answered(line, notebook)))
-    .sorted_by(it => it.1)
-    .map(it => it.0)
+  unfinished = lines_of_other_lists(week, notebook).filter(line => {
+    notebook.line_standing(line) != :learned and misses.any(it => it.is_answer_to(line))
+  })
+
+  longest_ago_first(unfinished, notebook)
+}
+
+// The newest list comes first, though a notebook keeps them in the order in which they were chosen.
+fn lines_of_other_lists(week: Week, notebook: Notebook) -> List<Entry> {
+  claim every line: Entry {
+    result.has(line)
+      == any other in notebook.weeks { other.id != week.id and other.entries.has(line) }
+  }
+
+  others = notebook.weeks.filter(other => other.id != week.id)
+  oldest_first = others.sorted_by(it => (it.begun, it.id))
+  prove every it in oldest_first { notebook.weeks.has(it) and it.id != week.id }
+  newest_first = oldest_first.reversed()
+  prove every it in newest_first { notebook.weeks.has(it) and it.id != week.id }
+  newest_first.flat_map(it => it.entries)
+}
+
+fn longest_ago_first(lines: [Entry], notebook: Notebook) -> List<Entry> {
+  claim every line: Entry { result.has(line) == lines.has(line) }
+
+  lines.map(line => (line, last_answered(line, notebook))).sorted_by(it => it.1).map(it => it.0)
 }
 
 fn last_answered(line: Entry, notebook: Notebook) -> Moment {

@@ -40,7 +40,9 @@ pub view ReaderChoice() {
 pub view Script(lines: List<Entry>) {
   <section class="paper script">
     <h1 tabindex="-1" autofocus>"The grown-up's script"</h1>
-    <p class="muted">"{lines.size.with_noun("word", "words")}. Say the word, its sentence, and the word again."</p>
+    <p class="muted">
+      "{lines.size.with_noun("word", "words")}. Say the word, its sentence, and the word again."
+    </p>
     <p class="alert warning">
       "Keep this from your child. Print it or copy it out now, since it can't be opened again once the questions begin."
     </p>

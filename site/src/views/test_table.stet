@@ -15,6 +15,7 @@ fn row_of(number: Int, marked: MarkedTest) -> Row {
     word = try answer.attempt.correction
     some("{word} ({if answer.attempt.is_blank() { "left blank" } else { answer.attempt.written }})")
   })
+
   Row {
     number,
     date: locale.date(marked.day, style: :long),
