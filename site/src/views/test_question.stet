@@ -50,6 +50,7 @@ view Answer(typed: Text, position: Int, is_last: Bool) {
       <button
         type="button"
         class="ghost big"
+        data-allow-double-press=""
         disabled={position == 0}
         on.click={dictation.turn_to(position - 1)}
       >

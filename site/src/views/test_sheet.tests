@@ -157,3 +157,14 @@ test "nor does the warning that another tab has damaged the notebook" {
   for button in ["Stop", "Yes, stop"] { tab.click(button) }
   expect tab.screen().contains("couldn't be read")
 }
+
+test "a double click on Next doesn't skip a word, but quick presses of Back all count" {
+  set_time_limit(120s)
+  tab = open_with_list("a, b, c, d")
+  _ = begin_test(tab)
+  tab.double_click("Next")
+  expect tab.texts(css("h1")) == ["Word 2 of 4"]
+  tab.click("Word 4, blank")
+  tab.double_click("Back")
+  expect tab.texts(css("h1")) == ["Word 2 of 4"]
+}
