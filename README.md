@@ -25,7 +25,8 @@ Stet, whose pages are experimental, and it has been tried only in Chromium.
    the words out, and nothing is marked until she hands it in. Words which sound alike, such as
    "their" and "there", need a sentence on the list.
 
-Everything is saved in the browser, for one child. "Hear it" needs an English voice on the device.
+Everything is saved in the browser, for one child. "Hear it" needs an English voice on the device,
+and so does a test that the device reads.
 
 ## Where the brief was silent
 
@@ -86,7 +87,8 @@ Everything is saved in the browser, for one child. "Hear it" needs an English vo
 - **The device reads,** if it has a voice, **or a grown-up does,** from a script that's gone once the
   questions begin. The device says the word, its sentence if it has one, and the word again.
 - **No word of the test is on the screen** at any question, but for what she has typed there. Nor is
-  any sentence. A heading, button or message that would spell one of the words is reworded.
+  any sentence. A heading, button or message that would spell one of the words is reworded, or if
+  both its wordings would, becomes a sign such as ✓.
 - **She can leave a blank, or go back,** until she hands it in. Handing in with blanks asks first,
   and so does stopping. A test that's stopped or reloaded records nothing.
 - **Each answer counts as a list word spelled from memory,** with three differences.
@@ -118,11 +120,12 @@ typing and the time to those rules, saves what they give back and draws it, is o
 
 **A word retyped right after its correction doesn't count as learned.**
 
-- Proved: a miss brings up the correction, and every later answer to that card is a retype. A miss
-  or a retype leaves none of its line's spellings a star. The answer that follows a miss wins none,
-  and nor does one within 15 minutes of the retype, on that line or on any other that accepts the
-  corrected spelling. Outside a wait, a spelling becomes learned just when it has one star and she
-  writes it, from memory, on another day.
+- Proved: a miss in a round brings up the correction, and every later answer to that card is a
+  retype. So is every answer to a word that she's putting right after a test. A miss or a retype
+  leaves none of its line's spellings a star. The answer that follows a miss wins none, and nor does
+  one within 15 minutes of the retype, on that line or on any other that accepts the corrected
+  spelling. Outside a wait, a spelling becomes learned just when it has one star and she writes it,
+  from memory, on another day, unless a practice test has withheld the star.
 - Only tested: that a reload or a second tab can't get round this.
 - The page trusts the device's clock.
 
@@ -130,11 +133,13 @@ typing and the time to those rules, saves what they give back and draws it, is o
 days.**
 
 - Proved: an answer is recorded as from memory just when it's the first to a covered card, whose
-  word is on the round's list. No other answer wins a star, and none is taken while the card shows
-  the word. Each of a line's stars stands for a different day with such an answer on record, in which
-  she wrote a spelling that the line accepts: that's true of an empty notebook, and every answer
-  keeps it true. A line's stars are just the days of its spellings' stars, in any order.
-- Checked by the compiler: only session.stet, where that's proved, may record an answer.
+  word is on the round's list, or is handed in with a practice test. No other answer wins a star, and
+  none is taken while a card shows the word. Each of a line's stars stands for a different day with
+  such an answer on record, in which she wrote a spelling that the line accepts: that's true of an
+  empty notebook, and every answer keeps it true. A line's stars are just the days of its spellings'
+  stars, in any order.
+- Checked by the compiler: only session.stet and practice_test.stet, where that's proved, may record
+  an answer.
 - Only tested: that the days are those of her own time zone.
 - Stars that a browser has already saved are kept as they are. So one that an earlier version gave
   for a new word still counts, and one that it gave for a variant stays with the line's first
@@ -149,8 +154,39 @@ days.**
 - Only tested: that the page draws no other text there, that the rest of the sentence stays, that
   "going" is blanked for "go" and "cream" for "ice cream", and that a sentence from the bank doesn't
   give its word away.
-- The two warnings that the browser couldn't save or read her notebook aren't reworded. Nothing
-  stops her from pasting the word, or from opening her list in another tab.
+- In a round, the two warnings that the browser couldn't save or read her notebook aren't reworded.
+  Nothing stops her from pasting the word, or from opening her list in another tab.
+
+**From a test's first question until she hands it in, the page never shows the word that she's
+asked, or tells her whether an answer is right.**
+
+- Proved: a question gives the page its number, what she has typed there and which answers are blank.
+  No spelling of any line in the test can be read in the test's phrases in wording.stet, though one
+  or two letters may show inside a longer word. Once the questions begin, the script can't come
+  back, and there are no results until she hands the test in.
+- Only tested: that the page draws no other text there, in its dialogs and warnings too, and what
+  the device says.
+
+**A test's answers are recorded all together and once, or not at all.**
+
+- Proved: handing in adds one answer for each line, which is what she left at its question, and
+  keeps those answers as the list's test, if the list is still there. Handing in again changes
+  nothing. No handler stops a test, or hands it in with blanks, without a yes.
+- Proved: a right answer is "just corrected" if its line was waiting as the test began, or has been
+  missed or retyped since. A star goes only to a right answer that isn't, in a test that's handed in
+  no later than the day it began. A blank blames no pattern. No method of the notebook changes its
+  tests, but to add one or to delete a list's own.
+- Only tested: that nothing is saved before then, that it all goes into one save, that the other
+  right answers do win their stars, that a blank marks no letter, adding up the scores, and which
+  cards "Put them right" has.
+
+**She's called ready only if she spelled every line now on the list in one test, none right after
+its correction, and has missed none since.**
+
+- Proved: she's ready just when the list's latest test has a right answer that each line accepts and
+  that isn't "just corrected", and no later answer to the line is a miss. Handing a test in makes her
+  ready only if she typed a spelling of each line in it, at a question whose line hadn't been waiting.
+- Only tested: that This week says so.
 
 **Adding, changing, choosing or deleting a list leaves her stars and answers alone.**
 
@@ -211,6 +247,9 @@ she wrote or was corrected to, and a word whose list has been deleted.
 
 Also proved:
 
+- A test has each of this week's lines once, and keeps its lines. Up to five follow from other lists,
+  each unlearned, with a miss, and sharing no spelling with another line of the test. If there are
+  fewer than five, no more could be added. Which five come first, and the shuffle, are only tested.
 - A right answer takes no star away and starts no wait, unless it's a retype or the first answer
   after a miss.
 - A lineup's two rows are exactly what she wrote and exactly the word, and no letter is marked wrong
@@ -223,10 +262,12 @@ and hasn't been heard with a real one.
 
 - site/src/rules/ has the rules, with no vars or views. To add words, edit bank.txt. To teach the
   recognizer, edit roots.stet for endings, or families.stet for letters. Any text that shows beside
-  a covered word belongs in wording.stet.
-- saved.stet and drill.stet, in site/src/, hold the state, and site/src/views/ draws it.
+  a covered word or a test's question belongs in wording.stet.
+- saved.stet, drill.stet and dictation.stet, in site/src/, hold the notebook, the round and the test,
+  and site/src/views/ draws them.
 
-The page uses Stet's look, icons, tabs, dialog and data table. It leaves out diff_view, which marks
-changed words and lines where this needs single letters in columns; toasts, which can't be reworded
-when a word is covered; and the combobox's chips, since a list with variants and sentences is
-quicker to type or paste as plain text.
+The page uses Stet's look, icons, tabs, dialog, notices and data table. It leaves out diff_view,
+which marks changed words and lines where this needs single letters in columns; toasts, which can't
+be reworded when a word is covered; the combobox's chips, since a list with variants and sentences
+is quicker to type or paste as plain text; and the data table's page buttons for a test's questions,
+since those have to show the blanks and be reworded.
