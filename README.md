@@ -12,7 +12,7 @@ Stet, whose pages are experimental, and it has been tried only in Chromium.
 ## Using it
 
 1. **A parent types in the week's list,** a word to a line. `gray / grey` accepts either spelling,
-   and `their: They lost their ball.` adds a sentence.
+   and `their: They lost their ball.` adds a sentence. The list may have a name, such as "Unit 12".
 2. **The child looks at a word, covers it and spells it,** up to ten list words in a round. After a
    miss, her letters are lined up with the right ones, the pattern is explained if the page knows
    it, and she puts the word right.
@@ -105,6 +105,26 @@ and so does a test that the device reads.
 - **The report lists the tests,** newest first. Changing a list changes neither their scores nor
   their misses. Deleting one takes its own tests off the report, and leaves her stars. If it's
   deleted while she's taking its test, her answers count, but the test isn't listed.
+
+## A list's name
+
+- **It's optional plain text,** and two lists may have the same one. The field takes 40 characters,
+  as a browser counts them, so an emoji is two or more. A name is tidied as an answer is, and one of
+  nothing but spaces is no name. Lists that were saved before there were names have none.
+- **This week shows it** by its heading, and Lists with the date. Each of the report's tests has its
+  list's present name, or the list's date if it has none.
+- **A round, a test and "Put them right" have it at the top,** from start to finish, and the script
+  is printed with it. Each keeps the name that it began with. "Put them right" begins with its test's.
+- **It never spells a hidden word.** That rule outranks showing the name whole, so the word is blanked
+  as it is in a sentence, and the rest of the name stays.
+  - In a round, "Night and day" is "_____ and day" while she's asked for "night", whether that's a
+    list word, a retype or a bank word.
+  - In a test, all of the test's words are blanked at every question, the earlier lists' too. The
+    script and the results have the whole name.
+- **Changing only the name is a change like any other.** Cancel asks first, and if another tab has
+  changed or deleted the list meanwhile, it's saved as a new one. But renaming never changes which
+  list she's practicing, so that new one goes second in Lists, unless there's no other. If its words
+  were changed too, it becomes this week's, as any new list does.
 
 ## The rules, and how each is checked
 
