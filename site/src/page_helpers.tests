@@ -18,6 +18,29 @@ pub fn open_with_list(list: Str) -> BrowserTab {
   tab
 }
 
+// Fills in the editor, which is open, and saves.
+pub fn save_named(tab: BrowserTab, list: Str, name: Str) {
+  tab.type("Name", name)
+  tab.type(words_field, list)
+  tab.click("Save the list")
+}
+
+pub fn open_named(list: Str, name: Str) -> BrowserTab {
+  tab = open_tab("/")
+  tab.click("Type in a list")
+  save_named(tab, list, name)
+  tab
+}
+
+pub fn rename(tab: BrowserTab, name: Str) {
+  tab.click("Change this list")
+  tab.type("Name", name)
+  tab.click("Save the list")
+}
+
+// The list's name, on This week or at the top of a round or a test.
+pub fn shown_name(tab: BrowserTab) -> Text? { tab.texts(css(".list-name")).first() }
+
 pub fn start_round(list: Str) -> BrowserTab {
   tab = open_with_list(list)
   tab.click("Start spelling")

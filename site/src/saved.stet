@@ -20,13 +20,13 @@ pub fn now() -> When {
   When { at, day: locale.local_date(at) else time.date(at) }
 }
 
-pub fn add_week(entries: List<Entry>) {
+pub fn add_week(entries: List<Entry>, name: Str = "") {
   today = now().day
-  @slot.change(it => it.add_week(entries, today))
+  @slot.change(it => it.add_week(entries, today, name: name))
 }
 
-pub fn rewrite_week(opened: Week, entries: List<Entry>) {
-  @slot.change(it => it.rewrite_week(opened, entries))
+pub fn rewrite_week(opened: Week, entries: List<Entry>, name: Str) {
+  @slot.change(it => it.rewrite_week(opened, entries, name))
 }
 
 // Returns the session as it is after the answer.

@@ -9,7 +9,13 @@ import ./standing { Standing, settling_time }
 // A bank word can't come back until this many days after she last answered it.
 pub const resting_days = 28
 
-pub data Week { key id: Int, begun: time.Date, entries: List<Entry> }
+pub data Week {
+  key id: Int,
+  begun: time.Date,
+  entries: List<Entry>,
+  name: Text = "",  // This is empty if the list has no name.
+}
+
 pub Week is Json
 
 pub type Notebook {
@@ -326,25 +332,25 @@ pub fn Notebook.familiar_words(self) -> List<Text> {
   @answered_words().keys() + listed.map(word => word.lower_ascii())
 }
 
-pub fn Notebook.add_week(edit self, entries: List<Entry>, today: time.Date) {
-  claim @weeks == old @weeks + [Week { id: old @next_id, begun: today, entries }]
+pub fn Notebook.add_week(edit self, entries: List<Entry>, today: time.Date, name: Str = "") {
+  claim @weeks == old @weeks + [Week { id: old @next_id, begun: today, entries, name }]
 
-  @weeks.push(Week { id: @next_id, begun: today, entries })
+  @weeks.push(Week { id: @next_id, begun: today, entries, name })
   @next_id += 1
 }
 
 // If another tab has changed or deleted the week, this adds a new one, so that no typing is lost.
-pub fn Notebook.rewrite_week(edit self, opened: Week, entries: List<Entry>) {
-  claim any kept in @weeks { kept.entries == entries }
+pub fn Notebook.rewrite_week(edit self, opened: Week, entries: List<Entry>, name: Str) {
+  claim any kept in @weeks { kept.entries == entries and kept.name == name }
 
   // Nothing is replaced but what the parent had in front of them.
   claim every index, other in old @weeks { other == opened or @weeks.get(index) == other }
   claim if (old @weeks).has(opened) { @weeks.size == old @weeks.size }
 
   if @weeks.find(opened) is some(index) {
-    @weeks[index].entries = entries
+    @weeks[index] = Week { ..opened, entries, name }
   } else {
-    @add_week(entries, opened.begun)
+    @add_week(entries, opened.begun, name: name)
   }
 }
 

@@ -99,7 +99,7 @@ test "a test that's handed in on a later day wins no star, though a miss still c
 test "a test keeps its lines, and its answers count though its list has gone" {
   var notebook = notebook_with("gray / grey")
   taken = write_test(notebook, later(0s), _ => "grey")
-  notebook.rewrite_week(copy notebook.weeks[0], [Entry { word: "gray" }])
+  notebook.rewrite_week(copy notebook.weeks[0], [Entry { word: "gray" }], "")
   is_deleted = each(false, true)
   if is_deleted { notebook.remove_week(1) }
   _ = results_of(taken, edit notebook, later(0s))

@@ -13,7 +13,7 @@ test "the list as it is now has to accept the very spelling that she wrote" {
   sit(edit notebook, line => line.word.replace("gray", "grey"))
   (list, expected) =
     each(("grey / gray", true), ("grey, zebra", true), ("gray", false), ("zebra, hen", false))
-  notebook.rewrite_week(copy notebook.weeks[0], read_list(list).entries)
+  notebook.rewrite_week(copy notebook.weeks[0], read_list(list).entries, "")
   expect is_ready(notebook, notebook.weeks[0]) == expected
 }
 
@@ -115,7 +115,7 @@ fn World.play(edit self, step: Step) {
     }
     :change_list(without) => {
       entries = Word.all.filter(word => word != without).map(word => Entry { word: word.name })
-      @notebook.rewrite_week(copy @notebook.weeks[0], entries)
+      @notebook.rewrite_week(copy @notebook.weeks[0], entries, "")
     }
   }
 }

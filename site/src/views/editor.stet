@@ -1,31 +1,37 @@
 // Where a parent types the list, and sees how the page has read it.
 import router
 import widgets/dialog
-import ../rules/entry { Entry }
+import ../rules/entry { Entry, tidy }
 import ../rules/list_text { read_list, write_list }
 import ../rules/notebook { Week }
 import ../saved
 import ./parts { PatternTags }
 
+const max_name_length = 40
+
 // The week is none for a new list.
 pub view Editor(week: Week?, on.close) {
   live original = write_list(week?.entries else [])
+  live original_name: Text = week?.name else ""
   var text = @original
+  var typed_name = @original_name
+  live is_changed = @text != @original or @typed_name != @original_name
   live reading = read_list(@text)
   live can_save = @reading.problems.is_empty() and not @reading.entries.is_empty()
 
   task guard_typing {
-    run while @text != @original
+    run while @is_changed
 
     await router.ask_before_leaving("Leave without saving the list?")
   }
 
   fn save() {
     if not @can_save { return }
+    name = tidy(@typed_name)
     if week is some(edited) {
-      saved.rewrite_week(edited, @reading.entries)
+      saved.rewrite_week(edited, @reading.entries, name)
     } else {
-      saved.add_week(@reading.entries)
+      saved.add_week(@reading.entries, name: name)
     }
 
     on.close()
@@ -34,7 +40,7 @@ pub view Editor(week: Week?, on.close) {
   action cancel() {
     skip if running
 
-    if @text == @original
+    if not @is_changed
         or await dialog.confirm(
           "Throw away what you've typed?",
           accept: "Throw away",
@@ -49,6 +55,15 @@ pub view Editor(week: Week?, on.close) {
       if week is none { "A new spelling list" } else { "Change the list" }
     </h1>
     <div class="stack">
+      <label>
+        "Name"
+        <input
+          placeholder="Optional, such as Unit 12"
+          autocomplete="off"
+          maxlength={max_name_length}
+          value={edit @typed_name}
+        />
+      </label>
       <label>
         "Words, one to a line"
         <textarea

@@ -14,10 +14,16 @@ pub view Lists(on.change_list: Week, on.new_list, on.chosen) {
       </button>
     </div>
     for age, week in saved.notebook.weeks.reversed() {
+      date = locale.date(week.begun, style: :long)
       <article class="paper">
         <div class="stack">
           <div class="row">
-            <h2>{locale.date(week.begun, style: :long)}</h2>
+            if week.name.is_empty() {
+              <h2>{date}</h2>
+            } else {
+              <h2>{week.name}</h2>
+              <span class="date">{date}</span>
+            }
             if age == 0 { <span class="badge primary">"Being practiced"</span> }
             <span class="muted tally">
               "{saved.notebook.learned_in(week)} of {week.entries.size} learned"

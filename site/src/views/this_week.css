@@ -2,6 +2,7 @@
 .week section { --gap: 0.7rem; }
 .sheet { grid-row: span 2; }
 .intro { align-items: start; justify-items: start; }
+.list-name { font: 700 1.5rem / 1.25 var(--font-heading); overflow-wrap: anywhere; }
 .tally { color: var(--primary-text); font-size: 1.3rem; font-weight: 700; }
 
 .intro .row { width: 100%; }

@@ -17,6 +17,7 @@ pub view ThisWeek(week: Week, on.change_list, on.new_list) {
   <div class="week">
     <section class="stack intro">
       <h1>"This week's words"</h1>
+      if not week.name.is_empty() { <p class="list-name">{week.name}</p> }
       <p class="tally">"{saved.notebook.learned_in(week)} of {week.entries.size} learned"</p>
       <p class="muted">
         "Spell a word from memory to win a star. Do it again on another day, and it's learned."

@@ -1,0 +1,85 @@
+// Giving a list a name, and finding it on This week, in Lists and in the report.
+import clock { FakeClock }
+import test_tabs { BrowserTab, css, open_blank_tab, open_tab }
+import ../page_helpers { open_named, rename, shown_name, stars_of, words_field }
+
+with test_tabs
+
+// It's 09:00 on Monday, 1 March 2027.
+with Clock = FakeClock { ms: 1_803_891_600_000 }
+
+// Each list's heading and words. The first is the one that she's practicing.
+fn lists(tab: BrowserTab) -> List<Text> {
+  tab.click("Lists")
+  cells = tab.texts(css("article h2, article .word"))
+  tab.click("This week")
+  cells.chunks(2).map(row => row.join(" | "))
+}
+
+test "a name is tidied, shown on This week and with its date in Lists, and kept" {
+  tab = open_named("hopping, because, friend", "  Unit   12 ")
+  for _ in 0..2 {
+    expect shown_name(tab) == "Unit 12" and tab.is_visible("0 of 3 learned")
+    expect lists(tab) == ["Unit 12 | hopping, because, friend"]
+    tab.click("Lists")
+    expect tab.is_visible("March 1, 2027")
+    tab.reload()
+  }
+
+  tab.click("Change this list")
+  expect tab.value("Name") == "Unit 12"
+  for button in ["Cancel", "New list"] { tab.click(button) }
+  expect tab.value("Name") == ""
+}
+
+test "a name of nothing but spaces is no name" {
+  tab = open_named("cat", "Unit 12")
+  rename(tab, each("", "   ", "\u{a0}"))
+  expect shown_name(tab) is none and lists(tab) == ["March 1, 2027 | cat"]
+}
+
+test "a name is plain text, and none of it is read as words" {
+  name = "<b>12</b> / 13: A, B"
+  tab = open_named("cat, hen", name)
+  expect shown_name(tab) == name and lists(tab) == ["{name} | cat, hen"]
+}
+
+test "the field takes forty characters, and no more" {
+  tab = open_named("cat", "é".repeat(39))
+  tab.click("Change this list")
+  for key in ["end", "x", "y"] { tab.press_in("Name", key) }
+  tab.click("Save the list")
+  expect shown_name(tab) == "{"é".repeat(39)}x"
+}
+
+test "Cancel asks before it throws away a change to the name alone" {
+  tab = open_named("cat", "Unit 12")
+  tab.click("Change this list")
+  tab.type("Name", "Unit 13")
+  for button in ["Cancel", "Keep typing"] { tab.click(button) }
+  expect tab.value("Name") == "Unit 13"
+  for button in ["Cancel", "Throw away"] { tab.click(button) }
+  expect shown_name(tab) == "Unit 12"
+}
+
+test "a list that another tab has renamed meanwhile is saved as a new one" {
+  (first, second) = (open_named("cat", "Unit 12"), open_tab("/"))
+  second.click("Change this list")
+  rename(first, "Unit 13")
+  second.type(words_field, "cat, sugar")
+  second.click("Save the list")
+  expect lists(first) == ["Unit 12 | cat, sugar", "Unit 13 | cat"]
+}
+
+const nameless_notebook: Str = embed "nameless_notebook.json"
+
+test "a notebook from before there were names opens with its lists, tests and stars" {
+  tab = open_blank_tab()
+  tab.store(:local, "look-cover-spell", nameless_notebook)
+  tab.visit("/")
+  expect shown_name(tab) is none and stars_of(tab, "water") == 1
+  expect tab.is_visible("Ready for the test")
+  expect lists(tab) == ["March 8, 2027 | water", "March 1, 2027 | said, could"]
+  for button in ["Lists", "Practice this list"] { tab.click(button) }
+  expect stars_of(tab, "could") == 1 and tab.texts(css(".score")) == ["1 of 2"]
+}
