@@ -29,6 +29,8 @@ pub fn rewrite_week(opened: Week, entries: List<Entry>, name: Str) {
   @slot.change(it => it.rewrite_week(opened, entries, name))
 }
 
+pub fn rename_week(opened: Week, name: Str) { @slot.change(it => it.rename_week(opened, name)) }
+
 // Returns the session as it is after the answer.
 pub fn answer(session: Session, typed: Str) -> Session {
   when = now()

@@ -354,6 +354,31 @@ pub fn Notebook.rewrite_week(edit self, opened: Week, entries: List<Entry>, name
   }
 }
 
+// If another tab has changed or deleted the week, this too adds a new one. That goes just behind
+// the one that she's practicing, since a name mustn't move her to another list.
+pub fn Notebook.rename_week(edit self, opened: Week, name: Str) {
+  // Only the name of what the parent had in front of them is replaced.
+  claim if (old @weeks).find(opened) is some(index) {
+    @weeks == (old @weeks)[..index] + [Week { ..opened, name }] + (old @weeks)[index + 1..]
+  } else {
+    last = max((old @weeks).size - 1, 0)
+    @weeks
+      == (old @weeks)[..last] + [Week { ..opened, id: old @next_id, name }] + (old @weeks)[last..]
+  }
+
+  // She goes on practicing the same list, with the same words.
+  claim if (old @weeks).last() is some(before) {
+    @weeks.last() is some(after) and after.id == before.id and after.entries == before.entries
+  }
+
+  if @weeks.find(opened) is some(index) {
+    @weeks[index].name = name
+  } else {
+    @add_week(opened.entries, opened.begun, name: name)
+    if @weeks.size > 1 { @weeks.swap(@weeks.size - 2, @weeks.size - 1) }
+  }
+}
+
 pub fn Notebook.choose_week(edit self, id: Int) {
   claim is_permutation(@weeks, old @weeks)
   claim if @weeks.any(week => week.id == id) { @weeks.last()?.id == id }

@@ -25,13 +25,19 @@ pub view Editor(week: Week?, on.close) {
     await router.ask_before_leaving("Leave without saving the list?")
   }
 
+  // An early release saved ligatures, so a list that's left alone may not read back the same.
+  fn has_same_words(edited: Week) -> Bool {
+    @text == @original or @reading.entries == edited.entries
+  }
+
   fn save() {
     if not @can_save { return }
     name = tidy(@typed_name)
-    if week is some(edited) {
-      saved.rewrite_week(edited, @reading.entries, name)
-    } else {
-      saved.add_week(@reading.entries, name: name)
+    match week {
+      some(edited) if name != edited.name and has_same_words(edited) =>
+        saved.rename_week(edited, name)
+      some(edited) => saved.rewrite_week(edited, @reading.entries, name)
+      none => saved.add_week(@reading.entries, name: name)
     }
 
     on.close()

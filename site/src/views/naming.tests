@@ -1,9 +1,11 @@
 // Giving a list a name, and finding it on This week, in Lists and in the report.
 import clock { FakeClock }
 import test_tabs { BrowserTab, css, open_blank_tab, open_tab }
-import ../page_helpers { open_named, rename, shown_name, stars_of, words_field }
+import ../page_helpers { FakeVoice, open_named, rename, save_named, shown_name, stars_of }
+import ../page_helpers { take_test, words_field }
+import ../voice { Voice }
 
-with test_tabs
+with test_tabs, Voice = FakeVoice { can_speak: false }
 
 // It's 09:00 on Monday, 1 March 2027.
 with Clock = FakeClock { ms: 1_803_891_600_000 }
@@ -71,6 +73,33 @@ test "a list that another tab has renamed meanwhile is saved as a new one" {
   expect lists(first) == ["Unit 12 | cat, sugar", "Unit 13 | cat"]
 }
 
+test "a rename that's saved as a new list leaves her on hers, and ready" {
+  (first, second) = (open_named("cat", "Unit 12"), open_tab("/"))
+  second.click("Change this list")
+  first.click("Change this list")
+  save_named(first, "hen", "Unit 12")
+  take_test(first, word => word)
+  first.click("Back to my words")
+  save_named(second, each("cat", "1. cat\n"), "Unit 13")
+  expect lists(first) == ["Unit 12 | hen", "Unit 13 | cat"]
+  expect first.is_visible("Ready for the test") and stars_of(first, "hen") == 1
+}
+
+test "a rename of a list that has been deleted is kept, even if there's no other" {
+  (first, second) = (open_named("cat", "Unit 12"), open_tab("/"))
+  second.click("Change this list")
+  for button in ["Lists", "Delete", "Delete the list"] { first.click(button) }
+  save_named(second, "cat", "Unit 13")
+  expect lists(first) == ["Unit 13 | cat"]
+}
+
+test "a name and the words can be changed together" {
+  tab = open_named("cat", "Unit 12")
+  tab.click("Change this list")
+  save_named(tab, "cat, hen", "Unit 13")
+  expect lists(tab) == ["Unit 13 | cat, hen"]
+}
+
 const nameless_notebook: Str = embed "nameless_notebook.json"
 
 test "a notebook from before there were names opens with its lists, tests and stars" {
@@ -82,4 +111,13 @@ test "a notebook from before there were names opens with its lists, tests and st
   expect lists(tab) == ["March 8, 2027 | water", "March 1, 2027 | said, could"]
   for button in ["Lists", "Practice this list"] { tab.click(button) }
   expect stars_of(tab, "could") == 1 and tab.texts(css(".score")) == ["1 of 2"]
+}
+
+test "naming a list changes no word, not even one that an early release saved with a ligature" {
+  tab = open_blank_tab()
+  tab.store(:local, "look-cover-spell", nameless_notebook.replace("water", "ﬁsh"))
+  tab.visit("/")
+  rename(tab, "Unit 12")
+  expect lists(tab)[0] == "Unit 12 | ﬁsh" and stars_of(tab, "ﬁsh") == 1
+  expect tab.is_visible("Ready for the test")
 }
