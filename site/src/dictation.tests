@@ -2,7 +2,7 @@
 import clock { FakeClock }
 import test_tabs { BrowserTab, css, open_tab, wait }
 import ./page_helpers { FakeVoice, begin_test, open_with_list, spell_all, stars_of }
-import ./page_helpers { start_round, take_test, words_field, write_answers }
+import ./page_helpers { reported_tests, start_round, take_test, words_field, write_answers }
 
 with test_tabs, Voice = FakeVoice { can_speak: false }
 
@@ -12,13 +12,6 @@ with Clock = FakeClock { ms: 1_799_078_400_000 }
 const ready = "Ready for the test"
 
 fn latest(tab: BrowserTab) -> List<Text> { tab.texts(css(".latest p")) }
-
-fn reported_tests(tab: BrowserTab) -> List<Text> {
-  tab.click("Report")
-  cells = tab.texts(css(".tests tbody td"))
-  tab.click("This week")
-  cells.chunks(4).map(row => row.join(" | "))
-}
 
 fn save_list(tab: BrowserTab, button: Str, list: Str) {
   tab.click(button)
@@ -58,9 +51,9 @@ test "she's ready after a test with nothing just corrected, until she misses a w
   expect latest(tab) == tuesday + [ready] and stars(tab) == [1, 2, 2]
   reported = reported_tests(tab)
   expect reported == [
-    "January 5, 2027 | 3 of 3 | – | None",
-    "January 4, 2027 | 3 of 3 | – | None",
-    "January 4, 2027 | 2 of 3 | – | hopping (hoping)",
+    "January 5, 2027 | January 4, 2027 | 3 of 3 | – | None",
+    "January 4, 2027 | January 4, 2027 | 3 of 3 | – | None",
+    "January 4, 2027 | January 4, 2027 | 2 of 3 | – | hopping (hoping)",
   ]
 
   save_list(tab, "Change this list", "hopping, because, gray / grey, friend")
@@ -91,7 +84,8 @@ test "earlier words are scored apart, and keep their stars when the test's list 
   expect tab.texts(css("dd")) == ["2 of 2", "4 of 5"]
   tab.click("Back to my words")
   expect latest(tab)[1..] == ["2 of 2, and 4 of 5 earlier words", ready]
-  expect reported_tests(tab) == ["January 11, 2027 | 2 of 2 | 4 of 5 | busy (bizzy)"]
+  expect reported_tests(tab)
+    == ["January 11, 2027 | January 11, 2027 | 2 of 2 | 4 of 5 | busy (bizzy)"]
   tab.click("Lists")
   tab.click(css("article:first-of-type button", text: "Delete"))
   tab.click("Delete the list")
@@ -120,7 +114,8 @@ test "a test that's handed in while its list is being edited stays with that lis
   parent.type(words_field, "lion")
   parent.click("Save the list")
   expect latest(parent)[1] == "0 of 1"
-  expect reported_tests(parent) == ["January 4, 2027 | 0 of 1 | – | zebra (left blank)"]
+  expect reported_tests(parent)
+    == ["January 4, 2027 | January 4, 2027 | 0 of 1 | – | zebra (left blank)"]
 }
 
 test "a test that was open when all was erased isn't given to the next list" {

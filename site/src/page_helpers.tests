@@ -91,6 +91,13 @@ pub fn take_test(tab: BrowserTab, typed: fn(Str) -> Text) {
   tab.click("Hand it in")
 }
 
+pub fn reported_tests(tab: BrowserTab) -> List<Text> {
+  tab.click("Report")
+  cells = tab.texts(css(".tests tbody td"))
+  tab.click("This week")
+  cells.chunks(5).map(row => row.join(" | "))
+}
+
 // The stars beside one of this week's lines.
 pub fn stars_of(tab: BrowserTab, line: Str) -> Int {
   index = tab.texts(css(".words .word")).find(line) else panic("it's on the list")

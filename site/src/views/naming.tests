@@ -2,7 +2,7 @@
 import clock { FakeClock }
 import test_tabs { BrowserTab, css, open_blank_tab, open_tab }
 import ../page_helpers { FakeVoice, open_named, rename, save_named, shown_name, stars_of }
-import ../page_helpers { take_test, words_field }
+import ../page_helpers { reported_tests, take_test, words_field }
 import ../voice { Voice }
 
 with test_tabs, Voice = FakeVoice { can_speak: false }
@@ -100,6 +100,34 @@ test "a name and the words can be changed together" {
   expect lists(tab) == ["Unit 13 | cat, hen"]
 }
 
+test "renaming a list renames its tests, and leaves her score, her stars and her readiness" {
+  tab = open_named("hopping, because, friend", "Unit 12")
+  take_test(tab, word => word)
+  tab.click("Back to my words")
+  expect reported_tests(tab) == ["March 1, 2027 | Unit 12 | 3 of 3 | – | None"]
+  rename(tab, "Unit 13")
+  expect reported_tests(tab) == ["March 1, 2027 | Unit 13 | 3 of 3 | – | None"]
+  expect ["hopping", "because", "friend"].map(line => stars_of(tab, line)) == [1, 1, 1]
+  expect tab.is_visible("Ready for the test")
+}
+
+test "a test of a list with no name goes by its date, until it's given another list's name" {
+  tab = open_named("said, could", "   ")
+  take_test(tab, word => word)
+  for button in ["Back to my words", "New list"] { tab.click(button) }
+  save_named(tab, "water, people", "Unit 13")
+  take_test(tab, word => word)
+  tab.click("Back to my words")
+  named = "March 1, 2027 | Unit 13 | 2 of 2 | – | None"
+  expect reported_tests(tab) == [named, "March 1, 2027 | March 1, 2027 | 2 of 2 | – | None"]
+  tab.click("Lists")
+  tab.click(css("article:last-of-type button", text: "Change"))
+  tab.type("Name", "Unit 13")
+  tab.click("Save the list")
+  expect lists(tab) == ["Unit 13 | water, people", "Unit 13 | said, could"]
+  expect reported_tests(tab) == [named, named]
+}
+
 const nameless_notebook: Str = embed "nameless_notebook.json"
 
 test "a notebook from before there were names opens with its lists, tests and stars" {
@@ -109,6 +137,11 @@ test "a notebook from before there were names opens with its lists, tests and st
   expect shown_name(tab) is none and stars_of(tab, "water") == 1
   expect tab.is_visible("Ready for the test")
   expect lists(tab) == ["March 8, 2027 | water", "March 1, 2027 | said, could"]
+  expect reported_tests(tab) == [
+    "March 8, 2027 | March 8, 2027 | 1 of 1 | 1 of 1 | None",
+    "March 1, 2027 | March 1, 2027 | 1 of 2 | – | said (sed)",
+  ]
+
   for button in ["Lists", "Practice this list"] { tab.click(button) }
   expect stars_of(tab, "could") == 1 and tab.texts(css(".score")) == ["1 of 2"]
 }

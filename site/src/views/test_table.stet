@@ -3,13 +3,15 @@ import fields
 import locale
 import extra/data_table { column }
 import ../rules/marked_test { MarkedTest, score_of }
+import ../rules/notebook { Week }
 import ../saved
 
-data Row { number: Int, date: Text, score: Text, earlier: Text, misses: Text }
+data Row { number: Int, date: Text, list: Text, score: Text, earlier: Text, misses: Text }
 
 pub Row is fields.Fields
 
-fn row_of(number: Int, marked: MarkedTest) -> Row {
+fn row_of(number: Int, marked: MarkedTest, weeks: [Week]) -> Row {
+  week = weeks.first_where(it => it.id == marked.week_id) else panic("a list's tests go with it")
   earlier = score_of(marked.answers, is_earlier: true)
   misses = marked.answers.filter_map(answer => {
     word = try answer.attempt.correction
@@ -19,6 +21,7 @@ fn row_of(number: Int, marked: MarkedTest) -> Row {
   Row {
     number,
     date: locale.date(marked.day, style: :long),
+    list: if week.name.is_empty() { locale.date(week.begun, style: :long) } else { week.name },
     score: score_of(marked.answers, is_earlier: false).text(),
     earlier: if earlier.asked == 0 { "–" } else { earlier.text() },
     misses: if misses.is_empty() { "None" } else { misses.join(", ") },
@@ -27,9 +30,10 @@ fn row_of(number: Int, marked: MarkedTest) -> Row {
 
 pub view TestTable() {
   live tests = saved.notebook.tests
-  live rows = List.filled_by(@tests.size, number => row_of(number, @tests[number])).reversed()
+  live rows = List.filled_by(@tests.size, number => row_of(number, @tests[number], saved.notebook.weeks)).reversed()
   live columns = [
     column("date", "Date", sortable: false),
+    column("list", "List", sortable: false, cell_class: "of-list"),
     column("score", "Score", sortable: false),
     column("earlier", "Earlier words", sortable: false),
     column("misses", "Misses", sortable: false, cell_class: "misses"),
