@@ -22,6 +22,8 @@ main { outline: none; }
   rotate: -3deg;
 }
 
+.list-name { max-width: 44rem; margin: 0 auto 0.25rem; padding-inline: 0.4rem; font-size: 0.875rem; overflow-wrap: anywhere; }
+
 /* A phone's keyboard takes half of the screen, and the round needs the rest. */
 @media (max-width: 600px) {
   .in-round header { display: none; }

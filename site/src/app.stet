@@ -107,6 +107,7 @@ view Screen() {
   if @editing is :open(week) {
     <Editor key={week?.id else 0} week={week} on.close={@editing = :closed}/>
   } else if drill.session is some(session) {
+    <ListName name={session.shown_name()}/>
     if session.card() is some(card) and session.face() is some(face) {
       <Practice session={session} card={card} face={face}/>
     } else {
@@ -119,6 +120,11 @@ view Screen() {
   } else {
     <Welcome on.new_list={begin_list()}/>
   }
+}
+
+// This isn't in the header, which a phone and a printout leave out.
+view ListName(name: Str) {
+  if not name.is_empty() { <p class="list-name muted">{name}</p> }
 }
 
 view OpenSection(week: Week) {

@@ -1,6 +1,7 @@
 // The round that's being played. Each answer is saved at once, so she can stop at any point.
 import ./rules/attempt { Attempt }
 import ./rules/entry { Entry }
+import ./rules/notebook { Week }
 import ./rules/session { Session }
 import ./rules/wording { Phrase }
 import ./saved
@@ -9,7 +10,7 @@ pub var session: Session? = none
 
 pub fn wording(phrase: Phrase) -> Text { @session?.wording(phrase) else phrase.usual }
 
-pub fn start(entries: [Entry]) { @session = Session(entries, saved.notebook, saved.now()) }
+pub fn start(week: Week) { @session = Session(week, saved.notebook, saved.now()) }
 
 pub fn put_right(misses: [(Entry, Attempt)]) {
   @session = Session.putting_right(misses, saved.notebook)

@@ -39,7 +39,7 @@ pub fn spell_returning(edit notebook: Notebook, word: Str, typed: Str, when: Whe
 
 // Plays a round of this week's list, putting each miss right. Gives the words that the bank added.
 pub fn play_round(edit notebook: Notebook, when: When, first_try: fn(Card) -> Text) -> List<Text> {
-  var session = Session(notebook.weeks[notebook.weeks.size - 1].entries, notebook, when)
+  var session = Session(notebook.weeks[notebook.weeks.size - 1], notebook, when)
   var added = List<Text>()
   while session.card() is some(card) {
     if card.task() != :recall { added.push(card.entry().word) }

@@ -52,7 +52,7 @@ fn Reading.add_entry(edit self, entry: Entry) {
 }
 
 // Text from a PDF may have "fi" as one character, which she couldn't type.
-fn without_ligatures(text: Str) -> Text {
+pub fn without_ligatures(text: Str) -> Text {
   text.char_list()
     .map(c => if c is '\u{fb00}'..='\u{fb06}' { unicode.nfkc("{c}") } else { "{c}" })
     .join("")

@@ -1,6 +1,7 @@
 // A parent's sentence stays in view while its word is covered, so the word has to come out of it.
 import unicode
 import ./entry { Entry }
+import ./list_text { without_ligatures }
 
 // "Going" gives "go" away, though "gold" doesn't.
 const short_word_endings = ["s", "es", "ing", "n't"]
@@ -48,6 +49,13 @@ pub fn covered_text(text: Str, entry: Entry) -> Text {
   claim hides(result, entry)
 
   Text.from_chars(blanked(text.char_list(), secrets_of(entry)))
+}
+
+// A list's name stays in view too, and the school may have put one of the words in it.
+pub fn covered_name(name: Str, hidden: [Entry]) -> Text {
+  claim every entry in hidden { hides(result, entry) }
+
+  Text.from_chars(blanked(without_ligatures(name).char_list(), hidden.flat_map(secrets_of)))
 }
 
 // Each word of a spelling such as "ice cream" gets its own blank, wherever it is.

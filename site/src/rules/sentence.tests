@@ -1,4 +1,5 @@
 import ./list_text { read_list }
+import ./list_text { read_list }
 
 fn covered(line: Str) -> Text { covered_sentence(read_list(line).entries[0]) }
 
@@ -59,4 +60,20 @@ test "whatever is between the words, just the covered one is blanked" (
 
   expect covered_sentence(Entry { word: "it", sentence }) == expected
   expect covered_sentence(Entry { word: "ytt", variants: ["It"], sentence }) == expected
+}
+
+table Heading | name: Str          | list: Str           | shown: Str {
+  no_word     | "Unit 12"          | "hopping, because"  | "Unit 12"
+  whole_word  | "Unit 12"          | "unit"              | "_____ 12"
+  short_word  | "Unit 12: it, its" | "it"                | "Unit 12: _____, _____"
+  longer_word | "Trains and rain"  | "train"             | "_____ and rain"
+  variant     | "GREY days"        | "gray / grey"       | "_____ days"
+  ligature    | "Big ﬁsh"          | "fish"              | "Big _____"
+  several     | "Night and day"    | "day, light, night" | "_____ and _____"
+  no_name     | ""                 | "a"                 | ""
+}
+
+test "a name loses the hidden words, and keeps the rest" {
+  heading = each(Heading.all)
+  expect covered_name(heading.name, read_list(heading.list).entries) == heading.shown
 }

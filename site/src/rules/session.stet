@@ -2,10 +2,10 @@
 import ./attempt { Attempt, Task, When }
 import ./entry { Entry, tidy }
 import ./example { Cue }
-import ./notebook { Notebook }
+import ./notebook { Notebook, Week }
 import ./returning { may_return }
 import ./round { Card, Round }
-import ./sentence { covered_sentence, hides }
+import ./sentence { covered_name, covered_sentence, hides }
 import ./standing { Standing }
 import ./wording { Phrase }
 
@@ -30,6 +30,7 @@ type Phase =
 pub type Session {
   pub readonly round: Round,
   pub readonly stars_won: Int = 0,
+  list_name: Text,
   phase: Phase = :looking,
 }
   claim @phase is :looking | :spelling or not @round.results.is_empty()
@@ -40,7 +41,9 @@ pub type Session {
   claim if not @is_answered() {
     @round.cards.get(@round.results.size) is not some(:test_miss(_, _))
   }
-  claim every method { @round.list == old @round.list }
+  claim every method {
+    @round.list == old @round.list and @list_name == old @list_name
+  }
   // Once she has answered a card, it's never asked afresh, so a retype can't pass for a first try.
   claim every method except [next] {
     @position() == old @position()
@@ -50,16 +53,16 @@ pub type Session {
 
 spec fn Session.is_answered(self) -> Bool { @phase is not :looking | :spelling }
 
-pub fn Session.new(entries: [Entry], notebook: Notebook, now: When) -> Session {
-  claim result.round.list == entries
+pub fn Session.new(week: Week, notebook: Notebook, now: When) -> Session {
+  claim result.round.list == week.entries and result.list_name == week.name
 
-  Session { round: Round(entries, notebook, now) }
+  Session { round: Round(week.entries, notebook, now), list_name: week.name }
 }
 
 pub fn Session.putting_right(misses: [(Entry, Attempt)], notebook: Notebook) -> Session {
   var round = Round.putting_right(misses)
   phase = turn_up(edit round, notebook)
-  Session { round, phase }
+  Session { round, list_name: "", phase }
 }
 
 // A card stays up after its first answer, until she turns to the next.
@@ -100,6 +103,18 @@ pub fn Session.wording(self, phrase: Phrase) -> Text {
   if @phase is not :spelling | :retyping(_) { return phrase.usual }
   card = @card() else return phrase.usual
   phrase.hiding(card.entry())
+}
+
+pub fn Session.shown_name(self) -> Text {
+  claim if @face()?.is_asking() == true and @card() is some(card) {
+    hides(result, card.entry())
+  } else {
+    result == @list_name
+  }
+
+  if @phase is not :spelling | :retyping(_) { return @list_name }
+  card = @card() else return @list_name
+  covered_name(@list_name, [card.entry()])
 }
 
 pub fn Session.cover(edit self) {

@@ -3,7 +3,7 @@ import ./helpers { after_missing_tch, later, notebook_with, results_of, write_te
 test "each answer is recorded as what its card was asking" {
   var notebook = notebook_with("hopping: Keep hopping!")
   now = later(0s)
-  var session = Session(notebook.weeks[0].entries, notebook, now)
+  var session = Session(notebook.weeks[0], notebook, now)
   session.cover()
   expect session.face() == :covered("Keep _____!")
   session.check(edit notebook, "hoping", now)

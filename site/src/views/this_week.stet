@@ -23,7 +23,7 @@ pub view ThisWeek(week: Week, on.change_list, on.new_list) {
         "Spell a word from memory to win a star. Do it again on another day, and it's learned."
       </p>
       <div class="row">
-        <button class="primary big" on.click={drill.start(week.entries)}>
+        <button class="primary big" on.click={drill.start(week)}>
           <Icon name={icons.play}/>"Start spelling"
         </button>
         <button class="big" on.click={dictation.start(week)}>
