@@ -114,6 +114,7 @@ view Screen() {
       <Summary round={session.round} stars_won={session.stars_won}/>
     }
   } else if dictation.taken is some(taken) {
+    <ListName name={taken.shown_name()}/>
     <TestSheet sheet={taken.sheet()}/>
   } else if @current_week is some(week) {
     <tabs.Panel id="sections"><OpenSection week={week}/></tabs.Panel>

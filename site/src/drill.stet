@@ -12,8 +12,8 @@ pub fn wording(phrase: Phrase) -> Text { @session?.wording(phrase) else phrase.u
 
 pub fn start(week: Week) { @session = Session(week, saved.notebook, saved.now()) }
 
-pub fn put_right(misses: [(Entry, Attempt)]) {
-  @session = Session.putting_right(misses, saved.notebook)
+pub fn put_right(misses: [(Entry, Attempt)], list_name: Str) {
+  @session = Session.putting_right(misses, list_name, saved.notebook)
 }
 
 pub fn stop() { @session = none }

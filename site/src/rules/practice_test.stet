@@ -4,7 +4,7 @@ import ./entry { Entry, tidy }
 import ./marked_test { MarkedTest, TestAnswer }
 import ./notebook { Notebook, Week }
 import ./readiness { is_ready }
-import ./sentence { hides }
+import ./sentence { covered_name, hides }
 import ./test_lines { earlier_lines, shuffled }
 import ./wording { TestPhrase }
 
@@ -14,7 +14,7 @@ pub type Reader = device | grown_up
 pub data Question { reader: Reader, position: Int, typed: Text, blanks: List<Bool> }
 
 // There's an answer for each line. A late test was handed in on a later day than it began.
-pub data Results { lines: List<Entry>, answers: List<TestAnswer>, is_late: Bool }
+pub data Results { list_name: Text, lines: List<Entry>, answers: List<TestAnswer>, is_late: Bool }
 
 pub fn Results.misses(self) -> List<(Entry, Attempt)> {
   var misses = List<(Entry, Attempt)>()
@@ -32,6 +32,8 @@ type Phase = choosing | briefing | asking(Reader) | marked(Results)
 
 pub type PracticeTest {
   pub readonly week_id: Int?,  // This is none once its list has gone.
+  list_name: Text,
+  covered_list_name: Text,
   lines: List<Entry>,
   own_lines: Int,  // This many come from this week's list, and the rest from earlier ones.
   began: When,
@@ -45,7 +47,12 @@ pub type PracticeTest {
   claim every _, text in @wordings {
     every line in @lines { hides(text, line) }
   }
+  claim every line in @lines { hides(@covered_list_name, line) }
   claim every method { @lines == old @lines and @began == old @began }
+  // The name is the same at every question, so its blanks don't tell her which word is asked.
+  claim every method {
+    @list_name == old @list_name and @covered_list_name == old @covered_list_name
+  }
   // Once the questions have begun, there's no way back to the script.
   claim every method { @has_begun() or not old @has_begun() }
   // It's marked only when she hands it in, and is then never asked again.
@@ -61,6 +68,7 @@ pub fn PracticeTest.new(week: Week, notebook: Notebook, now: When, seed: Int) ->
   claim is_permutation(result.lines[..week.entries.size], week.entries)
   claim result.lines[week.entries.size..] == earlier_lines(week, notebook)
   claim result.week_id == week.id and not result.has_begun()
+  claim result.list_name == week.name
   claim every line in result.lines {
     result.waiting_at_first.has(line) == not notebook.is_wait_over(line, now.at)
   }
@@ -68,6 +76,8 @@ pub fn PracticeTest.new(week: Week, notebook: Notebook, now: When, seed: Int) ->
   lines = shuffled(week.entries, seed) + earlier_lines(week, notebook)
   PracticeTest {
     week_id: week.id,
+    list_name: week.name,
+    covered_list_name: covered_name(week.name, lines),
     lines,
     own_lines: week.entries.size,
     began: now,
@@ -111,6 +121,16 @@ pub fn PracticeTest.wording(self, phrase: TestPhrase) -> Text {
 
   if not @is_asking() { return phrase.usual }
   @wordings.get(phrase) else panic("every phrase has a wording")
+}
+
+pub fn PracticeTest.shown_name(self) -> Text {
+  claim if @is_asking() {
+    every line in @lines { hides(result, line) }
+  } else {
+    result == @list_name
+  }
+
+  if @is_asking() { @covered_list_name } else { @list_name }
 }
 
 // What the device says at this question, if it's the reader.
@@ -227,7 +247,12 @@ pub fn PracticeTest.hand_in(edit self, edit notebook: Notebook, now: When) {
   if not @is_asking() { return }
   answers = @record(edit notebook, now)
   if @week_id is some(id) { notebook.add_test(id, now.day, answers) }
-  @phase = :marked(Results { lines: @lines, answers, is_late: now.day > @began.day })
+  @phase = :marked(Results {
+    list_name: @list_name,
+    lines: @lines,
+    answers,
+    is_late: now.day > @began.day,
+  })
 }
 
 fn PracticeTest.record(self, edit notebook: Notebook, now: When) -> List<TestAnswer> {

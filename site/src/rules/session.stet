@@ -59,10 +59,16 @@ pub fn Session.new(week: Week, notebook: Notebook, now: When) -> Session {
   Session { round: Round(week.entries, notebook, now), list_name: week.name }
 }
 
-pub fn Session.putting_right(misses: [(Entry, Attempt)], notebook: Notebook) -> Session {
+pub fn Session.putting_right(
+  misses: [(Entry, Attempt)],
+  list_name: Str,
+  notebook: Notebook,
+) -> Session {
+  claim result.list_name == list_name
+
   var round = Round.putting_right(misses)
   phase = turn_up(edit round, notebook)
-  Session { round, list_name: "", phase }
+  Session { round, list_name, phase }
 }
 
 // A card stays up after its first answer, until she turns to the next.

@@ -19,7 +19,7 @@ test "each answer is recorded as what its card was asking" {
 // She takes a test, and gets each card right in putting it right. Gives the words on the cards.
 fn put_right(edit notebook: Notebook, now: When, typed: fn(Entry) -> Text) -> List<Text> {
   results = results_of(write_test(notebook, now, typed), edit notebook, now)
-  var session = Session.putting_right(results.misses(), notebook), words = List<Text>()
+  var session = Session.putting_right(results.misses(), "", notebook), words = List<Text>()
   while session.card() is some(card) {
     words.push(card.entry().word)
     session.cover()

@@ -13,7 +13,7 @@ pub view TestResults(results: Results) {
   live has_misses = not results.misses().is_empty()
 
   fn put_right() {
-    drill.put_right(results.misses())
+    drill.put_right(results.misses(), results.list_name)
     dictation.close_results()
   }
 
