@@ -31,4 +31,5 @@ main { outline: none; }
 
 @media print {
   .in-round header { display: none; }
+  .list-name { max-width: none; padding: 0; }
 }

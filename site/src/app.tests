@@ -1,5 +1,5 @@
 import test_tabs { css, open_tab }
-import ./page_helpers { open_with_list, spell, spell_all, start_round }
+import ./page_helpers { open_named, open_with_list, spell, spell_all, start_round }
 
 with test_tabs
 
@@ -73,6 +73,37 @@ test "no screen of a practice test is wider than a phone" {
     expect (button, tab.overflows_horizontally(css("html"))) == (button, false)
     if button == "Back to my words" { expect tab.bounding_box(css("h1")).y >= 0.0 }
   }
+}
+
+test "no screen is wider than a phone with the longest name, and the name is never cut off" {
+  set_time_limit(120s)
+  name = "W".repeat(40)
+  tab = open_named("zebra", name)
+  tab.resize(360, 740)
+  for button in [
+    "Start spelling",
+    "Cover it",
+    "Stop for now",
+    "Practice test",
+    "A grown-up",
+    "Begin the questions",
+    "Hand it in",
+    "Yes, hand it in",
+    "Put them right",
+    "Next",
+    "Back to my words",
+    "Report",
+    "Lists",
+  ] {
+    if button == "Next" { spell(tab, "zebra") }
+    tab.click(button)
+    shown = css(".list-name, .of-list, h2", text: name)
+    expect tab.is_visible(shown) and not tab.overflows_horizontally(shown)
+    expect (button, tab.overflows_horizontally(css("html"))) == (button, false)
+  }
+
+  tab.click("Change")
+  expect not tab.overflows_horizontally(css("html"))
 }
 
 test "the script prints with its sentences, and with nothing else of the page" {

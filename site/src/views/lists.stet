@@ -22,7 +22,7 @@ pub view Lists(on.change_list: Week, on.new_list, on.chosen) {
               <h2>{date}</h2>
             } else {
               <h2>{week.name}</h2>
-              <span class="date">{date}</span>
+              <span>{date}</span>
             }
             if age == 0 { <span class="badge primary">"Being practiced"</span> }
             <span class="muted tally">
