@@ -204,6 +204,7 @@ pub fn PracticeTest.hand_in(edit self, edit notebook: Notebook, now: When) {
   // Her answers are recorded all together and once, or not at all.
   claim if old @is_asking() {
     @phase is :marked(results)
+      and results.list_name == @list_name
       and results.lines == @lines
       and results.answers.size == @lines.size
       and notebook.attempts == old notebook.attempts + results.answers.map(it => it.attempt)

@@ -27,6 +27,24 @@ pub fn is_ready(notebook: Notebook, week: Week) -> Bool {
   )
 }
 
+fn after_renaming(take notebook: Notebook, opened: Week, name: Str) -> Notebook? {
+  notebook.rename_week(opened, name)
+  notebook
+}
+
+// Whichever list is renamed, and whatever another tab has done to it, she's as ready as she was.
+pub proof fn renaming_keeps_readiness(
+  notebook: Notebook,
+  opened: Week,
+  name: Str,
+  renamed: Notebook,
+) {
+  require after_renaming(notebook, opened, name) == some(renamed)
+  claim if notebook.weeks.last() is some(before) {
+    renamed.weeks.last() is some(after) and is_ready(renamed, after) == is_ready(notebook, before)
+  }
+}
+
 fn was_spelled(line: Entry, marked: MarkedTest) -> Bool {
   marked.answers.any(it => {
     it.attempt.is_right() and not it.is_just_corrected and line.accepts(it.attempt.written)

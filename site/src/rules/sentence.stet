@@ -55,7 +55,13 @@ pub fn covered_text(text: Str, entry: Entry) -> Text {
 pub fn covered_name(name: Str, hidden: [Entry]) -> Text {
   claim every entry in hidden { hides(result, entry) }
 
-  Text.from_chars(blanked(without_ligatures(name).char_list(), hidden.flat_map(secrets_of)))
+  secrets = hidden.flat_map(entry => secrets_of(entry))
+  prove every entry in hidden {
+    secrets.has(secret_for(entry.word))
+      and every variant in entry.variants { secrets.has(secret_for(variant)) }
+  }
+
+  Text.from_chars(blanked(without_ligatures(name).char_list(), secrets))
 }
 
 // Each word of a spelling such as "ice cream" gets its own blank, wherever it is.

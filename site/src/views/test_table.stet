@@ -30,7 +30,9 @@ fn row_of(number: Int, marked: MarkedTest, weeks: [Week]) -> Row {
 
 pub view TestTable() {
   live tests = saved.notebook.tests
-  live rows = List.filled_by(@tests.size, number => row_of(number, @tests[number], saved.notebook.weeks)).reversed()
+  live rows = List
+    .filled_by(@tests.size, number => row_of(number, @tests[number], saved.notebook.weeks))
+    .reversed()
   live columns = [
     column("date", "Date", sortable: false),
     column("list", "List", sortable: false, cell_class: "of-list"),
