@@ -125,7 +125,7 @@ pub fn PracticeTest.wording(self, phrase: TestPhrase) -> Text {
 
 pub fn PracticeTest.shown_name(self) -> Text {
   claim if @is_asking() {
-    every line in @lines { hides(result, line) }
+    result == @covered_list_name and every line in @lines { hides(result, line) }
   } else {
     result == @list_name
   }
