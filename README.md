@@ -168,12 +168,12 @@ days.**
 **A covered word is off the screen.**
 
 - Proved: neither the word nor a variant can be read, in capitals or not, in a covered card's
-  sentence, or in the title, headings, buttons, messages and names for a screen reader that are
-  listed in wording.stet. One or two letters may still show inside a longer word, as "it" does in
-  "kitten".
-- Only tested: that the page draws no other text there, that the rest of the sentence stays, that
-  "going" is blanked for "go" and "cream" for "ice cream", and that a sentence from the bank doesn't
-  give its word away.
+  sentence, in the list's name above it, or in the title, headings, buttons, messages and names for a
+  screen reader that are listed in wording.stet. One or two letters may still show inside a longer
+  word, as "it" does in "kitten".
+- Only tested: that the page draws no other text there, that the rest of the sentence and of the name
+  stays, that "going" is blanked for "go" and "cream" for "ice cream", that "ﬁsh" in a name is blanked
+  for "fish", and that a sentence from the bank doesn't give its word away.
 - In a round, the two warnings that the browser couldn't save or read her notebook aren't reworded.
   Nothing stops her from pasting the word, or from opening her list in another tab.
 
@@ -181,9 +181,10 @@ days.**
 asked, or tells her whether an answer is right.**
 
 - Proved: a question gives the page its number, what she has typed there and which answers are blank.
-  No spelling of any line in the test can be read in the test's phrases in wording.stet, though one
-  or two letters may show inside a longer word. Once the questions begin, the script can't come
-  back, and there are no results until she hands the test in.
+  No spelling of any line in the test can be read in the list's name, which is the same at every
+  question, or in the test's phrases in wording.stet, though one or two letters may show inside a
+  longer word. Once the questions begin, the script can't come back, and there are no results until
+  she hands the test in.
 - Only tested: that the page draws no other text there, in its dialogs and warnings too, and what
   the device says.
 
@@ -217,6 +218,16 @@ its correction, and has missed none since.**
 - Checked by the compiler: only saved.stet may use the browser's storage.
 - Only tested: that saved.stet calls those methods, that a notebook reads back as it was saved, and
   what erasing leaves in the browser.
+
+**Naming or renaming a list changes no answer, star, sticker or score, nor whether she's ready, nor
+which list she's practicing. A name adds no word to a list, and takes none away.**
+
+- Proved: renaming leaves her answers, stars and tests alone, and stickers go by her answers. It
+  changes that list's name and no more, or if the list is no longer as the parent opened it, adds a
+  copy with the new name. Either way, if she had a list, she's still on it, with the same words, and
+  is as ready as she was. Saving a list keeps just the words that it's given, whatever its name.
+- Only tested: that the editor reads no words from the name, and takes a change to the name alone
+  for a renaming.
 
 **A word that she has ever answered is never offered as a new word.** That includes a variant that
 she wrote or was corrected to, and a word whose list has been deleted.
@@ -270,6 +281,9 @@ Also proved:
 - A test has each of this week's lines once, and keeps its lines. Up to five follow from other lists,
   each unlearned, with a miss, and sharing no spelling with another line of the test. If there are
   fewer than five, no more could be added. Which five come first, and the shuffle, are only tested.
+- A round, a test and "Put them right" keep the name that they began with, and give it whole whenever
+  she isn't being asked for a word. Where a name is drawn, that it fits a phone, and the field's
+  limit, are only tested.
 - A right answer takes no star away and starts no wait, unless it's a retype or the first answer
   after a miss.
 - A lineup's two rows are exactly what she wrote and exactly the word, and no letter is marked wrong
@@ -282,7 +296,8 @@ and hasn't been heard with a real one.
 
 - site/src/rules/ has the rules, with no vars or views. To add words, edit bank.txt. To teach the
   recognizer, edit roots.stet for endings, or families.stet for letters. Any text that shows beside
-  a covered word or a test's question belongs in wording.stet.
+  a covered word or a test's question belongs in wording.stet, or if the parent typed it, has to be
+  blanked by sentence.stet.
 - saved.stet, drill.stet and dictation.stet, in site/src/, hold the notebook, the round and the test,
   and site/src/views/ draws them.
 
