@@ -128,8 +128,13 @@ and so does a test that the device reads.
 
 ## The rules, and how each is checked
 
-The proofs are about the rules in site/src/rules/, for calls that return. That the page passes her
-typing and the time to those rules, saves what they give back and draws it, is only tested.
+The proofs are about the rules in site/src/rules/, for calls that return. All of them share three
+gaps, and REVIEWS.md has the bugs that are known.
+
+- That the page passes her typing and the time to those rules, saves what they give back and draws
+  it, is only tested.
+- The page trusts the device's clock, for every wait and every count of days.
+- If the browser's storage is full, what she does may last only until the page is closed or reloaded.
 
 **Only the exact spelling, or a variant that the parent entered, is correct.**
 
@@ -141,36 +146,36 @@ typing and the time to those rules, saves what they give back and draws it, is o
 **A word retyped right after its correction doesn't count as learned.**
 
 - Proved: a miss in a round brings up the correction, and every later answer to that card is a
-  retype. So is every answer to a word that she's putting right after a test. A miss or a retype
-  leaves none of its line's spellings a star. The answer that follows a miss wins none, and nor does
-  one within 15 minutes of the retype, on that line or on any other that accepts the corrected
-  spelling. Outside a wait, a spelling becomes learned just when it has one star and she writes it,
-  from memory, on another day, unless a practice test has withheld the star.
+  retype. So is every answer to a word that she's putting right after a test.
+- Proved: a miss or a retype takes away the stars of all its line's spellings. After a miss, her next
+  answer to the word wins no star, and nor does any in the 15 minutes after that one. That goes for
+  every line that accepts the spelling she was corrected to.
 - Only tested: that a reload or a second tab can't get round this.
-- The page trusts the device's clock.
 
 **A word is learned only once she has spelled it from memory, as a list word, on two different
 days.**
 
 - Proved: an answer is recorded as from memory just when it's the first to a covered card, whose
-  word is on the round's list, or is handed in with a practice test. No other answer wins a star, and
-  none is taken while a card shows the word. Each of a line's stars stands for a different day with
-  such an answer on record, in which she wrote a spelling that the line accepts: that's true of an
-  empty notebook, and every answer keeps it true. A line's stars are just the days of its spellings'
-  stars, in any order.
+  word is on the round's list, or is handed in with a practice test. No other answer wins a star.
+  She can't answer while a card shows the word.
+- Proved: each of a line's stars stands for a different day on which she wrote one of its spellings
+  from memory. The order of the spellings makes no difference.
 - Checked by the compiler: only session.stet and practice_test.stet, where that's proved, may record
   an answer.
-- Only tested: that the days are those of her own time zone.
+- Only tested: that she does get each star that she has earned, in a round or a test, and that the
+  days are those of her own time zone.
 - Stars that a browser has already saved are kept as they are. So one that an earlier version gave
   for a new word still counts, and one that it gave for a variant stays with the line's first
   spelling.
 
 **A covered word is off the screen.**
 
-- Proved: neither the word nor a variant can be read, in capitals or not, in a covered card's
-  sentence, in the list's name above it, or in the title, headings, buttons, messages and names for a
-  screen reader that are listed in wording.stet. One or two letters may still show inside a longer
-  word, as "it" does in "kitten".
+- Proved: neither the word nor a variant is written, in capitals or not, in a covered card's
+  sentence, in the list's name above it, or in the page's own phrases. Those are the title, headings,
+  buttons, messages and names for a screen reader that are listed in wording.stet.
+- That proof has two gaps, here and in a test. A word of one or two letters may show inside a longer
+  one, as "it" does in "kitten". And a word isn't blanked where pasted text has an invisible character
+  inside it, or an unusual hyphen or apostrophe.
 - Only tested: that the page draws no other text there, that the rest of the sentence and of the name
   stays, that "going" is blanked for "go" and "cream" for "ice cream", that "ﬁsh" in a name is blanked
   for "fish", and that a sentence from the bank doesn't give its word away.
@@ -181,10 +186,9 @@ days.**
 asked, or tells her whether an answer is right.**
 
 - Proved: a question gives the page its number, what she has typed there and which answers are blank.
-  No spelling of any line in the test can be read in the list's name, which is the same at every
-  question, or in the test's phrases in wording.stet, though one or two letters may show inside a
-  longer word. Once the questions begin, the script can't come back, and there are no results until
-  she hands the test in.
+  All of the test's words are hidden, as a covered word is, from the page's own phrases and from the
+  list's name, which is the same at every question. Once the questions begin, the script can't come
+  back, and there are no results until she hands the test in.
 - Only tested: that the page draws no other text there, in its dialogs and warnings too, and what
   the device says.
 
@@ -192,32 +196,34 @@ asked, or tells her whether an answer is right.**
 
 - Proved: handing in adds one answer for each line, which is what she left at its question, and
   keeps those answers as the list's test, if the list is still there. Handing in again changes
-  nothing. No handler stops a test, or hands it in with blanks, without a yes.
+  nothing. A test with blanks is handed in only after a yes.
 - Proved: a right answer is "just corrected" if its line was waiting as the test began, or has been
-  missed or retyped since. A star goes only to a right answer that isn't, in a test that's handed in
-  no later than the day it began. A blank blames no pattern. No method of the notebook changes its
-  tests, but to add one or to delete a list's own.
-- Only tested: that nothing is saved before then, that it all goes into one save, that the other
-  right answers do win their stars, that a blank marks no letter, adding up the scores, and which
-  cards "Put them right" has.
+  missed or retyped since. Such an answer wins no star, and nor does any in a test that's handed in
+  on a later day than it began. A blank blames no pattern. A past test never changes, and goes only
+  when its list is deleted or everything is erased.
+- Only tested: that nothing is saved until she hands it in, that it all goes into one save, that a
+  blank marks no letter, adding up the scores, and which cards "Put them right" has.
+- The code that stops a test is proved to run only after a yes. That no other button drops her
+  answers is only tested, and a reload drops them without asking.
 
 **She's called ready only if she spelled every line now on the list in one test, none right after
 its correction, and has missed none since.**
 
-- Proved: she's ready just when the list's latest test has a right answer that each line accepts and
-  that isn't "just corrected", and no later answer to the line is a miss. Handing a test in makes her
-  ready only if she typed a spelling of each line in it, at a question whose line hadn't been waiting.
+- Proved: she's ready just when, for each line, the list's latest test has a right answer that the
+  line accepts and that isn't "just corrected", and she hasn't missed the line since. Handing a test
+  in makes her ready only if she typed each of those answers in it, outside any wait after a
+  correction.
 - Only tested: that This week says so.
 
 **Adding, changing, choosing or deleting a list leaves her stars and answers alone.**
 
-- Proved: that holds for every method of the notebook but the one that records an answer, including
-  any that's added later. Each of those four keeps the other lists, and an answer changes no list
-  and no stars but its line's. Saving a list replaces only the version that the parent opened. No
-  handler deletes a list, or erases everything, without a yes from the parent.
+- Proved: short of erasing everything, only answering changes her stars or her answers. An answer
+  changes no list, and no stars but its line's. Adding, changing, choosing or deleting a list keeps
+  the other lists, and saving one replaces only the version that the parent opened. Deleting a list
+  and erasing everything each need a yes.
 - Checked by the compiler: only saved.stet may use the browser's storage.
-- Only tested: that saved.stet calls those methods, that a notebook reads back as it was saved, and
-  what erasing leaves in the browser.
+- Only tested: that saved.stet makes just those changes, that a notebook reads back as it was saved,
+  and what erasing leaves in the browser.
 
 **Naming or renaming a list changes no answer, star, sticker or score, nor whether she's ready, nor
 which list she's practicing. A name adds no word to a list, and takes none away.**
@@ -228,6 +234,8 @@ which list she's practicing. A name adds no word to a list, and takes none away.
   is as ready as she was. Saving a list keeps just the words that it's given, whatever its name.
 - Only tested: that the editor reads no words from the name, and takes a change to the name alone
   for a renaming.
+- A save that changes nothing, or only stray spaces in the name, isn't taken for a renaming. If
+  another tab has changed or deleted the list meanwhile, it adds a copy and moves her to that.
 
 **A word that she has ever answered is never offered as a new word.** That includes a variant that
 she wrote or was corrected to, and a word whose list has been deleted.
@@ -236,15 +244,16 @@ she wrote or was corrected to, and a word whose list has been deleted.
   one that has been answered since, as it may have been in another tab.
 - Only tested: that the bank's words are in lower case, which is how they're compared with hers.
 - A new word that's already on the screen when another tab answers it stays there. Its second answer
-  is proved to go on record as a retype, which counts neither toward the pattern nor in the report.
+  is proved to go on record as a retype, which doesn't count toward the pattern.
 
 **A word never comes back from the bank within 28 days.**
 
 - Proved: a round adds a word that she has answered only if its pattern has no fresh one left, she
   has answered no form of it within 28 days, no form of it is on a list, and she has never answered
-  it as a list word. The last three are still true when she turns to it. The picker gives a word
-  whenever one may come back and has no form in the round, and takes the one that she answered
-  longest ago. The report's date is the first day on which one may, and there's none just if none may.
+  it as a list word. The last three are still true when she turns to it.
+- Proved: of the words that may come back and have no form in the round, the one that she answered
+  longest ago is picked. The report's date is the first day on which one may, and it has no date just
+  if none ever may, as her lists stand.
 - Proved: its answer is on record as from a while ago just when its card was one that came back. If
   she has answered that word within 28 days, as in a second tab, it goes on record as a retype.
 - Only tested: telling which answers were to list words and which was a word's last, a round's
@@ -267,14 +276,12 @@ she wrote or was corrected to, and a word whose list has been deleted.
 **A pattern is known after three different bank words in a row.**
 
 - Proved: it's known just when three different words of its own, new or from a while ago, have been
-  right since she last missed it. No word is on record as new twice: that's true of an empty notebook,
-  and every answer keeps it true. The picker gives a new word whenever the pattern has one that isn't
-  a form of a familiar word. A round in which she misses a pattern, other than in a retype, has a bank
-  word for it, unless none is fresh and none may come back. That may be one that she has already
-  answered in the round. The verdict is "only in list words" only if she missed the pattern in the
-  last bank word to test it.
-- Only tested: tracing a mistake to its pattern, that the bank has at least a dozen words for each,
-  and when a right answer brings in a new word.
+  right since she last missed it. No word is on record as new twice. The verdict is "only in list
+  words" only if she missed the pattern in the last bank word to test it.
+- Proved: when she misses a pattern, other than in a retype, a bank word for it is put in the round,
+  unless the round has had one already or the bank has none to give.
+- Only tested: that she's then asked that word, tracing a mistake to its pattern, that the bank has
+  at least a dozen words for each, and when a right answer brings in a new word.
 
 Also proved:
 
