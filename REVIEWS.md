@@ -83,3 +83,88 @@ Each of these follows README.md or the ticket, and could still hurt.
 - **Setting the clock back a day** got "said" learned in one sitting.
 - **A rare word can get the wrong pattern.** "Taipei" and "samurais" are tagged "ai or ay", and
   "Peking" "Drop the silent e". I saw none wrong among 687 words of the kind that schools set.
+
+## 8 January 2027, a second look, at 8614d49
+
+The code is the same, so bugs 1 to 4 stand. This review looked mostly at what the page teaches.
+
+**What I tried,** on the release build in Chromium, or for the long lists by `stet eval`:
+
+- Every cue in the bank, and 3,176 misspellings of its words, at the pattern and away from it. All but
+  27 odd ones, such as "ducke", were rightly traced. The advice for 150 misspellings of school
+  words and 3,873 swaps of two letters, and the patterns of 1,017 words.
+- Phones held sideways, and a tab that's left open while the site is updated.
+- These showed nothing wrong: typing through an input method, fast typing on a slowed processor, undo,
+  six browser languages, blocked storage, the browser's Back, printing from dark mode, a fake voice,
+  and searching, sorting and paging the report.
+
+### Bugs, worst first
+
+**5. Two of the bank's cues look like censored swear words.**
+
+- Input: save `found`, and play three rounds with every answer right. Or write "fownd" at the start of
+  each of four rounds, which brings up both.
+- Right: no cue reads as an obscenity, on a page for a child.
+- Seen: "Can you c?nt to ten?" in the third round, and "Whisper, don't sh?t." in the fourth. The word
+  is in bold, with one yellow box for the hidden letters.
+
+**6. When she swaps a vowel and a consonant, the advice contradicts itself.**
+
+- Input: write "frist" for `first`, "teh" for `the`, or "littel" for `little`, which is the usual
+  mistake for "The le ending".
+- Right: she's told to swap the letters, as she is for "freind". Finding what went wrong with her
+  letters is the page's main job.
+- Seen: "The i is missing. Leave out the i." The others got the same, for h and for l. Of 3,873 such
+  swaps, 3,538 got that advice, and none was called a swap. The report shows "fir^st", and says that
+  a ^ is where an extra letter crept in.
+
+**7. A well-spelled word that fits a cue counts as a miss of the pattern.**
+
+- Input: save `joy`, and spell it. At "They have a girl and a b?.", write "baby". The gap doesn't show
+  how many letters it hides, and only "Hear it" tells which word is meant, if the device has a voice.
+- Right: only one everyday word fits a cue, or another that fits isn't held against the pattern.
+  Telling whether she knows the pattern is what these words are for.
+- Seen: "Write o, not ab.", the lesson on oi and oy, and the verdict "Only in list words so far". So
+  too with "trolley" for "Carry the cups on a tr?.", in the second round of `Sunday`. In the third
+  round of `lodge`, "end" for "Stay back from the e? of the cliff." wiped out her two in a row.
+
+**8. On a phone held sideways, the word that she's to look at is off the screen.**
+
+- Input: in a window of 802 by 293, save `writing, said`, and press "Start spelling". Cover the word,
+  and write "riteing".
+- Right: the word is in sight when she's to look at it, and so are her letters after a miss.
+- Seen: a blank card with "Cover it", and the tail of the g at its top edge, until she scrolls up. The
+  correction opened with her own row out of sight. At 863 by 360, and at 750 by 340 with the sample
+  list's second card, about the top half of the word was cut off. At 375 by 553 all was in sight.
+
+**9. "Pineapple" is taught as a word with the long e sound.**
+
+- Input: save `seed`, and win the sticker for "ee or ea" in three rounds. Save `pineapple`, and write
+  "pinapple".
+- Right: no lesson on ee and ea, and she keeps her sticker. That e is the silent one of "pine".
+  README.md allows for mistakes in rare words and names, but this is neither.
+- Seen: "The long e sound often takes two letters… As in tree and beach." "Sticker won!" became "Tricky
+  for now". "Landowner" is likewise taken for "ou or ow".
+
+### For the owner to decide
+
+- **An old printout of the script can cost her every star.** I copied one out, reloaded, began the test
+  again and read from the copy. The order was new, so six well-spelled words scored 0 of 6, and
+  "6 of 6 learned" became 0. The script doesn't warn of this, and a test can't be taken back.
+- **A sticker can be won with most answers wrong.** For doubling, I answered "clapping", "skip+ing",
+  "?", "sitting", "spin+ing", "?" and "chatting". The four misses were each "another mistake", and the
+  report said that she "has used it in 3 new words in a row".
+- **A new word may be one that she has just read.** With `hopping: We were hopping and clapping.`,
+  the next card was *clap + ing*, and she was told "You spelled that without being shown it". So too
+  with "coat" in a round of `raincoat`. Both counted toward a sticker.
+- **Many plain school words get no pattern,** such as "digger", "planner", "runny", "sunnier" and
+  "wavy". "Diger" and "sunnyer" get no lesson, and are blamed on no pattern.
+- **A heading in a pasted list becomes a word.** `Challenge words: because, friend` is read as the
+  word "Challenge words" with a sentence, and only the preview shows that two words are gone.
+- **Some words can't be listed or answered.** `Mrs.` and `a.m.` are refused. A pasted `donʼt`, with
+  U+02BC, is taken, but then neither of a keyboard's apostrophes is right, and she can't pass the card.
+- **Bug 1's warning doesn't need full storage.** A tab that was still on 235ffce couldn't save her
+  answer once this version had named a list in another tab. It said "couldn't be saved", and nothing
+  about reloading. An update that only changed a sentence in the bank did no harm.
+- **The page doesn't open from a file,** though the brief says "no server". site/dist/index.html
+  says to put it on a web server, which README.md doesn't mention.
