@@ -1,0 +1,45 @@
+import test_tabs { BrowserTab, css, wait }
+import ../page_helpers { open_with_list, spell_all }
+import ../rules/bank { test_examples }
+import ../rules/pattern { Pattern }
+
+with test_tabs
+
+fn word_for(cue: Str, pattern: Pattern) -> Text {
+  asked = test_examples(pattern).first_where(example => {
+    example.cue is :gap(gap) and cue == "{gap.opening}{gap.head}?{gap.tail}{gap.closing}"
+  })
+
+  asked?.word else panic("every cue is from the bank")
+}
+
+// Gets the rest of a round of one list word right, and gives the cues that it showed.
+fn finish_round(tab: BrowserTab, list_word: Str, pattern: Pattern) -> List<Text> {
+  var cues = List<Text>()
+  while not tab.is_visible("Back to my words") {
+    if tab.texts(css(".cue")) is [cue] {
+      spell_all(tab, word_for(cue, pattern))
+      cues.push(cue)
+    } else {
+      spell_all(tab, list_word)
+    }
+  }
+
+  tab.click("Back to my words")
+  cues
+}
+
+test "six rounds of one pattern show no cue that looks like a swear word" {
+  set_time_limit(120s)
+  tab = open_with_list("found")
+  var cues = List<Text>()
+  for _ in 0..6 {
+    tab.click("Start spelling")
+    spell_all(tab, "fownd found")
+    cues.append(finish_round(tab, "found", :ou_ow))
+    wait(24h)
+  }
+
+  expect cues.size == 12
+  expect cues.filter(cue => cue.contains("c?nt") or cue.contains("sh?t")) == []
+}
