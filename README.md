@@ -44,7 +44,9 @@ and so does a test that the device reads.
   never offered as new again. A right answer starts no wait, and a miss is corrected like any other.
 - **A word isn't new** if it's a form of one that she has met, or a separate part of one, as "clock"
   is of "o'clock". One that she has only seen in a sentence is still new, and so is the end of a
-  compound, as "coat" is after "raincoat".
+  compound, as "road" is after "railroad".
+- **No cue looks like a swear word or a slur** with letters hidden.
+- **Her answers to a word that has left the bank** count as they did, so she keeps its sticker.
 - **Patterns go by spelling.** The page has no dictionary, so it gets some rare words and names wrong.
 - **A round keeps the list that it began with,** so a variant that the parent removes in another tab
   is right until the round ends.

@@ -56,7 +56,7 @@ The juice left a st[ai]n on my shirt.
 
 # ee_ea
 Birds nest in a tr[ee].
-We built a sandcastle on the b[ea]ch.
+A p[ea]ch is a soft fruit with fuzzy skin.
 Wool comes from a sh[ee]p.
 A l[ea]f fell from the oak.
 Grass and frogs are gr[ee]n.
@@ -70,7 +70,7 @@ Say pl[ea]se and thank you.
 Look both ways to cross the str[ee]t.
 I'd like some chocolate ice cr[ea]m.
 The mouse nibbled the ch[ee]se.
-Can you sp[ea]k French?
+A bird pecks with its b[ea]k.
 My bike's front wh[ee]l is bent.
 Lunch is the best m[ea]l of the day.
 Pepper makes me sn[ee]ze.
@@ -97,7 +97,7 @@ A short visit is a br[ie]f one.
 # oa_ow
 We rowed the b[oa]t.
 The hills are white with sn[ow].
-Put on your hat and c[oa]t.
+The wizard wore a long black cl[oa]k.
 Plants need water to gr[ow].
 Wash your hands with s[oa]p.
 Bananas are yell[ow].
@@ -105,17 +105,17 @@ I like butter on my t[oa]st.
 Take a breath and bl[ow] out the candles.
 Cars drive along the r[oa]d.
 Rest your head on the pill[ow].
-A billy g[oa]t has horns and a beard.
+A baby horse is called a f[oa]l.
 Open the wind[ow] to let in some air.
 Stones sink, but corks fl[oa]t.
 Please thr[ow] me the ball.
 I have a cough and a sore thr[oa]t.
 In the sun, my shad[ow] follows me.
 We bought a l[oa]f of bread.
-A tortoise is very sl[ow].
+Robin Hood shot an arr[ow] at the target.
 
 # oi_oy
-Toss a c[oi]n.
+Fry the onions in olive [oi]l.
 The baby dropped her t[oy].
 A pencil has a sharp p[oi]nt.
 They have a girl and a b[oy].
@@ -138,11 +138,11 @@ Milk comes from a c[ow].
 The cat chased a m[ou]se.
 The king wears a gold cr[ow]n.
 A ball is r[ou]nd.
-What goes up must come d[ow]n.
-Can you c[ou]nt to ten?
+A t[ow]n is smaller than a city.
+We live in a h[ou]se with a red door.
 The circus cl[ow]n has a red nose.
-Whisper, don't sh[ou]t.
-Wolves h[ow]l at the moon.
+Open your m[ou]th for the dentist.
+Turn that fr[ow]n into a smile.
 Worms live under the gr[ou]nd.
 Chocolate and mud are br[ow]n.
 Well done! I'm pr[ou]d of you.
@@ -155,15 +155,15 @@ Owls hunt at n[igh]t.
 The kite flew h[igh].
 It's dark, so turn on the l[igh]t.
 The sun is very br[igh]t.
-These small shoes are too t[igh]t.
 Turn left, and then turn r[igh]t.
 The ghost gave me a fr[igh]t.
 She let out a long, sad s[igh].
 We boarded the plane for our fl[igh]t.
-Let's have a pillow f[igh]t!
+A firef[igh]ter put out the blaze.
 It m[igh]t rain, or maybe not.
 Your th[igh] is the top of your leg.
-The ship sailed out of s[igh]t.
+Glasses help people with poor eyes[igh]t.
+A kn[igh]t in armor rode up to the castle.
 The baby giggled with del[igh]t.
 
 # ck
@@ -178,7 +178,7 @@ An apple is a healthy sna[ck].
 Good lu[ck] in the race!
 The third pig's house was made of bri[ck].
 A big tru[ck] took the sand away.
-There's a cra[ck] in this egg.
+The bird on the pond said qua[ck].
 Run up and ki[ck] the ball.
 Turn the key in the lo[ck].
 
@@ -195,7 +195,7 @@ Wake up, yawn and stre[tch].
 The pirate wore an eye pa[tch].
 The rabbit lives in a hu[tch].
 Draw a quick pencil ske[tch].
-They dug a di[tch] beside the road.
+I like ke[tch]up on my fries.
 Sew it one sti[tch] at a time.
 
 # dge
@@ -204,9 +204,9 @@ The sheriff wears a ba[dge].
 Keep the milk cold in the fri[dge].
 The ju[dge] picked the winner.
 Stay back from the e[dge] of the cliff.
-Chocolate fu[dge] is very sweet.
+Forgive him, and don't hold a gru[dge].
 Jump aside to do[dge] the ball.
-Dad trimmed the garden he[dge].
+A he[dge]hog is covered in prickles.
 Don't smu[dge] the wet ink.
 The stubborn donkey won't bu[dge].
 A bird sat on the window le[dge].
@@ -217,17 +217,17 @@ A solemn promise is a ple[dge].
 # silent
 I fell and cut my [kn]ee.
 A baby sheep is a la[mb].
-Divers found the [wr]eck of an old ship.
-Please [kn]ock on the door.
-Monkeys cli[mb] trees.
+We hung a holly [wr]eath on the door.
+I don't [kn]ow how to swim yet.
+My fingers are so cold that they've gone nu[mb].
 Is that answer right or [wr]ong?
 Eat with a [kn]ife and fork.
 A hand has four fingers and a thu[mb].
-Let's [wr]ap the present in paper.
+Tighten the bolt with a [wr]ench.
 Tie a [kn]ot in the rope.
-Brush and co[mb] your hair.
+An arm or a leg is called a li[mb].
 I wear a watch on my [wr]ist.
-Grandma can [kn]it a scarf.
+The prince had to [kn]eel before the king.
 There's not one cru[mb] of cake left.
 
 # le

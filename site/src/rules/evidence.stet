@@ -69,7 +69,7 @@ pub fn evidence_for(notebook: Notebook, pattern: Pattern) -> Evidence {
 
     is_missed = not attempt.is_right() and attempt.missed_patterns.has(pattern)
 
-    // "Knock" is there to test its k, but "knok" still misses ck.
+    // "Know" is there to test its k, but "knoe" still misses oa or ow.
     if attempt.task == :new_word(pattern) or (attempt.task is :new_word(_) and is_missed) {
       evidence.new_words.push(attempt)
       if attempt.is_right() {

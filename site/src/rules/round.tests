@@ -43,7 +43,7 @@ test "a pattern that she knows isn't checked again" {
 test "spot checks stop at three, but a pattern that troubled her is checked anyway" {
   var notebook = notebook_with("train, beat, moat, joint, lodge")
   spell(edit notebook, "lodge", "loge")
-  expect play(edit notebook)[5..] == ["snail", "leaf", "coat", "fridge"]
+  expect play(edit notebook)[5..] == ["snail", "leaf", "cloak", "fridge"]
 }
 
 test "a long list is taken ten at a time, and learned words wait for the rest" {
@@ -69,8 +69,8 @@ test "a word that's part of one on her list isn't new" {
 }
 
 test "over a month of mistakes, no new word is one that she has met or been shown" {
-  var notebook = notebook_with("badges, hedge, snail, clapped")
-  mistakes = [("hedge", "hege"), ("snail", "snale"), ("clapped", "claped")]
+  var notebook = notebook_with("badges, wedge, snail, clapped")
+  mistakes = [("wedge", "wege"), ("snail", "snale"), ("clapped", "claped")]
   for day in 0..30 { _ = play(edit notebook, mistakes, 24h * day) }
 
   var met = notebook.listed_words()
