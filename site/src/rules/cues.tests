@@ -47,3 +47,23 @@ test "the usual ways of censoring a word are all noticed" {
   (head, tail) = each(("f", "k"), ("sh", "t"), ("fu", ""), ("t", "t"), ("", "ock"), ("c", "n"))
   expect Gap { opening: "", head, hidden: "ou", tail, closing: "" }.looks_rude()
 }
+
+// Each has an everyday word that a child might well write in a gap, and that isn't the bank's.
+const other_readings = """
+  They have a girl and a baby.
+  Carry the cups on a trolley.
+  Stay back from the end of the cliff.
+  The wizard rode a broom.
+  The rabbit lives in a hut.
+  The baby dropped her teddy.
+  """
+
+fn Gap.can_be_read_as(self, sentence: Str) -> Bool {
+  word = sentence.strip_prefix(@opening)?.strip_suffix(@closing) else return false
+  @has_room_for(word)
+}
+
+test "no cue has room for a second word that's known to make sense there" {
+  unfair = gaps().filter(gap => other_readings.lines().any(line => gap.can_be_read_as(line)))
+  expect unfair.map(gap => "{gap.head}[{gap.hidden}]{gap.tail}").join(" ") == ""
+}
