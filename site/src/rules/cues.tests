@@ -48,15 +48,9 @@ test "the usual ways of censoring a word are all noticed" {
   expect Gap { opening: "", head, hidden: "ou", tail, closing: "" }.looks_rude()
 }
 
-// Each has an everyday word that a child might well write in a gap, and that isn't the bank's.
-const other_readings = """
-  They have a girl and a baby.
-  Carry the cups on a trolley.
-  Stay back from the end of the cliff.
-  The wizard rode a broom.
-  The rabbit lives in a hut.
-  The baby dropped her teddy.
-  """
+// Each sentence has an everyday word that a child might write in a gap, and that isn't the bank's.
+// Only a reader can tell what makes sense, so add any that you find.
+const other_readings: Str = embed "other_readings.txt"
 
 fn Gap.can_be_read_as(self, sentence: Str) -> Bool {
   word = sentence.strip_prefix(@opening)?.strip_suffix(@closing) else return false
