@@ -45,6 +45,8 @@ and so does a test that the device reads.
 - **A word isn't new** if it's a form of one that she has met, or a separate part of one, as "clock"
   is of "o'clock". One that she has only seen in a sentence is still new, and so is the end of a
   compound, as "road" is after "railroad".
+- **A cue is worded so that only one everyday word fits it,** in both its letters and its sense. The
+  gap doesn't show how many letters it hides. If another word does fit, it's still a miss.
 - **No cue looks like a swear word or a slur** with letters hidden.
 - **Her answers to a word that has left the bank** count as they did, so she keeps its sticker.
 - **Patterns go by spelling.** The page has no dictionary, so it gets some rare words and names wrong.

@@ -39,7 +39,7 @@ test "the report gives the date when a word can come back, by her own calendar" 
   expect tokyo.is_visible("A word from a while ago can come back now.")
   tokyo.click("This week")
   spell_the_list(tokyo)
-  expect tokyo.texts(css(".cue")) == ["Light the candle with a ma?."]
+  expect tokyo.texts(css(".cue")) == ["The umpire said I won the tennis ma?."]
 }
 
 test "words from a while ago win the sticker and no star, and are never called new" {

@@ -38,30 +38,30 @@ The sun shines all d[ay].
 A sn[ai]l carries its shell on its back.
 We made pots out of wet cl[ay].
 The dog wagged its t[ai]l.
-Carry the cups on a tr[ay].
+Freeze some water in an ice cube tr[ay].
 Dip your brush in the red p[ai]nt.
-The horse is munching dry h[ay].
+Grass that's dried for horses is called h[ay].
 You think with your br[ai]n.
-Don't go! Please st[ay] here.
+I can't st[ay] awake any longer.
 The ch[ai]n came off my bike.
-Use the hose to spr[ay] the plants.
+A can of bug spr[ay] keeps flies off.
 Hit the n[ai]l with a hammer.
 The bird flew far aw[ay].
 We had to w[ai]t for the bus.
-Tall trees sw[ay] in the wind.
+We had a long holid[ay] by the sea.
 Bath water goes down the dr[ai]n.
 It was wet last night, but tod[ay] is sunny.
 I'm not afr[ai]d of the dark.
 The juice left a st[ai]n on my shirt.
 
 # ee_ea
-Birds nest in a tr[ee].
+An oak is a kind of tr[ee].
 A p[ea]ch is a soft fruit with fuzzy skin.
-Wool comes from a sh[ee]p.
+The woolly sh[ee]p said baa.
 A l[ea]f fell from the oak.
-Grass and frogs are gr[ee]n.
+The color of grass is gr[ee]n.
 I had a funny dr[ea]m last night.
-Brush your t[ee]th before bed.
+A shark has many sharp t[ee]th.
 Our t[ea]m won the game.
 The king and qu[ee]n wore crowns.
 Wash your hands until they're cl[ea]n.
@@ -73,7 +73,7 @@ The mouse nibbled the ch[ee]se.
 A bird pecks with its b[ea]k.
 My bike's front wh[ee]l is bent.
 Lunch is the best m[ea]l of the day.
-Pepper makes me sn[ee]ze.
+Achoo! Pepper makes me sn[ee]ze.
 Good dog! Here's a tr[ea]t.
 
 # ie_ei
@@ -96,49 +96,49 @@ A short visit is a br[ie]f one.
 
 # oa_ow
 We rowed the b[oa]t.
-The hills are white with sn[ow].
+We built an igloo out of blocks of sn[ow].
 The wizard wore a long black cl[oa]k.
 Plants need water to gr[ow].
 Wash your hands with s[oa]p.
-Bananas are yell[ow].
+Mix blue and yell[ow] to make green.
 I like butter on my t[oa]st.
 Take a breath and bl[ow] out the candles.
 Cars drive along the r[oa]d.
-Rest your head on the pill[ow].
+This pill[ow] is stuffed with feathers.
 A baby horse is called a f[oa]l.
-Open the wind[ow] to let in some air.
+Open a wind[ow] to let in some air.
 Stones sink, but corks fl[oa]t.
 Please thr[ow] me the ball.
 I have a cough and a sore thr[oa]t.
-In the sun, my shad[ow] follows me.
+I made a shad[ow] puppet on the wall.
 We bought a l[oa]f of bread.
 Robin Hood shot an arr[ow] at the target.
 
 # oi_oy
 Fry the onions in olive [oi]l.
-The baby dropped her t[oy].
+Another word for a plaything is a t[oy].
 A pencil has a sharp p[oi]nt.
-They have a girl and a b[oy].
+The opposite of girl is b[oy].
 Heat the water until it starts to b[oi]l.
-I hope you enj[oy] the party.
+I hope you will enj[oy] the party.
 Plant the seeds in the s[oi]l.
-Buzzing flies ann[oy] me.
+Buzzing flies can ann[oy] a horse.
 She sang in a sweet v[oi]ce.
 A big wave will destr[oy] our sandcastle.
-What was that loud n[oi]se?
+The drill made a loud n[oi]se.
 The cowb[oy] rode his horse.
 Come and j[oi]n our club.
-Would you like s[oy] sauce on your noodles?
-Red or blue? It's your ch[oi]ce.
-Don't tell, or you'll sp[oi]l the surprise.
+To give someone a job is to empl[oy] them.
+Red or blue? Make your ch[oi]ce.
+I hope the rain won't sp[oi]l our picnic.
 
 # ou_ow
 A cl[ou]d hid the sun.
-Milk comes from a c[ow].
-The cat chased a m[ou]se.
+The farmer milked a c[ow] that said moo.
+A tiny m[ou]se squeaked in its hole.
 The king wears a gold cr[ow]n.
 A ball is r[ou]nd.
-A t[ow]n is smaller than a city.
+A village may grow into a t[ow]n, and then a city.
 We live in a h[ou]se with a red door.
 The circus cl[ow]n has a red nose.
 Open your m[ou]th for the dentist.
@@ -147,17 +147,17 @@ Worms live under the gr[ou]nd.
 Chocolate and mud are br[ow]n.
 Well done! I'm pr[ou]d of you.
 They don't all[ow] dogs in the pool.
-Rubber balls b[ou]nce.
+Drop a rubber ball, and it will b[ou]nce.
 An angry dog may gr[ow]l.
 
 # igh
 Owls hunt at n[igh]t.
-The kite flew h[igh].
+The opposite of low is h[igh].
 It's dark, so turn on the l[igh]t.
-The sun is very br[igh]t.
+We got up br[igh]t and early.
 Turn left, and then turn r[igh]t.
-The ghost gave me a fr[igh]t.
-She let out a long, sad s[igh].
+The loud bang gave me a fr[igh]t.
+She breathed a s[igh] of relief.
 We boarded the plane for our fl[igh]t.
 A firef[igh]ter put out the blaze.
 It m[igh]t rain, or maybe not.
@@ -167,49 +167,49 @@ A kn[igh]t in armor rode up to the castle.
 The baby giggled with del[igh]t.
 
 # ck
-A du[ck] swam on the pond.
-Coal is bla[ck].
+A mother du[ck] swam by with her babies.
+A zebra has bla[ck] and white stripes.
 The clo[ck] tells the time.
 Throw a sti[ck] for the dog.
 A giraffe has a long ne[ck].
-I've lost a shoe and a so[ck].
+Put a so[ck] on your foot, and then a shoe.
 The magician did a card tri[ck].
 An apple is a healthy sna[ck].
 Good lu[ck] in the race!
-The third pig's house was made of bri[ck].
+We built the wall one bri[ck] at a time.
 A big tru[ck] took the sand away.
 The bird on the pond said qua[ck].
 Run up and ki[ck] the ball.
-Turn the key in the lo[ck].
+Use the key to lo[ck] the door.
 
 # tch
-Try to ca[tch] the ball.
-The wi[tch] rode a broom.
-Light the candle with a ma[tch].
+Run, or we won't ca[tch] the bus.
+A wi[tch] is a woman who flies on a broom.
+The umpire said I won the tennis ma[tch].
 Dogs love to fe[tch] a ball.
-Cats can scra[tch] with their claws.
+Don't scra[tch] that mosquito bite.
 We cook in the ki[tch]en.
-The eggs are about to ha[tch].
-Flip the light swi[tch].
+Soon a chick will ha[tch] from this egg.
+Flip a swi[tch] to turn on the lamp.
 Wake up, yawn and stre[tch].
 The pirate wore an eye pa[tch].
-The rabbit lives in a hu[tch].
-Draw a quick pencil ske[tch].
+He hurt his leg, so he walks with a cru[tch].
+A quick, rough drawing is called a ske[tch].
 I like ke[tch]up on my fries.
 Sew it one sti[tch] at a time.
 
 # dge
 A bri[dge] crosses the river.
-The sheriff wears a ba[dge].
+The sheriff pinned on a star-shaped ba[dge].
 Keep the milk cold in the fri[dge].
-The ju[dge] picked the winner.
-Stay back from the e[dge] of the cliff.
+A ju[dge] wears a robe and sits in court.
+Goldilocks ate the little bear's porri[dge].
 Forgive him, and don't hold a gru[dge].
 Jump aside to do[dge] the ball.
 A he[dge]hog is covered in prickles.
 Don't smu[dge] the wet ink.
-The stubborn donkey won't bu[dge].
-A bird sat on the window le[dge].
+The door is stuck, and won't bu[dge] an inch.
+A bird sat on a narrow window le[dge].
 She gave me a nu[dge] with her elbow.
 Cut me a we[dge] of cheese.
 A solemn promise is a ple[dge].
@@ -228,36 +228,36 @@ Tie a [kn]ot in the rope.
 An arm or a leg is called a li[mb].
 I wear a watch on my [wr]ist.
 The prince had to [kn]eel before the king.
-There's not one cru[mb] of cake left.
+Not one cru[mb] of the cookie was left.
 
 # le
-Dinner is on the tab[le].
+A tab[le] has four legs and a flat top.
 An app[le] is a fruit.
-Blow out the birthday cand[le].
-Fill your water bott[le].
+A wax cand[le] has a wick.
+The baby drinks milk from a bott[le].
 Red and blue make purp[le].
-I finished the jigsaw puzz[le].
+I finished a jigsaw puzz[le].
 She jumped in a muddy pudd[le].
-Tigers live in the jung[le].
-The soap bubb[le] went pop.
-My aunt and unc[le] came to stay.
+A jung[le] is a hot, wet forest.
+A soap bubb[le] went pop.
+My dad's brother is my unc[le].
 A turt[le] has a hard shell.
-Thread the need[le] to sew.
-Jokes make me gigg[le].
+Thread a need[le] to sew.
+Jokes make me laugh and gigg[le].
 Stand in the midd[le] of the room.
 
 # tion
-The train left the sta[tion].
-Lights, camera, ac[tion]!
+We waited on the platform at a train sta[tion].
+An ac[tion] movie has lots of chases and stunts.
 One half is a frac[tion].
-The wizard drank a magic po[tion].
-A plus sign means addi[tion].
-A made-up story is fic[tion].
+One sip of a magic po[tion] made her well again.
+Smoke from cars causes air pollu[tion].
+I love science fic[tion] books about robots.
 The wheel was a great inven[tion].
 Please sit up and pay atten[tion].
 North is a direc[tion].
 Rub some lo[tion] on your dry skin.
 I have a stamp collec[tion].
-Watch the goal again in slow mo[tion].
+Anger is a strong emo[tion].
 I saw my reflec[tion] in the mirror.
 Every problem has a solu[tion].

@@ -71,7 +71,7 @@ test "lines share a row just when they have the same spellings, in any order" {
 
 test "the report says when the bank has run out" {
   others =
-    "fridge, judge, edge, grudge, dodge, hedgehog, smudge, budge, ledge, nudge, wedge, pledge"
+    "fridge, judge, porridge, grudge, dodge, hedgehog, smudge, budge, ledge, nudge, wedge, pledge"
   tab = start_round("lodge, {others}")
   spell_all(tab, "loge lodge")
   expect tab.count(css(".trail .new")) == 0
