@@ -1,22 +1,18 @@
 // A misspelling beside the right word: the letters, what to mend, and the pattern behind it.
 import icons { Icon }
-import ../rules/diagnosis { is_far_off, troubles }
-import ../rules/lineup { Column, line_up }
+import ../rules/advice { advice }
+import ../rules/diagnosis { troubles }
+import ../rules/lineup { line_up }
 import ../rules/pattern { Pattern, tip }
 import ../rules/sites { Site }
-import ../rules/slips { slips_in }
 import ./parts { Examples, Sticker, tone }
 
-// More than this is too much to take in at once.
-const max_slips_told = 3
-
 pub view Correction(written: Str, word: Str) {
-  live columns = line_up(written.char_list(), word.char_list())
   live sites = troubles(written, word)
 
   <div class="correction">
     <Lineup written={written} word={word}/>
-    <p id="advice" class="advice">{advice(@columns, word)}</p>
+    <p id="advice" class="advice">{advice(written, word)}</p>
     for pattern in Pattern.all {
       site = @sites.first_where(it => it.pattern == pattern) else continue
       if site.is_exception {
@@ -29,16 +25,6 @@ pub view Correction(written: Str, word: Str) {
 }
 
 fn spelled_out(word: Str) -> Text { word.char_list().map(letter => "{letter}").join(" ") }
-
-fn advice(columns: [Column], word: Str) -> Text {
-  slips = slips_in(columns)
-  if slips.is_empty() { return "Every letter is right." }
-  if slips.size > max_slips_told or (slips.size > 1 and is_far_off(columns)) {
-    return "Take a good look at the whole word."
-  }
-
-  slips.map(slip => slip.advice(word)).join(" ")
-}
 
 pub view Lineup(written: Str, word: Str) {
   columns = line_up(written.char_list(), word.char_list())
