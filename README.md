@@ -33,6 +33,8 @@ and so does a test that the device reads.
 - **Exact** includes capitals, accents, hyphens and apostrophes. Only a keyboard's own habits are
   undone: stray spaces, curly apostrophes, and an accent that's sent apart from its letter. In a
   pasted list, a ligature such as "ﬁ" is read as its letters.
+- **Two neighboring letters that have changed places are a swap,** whichever they are. The lineup and
+  the report mark both, and she's told "Swap them: ir, not ri."
 - **Learned** is two stars, for spelling a list word from memory on two different days.
 - **A star belongs to the spelling that she wrote.** A line shows one for each different day on which
   any of its spellings won one, up to two. A miss takes away the stars of all the line's spellings.

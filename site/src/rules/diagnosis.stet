@@ -20,7 +20,11 @@ pub fn troubles(written: Str, word: Str) -> List<Site> {
   suspects.filter(site => {
     if site.place is :join(sum) and is_joined_wrongly(hers, right, sum) { return true }
     span = span_of(site.place) else return false
-    slips.any(slip => slip.touches(span, letters, site.is_exception))
+    slips.any(slip => {
+      // In "tired" for "tried", she did change the y, and only put its i too soon.
+      is_only_early = site.place is :join(_) and slip.is_swap and slip.at < span.from
+      slip.touches(span, letters, site.is_exception) and not is_only_early
+    })
   })
 }
 
@@ -38,7 +42,7 @@ fn span_of(place: Place) -> Span? {
 
 // A different word, or a fistful of keys, says nothing about any pattern.
 pub fn is_far_off(columns: [Column]) -> Bool {
-  columns.count(column => column is :same(_)) * 3 < columns.size
+  columns.count(column => column is :same(_) | :swapped(_, _)) * 3 < columns.size
 }
 
 // In a short word, one site can be most of the letters, as when "high" is written "hy".

@@ -63,6 +63,8 @@ test "a slip elsewhere in the word isn't blamed on its pattern" {
     ("danscing", "dancing"),
     ("acktion", "action"),
     ("ducks", "duck"),
+    ("tired", "tried"),
+    ("craeful", "careful"),
     ("zzzzz", "train"),
     ("", "train"),
     ("train", "train"),
@@ -107,6 +109,20 @@ test "doubling a consonant elsewhere, or adding an s, is never a miss of the pat
     }
 
     expect mistakes.filter(written => is_blamed(written, example)) == []
+  }
+}
+
+test "swapping two letters elsewhere is never a miss of the pattern" {
+  for example in test_examples(each(Pattern.all)) {
+    word = example.word
+    (head, tail) = surroundings(example)
+    for at in 0..word.size - 1 {
+      if at + 2 > head.size and at < word.size - tail.size + 1 { continue }
+      var letters = word.char_list()
+      letters.swap(at, at + 1)
+      written = Text.from_chars(letters)
+      expect (written, is_blamed(written, example)) == (written, false)
+    }
   }
 }
 

@@ -1,17 +1,22 @@
 // Lines up the letters that a child wrote with the right ones.
 
-pub type Column = same(Char) | wrong(written: Char, needed: Char) | missing(Char) | extra(Char)
+pub type Column =
+  | same(Char)
+  | wrong(written: Char, needed: Char)
+  | swapped(written: Char, needed: Char)  // These come in twos.
+  | missing(Char)
+  | extra(Char)
 
 pub fn Column.written(self) -> Char? {
   match self {
-    :same(letter) | :wrong(letter, _) | :extra(letter) => letter
+    :same(letter) | :wrong(letter, _) | :swapped(letter, _) | :extra(letter) => letter
     :missing(_) => none
   }
 }
 
 pub fn Column.needed(self) -> Char? {
   match self {
-    :same(letter) | :wrong(_, letter) | :missing(letter) => letter
+    :same(letter) | :wrong(_, letter) | :swapped(_, letter) | :missing(letter) => letter
     :extra(_) => none
   }
 }
@@ -34,7 +39,12 @@ pub fn line_up(written: [Char], needed: [Char]) -> List<Column> {
     invariant columns.filter_map(column => column.needed()) == needed[..n]
 
     move = costs.best_move(w, n)
-    if n == needed.size or (w < written.size and move == :skip_written) {
+    if move == :swap and starts_swapped(written[w..], needed[n..]) {
+      columns.push(:swapped(written[w], needed[n]))
+      columns.push(:swapped(written[w + 1], needed[n + 1]))
+      w += 2
+      n += 2
+    } else if n == needed.size or (w < written.size and move == :skip_written) {
       columns.push(:extra(written[w]))
       w += 1
     } else if w == written.size or move == :skip_needed {
@@ -58,17 +68,24 @@ pub fn distance(written: Str, needed: Str) -> Int {
 }
 
 // A child is likelier to mistake one vowel for another than for a consonant. With these costs,
-// "rane" is "rain" with an i missing and an e extra, and "ie" for "ei" is two letters side by side.
+// "rane" is "rain" with an i missing and an e extra, and nothing explains a swap more cheaply.
 const gap_cost = 3
-const likely_swap_cost = 2
-const unlikely_swap_cost = 5
+const likely_mix_up_cost = 2
+const unlikely_mix_up_cost = 5
+const swap_cost = 4
 
 fn pair_cost(written: Char, needed: Char) -> Int {
   if written == needed { return 0 }
-  if is_vowel(written) == is_vowel(needed) { likely_swap_cost } else { unlikely_swap_cost }
+  if is_vowel(written) == is_vowel(needed) { likely_mix_up_cost } else { unlikely_mix_up_cost }
 }
 
-type Move = pair | skip_needed | skip_written
+// Whether the first two letters have changed places.
+fn starts_swapped(written: [Char], needed: [Char]) -> Bool {
+  [first, second, ..] = needed else return false
+  first != second and written.get(0) == second and written.get(1) == first
+}
+
+type Move = swap | pair | skip_needed | skip_written
 data Cell { cost: Int, move: Move }
 
 // cells[w][n] has the cheapest way to line up written[w..] with needed[n..].
@@ -79,7 +96,11 @@ fn Costs.new(written: [Char], needed: [Char]) -> Costs {
   var cells = List.filled(written.size + 1, List.filled(needed.size + 1, done))
   for w in reverse 0..=written.size {
     for n in reverse 0..=needed.size {
-      var choices = List<Cell>()
+      var choices = List<Cell>()  // A tie goes to the earlier.
+      if starts_swapped(written[w..], needed[n..]) {
+        choices.push(Cell { cost: cells[w + 2][n + 2].cost + swap_cost, move: :swap })
+      }
+
       if w < written.size and n < needed.size {
         cost = cells[w + 1][n + 1].cost + pair_cost(written[w], needed[n])
         choices.push(Cell { cost, move: :pair })

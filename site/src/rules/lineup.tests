@@ -1,4 +1,5 @@
-// Draws a lineup as in "re[i>e][e>i]", "hop[+p]ing" for a missing letter, or "mak[-e]ing".
+// Draws a lineup as in "cr[y>i]ed", "hop[+p]ing" for a missing letter, "mak[-e]ing" for an extra
+// one, or "t[e~h][h~e]" for a swap.
 fn drawn(written: Str, needed: Str) -> Text {
   line_up(written.char_list(), needed.char_list()).map(draw_column).join("")
 }
@@ -7,6 +8,7 @@ fn draw_column(column: Column) -> Text {
   match column {
     :same(letter) => "{letter}"
     :wrong(written, needed) => "[{written}>{needed}]"
+    :swapped(written, needed) => "[{written}~{needed}]"
     :missing(letter) => "[+{letter}]"
     :extra(letter) => "[-{letter}]"
   }
@@ -15,7 +17,9 @@ fn draw_column(column: Column) -> Text {
 test "common mistakes are lined up as a teacher would" {
   expect drawn("hoping", "hopping") == "hop[+p]ing"
   expect drawn("makeing", "making") == "mak[-e]ing"
-  expect drawn("recieve", "receive") == "rec[i>e][e>i]ve"
+  expect drawn("recieve", "receive") == "rec[i~e][e~i]ve"
+  expect drawn("frist", "first") == "f[r~i][i~r]st"
+  expect drawn("apel", "apple") == "ap[+p][e~l][l~e]"
   expect drawn("cryed", "cried") == "cr[y>i]ed"
   expect drawn("rane", "rain") == "ra[+i]n[-e]"
   expect drawn("nee", "knee") == "[+k]nee"
@@ -40,6 +44,7 @@ fn column_cost(column: Column) -> Int {
     :same(_) => 0
     :wrong('a', 'e') | :wrong('e', 'a') | :wrong('p', 't') | :wrong('t', 'p') => 2
     :wrong(_, _) => 5
+    :swapped(_, _) => 2
     else => 3
   }
 }
@@ -49,7 +54,9 @@ fn least_cost(written: [Char], needed: [Char]) -> Int {
   if written.is_empty() or needed.is_empty() { return 3 * (written.size + needed.size) }
   first = if written[0] == needed[0] { 0 } else { column_cost(:wrong(written[0], needed[0])) }
   with_gap = 3 + min(least_cost(written[1..], needed), least_cost(written, needed[1..]))
-  min(with_gap, first + least_cost(written[1..], needed[1..]))
+  least = min(with_gap, first + least_cost(written[1..], needed[1..]))
+  is_swap = written.size > 1 and needed.size > 1 and written[..2].reversed() == needed[..2]
+  if is_swap { min(least, 4 + least_cost(written[2..], needed[2..])) } else { least }
 }
 
 test "no lineup is closer" (first: ShortWord, second: ShortWord) {

@@ -1,16 +1,21 @@
-// Turns a lineup into slips, each of which is a run of letters that went wrong.
+// Turns a lineup into slips, each of which is a swap or a run of other letters that went wrong.
 import unicode
 import ./lineup { Column, is_vowel }
 import ./shapes { Span }
 
 // `at` counts the letters of the right spelling that come before the slip.
-pub data Slip { key at: Int, written: Text = "", needed: Text = "" }
+pub data Slip { at: Int, written: Text = "", needed: Text = "", is_swap: Bool = false }
 
 pub fn slips_in(columns: [Column]) -> List<Slip> {
   var slips = List<Slip>(), at = 0
   for index, column in columns {
     if column is not :same(_) {
-      if index == 0 or columns[index - 1] is :same(_) { slips.push(Slip { at }) }
+      is_swap = column is :swapped(_, _)
+      is_in_a_run = index > 0 and columns[index - 1] is not :same(_)
+      if not (is_in_a_run and slips[slips.size - 1].has_room(is_swap)) {
+        slips.push(Slip { at, is_swap })
+      }
+
       edit slip = slips[slips.size - 1]
       if column.written() is some(letter) { slip.written.push_char(letter) }
       if column.needed() is some(letter) { slip.needed.push_char(letter) }
@@ -20,6 +25,11 @@ pub fn slips_in(columns: [Column]) -> List<Slip> {
   }
 
   slips
+}
+
+// A swap is a slip by itself, whatever went wrong beside it.
+fn Slip.has_room(self, is_swap: Bool) -> Bool {
+  if @is_swap { @needed.char_count() < 2 } else { not is_swap }
 }
 
 // An extra letter at the edge of a span belongs to it only if it could be part of the same sound,
@@ -60,6 +70,7 @@ pub fn Slip.advice(self, word: Str) -> Text {
   }
 
   if @written.char_list().reversed() == @needed.char_list() {
+    if @is_swap and @needed.has(' ') { return "Move the space." }
     return "Swap them: {@needed}, not {@written}."
   }
 

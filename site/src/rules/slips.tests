@@ -10,6 +10,9 @@ test "each slip is put into words" {
   expect advice_for("hoppping", "hopping") == "That's one p too many."
   expect advice_for("rane", "rain") == "The i is missing. Leave out the e."
   expect advice_for("recieve", "receive") == "Swap them: ei, not ie."
+  expect advice_for("littels", "little") == "Swap them: le, not el. Leave out the s."
+  expect advice_for("ifsrt", "first") == "Swap them: fi, not if. Swap them: rs, not sr."
+  expect advice_for("ic ecream", "ice cream") == "Move the space."
   expect advice_for("cryed", "cried") == "Write i, not y."
   expect advice_for("dont", "don't") == "The apostrophe is missing."
   expect advice_for("monday", "Monday") == "It needs a capital M."
