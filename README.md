@@ -35,6 +35,9 @@ and so does a test that the device reads.
   pasted list, a ligature such as "ﬁ" is read as its letters.
 - **Two neighboring letters that have changed places are a swap,** whichever they are. The lineup and
   the report mark both, and she's told "Swap them: ir, not ri."
+- **The advice never contradicts itself.** If a letter is missing in one place and extra in another,
+  as in "gosht", she's told "Move the h." If two have traded places across the word, as in "aminal",
+  she's told "Swap the n and the m."
 - **Learned** is two stars, for spelling a list word from memory on two different days.
 - **A star belongs to the spelling that she wrote.** A line shows one for each different day on which
   any of its spellings won one, up to two. A miss takes away the stars of all the line's spellings.

@@ -3,6 +3,27 @@ import ./helpers { notebook_with, spell }
 import ./lineup { line_up }
 import ./word_report { report_on }
 
+test "a letter that's out of place is told of once, and the other mistakes are kept" {
+  for (written, word, expected) in [
+    ("gosht", "ghost", "Move the h."),
+    ("whit", "with", "Move the h."),
+    ("ilegall", "illegal", "Move the l."),
+    ("omnday", "Monday", "Move the M."),
+    ("dont'", "don't", "Swap them: 't, not t'."),
+    ("hav'ent", "haven't", "Move the apostrophe."),
+    ("goshte", "ghost", "Move the h. Leave out the e."),
+    ("scoolhe", "school", "Move the h. Leave out the e."),
+    ("strhait", "straight", "The g is missing. Move the h."),
+    ("ghstrait", "straight", "Move the gh."),
+    ("aminal", "animal", "Swap the n and the m."),
+    ("Teh", "the", "It needs a small t. Swap them: he, not eh."),
+    ("zzz", "ghost", "Write ghost, not zzz."),
+    ("nicissiri", "necessary", "Take a good look at the whole word."),
+  ] {
+    expect (written, advice(written, word)) == (written, expected)
+  }
+}
+
 // With so few letters, most words have one twice. There are vowels, consonants and a capital.
 table Letter | text: Str {
   a          | "a"

@@ -77,7 +77,7 @@ pub fn Slip.advice(self, word: Str) -> Text {
   "Write {named(@needed)}, not {named(@written)}."
 }
 
-fn named(letters: Str) -> Text {
+pub fn named(letters: Str) -> Text {
   match letters {
     "'" => "apostrophe"
     "-" => "hyphen"
