@@ -192,12 +192,13 @@ fn words_around_the_cover(tab: BrowserTab) -> List<Text> {
     .map(word => Text(word))
 }
 
-test "no title, label or message spells a covered word"
+test "no title, label, message or warning spells a covered word"
     with Voice = FakeVoice { can_speak: false } {
   set_time_limit(120s)
   tab = start_round("zebra")
+  tab.set_storage_full(true)
   page_words = Set.of(words_around_the_cover(tab) + words_around_the_cover(tab))
-  expect ["it", "again", "right", "first", "cover", "voice", "your"].all(
+  expect ["it", "again", "right", "first", "cover", "voice", "your", "saved", "dismiss"].all(
     word => page_words.has(word)
   )
   for word in page_words {

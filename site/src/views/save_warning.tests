@@ -1,5 +1,10 @@
-import test_tabs { BrowserTab, css, open_tab }
-import ../page_helpers { open_named, open_with_list, save_named, spell, start_round, take_test }
+import json
+import test_tabs { BrowserTab, css, open_blank_tab, open_tab }
+import ../page_helpers {
+  open_named, open_with_list, rename, save_named, spell, start_round, take_test,
+}
+import ../rules/helpers
+import ../rules/notebook { Notebook }
 
 with test_tabs
 
@@ -52,4 +57,81 @@ test "the warning doesn't spell a covered word" {
   expect is_warning(tab)
   tab.click("Cover it and try again")
   expect not tab.screen().contains("couldn't") and tab.is_visible("Storage has failed.")
+}
+
+type Save = new_list | new_words | new_name | choice_of_list | deletion | answer | whole_test
+
+// Makes one change to a notebook with several lists. It starts and ends at This week.
+fn make(tab: BrowserTab, save: Save, number: Int) {
+  match save {
+    :new_list => add_list(tab, "zebra", "")
+    :new_words => {
+      tab.click("Change this list")
+      save_named(tab, "a".repeat(number), "")
+    }
+    :new_name => rename(tab, "Unit {number}")
+    :choice_of_list => {
+      tab.click("Lists")
+      tab.click(css("article:last-of-type button", text: "Practice this list"))
+    }
+    :deletion => {
+      tab.click("Lists")
+      tab.click(css("article:last-of-type button", text: "Delete"))
+      for button in ["Delete the list", "This week"] { tab.click(button) }
+    }
+    :answer => {
+      tab.click("Start spelling")
+      spell(tab, "x")
+      tab.click("Stop for now")
+    }
+    :whole_test => {
+      take_test(tab, word => word)
+      tab.click("Back to my words")
+    }
+  }
+}
+
+type Cause = full_storage | other_tab | later_release
+
+fn stored(tab: BrowserTab) -> Text { tab.stored(:local, "look-cover-spell") else "" }
+
+fn open_with_lists() -> BrowserTab {
+  var notebook = Notebook()
+  for word in ["hen", "lion", "wolf", "zebra"] { helpers.add_list(edit notebook, word) }
+  tab = open_blank_tab()
+  tab.store(:local, "look-cover-spell", json.encode(notebook))
+  tab.visit("/")
+  tab
+}
+
+test "whatever is saved, and whatever stops it, there's a warning just when it wasn't stored" {
+  set_time_limit(120s)
+  (save, cause) = (each(Save.all), each(Cause.all))
+  tab = open_with_lists()
+  tab.set_storage_full(true)
+  rename(tab, "Unit 0")
+  if cause != :full_storage { tab.set_storage_full(false) }
+  match cause {
+    :full_storage => {}
+    :other_tab => rename(open_tab("/"), "Theirs")
+    :later_release => tab.store(:local, "look-cover-spell", `{"pet":"cat",` + stored(tab)[1..])
+  }
+
+  for number in 1..=3 {
+    if is_warning(tab) { tab.click("Dismiss") }
+    expect not is_warning(tab)
+    if number == 3 { tab.set_storage_full(false) }
+    before = stored(tab)
+    make(tab, save, number)
+    expect is_warning(tab) == (stored(tab) == before)
+    expect is_warning(tab) == (number < 3 or cause != :full_storage)
+  }
+}
+
+test "a failure to erase brings the warning back too" {
+  tab = open_with_list("zebra")
+  tab.set_storage_full(true)
+  rename(tab, "Unit 12")
+  for button in ["Dismiss", "Lists", "Erase everything", "Erase"] { tab.click(button) }
+  expect is_warning(tab) and stored(tab).is_empty()
 }
