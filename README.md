@@ -68,6 +68,10 @@ and so does a test that the device reads.
   inside. One or two letters are blanked only where they stand apart, as in "It's", or have an
   ending, as in "going". A heading or a button that would spell the word is reworded.
 - **A list that another tab has changed or deleted** while it was being edited is saved as a new one.
+- **Every save that fails brings up a warning,** even if the last one was dismissed, and a save that
+  succeeds takes it away. She can go on practicing. That tab keeps what wasn't saved until it's closed
+  or reloaded, and its next save includes it. But once another tab has saved meanwhile, this one's
+  saves go on failing until it's reloaded, and its unsaved work is lost.
 - **"Erase everything"** also removes the browser's copies of any notebook that couldn't be read in
   full. It leaves what other pages at the same address have stored.
 - **A bank word comes back** where a round would have added a new word, and its pattern has no fresh
@@ -143,7 +147,7 @@ gaps, and REVIEWS.md has the bugs that are known.
 - That the page passes her typing and the time to those rules, saves what they give back and draws
   it, is only tested.
 - The page trusts the device's clock, for every wait and every count of days.
-- If the browser's storage is full, what she does may last only until the page is closed or reloaded.
+- If a save fails, what she does may last only until the page is closed or reloaded.
 
 **Only the exact spelling, or a variant that the parent entered, is correct.**
 
@@ -188,8 +192,8 @@ days.**
 - Only tested: that the page draws no other text there, that the rest of the sentence and of the name
   stays, that "going" is blanked for "go" and "cream" for "ice cream", that "ﬁsh" in a name is blanked
   for "fish", and that a sentence from the bank doesn't give its word away.
-- In a round, the two warnings that the browser couldn't save or read her notebook aren't reworded.
-  Nothing stops her from pasting the word, or from opening her list in another tab.
+- In a round, the warning that the browser couldn't read her notebook isn't reworded. Nothing
+  stops her from pasting the word, or from opening her list in another tab.
 
 **From a test's first question until she hands it in, the page never shows the word that she's
 asked, or tells her whether an answer is right.**
@@ -292,6 +296,15 @@ she wrote or was corrected to, and a word whose list has been deleted.
 - Only tested: that she's then asked that word, tracing a mistake to its pattern, that the bank has
   at least a dozen words for each, and when a right answer brings in a new word.
 
+**No list or answer goes unsaved without a warning.**
+
+- Checked by the compiler: the page writes to storage only through two functions in saved.stet.
+- Proved: the warning hides a covered word, or a test's words, as the page's other phrases do.
+- Only tested: that those two functions bring the warning back, for each kind of save, whether storage
+  is full, another tab has saved first or a later release has. So is that it goes after a save.
+- A browser has no lock on its storage, so if two tabs save within a few milliseconds, one's change
+  may be lost unnoticed.
+
 Also proved:
 
 - A test has each of this week's lines once, and keeps its lines. Up to five follow from other lists,
@@ -319,6 +332,6 @@ and hasn't been heard with a real one.
 
 The page uses Stet's look, icons, tabs, dialog, notices and data table. It leaves out diff_view,
 which marks changed words and lines where this needs single letters in columns; toasts, which can't
-be reworded when a word is covered; the combobox's chips, since a list with variants and sentences
+be reworded when a word is covered; the notice of a failed save, which stays dismissed; the combobox's chips, since a list with variants and sentences
 is quicker to type or paste as plain text; and the data table's page buttons for a test's questions,
 since those have to show the blanks and be reworded.

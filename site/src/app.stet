@@ -10,6 +10,7 @@ import ./views/editor { Editor }
 import ./views/lists { Lists }
 import ./views/practice { Practice }
 import ./views/report { Report }
+import ./views/save_warning { SaveWarning }
 import ./views/sticker_book { StickerBook }
 import ./views/summary { Summary }
 import ./views/test_sheet { TestSheet }
@@ -28,6 +29,9 @@ claim before dictation.stop() { dialog.confirm returned true }
 
 // A test is handed in with blanks only after one too.
 claim before saved.hand_in(taken) { not taken.blanks().has(true) or dialog.confirm returned true }
+
+// No save goes round the two functions that bring a dismissed warning back.
+claim never uses Storage.set except [saved.save, saved.erase_everything]
 
 const config = site.Config { base: "./" }
 
@@ -92,6 +96,7 @@ view Page() {
       }
     </header>
     <main tabindex="-1">
+      if saved.needs_warning { <SaveWarning/> }
       if saved.is_unreadable and not dictation.is_asking {
         <p class="alert warning" role="alert">
           "What this browser had saved couldn't be read, so the page has started afresh."

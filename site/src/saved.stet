@@ -10,10 +10,21 @@ import ./rules/session { Session }
 
 const notebook_key = "look-cover-spell"
 
-live slot = storage.slot(notebook_key, Notebook())
+// The page draws its own warning, since Stet's stays dismissed and can't be reworded.
+live slot = storage.slot(notebook_key, Notebook(), shows_notice: false)
+var is_warning_dismissed = false
 
 pub live notebook = @slot.value
 pub live is_unreadable = @slot.is_unreadable
+pub live needs_warning = @slot.has_failed and not @is_warning_dismissed
+
+pub fn dismiss_warning() { @is_warning_dismissed = true }
+
+// Dismissing the warning about one save says nothing of the next.
+fn save<R: Owned>(make_change: pure fn(edit Notebook) -> R) -> R {
+  @is_warning_dismissed = false
+  @slot.change(make_change)
+}
 
 pub fn now() -> When {
   at = Clock.now()
@@ -22,19 +33,19 @@ pub fn now() -> When {
 
 pub fn add_week(entries: List<Entry>, name: Str = "") {
   today = now().day
-  @slot.change(it => it.add_week(entries, today, name: name))
+  save(it => it.add_week(entries, today, name: name))
 }
 
 pub fn rewrite_week(opened: Week, entries: List<Entry>, name: Str) {
-  @slot.change(it => it.rewrite_week(opened, entries, name))
+  save(it => it.rewrite_week(opened, entries, name))
 }
 
-pub fn rename_week(opened: Week, name: Str) { @slot.change(it => it.rename_week(opened, name)) }
+pub fn rename_week(opened: Week, name: Str) { save(it => it.rename_week(opened, name)) }
 
 // Returns the session as it is after the answer.
 pub fn answer(session: Session, typed: Str) -> Session {
   when = now()
-  @slot.change((edit newest) => {
+  save((edit newest) => {
     var answered = session
     answered.check(edit newest, typed, when)
     answered
@@ -44,16 +55,16 @@ pub fn answer(session: Session, typed: Str) -> Session {
 // Returns the test as it's marked. All of it goes into one save.
 pub fn hand_in(taken: PracticeTest) -> PracticeTest {
   when = now()
-  @slot.change((edit newest) => {
+  save((edit newest) => {
     var marked = taken
     marked.hand_in(edit newest, when)
     marked
   })
 }
 
-pub fn choose_week(id: Int) { @slot.change(it => it.choose_week(id)) }
+pub fn choose_week(id: Int) { save(it => it.choose_week(id)) }
 
-pub fn remove_week(id: Int) { @slot.change(it => it.remove_week(id)) }
+pub fn remove_week(id: Int) { save(it => it.remove_week(id)) }
 
 // The notebook's own text goes too, or saving over a damaged one would make another copy.
 pub fn erase_everything() {
@@ -61,6 +72,7 @@ pub fn erase_everything() {
     if holds_a_notebook(key) { _ = Storage.set(:local, key, none) }
   }
 
+  @is_warning_dismissed = false
   @slot.set(Notebook())
 }
 

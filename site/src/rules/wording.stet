@@ -14,6 +14,8 @@ pub table Phrase | usual: Str                         | other: Str {
   only_filled    | "Write the whole word, not just the hidden letters." | "Please spell it in full."
   nothing_typed  | "Type the word first."             | "Your answer is blank."
   no_voice       | "This device has no English voice to say it with." | "Speech won't work here."
+  not_saved      | "Your changes couldn't be saved on this device." | "Storage has failed."
+  dismiss        | "Dismiss"                          | "Close"
   check          | "Check"                            | "Done"
   look_again     | "Look again"                       | "Peek"
   hear           | "Hear it"                          | "Listen"
@@ -53,6 +55,7 @@ pub table TestPhrase | usual: Str                  | other: Str                 
   stop_detail        | "Nothing will be saved."    | "Answers get erased."                      | "⚠"
   do_stop            | "Yes, stop"                 | "Quit anyway"                              | "✕"
   not_saved          | "Your changes couldn't be saved on this device." | "Storage has failed." | "⚠"
+  dismiss            | "Dismiss"                   | "Close"                                    | "✕"
   keep_going         | "Keep going"                | "Cancel"                                   | "↩"
 }
 

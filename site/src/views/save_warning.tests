@@ -1,7 +1,7 @@
 import json
 import test_tabs { BrowserTab, css, open_blank_tab, open_tab }
 import ../page_helpers {
-  open_named, open_with_list, rename, save_named, spell, start_round, take_test,
+  begin_test, open_named, open_with_list, rename, save_named, spell, start_round, take_test,
 }
 import ../rules/helpers
 import ../rules/notebook { Notebook }
@@ -134,4 +134,32 @@ test "a failure to erase brings the warning back too" {
   rename(tab, "Unit 12")
   for button in ["Dismiss", "Lists", "Erase everything", "Erase"] { tab.click(button) }
   expect is_warning(tab) and stored(tab).is_empty()
+}
+
+test "after a dismissal she's back in her field, in a round or a test" {
+  tab = open_with_list("miss, device")
+  tab.set_storage_full(true)
+  rename(tab, "Unit 12")
+  if each(false, true) {
+    _ = begin_test(tab)
+  } else {
+    for button in ["Start spelling", "Cover it"] { tab.click(button) }
+  }
+
+  // "Dismiss" would spell her word.
+  tab.click("Close")
+  expect tab.count(css(".alert")) == 0 and tab.is_focused("Your spelling")
+}
+
+test "the warning is in sight on a phone, however far down the page she saved" {
+  set_time_limit(120s)
+  tab = open_with_list("a, b, c, d, e, f, g, h, i, j, k, l")
+  tab.resize(360, 553)
+  tab.set_storage_full(true)
+  rename(tab, "Unit 12")
+  tab.focus("Change this list")
+  expect tab.bounding_box(css("h1")).y < 0.0
+  box = tab.bounding_box(css(".alert"))
+  expect 0.0 <= box.y and box.y + box.height <= 553.0
+  expect not tab.overflows_horizontally(css("html"))
 }

@@ -18,12 +18,10 @@ pub view TestSheet(sheet: Sheet) {
         </button>
       </div>
     }
-    // Stet's own warning that an earlier save failed might spell one of the words.
+    // One of Stet's own messages might spell a word, so none is drawn at a question.
     if sheet is :question(_) {
       <Notices status>
-        view show(_notice) {
-          <p class="alert warning">{dictation.wording(:not_saved)}</p>
-        }
+        view show(_notice) {}
       </Notices>
     }
     match sheet {
