@@ -1,5 +1,5 @@
 import test_tabs { BrowserTab, css, wait }
-import ../page_helpers { open_with_list, spell_all }
+import ../page_helpers { open_with_list, save_named, spell, spell_all }
 import ../rules/bank { test_examples }
 import ../rules/pattern { Pattern }
 
@@ -42,4 +42,22 @@ test "six rounds of one pattern show no cue that looks like a swear word" {
 
   expect cues.size == 12
   expect cues.filter(cue => cue.contains("c?nt") or cue.contains("sh?t")) == []
+}
+
+test "a word that only has the letters of ee or ea gets no lesson on it, and costs no sticker" {
+  set_time_limit(120s)
+  tab = open_with_list("seed")
+  for _ in 0..3 {
+    tab.click("Start spelling")
+    _ = finish_round(tab, "seed", :ee_ea)
+  }
+
+  tab.click("New list")
+  save_named(tab, each("pineapple, landowner", "pineapples, landowners"), "")
+  expect tab.texts(css(".tag")) == ["The le ending"]
+  tab.click("Start spelling")
+  spell(tab, tab.texts(css(".huge"))[0].replace("pine", "pin"))
+  expect tab.texts(css(".advice")) == ["The e is missing."] and tab.count(css(".lesson")) == 0
+  for button in ["Stop for now", "Stickers"] { tab.click(button) }
+  expect tab.texts(css(".won h3")) == ["ee or ea"]
 }
