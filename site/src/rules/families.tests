@@ -76,3 +76,29 @@ test "every form of a word with a short ea is called an exception" {
     """
   expect words.words().list().filter(word => not breaks(word, :ee_ea)) == []
 }
+
+// Where two words meet, their letters may look like a pattern.
+const compounds = """
+  pine+apple lime+ade orange+ade fire+arm fore+arm hide+away take+away give+away here+after where+as
+  where+abouts line+up hide+out ant+eater land+owner home+owner ship+owner co+worker no+where
+  two+fold some+how any+how tip+toe who+ever head+gear head+girl mud+guard wood+grain short+cut
+  hot+cake oat+cake pot+hole night+club big+head big+horn pig+headed sweet+heart light+house
+  sea+shell sea+weed tea+cup pea+nut rain+coat cow+boy snow+man life+boat crab+apple zoo+keeper
+  """
+
+test "a compound follows no pattern that neither of its words has" {
+  var mistaken = List<Text>()
+  for compound in compounds.words() {
+    parts = compound.split('+').list()
+    for word in [parts.join(""), "{parts.join("")}s"] {
+      for family in families {
+        pattern = family.pattern
+        if follows(word, pattern) and not parts.any(part => follows(part, pattern)) {
+          mistaken.push("{word}: {pattern.name}")
+        }
+      }
+    }
+  }
+
+  expect mistaken == []
+}
