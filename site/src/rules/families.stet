@@ -39,7 +39,7 @@ pub const families = [
       cav[ea]t perm[ea] pancr[ea]s her[ea] acr[ea]ge s[ea]ttle kor[ea]n ^s[ea]n$ bb[ea]n gen[ea]l
       cr[ea]nt naus[ea] matin[ee] fianc[ee] ^entr[ee] pur[ee] toup[ee] ^mel[ee] b[ee]thoven
       ^r[ee]n ^r[ee]lect pr[ee]x pr[ee]mpt azal[ea] corn[ea] ol[ea]nder r[ea]dmi r[ea]nim r[ea]gent
-      s[ea]nce chil[ea]n n[ea]nder
+      s[ea]nce chil[ea]n n[ea]nder pin[ea]pple lim[ea]de orang[ea]de
       """,
   ),
   family(
@@ -85,7 +85,7 @@ pub const families = [
       """,
     lookalikes: """
       b[ow]l w[ou]nd c[ou]ntr ^r[ou]t r[ou]tine y[ou] s[ou]thern t[ou]ch b[ou]tique c[ou]th
-      rag[ou]t b[ou]doir plym[ou]th portsm[ou]th cr[ou]ton g[ou]da
+      rag[ou]t b[ou]doir plym[ou]th portsm[ou]th cr[ou]ton g[ou]da land[ow]n
       """,
   ),
   family(:igh, "C[igh]", lookalikes: "b[igh]V p[igh]V"),
@@ -95,7 +95,7 @@ pub const families = [
     "V[tch]",
     exceptions: "mu[ch] ri[ch]$ whi[ch] su[ch] sandwi[ch] atta[ch] deta[ch] tou[ch]",
   ),
-  family(:dge, "V[dge] V[dg]ing"),
+  family(:dge, "V[dge] V[dg]ing", lookalikes: "hea[dge]ar"),
   family(
     :silent,
     """
