@@ -9,6 +9,8 @@ Stet, whose pages are experimental, and it has been tried only in Chromium.
     stet prove          # proves the claims
     stet release        # writes the site to site/dist
 
+The page doesn't open straight from a file. Put site/dist on any web host, or use `stet run`.
+
 ## Using it
 
 1. **A parent types in the week's list,** a word to a line. `gray / grey` accepts either spelling,
@@ -55,6 +57,7 @@ and so does a test that the device reads.
 - **No cue looks like a swear word or a slur** with letters hidden.
 - **Her answers to a word that has left the bank** count as they did, so she keeps its sticker.
 - **Patterns go by spelling.** The page has no dictionary, so it gets some rare words and names wrong.
+  A saved miss keeps the patterns that it was blamed on, even if the page has since learned better.
 - **A round keeps the list that it began with,** so a variant that the parent removes in another tab
   is right until the round ends.
 - **Right after the correction** is the next answer to that word, whenever it comes, and any other
@@ -99,6 +102,8 @@ and so does a test that the device reads.
 - **It begins when she presses "Practice test",** and keeps the lines that it had then.
 - **The device reads,** if it has a voice, **or a grown-up does,** from a script that's gone once the
   questions begin. The device says the word, its sentence if it has one, and the word again.
+- **A script fits only the test that showed it.** Each test is shuffled afresh, even after a reload, so
+  words that are read from an earlier printout are marked against the wrong lines.
 - **No word of the test is on the screen** at any question, but for what she has typed there. Nor is
   any sentence. A heading, button or message that would spell one of the words is reworded, or if
   both its wordings would, becomes a sign such as ✓.
@@ -296,6 +301,24 @@ she wrote or was corrected to, and a word whose list has been deleted.
 - Only tested: that she's then asked that word, tracing a mistake to its pattern, that the bank has
   at least a dozen words for each, and when a right answer brings in a new word.
 
+**No sticker is lost because the bank changed.**
+
+- Proved: whether a pattern is known goes by her saved answers alone, as they were marked.
+- Only tested: that a notebook with a word that has left the bank opens with its sticker and report.
+
+**A cue is fair, and fit for a child.**
+
+- Only tested: that no cue looks like any of a list of swear words and slurs, and that none has room
+  for a second word that a reader has noticed. Whether another word makes sense in a cue has only been
+  judged by reading.
+
+**The advice on a misspelling never contradicts itself.**
+
+- Proved: of the mistakes that she's told of one by one, no two are opposites, and no letter is just
+  missing in one and just extra in another.
+- Only tested: the sentences that they're put into, what she's told in place of such a pair, and that
+  every swap is found.
+
 **No list or answer goes unsaved without a warning.**
 
 - Checked by the compiler: the page writes to storage only through two functions in saved.stet.
@@ -323,15 +346,16 @@ and hasn't been heard with a real one.
 
 ## The code
 
-- site/src/rules/ has the rules, with no vars or views. To add words, edit bank.txt. To teach the
-  recognizer, edit roots.stet for endings, or families.stet for letters. Any text that shows beside
-  a covered word or a test's question belongs in wording.stet, or if the parent typed it, has to be
-  blanked by sentence.stet.
+- site/src/rules/ has the rules, with no vars or views. To add words, edit bank.txt, and try other
+  words in each new gap, plurals and past tenses too. To teach the recognizer, edit roots.stet for
+  endings, or families.stet for letters. Any text that shows beside a covered word or a test's
+  question belongs in wording.stet, or if the parent typed it, has to be blanked by sentence.stet.
 - saved.stet, drill.stet and dictation.stet, in site/src/, hold the notebook, the round and the test,
   and site/src/views/ draws them.
 
 The page uses Stet's look, icons, tabs, dialog, notices and data table. It leaves out diff_view,
 which marks changed words and lines where this needs single letters in columns; toasts, which can't
-be reworded when a word is covered; the notice of a failed save, which stays dismissed; the combobox's chips, since a list with variants and sentences
-is quicker to type or paste as plain text; and the data table's page buttons for a test's questions,
-since those have to show the blanks and be reworded.
+be reworded when a word is covered; the notice of a failed save, which stays dismissed; the
+combobox's chips, since a list with variants and sentences is quicker to type or paste as plain text;
+and the data table's page buttons for a test's questions, since those have to show the blanks and be
+reworded.

@@ -1,5 +1,8 @@
 # Reviews
 
+Bugs 2, 3, 4 and 8 are open. Bugs 1, 5, 6, 7 and 9 have been fixed, and the warning about saving no
+longer spells a covered word.
+
 ## 8 January 2027, at 4ec99ee
 
 **What I tried,** mostly on the release build in Chromium:
