@@ -61,7 +61,7 @@ The woolly sh[ee]p said baa.
 A l[ea]f fell from the oak.
 The color of grass is gr[ee]n.
 I had a funny dr[ea]m last night.
-A shark has many sharp t[ee]th.
+In the cold, water will fr[ee]ze into ice.
 Our t[ea]m won the game.
 The king and qu[ee]n wore crowns.
 Wash your hands until they're cl[ea]n.

@@ -9,8 +9,6 @@ fn gaps() -> List<Gap> {
   examples.filter_map(example => if example.cue is :gap(gap) { gap } else { none })
 }
 
-fn Gap.shown(self) -> Text { "{@opening}{@head}?{@tail}{@closing}" }
-
 fn Gap.has_room_for(self, word: Str) -> Bool {
   word.size > @head.size + @tail.size and word.starts_with(@head) and word.ends_with(@tail)
 }
@@ -41,6 +39,11 @@ fn Gap.looks_rude(self) -> Bool {
 test "no cue looks like a swear word or a slur with letters hidden" {
   rude = gaps().filter(gap => gap.looks_rude())
   expect rude.map(gap => "{gap.head}[{gap.hidden}]{gap.tail}").join(" ") == ""
+}
+
+test "nor does one show the plainest of them inside a longer word" {
+  censored = each("c?nt", "sh?t", "fu?", "t?t")
+  expect gaps().filter(gap => "{gap.head}?{gap.tail}".contains(censored)) == []
 }
 
 test "the usual ways of censoring a word are all noticed" {
