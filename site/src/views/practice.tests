@@ -226,3 +226,35 @@ test "a screen reader isn't given the covered word as the name of its field" {
   tab.click("Cover it")
   expect tab.attribute(css("input"), "aria-label") == "Answer"
 }
+
+test "the heading doesn't spell a covered word" {
+  tab = start_round("memory")
+  tab.click("Cover it")
+  expect tab.texts(css("h1")) == ["Your turn"]
+}
+
+test "the nudge for a blank doesn't spell a covered word, and costs her no star" {
+  tab = start_round("first")
+  for button in ["Cover it", "Check"] { tab.click(button) }
+  expect tab.is_visible("Your answer is blank.")
+  answer(tab, "first")
+  expect stars(tab) == 1
+}
+
+test "a missed word comes back later in the round, and wins no star there" {
+  tab = start_round("animal, zebra")
+  spell(tab, "aminal")
+  expect tab.texts(css(".slip .written")) == ["m", "n"]
+  expect tab.texts(css(".slip .needed")) == ["n", "m"]
+  expect tab.texts(css(".advice")) == ["Swap the n and the m."] and tab.count(css(".lesson")) == 0
+  spell_all(tab, "animal zebra")
+  expect tab.texts(css("h1")) == ["This one's back. Look closely"]
+  spell(tab, "animal")
+  expect stars(tab) == 0 and tab.is_visible(too_soon)
+  tab.click("Next")
+  expect tab.texts(css("dt")) == ["List words right first time", "Stars won"]
+  expect tab.texts(css("dd")) == ["1 of 2", "1"]
+  for button in ["Back to my words", "Report"] { tab.click(button) }
+  expect tab.texts(css("tbody .word")) == ["animal", "zebra"]
+  expect tab.texts(css("mark")) == ["n", "m"]
+}

@@ -1,5 +1,5 @@
 import test_tabs { BrowserTab, css, wait }
-import ../page_helpers { open_with_list, save_named, spell, spell_all }
+import ../page_helpers { begin_test, open_with_list, save_named, spell, spell_all }
 import ../rules/bank { test_examples }
 import ../rules/pattern { Pattern }
 
@@ -60,4 +60,22 @@ test "a word that only has the letters of ee or ea gets no lesson on it, and cos
   expect tab.texts(css(".advice")) == ["The e is missing."] and tab.count(css(".lesson")) == 0
   for button in ["Stop for now", "Stickers"] { tab.click(button) }
   expect tab.texts(css(".won h3")) == ["ee or ea"]
+}
+
+test "the browser doesn't help with her spelling, in a round or a test" {
+  tab = open_with_list("zebra")
+  if each(false, true) {
+    _ = begin_test(tab)
+  } else {
+    for button in ["Start spelling", "Cover it"] { tab.click(button) }
+  }
+
+  expect tab.attribute("Your spelling", "spellcheck") == "false"
+  for help in ["autocorrect", "autocapitalize", "autocomplete"] {
+    expect (help, tab.attribute("Your spelling", help) == "off") == (help, true)
+  }
+
+  tab.type("Your spelling", "z".repeat(29))
+  for key in ["end", "x", "y"] { tab.press_in("Your spelling", key) }
+  expect tab.value("Your spelling") == "{"z".repeat(29)}x"
 }

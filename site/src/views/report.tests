@@ -1,5 +1,5 @@
-import test_tabs { css, wait }
-import ../page_helpers { open_with_list, spell_all, start_round, words_field }
+import test_tabs { BrowserTab, css, wait }
+import ../page_helpers { open_with_list, spell, spell_all, start_round, words_field }
 
 with test_tabs
 
@@ -97,4 +97,45 @@ test "the report counts down to a known pattern, across lists" {
   tab.click("Report")
   expect tab.has_text(css(".meaning"), "has used it in 3 new words in a row")
   expect tab.texts(css("tbody td")).join("|") == "main||2|0||This week|train||1|0||Earlier"
+}
+
+// Gives each answer in a round of its own, and stops at its correction.
+fn report_after_misses(word: Str, misspellings: Str) -> BrowserTab {
+  tab = open_with_list(word)
+  for typed in misspellings.words() {
+    tab.click("Start spelling")
+    spell(tab, typed)
+    tab.click("Stop for now")
+  }
+
+  tab.click("Report")
+  tab
+}
+
+test "a word's row has its latest four misspellings, and marks the letters of them all" {
+  tab = report_after_misses("said", "sed sayd siad sead sede")
+  expect tab.texts(css("tbody td"))[..4] == ["said^", "sede, sead, siad, sayd", "0", "5"]
+  expect tab.texts(css("mark.often")) == ["a", "i"] and tab.texts(css("mark:not(.often)")) == ["^"]
+}
+
+test "a pattern's card has its last five misses, oldest first" {
+  tab = report_after_misses("hopping", "hoping hoping hoping hoping hoping hopeing")
+  expect tab.texts(css("article h3")) == ["Double before an ending"]
+  expect tab.texts(css("article h4")) == ["List words missed (last 5 of 6)"]
+  expect tab.texts(css("article del")) == ["hoping", "hoping", "hoping", "hoping", "hopeing"]
+}
+
+test "a mistake elsewhere in a new word gets no lesson, and leaves its pattern untested" {
+  tab = start_round("hopping")
+  spell_all(tab, "hopping")
+  expect tab.texts(css(".cue")) == ["clap + ing"]
+  spell(tab, "klapping")
+  expect tab.texts(css(".advice")) == ["Write c, not k."] and tab.count(css(".lesson")) == 0
+  spell(tab, "clapping")
+  expect tab.texts(css("#praise")) == ["Keep this pattern in mind for next time."]
+  for button in ["Stop for now", "Report"] { tab.click(button) }
+  expect tab.texts(css("article h3")) == ["Double before an ending"]
+  expect tab.texts(css(".verdict")) == ["Not tested yet"]
+  expect tab.texts(css(".meaning"))
+    == ["The mistakes so far weren't about this pattern, so it's too soon to say."]
 }

@@ -1,6 +1,6 @@
 import test_tabs { BrowserTab, css, wait }
 import unicode
-import ../page_helpers { FakeVoice, begin_test, open_with_list, words_field, write_answers }
+import ../page_helpers { FakeVoice, begin_test, open_with_list, rename, words_field, write_answers }
 import ../voice { Voice }
 
 with test_tabs, Voice = FakeVoice { can_speak: false }
@@ -167,4 +167,23 @@ test "a double click on Next doesn't skip a word, but quick presses of Back all 
   tab.click("Word 4, blank")
   tab.double_click("Back")
   expect tab.texts(css("h1")) == ["Word 2 of 4"]
+}
+
+test "the warning, the button that stops a test and its question are all reworded" {
+  tab = open_with_list("stop, saved")
+  tab.set_storage_full(true)
+  rename(tab, "Unit 12")
+  _ = begin_test(tab)
+  expect tab.texts(css(".alert p")) == ["Storage has failed."]
+  tab.click("Quit")
+  expect tab.is_visible("Really quit?") and tab.is_visible("Answers get erased.")
+  expect tab.texts(css("dialog button")) == ["Keep going", "Quit anyway"]
+}
+
+test "a button becomes a sign if both its wordings would spell a word of the test" {
+  tab = open_with_list("stop, quit, saved")
+  tab.set_storage_full(true)
+  rename(tab, "Unit 12")
+  _ = begin_test(tab)
+  expect tab.texts(css(".tools button")) == ["✕"]
 }
