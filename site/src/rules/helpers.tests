@@ -37,6 +37,17 @@ pub fn spell_returning(edit notebook: Notebook, word: Str, typed: Str, when: Whe
   _ = notebook.answer(Entry { word }, typed, :new_word(:tch), when, is_returning: true)
 }
 
+// Spells "cat" in each of these ways in turn, and gives its stars after each.
+pub fn stars_after(answers: [(Str, Task, Duration)]) -> List<Int> {
+  var notebook = notebook_with("cat"), stars = List<Int>()
+  for (typed, task, passed) in answers {
+    spell(edit notebook, "cat", typed, task, passed)
+    stars.push(notebook.standing("cat").stars())
+  }
+
+  stars
+}
+
 // Plays a round of this week's list, putting each miss right. Gives the words that the bank added.
 pub fn play_round(edit notebook: Notebook, when: When, first_try: fn(Card) -> Text) -> List<Text> {
   var session = Session(notebook.weeks[notebook.weeks.size - 1], notebook, when)

@@ -1,0 +1,70 @@
+// The words that she has met, on a list or in an answer, which the bank can't offer as new.
+part of notebook
+
+// A bank word can't come back until this many days after she last answered it.
+pub const resting_days = 28
+
+pub fn Notebook.listed_words(self) -> Set<Text> {
+  claim every word: Text { result.has(word) == is_listed(word, @weeks) }
+
+  Set.of(@weeks.flat_map(week => week.entries.flat_map(entry => entry.spellings())))
+}
+
+spec fn is_listed(word: Str, weeks: [Week]) -> Bool {
+  any week in weeks {
+    any entry in week.entries { entry.accepts(word) }
+  }
+}
+
+// These are in lower case, and include any variant that she wrote or was corrected to.
+pub fn Notebook.answered_words(self) -> Set<Text> {
+  claim every attempt in @attempts {
+    result.has(attempt.word.lower_ascii())
+      and result.has((attempt.correction else attempt.written).lower_ascii())
+  }
+
+  Set.of(@attempts.flat_map(attempt => attempt.words()))
+}
+
+// Every word that's on a list or that she has ever answered, in lower case.
+pub fn Notebook.familiar_words(self) -> List<Text> {
+  claim every attempt in @attempts {
+    result.has(attempt.word.lower_ascii())
+      and result.has((attempt.correction else attempt.written).lower_ascii())
+  }
+
+  claim every week in @weeks {
+    every entry in week.entries {
+      every spelling in entry.spellings() { result.has(spelling.lower_ascii()) }
+    }
+  }
+
+  listed = @weeks.flat_map(week => week.entries.flat_map(entry => entry.spellings()))
+  @answered_words().keys() + listed.map(word => word.lower_ascii())
+}
+
+pub fn Notebook.has_answered(self, word: Str) -> Bool {
+  @attempts.any(it => it.words().has(word.lower_ascii()))
+}
+
+pub fn Notebook.has_answered_lately(self, word: Str, today: time.Date) -> Bool {
+  @attempts.any(it => {
+    today.day_number() - it.when.day.day_number() < resting_days
+      and it.words().has(word.lower_ascii())
+  })
+}
+
+// An answer is on record as a new word only if it's the first to that word, and as one from a while
+// ago only if all the others were at least 28 days before.
+spec fn Notebook.are_new_words_new(self) -> Bool {
+  every index, attempt in @attempts {
+    if attempt.task is :new_word(_) {
+      every earlier in 0..index {
+        if @attempts[earlier].words().has(attempt.word.lower_ascii()) {
+          attempt.is_returning
+            and attempt.when.day.day_number() - @attempts[earlier].when.day.day_number() >= 28
+        }
+      }
+    }
+  }
+}
