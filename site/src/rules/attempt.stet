@@ -37,15 +37,18 @@ pub fn Attempt.misspelling(self) -> Str {
   if @is_blank() { "(blank)" } else { @written }
 }
 
-// What she was asked for, and what she wrote or was corrected to, in lower case.
-pub fn Attempt.words(self) -> List<Text> {
-  [@word.lower_ascii(), (@correction else @written).lower_ascii()]
+// This may be a variant, and so not the word that she was asked for.
+pub fn Attempt.aimed_at(self) -> Str {
+  claim if @correction is some(shown) { result == shown } else { result == @written }
+
+  @correction else @written
 }
 
+// What she was asked for and what she aimed at, in lower case.
+pub fn Attempt.words(self) -> List<Text> { [@word.lower_ascii(), @aimed_at().lower_ascii()] }
+
 // Only a list has variants, and she may first write one in a retype.
-pub fn Attempt.is_from_list(self) -> Bool {
-  @task == :recall or (@correction else @written) != @word
-}
+pub fn Attempt.is_from_list(self) -> Bool { @task == :recall or @aimed_at() != @word }
 
 // Two lists may give a word different variants, or put them in another order.
 pub fn Attempt.is_answer_to(self, entry: Entry) -> Bool {
@@ -53,7 +56,7 @@ pub fn Attempt.is_answer_to(self, entry: Entry) -> Bool {
   claim if @correction is some(shown) and entry.accepts(shown) { result }
   claim if result and @is_right() { entry.accepts(@word) or entry.accepts(@written) }
 
-  entry.accepts(@word) or entry.accepts(@correction else @written)
+  entry.accepts(@word) or entry.accepts(@aimed_at())
 }
 
 pub fn mark(entry: Entry, typed: Str, task: Task, when: When) -> Attempt {

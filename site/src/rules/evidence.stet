@@ -56,7 +56,7 @@ pub fn evidence_for(notebook: Notebook, pattern: Pattern) -> Evidence {
   }
 
   // A word that's no longer on any list isn't reported, though its miss still ended a streak.
-  listed = notebook.listed_words()
+  listed = notebook.listed_spellings()
   var evidence = Evidence { pattern }
   var streak_words = List<Text>()
   var was_last_test_right: Bool? = none
@@ -80,7 +80,7 @@ pub fn evidence_for(notebook: Notebook, pattern: Pattern) -> Evidence {
 
       if attempt.is_right() or is_missed { was_last_test_right = attempt.is_right() }
     } else if attempt.task == :recall and is_missed {
-      is_listed = listed.has(attempt.word) or listed.has(attempt.correction else attempt.written)
+      is_listed = listed.has(attempt.word) or listed.has(attempt.aimed_at())
       if is_listed { evidence.list_misses.push(attempt) }
       streak_words.clear()
     }
@@ -102,6 +102,6 @@ fn judge(evidence: Evidence, was_last_test_right: Bool?, notebook: Notebook) -> 
 }
 
 fn has_starred_word(notebook: Notebook, pattern: Pattern) -> Bool {
-  notebook.listed_words()
+  notebook.listed_spellings()
     .any(word => notebook.standing(word).stars() > 0 and follows(word, pattern))
 }

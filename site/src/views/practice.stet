@@ -35,7 +35,7 @@ pub view Practice(session: Session, card: Card, face: Face) {
             <Blank word={attempt.word}/>
           } else {
             <h1>"Let's line them up"</h1>
-            <Correction written={attempt.written} word={attempt.correction else attempt.word}/>
+            <Correction written={attempt.written} word={attempt.aimed_at()}/>
           }
           <button
             id="next-step"

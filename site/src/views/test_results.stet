@@ -58,7 +58,7 @@ view MarkedAnswer(line: Entry, answer: TestAnswer) {
 
   <li class.missed={not attempt.is_right()}>
     <div class="heading">
-      <span class="word">{attempt.correction else attempt.written}</span>
+      <span class="word">{attempt.aimed_at()}</span>
       if attempt.is_blank() {
         <span class="badge warning">"left blank"</span>
       } else if not attempt.is_right() {

@@ -1,10 +1,13 @@
 // The words that she has met, on a list or in an answer, which the bank can't offer as new.
+//
+// A "spelling" here is just as the parent typed it, as stars and answers are kept. A "word" is in
+// lower case, as the bank's are, so that "Snail" on a list rules out the bank's "snail".
 part of notebook
 
 // A bank word can't come back until this many days after she last answered it.
 pub const resting_days = 28
 
-pub fn Notebook.listed_words(self) -> Set<Text> {
+pub fn Notebook.listed_spellings(self) -> Set<Text> {
   claim every word: Text { result.has(word) == is_listed(word, @weeks) }
 
   Set.of(@weeks.flat_map(week => week.entries.flat_map(entry => entry.spellings())))
@@ -16,21 +19,19 @@ spec fn is_listed(word: Str, weeks: [Week]) -> Bool {
   }
 }
 
-// These are in lower case, and include any variant that she wrote or was corrected to.
+// These include any variant that she wrote or was corrected to.
 pub fn Notebook.answered_words(self) -> Set<Text> {
   claim every attempt in @attempts {
-    result.has(attempt.word.lower_ascii())
-      and result.has((attempt.correction else attempt.written).lower_ascii())
+    result.has(attempt.word.lower_ascii()) and result.has(attempt.aimed_at().lower_ascii())
   }
 
   Set.of(@attempts.flat_map(attempt => attempt.words()))
 }
 
-// Every word that's on a list or that she has ever answered, in lower case.
+// Every word that's on a list or that she has ever answered.
 pub fn Notebook.familiar_words(self) -> List<Text> {
   claim every attempt in @attempts {
-    result.has(attempt.word.lower_ascii())
-      and result.has((attempt.correction else attempt.written).lower_ascii())
+    result.has(attempt.word.lower_ascii()) and result.has(attempt.aimed_at().lower_ascii())
   }
 
   claim every week in @weeks {
@@ -39,8 +40,7 @@ pub fn Notebook.familiar_words(self) -> List<Text> {
     }
   }
 
-  listed = @weeks.flat_map(week => week.entries.flat_map(entry => entry.spellings()))
-  @answered_words().keys() + listed.map(word => word.lower_ascii())
+  @answered_words().keys() + @listed_spellings().keys().map(spelling => spelling.lower_ascii())
 }
 
 pub fn Notebook.has_answered(self, word: Str) -> Bool {
