@@ -289,15 +289,9 @@ fn PracticeTest.record(self, edit notebook: Notebook, now: When) -> List<TestAns
   answers
 }
 
-// Whether the line was waiting after a correction at any time since the test began. Another tab may
-// have started a wait since then, and seen it out.
+// Whether the line was waiting after a correction at any time since the test began.
 fn PracticeTest.has_waited(self, line: Entry, notebook: Notebook, now: Moment) -> Bool {
   claim result == not @has_been_free(line, notebook, now)
 
-  @waiting_at_first.has(line)
-    or notebook.is_waiting(line, @began.at)
-    or notebook.is_waiting(line, now)
-    or notebook.attempts.any(it => {
-      it.task == :retype and line.accepts(it.word) and @began.at <= it.when.at <= now
-    })
+  @waiting_at_first.has(line) or notebook.has_waited_between(line, @began.at, now)
 }

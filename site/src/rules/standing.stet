@@ -23,6 +23,7 @@ pub fn Standing.is_due(self, today: time.Date) -> Bool {
   self != :learned and self != :one_star(today)
 }
 
+// This is only one of the ways in which a line can be waiting. notebook/waits.stet has them all.
 pub fn Standing.is_waiting(self, now: Moment) -> Bool {
   self == :corrected or (self is :retyped(at) and now - at < settling_time)
 }

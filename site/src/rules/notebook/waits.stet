@@ -1,4 +1,12 @@
-// After a correction, a line has to wait before it can win a star.
+// After a correction, a line has to wait before it can win a star. That's worked out in three ways,
+// and each finds a wait that the others can't.
+//
+// 1. `Standing.is_waiting` reads the wait that's saved with the spelling on her card. Every retype
+//    starts that afresh, even in a tab that was left at a correction which has since worn off.
+// 2. `has_fresh_correction` searches her answers. She may have been corrected to a variant, whose
+//    standing holds no wait, and another line may have that variant without the card's spelling.
+// 3. `has_waited_between` covers the whole of a practice test, where the others look at one moment.
+//    Another tab may have started a wait and seen it out, while the test was open.
 part of notebook
 
 pub fn Notebook.is_waiting(self, entry: Entry, now: Moment) -> Bool {
@@ -8,7 +16,14 @@ pub fn Notebook.is_waiting(self, entry: Entry, now: Moment) -> Bool {
     or entry.spellings().any(word => @standing(word).is_waiting(now))
 }
 
-// A wait is kept with a line's first spelling, though the correction may have been a variant.
+// This can't see a wait that was running at `began`, if a star has since taken its place in the
+// standing. So a practice test also notes which of its lines are waiting as it begins.
+pub fn Notebook.has_waited_between(self, entry: Entry, began: Moment, now: Moment) -> Bool {
+  @is_waiting(entry, began) or @is_waiting(entry, now) or @attempts.any(it => {
+    it.task == :retype and entry.accepts(it.word) and began <= it.when.at <= now
+  })
+}
+
 fn has_fresh_correction(attempts: [Attempt], entry: Entry, now: Moment) -> Bool {
   claim result == not have_corrections_worn_off(attempts, entry, now)
 
