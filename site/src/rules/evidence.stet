@@ -56,7 +56,7 @@ pub fn evidence_for(notebook: Notebook, pattern: Pattern) -> Evidence {
   }
 
   // A word that's no longer on any list isn't reported, though its miss still ended a streak.
-  listed = notebook.listed_spellings()
+  listed = Set.of(notebook.listed_spellings())
   var evidence = Evidence { pattern }
   var streak_words = List<Text>()
   var was_last_test_right: Bool? = none

@@ -50,90 +50,35 @@ pub fn Notebook.answer(
   is_returning: Bool = false,
   may_win_star: Bool = true,
 ) -> Attempt {
-  claim result.is_right() == (tidy(typed) == entry.word or entry.variants.has(tidy(typed)))
-  claim @attempts == old @attempts + [result]
-  claim result.word == entry.word and result.written == tidy(typed) and result.when == when
-  claim every word: Text {
-    if (old self).are_stars_earned(word) { @are_stars_earned(word) }
-  }
+  claim @attempts == old @attempts + [result] and @weeks == old @weeks
+  claim is_record_of(result, entry, typed, when) and result.is_returning == is_returning
 
-  claim if (old self).are_new_words_new() { @are_new_words_new() }
-  spec is_repeat = if is_returning {
-    (old self).has_answered_lately(entry.word, when.day)
-  } else {
-    (old self).has_answered(entry.word)
-  }
-
-  claim result.task == if task is :new_word(_) and is_repeat { :retype } else { task }
-  claim result.is_returning == is_returning
-  claim if result.is_blank() { result.missed_patterns.is_empty() }
-  claim every word: Text {
-    entry.accepts(word) or @standing(word) == (old self).standing(word)
-  }
-
-  claim @weeks == old @weeks
-
-  // A miss or a retype leaves none of the line's spellings a star, and the line has to wait.
-  claim if not result.is_right() or task == :retype {
-    @standing(entry.word)
-        == (if result.is_right() { Standing.retyped(when.at) } else { :corrected })
-      and every word in entry.spellings() { @standing(word).stars() == 0 }
-  }
-
-  // The answer after a miss starts the 15 minutes, however it's reached, and none cuts them short.
-  claim every word in entry.spellings() {
-    if (old self).standing(word).is_waiting(when.at) { @standing(word).is_waiting(when.at) }
-  }
-
-  claim if (old self).standing(entry.word).is_waiting(when.at) {
-    @standing(entry.word) == (old self).standing(entry.word).after(Attempt { ..result, task })
-  }
-
-  // No star is won right after a correction, whichever list or line she saw that on.
-  claim every word: Text {
-    if @standing(word).stars() > (old self).standing(word).stars() {
-      word == result.written
-        and result.is_right()
-        and task == :recall
-        and may_win_star
-        and (old self).is_wait_over(entry, when.at)
-    }
-  }
-
-  // At any other time, the spelling that she wrote gets its due.
-  claim if may_win_star
-      and result.is_right()
-      and task != :retype
-      and (old self).is_wait_over(entry, when.at) {
-    @standing(result.written)
-      == (old self).standing(result.written).after(Attempt { ..result, task })
-  }
-
-  // A right answer costs her no star and starts no wait, unless she was putting a miss right.
-  claim every word: Text {
-    earlier = (old self).standing(word)
-    if result.is_right() and task != :retype and earlier != :corrected {
-      @standing(word).stars() >= earlier.stars()
-        and if @standing(word) is :retyped(since) { earlier is :retyped(at) and since <= at }
-    }
-  }
-
-  is_stale = task is :new_word(_)
-    and if is_returning {
-      @has_answered_lately(entry.word, when.day)
-    } else {
-      @has_answered(entry.word)
-    }
+  // The parts in notebook/ have these rules. Stars and waits go by how she was asked, whatever goes
+  // on record.
+  spec as_asked = Attempt { ..result, task }
+  claim counts_bank_word_once(old self, self, result, task)
+  claim follows_star_rules(old self, self, entry, as_asked, may_win_star)
+  claim follows_wait_rules(old self, self, entry, as_asked)
 
   var attempt = Attempt { ..mark(entry, typed, task, when), is_returning }
+  is_second_answer = @is_second_answer_to_bank_word(attempt)
   is_too_soon = not may_win_star or @is_waiting(entry, when.at)
   update_spellings(edit @standings, entry, attempt, is_too_soon)
 
   // A bank word counts once, though two tabs may both have asked for it. The later answer goes on
   // record as a retype, which neither its pattern nor the report counts.
-  if is_stale { attempt.task = :retype }
+  if is_second_answer { attempt.task = :retype }
   @attempts.push(attempt)
   attempt
+}
+
+// It's right just if she typed one of the line's spellings, and a blank blames no pattern.
+spec fn is_record_of(attempt: Attempt, entry: Entry, typed: Str, when: When) -> Bool {
+  attempt.word == entry.word
+    and attempt.written == tidy(typed)
+    and attempt.when == when
+    and attempt.is_right() == (tidy(typed) == entry.word or entry.variants.has(tidy(typed)))
+    and if attempt.is_blank() { attempt.missed_patterns.is_empty() }
 }
 
 // Its answers have just been recorded. A list that has been deleted gets no test.

@@ -73,7 +73,7 @@ test "over a month of mistakes, no new word is one that she has met or been show
   mistakes = [("wedge", "wege"), ("snail", "snale"), ("clapped", "claped")]
   for day in 0..30 { _ = play(edit notebook, mistakes, 24h * day) }
 
-  var met = notebook.listed_spellings()
+  var met = Set.of(notebook.listed_spellings())
   for attempt in notebook.attempts {
     :new_word(pattern) = attempt.task else continue
     expect met.has(attempt.word) == attempt.is_returning

@@ -7,10 +7,10 @@ part of notebook
 // A bank word can't come back until this many days after she last answered it.
 pub const resting_days = 28
 
-pub fn Notebook.listed_spellings(self) -> Set<Text> {
+pub fn Notebook.listed_spellings(self) -> List<Text> {
   claim every word: Text { result.has(word) == is_listed(word, @weeks) }
 
-  Set.of(@weeks.flat_map(week => week.entries.flat_map(entry => entry.spellings())))
+  @weeks.flat_map(week => week.entries.flat_map(entry => entry.spellings()))
 }
 
 spec fn is_listed(word: Str, weeks: [Week]) -> Bool {
@@ -40,7 +40,14 @@ pub fn Notebook.familiar_words(self) -> List<Text> {
     }
   }
 
-  @answered_words().keys() + @listed_spellings().keys().map(spelling => spelling.lower_ascii())
+  listed = @listed_spellings()
+  prove every week in @weeks {
+    every entry in week.entries {
+      every spelling in entry.spellings() { entry.accepts(spelling) and listed.has(spelling) }
+    }
+  }
+
+  @answered_words().keys() + listed.map(spelling => spelling.lower_ascii())
 }
 
 pub fn Notebook.has_answered(self, word: Str) -> Bool {
@@ -52,6 +59,33 @@ pub fn Notebook.has_answered_lately(self, word: Str, today: time.Date) -> Bool {
     today.day_number() - it.when.day.day_number() < resting_days
       and it.words().has(word.lower_ascii())
   })
+}
+
+fn Notebook.is_second_answer_to_bank_word(self, attempt: Attempt) -> Bool {
+  if attempt.task is not :new_word(_) { return false }
+  if attempt.is_returning {
+    @has_answered_lately(attempt.word, attempt.when.day)
+  } else {
+    @has_answered(attempt.word)
+  }
+}
+
+// An answer goes on record as it was asked, unless it's to a bank word that she has answered
+// already. For one that has come back, that means within 28 days.
+spec fn counts_bank_word_once(
+  before: Notebook,
+  after: Notebook,
+  recorded: Attempt,
+  asked: Task,
+) -> Bool {
+  is_answered = if recorded.is_returning {
+    before.has_answered_lately(recorded.word, recorded.when.day)
+  } else {
+    before.has_answered(recorded.word)
+  }
+
+  recorded.task == (if asked is :new_word(_) and is_answered { :retype } else { asked })
+    and if before.are_new_words_new() { after.are_new_words_new() }
 }
 
 // An answer is on record as a new word only if it's the first to that word, and as one from a while

@@ -43,6 +43,52 @@ fn update_spellings(
   }
 }
 
+// What one answer to a line may do to her stars.
+spec fn follows_star_rules(
+  before: Notebook,
+  after: Notebook,
+  entry: Entry,
+  attempt: Attempt,
+  may_win_star: Bool,
+) -> Bool {
+  is_unaided = attempt.is_right() and attempt.task != :retype
+  is_free_to_win = may_win_star and before.is_wait_over(entry, attempt.when.at)
+
+  stay_earned = every word: Text {
+    if before.are_stars_earned(word) { after.are_stars_earned(word) }
+  }
+
+  others_stay = every word: Text {
+    entry.accepts(word) or after.standing(word) == before.standing(word)
+  }
+
+  // A miss or a retype leaves none of the line's spellings a star.
+  are_lost = if not is_unaided {
+    every word in entry.spellings() { after.standing(word).stars() == 0 }
+  }
+
+  // A right answer costs her no star, unless she was putting a miss right.
+  are_kept = every word: Text {
+    if is_unaided and before.standing(word) != :corrected {
+      after.standing(word).stars() >= before.standing(word).stars()
+    }
+  }
+
+  // No star is won right after a correction, whichever list or line she saw that on.
+  are_won_fairly = every word: Text {
+    if after.standing(word).stars() > before.standing(word).stars() {
+      word == attempt.written and attempt.is_right() and attempt.task == :recall and is_free_to_win
+    }
+  }
+
+  // At any other time, the spelling that she wrote gets its due.
+  are_given = if is_unaided and is_free_to_win {
+    after.standing(attempt.written) == before.standing(attempt.written).after(attempt)
+  }
+
+  stay_earned and others_stay and are_lost and are_kept and are_won_fairly and are_given
+}
+
 spec fn is_from_memory(attempt: Attempt, word: Str) -> Bool {
   attempt.written == word and attempt.task == :recall and attempt.is_right()
 }

@@ -51,3 +51,39 @@ spec fn have_corrections_worn_off(attempts: [Attempt], entry: Entry, now: Moment
     }
   }
 }
+
+// What one answer to a line does to the waits that are saved with its spellings.
+spec fn follows_wait_rules(
+  before: Notebook,
+  after: Notebook,
+  entry: Entry,
+  attempt: Attempt,
+) -> Bool {
+  is_unaided = attempt.is_right() and attempt.task != :retype
+  now = attempt.when.at
+
+  // After a miss or a retype, the line has to wait.
+  are_started = if not is_unaided {
+    after.standing(entry.word)
+      == if attempt.is_right() { Standing.retyped(now) } else { :corrected }
+  }
+
+  // The answer after a miss starts the 15 minutes, however it's reached.
+  are_timed = if before.standing(entry.word).is_waiting(now) {
+    after.standing(entry.word) == before.standing(entry.word).after(attempt)
+  }
+
+  none_is_cut_short = every word in entry.spellings() {
+    if before.standing(word).is_waiting(now) { after.standing(word).is_waiting(now) }
+  }
+
+  // A right answer starts no wait, unless she was putting a miss right.
+  none_is_needless = every word: Text {
+    earlier = before.standing(word)
+    if is_unaided and earlier != :corrected and after.standing(word) is :retyped(since) {
+      earlier is :retyped(at) and since <= at
+    }
+  }
+
+  are_started and are_timed and none_is_cut_short and none_is_needless
+}
