@@ -7,9 +7,16 @@ import ./lineup { distance }
 import ./pattern { Pattern }
 import ./sites { breaks }
 
-// She spells a list word from memory, a word that she's just had corrected, or one from the bank.
-pub type Task = recall | retype | new_word(Pattern)
-pub Task is Json
+pub type Task =
+  | recall              // She spelled a list word from memory.
+  | repeat              // She retyped a correction, or answered a bank word for a second time.
+  | bank_word(Pattern)  // She worked out a word from its cue. It's new, or from a while ago.
+
+// Notebooks have always been saved with these names.
+pub Task is Json {
+  repeat as "retype"
+  bank_word as "new_word"
+}
 
 // The day is the child's own, which a Moment doesn't tell.
 pub data When { at: Moment, day: time.Date }
@@ -21,7 +28,7 @@ pub data Attempt {
   correction: Text? = none,  // This is the spelling that she was shown, if she was wrong.
   missed_patterns: List<Pattern> = [],
   task: Task,
-  is_returning: Bool = false,  // It was asked like a new word, but is one from a while ago.
+  is_returning: Bool = false,  // It's a bank word from a while ago, and not a new one.
   when: When,
 }
 

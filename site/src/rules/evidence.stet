@@ -22,12 +22,12 @@ pub data Evidence {
 pub fn Evidence.has_returning_word(self) -> Bool { @new_words.any(it => it.is_returning) }
 
 spec fn new_words_right(attempts: [Attempt], pattern: Pattern) -> [Text] {
-  attempts.filter(it => it.task == :new_word(pattern) and it.is_right()).map(it => it.word)
+  attempts.filter(it => it.task == :bank_word(pattern) and it.is_right()).map(it => it.word)
 }
 
 // She missed the pattern in a list word or a new one, whatever has happened to her lists since.
 spec fn ends_streak(attempt: Attempt, pattern: Pattern) -> Bool {
-  not attempt.is_right() and attempt.missed_patterns.has(pattern) and attempt.task != :retype
+  not attempt.is_right() and attempt.missed_patterns.has(pattern) and attempt.task != :repeat
 }
 
 spec fn since_last_miss(attempts: [Attempt], pattern: Pattern) -> [Attempt] {
@@ -36,7 +36,7 @@ spec fn since_last_miss(attempts: [Attempt], pattern: Pattern) -> [Attempt] {
 
 // A new word tells nothing about a pattern if its only mistake was elsewhere.
 spec fn is_a_test_of(attempt: Attempt, pattern: Pattern) -> Bool {
-  attempt.task is :new_word(asked)
+  attempt.task is :bank_word(asked)
     and if attempt.is_right() { asked == pattern } else { attempt.missed_patterns.has(pattern) }
 }
 
@@ -70,7 +70,7 @@ pub fn evidence_for(notebook: Notebook, pattern: Pattern) -> Evidence {
     is_missed = not attempt.is_right() and attempt.missed_patterns.has(pattern)
 
     // "Know" is there to test its k, but "knoe" still misses oa or ow.
-    if attempt.task == :new_word(pattern) or (attempt.task is :new_word(_) and is_missed) {
+    if attempt.task == :bank_word(pattern) or (attempt.task is :bank_word(_) and is_missed) {
       evidence.new_words.push(attempt)
       if attempt.is_right() {
         streak_words.push(attempt.word)

@@ -3,7 +3,7 @@ import ./helpers { later, notebook_with, spell, spell_returning }
 fn verdict(notebook: Notebook) -> Verdict { evidence_for(notebook, :doubling).verdict }
 
 fn try_new(edit notebook: Notebook, word: Str, typed: Str) -> Verdict {
-  spell(edit notebook, word, typed, :new_word(:doubling))
+  spell(edit notebook, word, typed, :bank_word(:doubling))
   verdict(notebook)
 }
 
@@ -39,17 +39,17 @@ test "a slip elsewhere in a new word counts neither for her nor against her" {
 test "exceptions, retypes and words that left the list aren't held against a pattern" {
   var notebook = notebook_with("fixing, hopping")
   spell(edit notebook, "fixing", "fixxing")
-  spell(edit notebook, "hopping", "hoping", :retype)
+  spell(edit notebook, "hopping", "hoping", :repeat)
   spell(edit notebook, "writting", "writing")
   expect evidence_for(notebook, :doubling) == Evidence { pattern: :doubling }
 }
 
 test "missing a pattern starts its count again, even in a word that was testing another" {
   var notebook = notebook_with("back, knee")
-  for word in ["clock", "stick"] { spell(edit notebook, word, word, :new_word(:ck)) }
-  spell(edit notebook, "knock", "knok", :new_word(:silent))
+  for word in ["clock", "stick"] { spell(edit notebook, word, word, :bank_word(:ck)) }
+  spell(edit notebook, "knock", "knok", :bank_word(:silent))
   expect evidence_for(notebook, :ck).verdict == :tricky
-  spell(edit notebook, "neck", "neck", :new_word(:ck))
+  spell(edit notebook, "neck", "neck", :bank_word(:ck))
   evidence = evidence_for(notebook, :ck)
   expect evidence.streak == 1 and evidence.verdict == :growing
   expect evidence.new_words.map(attempt => attempt.written) == ["clock", "stick", "knok", "neck"]

@@ -34,7 +34,7 @@ pub fn spell(
 }
 
 pub fn spell_returning(edit notebook: Notebook, word: Str, typed: Str, when: When) {
-  _ = notebook.answer(Entry { word }, typed, :new_word(:tch), when, is_returning: true)
+  _ = notebook.answer(Entry { word }, typed, :bank_word(:tch), when, is_returning: true)
 }
 
 // Spells "cat" in each of these ways in turn, and gives its stars after each.

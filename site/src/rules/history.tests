@@ -54,7 +54,7 @@ fn play(edit notebook: Notebook, sitting: Sitting, when: When) -> List<Event> {
     events.push(Event { word: entry.word, asked, is_right, when })
     if answer == :missed_and_left { break }
     if answer == :missed_and_retyped {
-      _ = notebook.answer(entry, entry.word, :retype, when)
+      _ = notebook.answer(entry, entry.word, :repeat, when)
       events.push(Event { word: entry.word, asked: :to_put_right, is_right: true, when })
     }
   }

@@ -35,7 +35,7 @@ pub Notebook is Json
 
 pub fn Notebook.new() -> Notebook {
   claim every word: Text { result.are_stars_earned(word) }
-  claim result.are_new_words_new()
+  claim result.are_bank_words_spaced_out()
 
   Notebook {}
 }
@@ -66,8 +66,8 @@ pub fn Notebook.answer(
   update_spellings(edit @standings, entry, attempt, is_too_soon)
 
   // A bank word counts once, though two tabs may both have asked for it. The later answer goes on
-  // record as a retype, which neither its pattern nor the report counts.
-  if is_second_answer { attempt.task = :retype }
+  // record as a repeat, which neither its pattern nor the report counts.
+  if is_second_answer { attempt.task = :repeat }
   @attempts.push(attempt)
   attempt
 }

@@ -172,7 +172,7 @@ spec fn PracticeTest.has_been_free(self, line: Entry, notebook: Notebook, now: M
     and notebook.is_wait_over(line, @began.at)
     and notebook.is_wait_over(line, now)
     and every it in notebook.attempts {
-      not (it.task == :retype and line.accepts(it.word) and @began.at <= it.when.at <= now)
+      not (it.task == :repeat and line.accepts(it.word) and @began.at <= it.when.at <= now)
     }
 }
 

@@ -68,7 +68,7 @@ test "handing in records every answer, as spelled from memory, and only once" {
 test "a line is just corrected if it was still waiting when the test began" {
   var notebook = notebook_with("zebra")
   spell(edit notebook, "zebra", "x")
-  spell(edit notebook, "zebra", "zebra", task: :retype)
+  spell(edit notebook, "zebra", "zebra", task: :repeat)
   (began, is_just_corrected) = each((15m - 1ms, true), (15m, false))
   taken = write_test(notebook, later(began), line => line.word)
   results = results_of(taken, edit notebook, later(1h))
@@ -80,7 +80,7 @@ test "or if another tab started a wait during the test, even one that's over" {
   var notebook = notebook_with("zebra")
   taken = write_test(notebook, later(0s), line => line.word)
   if each(false, true) { spell(edit notebook, "zebra", "x", passed: 1m) }
-  spell(edit notebook, "zebra", "zebra", task: :retype, passed: 2m)
+  spell(edit notebook, "zebra", "zebra", task: :repeat, passed: 2m)
   if each(false, true) { spell(edit notebook, "zebra", "zebra", passed: 30m) }
   stars = notebook.standing("zebra").stars()
   expect results_of(taken, edit notebook, later(1h)).answers[0].is_just_corrected

@@ -110,7 +110,7 @@ fn World.play(edit self, step: Step) {
       spell(edit @notebook, word.name, "x", passed: @passed)
       @words[Int(word)].miss()
       if not is_retyped { return }
-      spell(edit @notebook, word.name, word.name, task: :retype, passed: @passed)
+      spell(edit @notebook, word.name, word.name, task: :repeat, passed: @passed)
       @words[Int(word)].recall(now)
     }
     :change_list(without) => {

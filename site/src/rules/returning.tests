@@ -40,7 +40,7 @@ test "missing a word that has come back starts the count again, and its 28 days"
 
 test "an answer to a form of it, or a late retype, starts its 28 days again" {
   var notebook = after_missing_tch()
-  (word, task) = each(("Matches", Task.recall), ("match", Task.retype))
+  (word, task) = each(("Matches", Task.recall), ("match", Task.repeat))
   spell(edit notebook, word, word, task, 24h * 6)
   expect not can_return(test_examples(:tch)[0], notebook, february(6).day)
   expect can_return(test_examples(:tch)[0], notebook, february(7).day)
@@ -50,7 +50,7 @@ test "a word that she has answered as a list word never comes back, though its l
   var notebook = after_missing_tch()
   line = Entry { word: "game", variants: ["match"] }
   (entry, task) =
-    each((Entry { word: "Match" }, Task.recall), (line, Task.recall), (line, Task.retype))
+    each((Entry { word: "Match" }, Task.recall), (line, Task.recall), (line, Task.repeat))
   _ = notebook.answer(entry, "match", task, january(4))
   expect not can_return(test_examples(:tch)[0], notebook, january(400).day)
 }
@@ -71,7 +71,7 @@ test "a fresh word comes before any that could come back" {
 
 test "the word that she answered longest ago comes first, and a round has no more than two" {
   var notebook = after_missing_tch()
-  spell(edit notebook, "match", "match", :retype, 24h * 6)
+  spell(edit notebook, "match", "match", :repeat, 24h * 6)
   expect play_round(edit notebook, february(20), without_t) == ["fetch", "scratch"]
 }
 

@@ -33,7 +33,7 @@ pub fn Card.entry(self) -> Entry {
 }
 
 pub fn Card.task(self) -> Task {
-  if self is :new_word(example, _, _) { :new_word(example.pattern) } else { :recall }
+  if self is :new_word(example, _, _) { :bank_word(example.pattern) } else { :recall }
 }
 
 pub fn Card.is_returning(self) -> Bool { self is :new_word(_, _, true) }
@@ -90,7 +90,7 @@ pub fn Round.score(self, counts: fn(Card) -> Bool) -> Score {
 }
 
 pub fn Round.patterns_tested(self) -> List<Pattern> {
-  Pattern.all.filter(pattern => @cards.any(card => card.task() == :new_word(pattern)))
+  Pattern.all.filter(pattern => @cards.any(card => card.task() == :bank_word(pattern)))
 }
 
 spec fn has_no_fresh_word(pattern: Pattern, cards: [Card], notebook: Notebook) -> Bool {
@@ -110,7 +110,7 @@ spec fn may_add(card: Card, cards: [Card], notebook: Notebook, today: time.Date)
 }
 
 spec fn is_seen_to(pattern: Pattern, cards: [Card], notebook: Notebook, today: time.Date) -> Bool {
-  (any card in cards { card.task() == :new_word(pattern) })
+  (any card in cards { card.task() == :bank_word(pattern) })
     or every example in test_examples(pattern) {
       not (is_fresh(example, notebook.familiar_words()) or may_return(example, notebook, today))
         or any card in cards { is_form_of(card.entry().word, example) }
@@ -237,7 +237,7 @@ fn Round.add_new_word(
   claim every card in old @cards { @cards.has(card) }
   claim is_seen_to(pattern, @cards, notebook, today)
 
-  already = @cards.count(card => card.task() == :new_word(pattern))
+  already = @cards.count(card => card.task() == :bank_word(pattern))
   if already >= max_new_words_per_pattern { return }
 
   // Only the first is matched to her word, or the answer would be the same every time.

@@ -75,7 +75,7 @@ test "over a month of mistakes, no new word is one that she has met or been show
 
   var met = Set.of(notebook.listed_spellings())
   for attempt in notebook.attempts {
-    :new_word(pattern) = attempt.task else continue
+    :bank_word(pattern) = attempt.task else continue
     expect met.has(attempt.word) == attempt.is_returning
     expect not shown_examples(pattern).any(example => example.word == attempt.word)
     _ = met.add(attempt.word)

@@ -197,7 +197,7 @@ pub fn Session.check(edit self, edit notebook: Notebook, typed: Str, when: When)
       and attempt.is_returning == (card is :new_word(_, _, true))
       and attempt.is_right() == card.entry().spellings().has(tidy(typed))
       and (attempt.task == :recall) == (face is some(:covered(_)))
-      and (if attempt.task is :new_word(pattern) {
+      and (if attempt.task is :bank_word(pattern) {
         face is some(:cue(_)) and card is :new_word(example, _, _) and pattern == example.pattern
       })
       and if attempt.is_right() {
@@ -208,7 +208,7 @@ pub fn Session.check(edit self, edit notebook: Notebook, typed: Str, when: When)
   }
 
   claim if face is some(:cue(_)) and @card() is some(card) {
-    (notebook.attempts.last()?.task == :retype)
+    (notebook.attempts.last()?.task == :repeat)
       == if card.is_returning() {
         (old notebook).has_answered_lately(card.entry().word, when.day)
       } else {
@@ -228,7 +228,7 @@ pub fn Session.check(edit self, edit notebook: Notebook, typed: Str, when: When)
   card = @card() else return
   task: Task = match @phase {
     :spelling => card.task()
-    :retyping(_) => :retype
+    :retyping(_) => :repeat
     else => return
   }
 

@@ -13,7 +13,7 @@ test "each answer is recorded as what its card was asking" {
   session.next(notebook)
   expect session.face() == :cue(:sum("clap", "ing"))
   session.check(edit notebook, "clapping", now)
-  expect notebook.attempts.map(attempt => attempt.task) == [:recall, :retype, :new_word(:doubling)]
+  expect notebook.attempts.map(attempt => attempt.task) == [:recall, :repeat, :bank_word(:doubling)]
 }
 
 // She takes a test, and gets each card right in putting it right. Gives the words on the cards.
@@ -34,7 +34,7 @@ test "putting a test right is a retype of each miss, however many, and leaves it
   var notebook = notebook_with("a, b, c, d, e, f, g, h, i, j, k, l, m")
   words = put_right(edit notebook, later(0s), line => if line.word == "m" { "m" } else { "x" })
   expect words.sorted().join("") == "abcdefghijkl"
-  expect notebook.attempts[13..].map(it => it.task) == List.filled(12, Task.retype)
+  expect notebook.attempts[13..].map(it => it.task) == List.filled(12, Task.repeat)
   expect notebook.tests[0].answers.map(it => it.attempt) == notebook.attempts[..13]
 }
 

@@ -6,7 +6,7 @@ import ./attempt { Attempt }
 // For this long after she retypes a word, the correction is still fresh in her mind.
 pub const settling_time = 15m
 
-// A word that has only been right as a new word is still untried, since that wasn't from memory.
+// A word that has only been right as a bank word is still untried, since that wasn't from memory.
 pub type Standing = untried | corrected | retyped(at: Moment) | one_star(day: time.Date) | learned
 pub Standing is Json
 
@@ -28,13 +28,14 @@ pub fn Standing.is_waiting(self, now: Moment) -> Bool {
   self == :corrected or (self is :retyped(at) and now - at < settling_time)
 }
 
+// The attempt's task is the one that she was asked, so here a repeat is always a retype.
 pub fn Standing.after(self, attempt: Attempt) -> Standing {
   // A miss earns nothing, and nor does the answer that follows it, however it's reached.
   claim if not attempt.is_right() { result == :corrected }
-  claim if self == :corrected or attempt.task == :retype { result.stars() == 0 }
+  claim if self == :corrected or attempt.task == :repeat { result.stars() == 0 }
 
   // The wait begins at the retype, and no number of right answers can shorten it.
-  claim if attempt.is_right() and (self == :corrected or attempt.task == :retype) {
+  claim if attempt.is_right() and (self == :corrected or attempt.task == :repeat) {
     result == :retyped(attempt.when.at)
   }
 
@@ -42,8 +43,8 @@ pub fn Standing.after(self, attempt: Attempt) -> Standing {
     result is :retyped(since) and since >= at
   }
 
-  // A right answer to a new word wins no star and starts no wait, unless it follows a miss.
-  claim if attempt.task is :new_word(_) and attempt.is_right() and self != :corrected {
+  // A right answer to a bank word wins no star and starts no wait, unless it follows a miss.
+  claim if attempt.task is :bank_word(_) and attempt.is_right() and self != :corrected {
     result == self
   }
 
@@ -58,7 +59,7 @@ pub fn Standing.after(self, attempt: Attempt) -> Standing {
 
   if not attempt.is_right() { return :corrected }
   (now, today) = (attempt.when.at, attempt.when.day)
-  if attempt.task == :retype { return :retyped(now) }
+  if attempt.task == :repeat { return :retyped(now) }
 
   match self {
     :corrected => :retyped(now)
@@ -79,7 +80,7 @@ pub fn Standing.after_line(self, spelling: Str, attempt: Attempt, is_too_soon: B
   }
 
   // A variant loses its stars, but the wait is kept with the spelling that was on her card.
-  starts_wait = self != :corrected and (not attempt.is_right() or attempt.task == :retype)
+  starts_wait = self != :corrected and (not attempt.is_right() or attempt.task == :repeat)
   if starts_wait and spelling != attempt.word {
     return if @stars() > 0 { :untried } else { self }
   }

@@ -18,7 +18,7 @@ pub spec fn is_unfinished(entry: Entry, week: Week, notebook: Notebook) -> Bool 
   (any other in notebook.weeks { other.id != week.id and other.entries.has(entry) })
     and notebook.line_standing(entry) != :learned
     and any attempt in notebook.attempts {
-      attempt.is_answer_to(entry) and not attempt.is_right() and attempt.task != :retype
+      attempt.is_answer_to(entry) and not attempt.is_right() and attempt.task != :repeat
     }
 }
 
@@ -71,7 +71,7 @@ fn shares_a_spelling(line: Entry, others: [Entry]) -> Bool {
 fn unfinished_lines(week: Week, notebook: Notebook) -> List<Entry> {
   claim every line: Entry { result.has(line) == is_unfinished(line, week, notebook) }
 
-  misses = notebook.attempts.filter(it => not it.is_right() and it.task != :retype)
+  misses = notebook.attempts.filter(it => not it.is_right() and it.task != :repeat)
   unfinished = lines_of_other_lists(week, notebook).filter(line => {
     notebook.line_standing(line) != :learned and misses.any(it => it.is_answer_to(line))
   })

@@ -18,7 +18,7 @@ test "three lines come in every order" {
 test "the five that she answered longest ago come back, and a retype is an answer" {
   var notebook = notebook_with("a, b, c, d, e, f, g")
   for index, word in ["g", "f", "e", "d", "c", "b", "a"] { miss(edit notebook, word, 1m * index) }
-  spell(edit notebook, "f", "f", task: :retype, passed: 1h)
+  spell(edit notebook, "f", "f", task: :repeat, passed: 1h)
   expect earlier_words(notebook) == ""
   add_list(edit notebook, "d")
   expect earlier_words(notebook) == "g e c b a"
@@ -27,7 +27,7 @@ test "the five that she answered longest ago come back, and a retype is an answe
 test "a line comes back only if it has a miss in the report, and isn't learned" {
   var notebook = notebook_with("untried, right, retyped, starred, learned")
   spell(edit notebook, "right", "right")
-  spell(edit notebook, "retyped", "x", task: :retype)
+  spell(edit notebook, "retyped", "x", task: :repeat)
   miss(edit notebook, "starred learned")
   for day in 0..3 {
     spell(edit notebook, "learned", "learned", passed: 24h * day)

@@ -29,7 +29,7 @@ fn play(edit notebook: Notebook, turn: Turn, when: When) -> Event {
   aimed_at = if turn.writes_first { turn.first.name } else { turn.second.name }
   is_right = not turn.is_missed
   if not is_right { _ = notebook.answer(line, "x{aimed_at}", :recall, when) }
-  _ = notebook.answer(line, aimed_at, if is_right { :recall } else { :retype }, when)
+  _ = notebook.answer(line, aimed_at, if is_right { :recall } else { :repeat }, when)
   Event { line, aimed_at, is_right, when }
 }
 

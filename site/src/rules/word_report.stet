@@ -9,9 +9,9 @@ pub data Spot { letter: Char?, misses: Int }
 
 pub data WordReport { right: Int, misspellings: List<Text>, spelling: Text, spots: List<Spot> }
 
-// Retypes are left out, since she had the answer in front of her a moment before.
+// Repeats are left out, since she had the answer in front of her a moment before.
 pub fn report_on(entry: Entry, attempts: [Attempt]) -> WordReport {
-  tries = attempts.filter(attempt => attempt.is_answer_to(entry) and attempt.task != :retype)
+  tries = attempts.filter(attempt => attempt.is_answer_to(entry) and attempt.task != :repeat)
   misses = tries.filter(attempt => not attempt.is_right())
 
   // The marks go on whichever of the line's spellings she was last aiming at. A blank aims at none.

@@ -9,7 +9,7 @@ import ./progress { PatternProgress }
 
 pub view Praise(attempt: Attempt, earlier: Standing, standing: Standing, card: Card) {
   <h1>
-    if attempt.task == :retype { "That's it" } else { "Yes, every letter!" }
+    if attempt.task == :repeat { "That's it" } else { "Yes, every letter!" }
   </h1>
   <div class="stage">
     <p class="word huge" style.--count="{attempt.written.char_count()}">
@@ -23,7 +23,7 @@ pub view Praise(attempt: Attempt, earlier: Standing, standing: Standing, card: C
       <PatternProgress evidence={evidence_for(saved.notebook, example.pattern)}/>
     </div>
     <p id="praise" class="sentence">
-      if attempt.task == :retype {
+      if attempt.task == :repeat {
         "Keep this pattern in mind for next time."
       } else {
         "You spelled that without being shown it."

@@ -62,7 +62,7 @@ pub fn Notebook.has_answered_lately(self, word: Str, today: time.Date) -> Bool {
 }
 
 fn Notebook.is_second_answer_to_bank_word(self, attempt: Attempt) -> Bool {
-  if attempt.task is not :new_word(_) { return false }
+  if attempt.task is not :bank_word(_) { return false }
   if attempt.is_returning {
     @has_answered_lately(attempt.word, attempt.when.day)
   } else {
@@ -84,15 +84,15 @@ spec fn counts_bank_word_once(
     before.has_answered(recorded.word)
   }
 
-  recorded.task == (if asked is :new_word(_) and is_answered { :retype } else { asked })
-    and if before.are_new_words_new() { after.are_new_words_new() }
+  recorded.task == (if asked is :bank_word(_) and is_answered { :repeat } else { asked })
+    and if before.are_bank_words_spaced_out() { after.are_bank_words_spaced_out() }
 }
 
 // An answer is on record as a new word only if it's the first to that word, and as one from a while
 // ago only if all the others were at least 28 days before.
-spec fn Notebook.are_new_words_new(self) -> Bool {
+spec fn Notebook.are_bank_words_spaced_out(self) -> Bool {
   every index, attempt in @attempts {
-    if attempt.task is :new_word(_) {
+    if attempt.task is :bank_word(_) {
       every earlier in 0..index {
         if @attempts[earlier].words().has(attempt.word.lower_ascii()) {
           attempt.is_returning

@@ -51,7 +51,7 @@ spec fn follows_star_rules(
   attempt: Attempt,
   may_win_star: Bool,
 ) -> Bool {
-  is_unaided = attempt.is_right() and attempt.task != :retype
+  is_unaided = attempt.is_right() and attempt.task != :repeat
   is_free_to_win = may_win_star and before.is_wait_over(entry, attempt.when.at)
 
   stay_earned = every word: Text {

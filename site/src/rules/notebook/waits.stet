@@ -20,7 +20,7 @@ pub fn Notebook.is_waiting(self, entry: Entry, now: Moment) -> Bool {
 // standing. So a practice test also notes which of its lines are waiting as it begins.
 pub fn Notebook.has_waited_between(self, entry: Entry, began: Moment, now: Moment) -> Bool {
   @is_waiting(entry, began) or @is_waiting(entry, now) or @attempts.any(it => {
-    it.task == :retype and entry.accepts(it.word) and began <= it.when.at <= now
+    it.task == :repeat and entry.accepts(it.word) and began <= it.when.at <= now
   })
 }
 
@@ -59,7 +59,7 @@ spec fn follows_wait_rules(
   entry: Entry,
   attempt: Attempt,
 ) -> Bool {
-  is_unaided = attempt.is_right() and attempt.task != :retype
+  is_unaided = attempt.is_right() and attempt.task != :repeat
   now = attempt.when.at
 
   // After a miss or a retype, the line has to wait.

@@ -3,27 +3,27 @@ import ../helpers { later, stars_after }
 test "a correction takes a quarter of an hour to wear off" {
   expect stars_after([
     ("kat", :recall, 0s),
-    ("cat", :retype, 1m),
+    ("cat", :repeat, 1m),
     ("cat", :recall, 959s),
     ("cat", :recall, 16m),
   ]) == [0, 0, 0, 1]
 }
 
 test "a correction that's left on the screen overnight still earns nothing" {
-  task = each(Task.retype, Task.recall)
+  task = each(Task.repeat, Task.recall)
   expect stars_after([("kat", :recall, 0s), ("cat", task, 24h), ("cat", :recall, 24h + 1m)])
     == [0, 0, 0]
 }
 
 test "midnight doesn't make a correction wear off" {
-  expect stars_after([("kat", :recall, 478m), ("cat", :retype, 479m), ("cat", :recall, 481m)])
+  expect stars_after([("kat", :recall, 478m), ("cat", :repeat, 479m), ("cat", :recall, 481m)])
     == [0, 0, 0]
 }
 
 test "a clock that was years ahead neither gives a star nor blocks one" {
   expect stars_after([
     ("kat", :recall, 90000h),
-    ("cat", :retype, 90000h),
+    ("cat", :repeat, 90000h),
     ("cat", :recall, 0s),
     ("cat", :recall, 15m),
   ]) == [0, 0, 0, 1]
