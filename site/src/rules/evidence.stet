@@ -13,19 +13,20 @@ pub type Verdict = only_words | tricky | growing | known | untested
 pub data Evidence {
   key pattern: Pattern,
   list_misses: List<Attempt> = [],
-  new_words: List<Attempt> = [],  // Words that have come back count as new ones do.
-  streak: Int = 0,  // This counts the different ones that were right since she last missed it.
+  bank_answers: List<Attempt> = [],  // Words that have come back count as new ones do.
+  // This counts the different bank words that were right since she last missed it.
+  streak: Int = 0,
   verdict: Verdict = :untested,
 }
 
 // If so, its words can't all be called new.
-pub fn Evidence.has_returning_word(self) -> Bool { @new_words.any(it => it.is_returning) }
+pub fn Evidence.has_returning_word(self) -> Bool { @bank_answers.any(it => it.is_returning) }
 
-spec fn new_words_right(attempts: [Attempt], pattern: Pattern) -> [Text] {
+spec fn bank_words_right(attempts: [Attempt], pattern: Pattern) -> [Text] {
   attempts.filter(it => it.task == :bank_word(pattern) and it.is_right()).map(it => it.word)
 }
 
-// She missed the pattern in a list word or a new one, whatever has happened to her lists since.
+// She missed the pattern in a list word or a bank word, whatever has happened to her lists since.
 spec fn ends_streak(attempt: Attempt, pattern: Pattern) -> Bool {
   not attempt.is_right() and attempt.missed_patterns.has(pattern) and attempt.task != :repeat
 }
@@ -34,23 +35,23 @@ spec fn since_last_miss(attempts: [Attempt], pattern: Pattern) -> [Attempt] {
   attempts[(attempts.find_last_where(it => ends_streak(it, pattern)) else -1) + 1..]
 }
 
-// A new word tells nothing about a pattern if its only mistake was elsewhere.
+// A bank word tells nothing about a pattern if its only mistake was elsewhere.
 spec fn is_a_test_of(attempt: Attempt, pattern: Pattern) -> Bool {
   attempt.task is :bank_word(asked)
     and if attempt.is_right() { asked == pattern } else { attempt.missed_patterns.has(pattern) }
 }
 
 pub fn evidence_for(notebook: Notebook, pattern: Pattern) -> Evidence {
-  // However well she spells her list, only new words can show that she knows a pattern.
-  claim if result.verdict == :known { new_words_right(notebook.attempts, pattern).size >= 3 }
+  // However well she spells her list, only bank words can show that she knows a pattern.
+  claim if result.verdict == :known { bank_words_right(notebook.attempts, pattern).size >= 3 }
 
   // They have to be different words in a row, and three of those are enough.
   spec in_a_row =
-    SpecSet.of(new_words_right(since_last_miss(notebook.attempts, pattern), pattern)).size()
+    SpecSet.of(bank_words_right(since_last_miss(notebook.attempts, pattern), pattern)).size()
   claim result.streak == in_a_row
   claim (result.verdict == :known) == (in_a_row >= 3)
 
-  // She isn't said to know only the words unless she missed the pattern in its latest new word.
+  // She isn't said to know only the words unless she missed the pattern in its latest bank word.
   claim if result.verdict == :only_words {
     notebook.attempts.last_where(it => is_a_test_of(it, pattern))?.is_right() == false
   }
@@ -61,9 +62,9 @@ pub fn evidence_for(notebook: Notebook, pattern: Pattern) -> Evidence {
   var streak_words = List<Text>()
   var was_last_test_right: Bool? = none
   for index, attempt in notebook.attempts {
-    invariant streak_words.size <= new_words_right(notebook.attempts[..index], pattern).size
+    invariant streak_words.size <= bank_words_right(notebook.attempts[..index], pattern).size
     invariant streak_words
-      == new_words_right(since_last_miss(notebook.attempts[..index], pattern), pattern)
+      == bank_words_right(since_last_miss(notebook.attempts[..index], pattern), pattern)
     invariant was_last_test_right
       == notebook.attempts[..index].last_where(it => is_a_test_of(it, pattern))?.is_right()
 
@@ -71,7 +72,7 @@ pub fn evidence_for(notebook: Notebook, pattern: Pattern) -> Evidence {
 
     // "Know" is there to test its k, but "knoe" still misses oa or ow.
     if attempt.task == :bank_word(pattern) or (attempt.task is :bank_word(_) and is_missed) {
-      evidence.new_words.push(attempt)
+      evidence.bank_answers.push(attempt)
       if attempt.is_right() {
         streak_words.push(attempt.word)
       } else if is_missed {

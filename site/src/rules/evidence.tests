@@ -52,7 +52,7 @@ test "missing a pattern starts its count again, even in a word that was testing 
   spell(edit notebook, "neck", "neck", :bank_word(:ck))
   evidence = evidence_for(notebook, :ck)
   expect evidence.streak == 1 and evidence.verdict == :growing
-  expect evidence.new_words.map(attempt => attempt.written) == ["clock", "stick", "knok", "neck"]
+  expect evidence.bank_answers.map(attempt => attempt.written) == ["clock", "stick", "knok", "neck"]
 }
 
 test "deleting a list doesn't join up the new words on either side of a miss" {

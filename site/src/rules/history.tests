@@ -48,7 +48,7 @@ fn play(edit notebook: Notebook, sitting: Sitting, when: When) -> List<Event> {
   while round.cards.get(round.results.size) is some(card) {
     answer = sitting.answers.get(round.results.size) else :right
     (entry, is_right) = (card.entry(), answer == :right)
-    asked: Asked = if card is :new_word(_, _, _) { :by_cue } else { :from_memory }
+    asked: Asked = if card is :bank_word(_) { :by_cue } else { :from_memory }
     attempt = notebook.answer(entry, if is_right { entry.word } else { "x" }, card.task(), when)
     round.follow_up(attempt, notebook)
     events.push(Event { word: entry.word, asked, is_right, when })

@@ -11,32 +11,40 @@ import ./related { is_form_of, is_fresh, related_word }
 import ./returning { can_return, may_return, returning_word }
 import ./sites { sites_of }
 
-// These keep a round to a few minutes. A pattern that troubles her always gets its first new word.
+// These keep a round to a few minutes. A pattern that troubles her always gets its first bank word.
 const max_list_words = 10
-const max_new_words_per_pattern = 2
+const max_bank_words_per_pattern = 2
 const room_for_spot_checks = 3
 const room_for_second_checks = 6
 
-// A bank word that has come back is asked and counted like a new one. A word that she missed in a
-// practice test has had its first answer already.
+// It's new to her, or has come back from a while ago. Both kinds are asked and counted alike.
+pub data BankWord {
+  example: Example,
+  list_word: Text,  // Her answer to this brought it in, or brought in the bank word that did.
+  is_returning: Bool,
+}
+
+// A word that she missed in a practice test has had its first answer already.
 pub type Card =
   | list_word(Entry)
   | second_try(Entry)
   | test_miss(entry: Entry, answer: Attempt)
-  | new_word(example: Example, like: Text, is_returning: Bool)
+  | bank_word(BankWord)
 
 pub fn Card.entry(self) -> Entry {
   match self {
     :list_word(entry) | :second_try(entry) | :test_miss(entry, _) => entry
-    :new_word(example, _, _) => Entry { word: example.word }
+    :bank_word(asked) => Entry { word: asked.example.word }
   }
 }
 
 pub fn Card.task(self) -> Task {
-  if self is :new_word(example, _, _) { :bank_word(example.pattern) } else { :recall }
+  if self is :bank_word(asked) { :bank_word(asked.example.pattern) } else { :recall }
 }
 
-pub fn Card.is_returning(self) -> Bool { self is :new_word(_, _, true) }
+pub fn Card.is_new(self) -> Bool { self is :bank_word(asked) and not asked.is_returning }
+
+pub fn Card.is_returning(self) -> Bool { self is :bank_word(asked) and asked.is_returning }
 
 // `results` has her first answer to each card so far.
 pub type Round {
@@ -89,7 +97,7 @@ pub fn Round.score(self, counts: fn(Card) -> Bool) -> Score {
   score
 }
 
-pub fn Round.patterns_tested(self) -> List<Pattern> {
+pub fn Round.patterns_asked(self) -> List<Pattern> {
   Pattern.all.filter(pattern => @cards.any(card => card.task() == :bank_word(pattern)))
 }
 
@@ -101,7 +109,7 @@ spec fn has_no_fresh_word(pattern: Pattern, cards: [Card], notebook: Notebook) -
 }
 
 spec fn may_add(card: Card, cards: [Card], notebook: Notebook, today: time.Date) -> Bool {
-  :new_word(example, _, is_returning) = card else return true
+  :bank_word(BankWord { example, is_returning, .. }) = card else return true
   if is_returning {
     may_return(example, notebook, today) and has_no_fresh_word(example.pattern, cards, notebook)
   } else {
@@ -143,7 +151,7 @@ pub fn Round.follow_up(edit self, attempt: Attempt, notebook: Notebook) {
 
   (card, today) = (@cards[@results.size], attempt.when.day)
   @results.push(attempt)
-  like = if card is :new_word(_, list_word, _) { list_word } else { attempt.word }
+  like = if card is :bank_word(asked) { asked.list_word } else { attempt.word }
   for index, pattern in attempt.missed_patterns {
     invariant every it in @cards { (old @cards).has(it) or may_add(it, @cards, notebook, today) }
     invariant every earlier in attempt.missed_patterns[..index] {
@@ -175,7 +183,7 @@ pub fn Round.skip_answered(edit self, notebook: Notebook, today: time.Date) {
 }
 
 fn Card.is_spent(self, notebook: Notebook, today: time.Date) -> Bool {
-  :new_word(example, _, is_returning) = self else return false
+  :bank_word(BankWord { example, is_returning, .. }) = self else return false
   if is_returning {
     not can_return(example, notebook, today)
   } else {
@@ -183,7 +191,7 @@ fn Card.is_spent(self, notebook: Notebook, today: time.Date) -> Bool {
   }
 }
 
-// The first new word comes after one other card, so that she can't just copy the correction.
+// The first bank word comes after one other card, so that she can't just copy the correction.
 fn Round.check_trouble(
   edit self,
   pattern: Pattern,
@@ -194,8 +202,8 @@ fn Round.check_trouble(
   claim @is_added_to(old self, notebook, today)
   claim is_seen_to(pattern, @cards, notebook, today)
 
-  @add_new_word(pattern, like, notebook, today, at: min(@results.size + 1, @cards.size))
-  if @new_word_count() < room_for_second_checks { @add_new_word(pattern, like, notebook, today) }
+  @add_bank_word(pattern, like, notebook, today, at: min(@results.size + 1, @cards.size))
+  if @bank_word_count() < room_for_second_checks { @add_bank_word(pattern, like, notebook, today) }
 }
 
 // Getting a list word right may only mean that she has learned that word.
@@ -210,16 +218,16 @@ fn Round.check_success(
 
   is_wanted = match evidence_for(notebook, pattern).verdict {
     :only_words | :tricky => true
-    :growing | :untested => @new_word_count() < room_for_spot_checks
+    :growing | :untested => @bank_word_count() < room_for_spot_checks
     :known => false
   }
 
-  if is_wanted { @add_new_word(pattern, like, notebook, today) }
+  if is_wanted { @add_bank_word(pattern, like, notebook, today) }
 }
 
-fn Round.new_word_count(self) -> Int { @cards.count(card => card is :new_word(_, _, _)) }
+fn Round.bank_word_count(self) -> Int { @cards.count(card => card is :bank_word(_)) }
 
-fn Round.add_new_word(
+fn Round.add_bank_word(
   edit self,
   pattern: Pattern,
   like: Str,
@@ -238,12 +246,16 @@ fn Round.add_new_word(
   claim is_seen_to(pattern, @cards, notebook, today)
 
   already = @cards.count(card => card.task() == :bank_word(pattern))
-  if already >= max_new_words_per_pattern { return }
+  if already >= max_bank_words_per_pattern { return }
 
   // Only the first is matched to her word, or the answer would be the same every time.
   model = if already == 0 { like } else { "" }
   in_round = @cards.map(card => card.entry().word)
   fresh = related_word(pattern, model, notebook.familiar_words() + in_round)
   example = fresh else returning_word(pattern, notebook, today, in_round) else return
-  @cards.insert(at else @cards.size, :new_word(example, like, is_returning: fresh is none))
+  @cards.insert(at else @cards.size, :bank_word(BankWord {
+    example,
+    list_word: like,
+    is_returning: fresh is none,
+  }))
 }

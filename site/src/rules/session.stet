@@ -35,7 +35,7 @@ pub type Session {
 }
   claim @phase is :looking | :spelling or not @round.results.is_empty()
   claim if @phase == :looking {
-    @round.cards.get(@round.results.size) is not some(:new_word(_, _, _))
+    @round.cards.get(@round.results.size) is not some(:bank_word(_))
   }
   // A word that she missed in a test is only ever retyped.
   claim if not @is_answered() {
@@ -86,7 +86,7 @@ pub fn Session.face(self) -> Face? {
       :word(entry) => @round.list.has(entry) and entry == card.entry() and not @is_answered()
       :covered(sentence) =>
         @round.list.has(card.entry()) and hides(sentence, card.entry()) and not @is_answered()
-      :cue(cue) => card is :new_word(example, _, _) and cue == example.cue and not @is_answered()
+      :cue(cue) => card is :bank_word(asked) and cue == asked.example.cue and not @is_answered()
       :covered_correction(sentence) => hides(sentence, card.entry()) and @is_answered()
       :correction(_) | :praise(_, _, _) => @is_answered()
     }
@@ -95,7 +95,7 @@ pub fn Session.face(self) -> Face? {
   card = try @card()
   match @phase {
     :looking => :word(card.entry())
-    :spelling if card is :new_word(example, _, _) => :cue(example.cue)
+    :spelling if card is :bank_word(asked) => :cue(asked.example.cue)
     :spelling => :covered(covered_sentence(card.entry()))
     :wrong(attempt) => :correction(attempt)
     :retyping(_) => :covered_correction(covered_sentence(card.entry()))
@@ -152,11 +152,11 @@ pub fn Session.next(edit self, notebook: Notebook) {
 
   // Whatever she has answered in any tab, she never turns to a word that's wrongly called new, or
   // to one that may not come back.
-  claim if @position() != old @position() and @card() is some(:new_word(example, _, is_returning)) {
-    if is_returning {
-      old @phase is :right(last, _, _) and may_return(example, notebook, last.when.day)
+  claim if @position() != old @position() and @card() is some(:bank_word(asked)) {
+    if asked.is_returning {
+      old @phase is :right(last, _, _) and may_return(asked.example, notebook, last.when.day)
     } else {
-      not notebook.answered_words().has(example.word)
+      not notebook.answered_words().has(asked.example.word)
     }
   }
 
@@ -173,9 +173,9 @@ fn turn_up(edit round: Round, notebook: Notebook) -> Phase {
   :wrong(answer)
 }
 
-// A new word is never shown first, or it would only test her memory.
+// A bank word is never shown first, or it would only test her memory.
 fn first_phase(round: Round) -> Phase {
-  if round.cards.get(round.results.size) is some(:new_word(_, _, _)) { :spelling } else { :looking }
+  if round.cards.get(round.results.size) is some(:bank_word(_)) { :spelling } else { :looking }
 }
 
 pub fn Session.check(edit self, edit notebook: Notebook, typed: Str, when: When) {
@@ -194,11 +194,11 @@ pub fn Session.check(edit self, edit notebook: Notebook, typed: Str, when: When)
       and notebook.attempts == old notebook.attempts + [attempt]
       and attempt.word == card.entry().word
       and attempt.when == when
-      and attempt.is_returning == (card is :new_word(_, _, true))
+      and attempt.is_returning == (card is :bank_word(asked) and asked.is_returning)
       and attempt.is_right() == card.entry().spellings().has(tidy(typed))
       and (attempt.task == :recall) == (face is some(:covered(_)))
       and (if attempt.task is :bank_word(pattern) {
-        face is some(:cue(_)) and card is :new_word(example, _, _) and pattern == example.pattern
+        face is some(:cue(_)) and card is :bank_word(asked) and pattern == asked.example.pattern
       })
       and if attempt.is_right() {
         @face() is some(:praise(_, _, _))

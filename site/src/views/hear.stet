@@ -26,8 +26,8 @@ pub view HearButton(card: Card, edit has_no_voice: Bool) {
 // As in a spelling test, that's the word, a sentence, and the word again.
 fn dictation(card: Card) -> Text {
   entry = card.entry()
-  sentence = if card is :new_word(example, _, _) and example.cue is :gap(gap) {
-    "{gap.opening}{example.word}{gap.closing}"
+  sentence = if card is :bank_word(asked) and asked.example.cue is :gap(gap) {
+    "{gap.opening}{entry.word}{gap.closing}"
   } else {
     entry.sentence
   }

@@ -20,7 +20,7 @@ section > button { position: sticky; bottom: 0.75rem; margin-top: auto; }
 
 .trail { display: flex; flex: 1 1 16rem; flex-wrap: wrap; gap: 0.55rem; padding-left: 0.4rem; }
 .trail span { width: 0.9rem; height: 0.9rem; border: 2px solid var(--input); border-radius: 50%; }
-.trail .new { border-radius: 2px; rotate: 45deg; scale: 0.9; }
+.trail .bank { border-radius: 2px; rotate: 45deg; scale: 0.9; }
 .trail .here { outline: 2px solid var(--ring); outline-offset: 2px; }
 .trail .right { border-color: var(--success-mark); background: var(--success-mark); }
 .trail .missed { border-color: var(--warning-mark); background: var(--sunshine); }

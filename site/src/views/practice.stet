@@ -7,7 +7,7 @@ import ../rules/session { Face, Session }
 import ./correction { Correction }
 import ./hear { HearButton }
 import ./praise { Praise }
-import ./question { CoveredWord, NewWord }
+import ./question { CoveredWord, CuedWord }
 
 pub view Practice(session: Session, card: Card, face: Face) {
   var has_no_voice = false
@@ -29,7 +29,7 @@ pub view Practice(session: Session, card: Card, face: Face) {
       match face {
         :word(entry) => <Look entry={entry} is_second_try={card is :second_try(_)}/>
         :covered(sentence) => <CoveredWord sentence={sentence} heading={:first_try}/>
-        :cue(cue) => <NewWord cue={cue} is_returning={card.is_returning()}/>
+        :cue(cue) => <CuedWord cue={cue} is_returning={card.is_returning()}/>
         :correction(attempt) => {
           if attempt.is_blank() {
             <Blank word={attempt.word}/>
@@ -93,7 +93,7 @@ view Trail(round: Round, position: Int) {
     for index, card in round.cards key index {
       result = round.results.get(index)?.is_right()
       <span
-        class.new={card is :new_word(_, _, _)}
+        class.bank={card is :bank_word(_)}
         class.here={index == position}
         class.right={result == true}
         class.missed={result == false}

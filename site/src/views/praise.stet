@@ -18,9 +18,9 @@ pub view Praise(attempt: Attempt, earlier: Standing, standing: Standing, card: C
       }
     </p>
   </div>
-  if card is :new_word(example, _, _) {
+  if card is :bank_word(asked) {
     <div class="prize">
-      <PatternProgress evidence={evidence_for(saved.notebook, example.pattern)}/>
+      <PatternProgress evidence={evidence_for(saved.notebook, asked.example.pattern)}/>
     </div>
     <p id="praise" class="sentence">
       if attempt.task == :repeat {

@@ -27,7 +27,7 @@ view Cover() {
   </div>
 }
 
-pub view NewWord(cue: Cue, is_returning: Bool) {
+pub view CuedWord(cue: Cue, is_returning: Bool) {
   <h1>
     {drill.wording(if is_returning { :returning_word } else { :new_word })}
   </h1>

@@ -16,7 +16,7 @@ const answers_shown = 5
 pub view Report() {
   live findings = Pattern.all
     .map(pattern => evidence_for(saved.notebook, pattern))
-    .filter(evidence => not evidence.list_misses.is_empty() or not evidence.new_words.is_empty())
+    .filter(evidence => not evidence.list_misses.is_empty() or not evidence.bank_answers.is_empty())
     .sorted_by(evidence => Int(evidence.verdict))
 
   <div class="stack">
@@ -54,7 +54,7 @@ view Finding(evidence: Evidence) {
     <Answers title="List words missed" attempts={evidence.list_misses} pattern={evidence.pattern}/>
     <Answers
       title={if evidence.has_returning_word() { "Bank words" } else { "New words" }}
-      attempts={evidence.new_words}
+      attempts={evidence.bank_answers}
       pattern={evidence.pattern}
     />
     if @has_run_out and evidence.verdict != :known {

@@ -74,7 +74,7 @@ test "the report says when the bank has run out" {
     "fridge, judge, porridge, grudge, dodge, hedgehog, smudge, budge, ledge, nudge, wedge, pledge"
   tab = start_round("lodge, {others}")
   spell_all(tab, "loge lodge")
-  expect tab.count(css(".trail .new")) == 0
+  expect tab.count(css(".trail .bank")) == 0
   tab.click("Stop for now")
   tab.click("Report")
   expect tab.is_visible("The bank has no unseen words left to test this pattern with.")

@@ -5,7 +5,7 @@ import ./progress { PatternList }
 
 pub view Summary(round: Round, stars_won: Int) {
   live put_right = round.cards.count(card => card is :test_miss(_, _))
-  live new_words = round.score(card => card is :new_word(_, _, false))
+  live new_words = round.score(card => card.is_new())
   live returning_words = round.score(card => card.is_returning())
 
   <section class="paper summary">
@@ -37,7 +37,7 @@ pub view Summary(round: Round, stars_won: Int) {
       if @put_right == 0 { <div><dt>"Stars won"</dt><dd>"{stars_won}"</dd></div> }
     </dl>
     if @new_words.asked + @returning_words.asked > 0 {
-      <PatternList patterns={round.patterns_tested()}/>
+      <PatternList patterns={round.patterns_asked()}/>
     }
     <button class="primary big" autofocus on.click={drill.stop()}>"Back to my words"</button>
   </section>
