@@ -10,7 +10,7 @@ data Candidate { word: Text, pattern: Pattern, cue: Cue }
 const bank_text: Str = embed "bank.txt"
 const candidates = read_bank(bank_text)
 
-// A pattern's first examples are shown beside its tip, so they can't be used to test it.
+// A pattern's first examples are shown beside its tip, so she can't be asked them.
 const shown_count = 2
 
 pub fn shown_examples(pattern: Pattern) -> List<Example> {
@@ -19,7 +19,7 @@ pub fn shown_examples(pattern: Pattern) -> List<Example> {
   checked(candidates_for(pattern)[..shown_count], pattern)
 }
 
-pub fn test_examples(pattern: Pattern) -> List<Example> {
+pub fn asked_examples(pattern: Pattern) -> List<Example> {
   checked(candidates_for(pattern)[shown_count..], pattern)
 }
 

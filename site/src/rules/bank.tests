@@ -5,7 +5,7 @@ import ./splitting { sum_of }
 test "every pattern has words to show, and a dozen others to test with" {
   pattern = each(Pattern.all)
   expect shown_examples(pattern).size == 2
-  expect test_examples(pattern).size >= 12
+  expect asked_examples(pattern).size >= 12
 }
 
 test "no word is in the bank twice" {

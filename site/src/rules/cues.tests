@@ -1,11 +1,11 @@
 // How the bank's sentences read to a child, who sees one ? for any number of hidden letters.
-import ./bank { shown_examples, test_examples }
+import ./bank { shown_examples, asked_examples }
 import ./example { Gap }
 import ./pattern { Pattern }
 
 // The examples beside a tip are here too, since reordering the bank would have them asked.
 fn gaps() -> List<Gap> {
-  examples = Pattern.all.flat_map(pattern => shown_examples(pattern) + test_examples(pattern))
+  examples = Pattern.all.flat_map(pattern => shown_examples(pattern) + asked_examples(pattern))
   examples.filter_map(example => if example.cue is :gap(gap) { gap } else { none })
 }
 

@@ -1,4 +1,4 @@
-import ./bank { test_examples }
+import ./bank { asked_examples }
 import ./example { Example }
 import ./pattern { Pattern }
 
@@ -78,7 +78,7 @@ fn is_blamed(written: Str, example: Example) -> Bool {
 }
 
 test "losing or changing the e or y where a sum joins is a miss of its pattern" {
-  for example in test_examples(each(Pattern.keep_e, Pattern.y_to_i, Pattern.just_add)) {
+  for example in asked_examples(each(Pattern.keep_e, Pattern.y_to_i, Pattern.just_add)) {
     :sum(root, ending) = example.cue else panic("these patterns have only sums")
 
     // After a vowel, a y is half of a vowel pair.
@@ -99,7 +99,7 @@ fn surroundings(example: Example) -> (Text, Text) {
 }
 
 test "doubling a consonant elsewhere, or adding an s, is never a miss of the pattern" {
-  for example in test_examples(each(Pattern.all)) {
+  for example in asked_examples(each(Pattern.all)) {
     word = example.word
     (head, tail) = surroundings(example)
     var mistakes: List<Text> = ["{word}s"]
@@ -113,7 +113,7 @@ test "doubling a consonant elsewhere, or adding an s, is never a miss of the pat
 }
 
 test "swapping two letters elsewhere is never a miss of the pattern" {
-  for example in test_examples(each(Pattern.all)) {
+  for example in asked_examples(each(Pattern.all)) {
     word = example.word
     (head, tail) = surroundings(example)
     for at in 0..word.size - 1 {

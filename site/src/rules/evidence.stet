@@ -36,7 +36,7 @@ spec fn since_last_miss(attempts: [Attempt], pattern: Pattern) -> [Attempt] {
 }
 
 // A bank word tells nothing about a pattern if its only mistake was elsewhere.
-spec fn is_a_test_of(attempt: Attempt, pattern: Pattern) -> Bool {
+spec fn tells_about(attempt: Attempt, pattern: Pattern) -> Bool {
   attempt.task is :bank_word(asked)
     and if attempt.is_right() { asked == pattern } else { attempt.missed_patterns.has(pattern) }
 }
@@ -53,20 +53,20 @@ pub fn evidence_for(notebook: Notebook, pattern: Pattern) -> Evidence {
 
   // She isn't said to know only the words unless she missed the pattern in its latest bank word.
   claim if result.verdict == :only_words {
-    notebook.attempts.last_where(it => is_a_test_of(it, pattern))?.is_right() == false
+    notebook.attempts.last_where(it => tells_about(it, pattern))?.is_right() == false
   }
 
   // A word that's no longer on any list isn't reported, though its miss still ended a streak.
   listed = Set.of(notebook.listed_spellings())
   var evidence = Evidence { pattern }
   var streak_words = List<Text>()
-  var was_last_test_right: Bool? = none
+  var was_last_bank_word_right: Bool? = none
   for index, attempt in notebook.attempts {
     invariant streak_words.size <= bank_words_right(notebook.attempts[..index], pattern).size
     invariant streak_words
       == bank_words_right(since_last_miss(notebook.attempts[..index], pattern), pattern)
-    invariant was_last_test_right
-      == notebook.attempts[..index].last_where(it => is_a_test_of(it, pattern))?.is_right()
+    invariant was_last_bank_word_right
+      == notebook.attempts[..index].last_where(it => tells_about(it, pattern))?.is_right()
 
     is_missed = not attempt.is_right() and attempt.missed_patterns.has(pattern)
 
@@ -79,7 +79,7 @@ pub fn evidence_for(notebook: Notebook, pattern: Pattern) -> Evidence {
         streak_words.clear()
       }
 
-      if attempt.is_right() or is_missed { was_last_test_right = attempt.is_right() }
+      if attempt.is_right() or is_missed { was_last_bank_word_right = attempt.is_right() }
     } else if attempt.task == :recall and is_missed {
       is_listed = listed.has(attempt.word) or listed.has(attempt.aimed_at())
       if is_listed { evidence.list_misses.push(attempt) }
@@ -88,18 +88,22 @@ pub fn evidence_for(notebook: Notebook, pattern: Pattern) -> Evidence {
   }
 
   evidence.streak = Set.of(streak_words).size
-  evidence.verdict = judge(evidence, was_last_test_right, notebook)
+  evidence.verdict = judge(evidence, was_last_bank_word_right, notebook)
   evidence
 }
 
-fn judge(evidence: Evidence, was_last_test_right: Bool?, notebook: Notebook) -> Verdict {
+fn judge(evidence: Evidence, was_last_bank_word_right: Bool?, notebook: Notebook) -> Verdict {
   if evidence.streak >= streak_to_know { return :known }
   if evidence.streak > 0 { return :growing }
-  if was_last_test_right == false and has_starred_word(notebook, evidence.pattern) {
+  if was_last_bank_word_right == false and has_starred_word(notebook, evidence.pattern) {
     return :only_words
   }
 
-  if was_last_test_right is none and evidence.list_misses.is_empty() { :untested } else { :tricky }
+  if was_last_bank_word_right is none and evidence.list_misses.is_empty() {
+    :untested
+  } else {
+    :tricky
+  }
 }
 
 fn has_starred_word(notebook: Notebook, pattern: Pattern) -> Bool {

@@ -1,5 +1,5 @@
 // Picks a word from the bank to test a pattern with.
-import ./bank { test_examples }
+import ./bank { asked_examples }
 import ./example { Example }
 import ./pattern { Pattern }
 import ./sites { plain_letters, sites_of }
@@ -13,13 +13,13 @@ pub fn related_word(pattern: Pattern, like: Str, familiar: [Text]) -> Example? {
 
   // It finds a word whenever the bank has a fresh one, and takes no other.
   claim if result is some(example) {
-    test_examples(pattern).has(example) and is_fresh(example, familiar)
+    asked_examples(pattern).has(example) and is_fresh(example, familiar)
   } else {
-    every example in test_examples(pattern) { not is_fresh(example, familiar) }
+    every example in asked_examples(pattern) { not is_fresh(example, familiar) }
   }
 
   fresh =
-    test_examples(pattern).filter(example => not familiar.any(word => gives_away(word, example)))
+    asked_examples(pattern).filter(example => not familiar.any(word => has_stem_of(word, example)))
   wanted = key_letters(like, pattern)
   index = fresh.find_where(example => key_letters(example.word, pattern) == wanted) else 0
   fresh.get(index)
@@ -39,8 +39,8 @@ pub spec fn is_fresh(example: Example, familiar: [Text]) -> Bool {
   every word in familiar { not is_form_of(word, example) }
 }
 
-// "Hopped" is no test after "hopping", nor "snail" after "snails", nor "clock" after "o'clock".
-pub fn gives_away(familiar: Str, example: Example) -> Bool {
+// "Hopped" isn't new after "hopping", nor "snail" after "snails", nor "clock" after "o'clock".
+pub fn has_stem_of(familiar: Str, example: Example) -> Bool {
   claim result == is_form_of(familiar, example)
 
   stem = stem_of(example)

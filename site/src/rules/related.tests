@@ -16,12 +16,12 @@ test "another form of a familiar word isn't new" {
 test "no word is new that she has met as part of a phrase" {
   pattern = each(Pattern.all)
   (before, after) = each(("ice ", ""), ("T-", "s"), ("o'", ""), ("", "'s"), ("a ", "-up"))
-  phrases = test_examples(pattern).map(example => "{before}{example.word}{after}".lower_ascii())
+  phrases = asked_examples(pattern).map(example => "{before}{example.word}{after}".lower_ascii())
   expect pick(pattern, "", familiar: phrases) is none
 }
 
 test "when the bank runs out, nothing is repeated" {
-  familiar = test_examples(:dge).map(example => example.word)
+  familiar = asked_examples(:dge).map(example => example.word)
   expect pick(:dge, "lodge", familiar: familiar) is none
   expect pick(:dge, "lodge", familiar: familiar[1..]) == "fridge"
 }

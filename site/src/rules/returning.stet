@@ -1,10 +1,10 @@
 // Which bank words may come back, and when, once a pattern has no fresh one left.
 import time
-import ./bank { test_examples }
+import ./bank { asked_examples }
 import ./example { Example }
 import ./notebook { Notebook, resting_days }
 import ./pattern { Pattern }
-import ./related { gives_away, is_form_of, is_fresh }
+import ./related { has_stem_of, is_form_of, is_fresh }
 
 // She has answered it, though never as a list word. No form of it is on a list, or has been
 // answered within 28 days.
@@ -39,26 +39,26 @@ pub fn returning_word(
 ) -> Example? {
   claim if result is some(example) {
     example.pattern == pattern
-      and test_examples(pattern).has(example)
+      and asked_examples(pattern).has(example)
       and may_return(example, notebook, today)
       and is_fresh(example, in_round)
   }
 
-  claim every other in test_examples(pattern) {
+  claim every other in asked_examples(pattern) {
     if may_return(other, notebook, today) and is_fresh(other, in_round) {
       result is some(example) and last_answer(example, notebook) <= last_answer(other, notebook)
     }
   }
 
   history = History(notebook)
-  examples = test_examples(pattern)
+  examples = asked_examples(pattern)
   var ready = List<Example>()
   for index, example in examples {
     invariant every other in examples[..index] {
       if may_return(other, notebook, today) and is_fresh(other, in_round) { ready.has(other) }
     }
 
-    if in_round.any(word => gives_away(word, example)) { continue }
+    if in_round.any(word => has_stem_of(word, example)) { continue }
     if has_come(return_day(example, notebook, history), today) { ready.push(example) }
   }
 
@@ -75,11 +75,11 @@ pub fn can_return(example: Example, notebook: Notebook, today: time.Date) -> Boo
 pub fn first_return(pattern: Pattern, notebook: Notebook) -> time.Date? {
   claim every today: time.Date {
     has_come(result, today)
-      == any example in test_examples(pattern) { may_return(example, notebook, today) }
+      == any example in asked_examples(pattern) { may_return(example, notebook, today) }
   }
 
   history = History(notebook)
-  examples = test_examples(pattern)
+  examples = asked_examples(pattern)
   var days = List<time.Date>()
   for index, example in examples {
     invariant every today: time.Date {
@@ -165,7 +165,9 @@ fn last_day_of_forms(example: Example, last_days: Map<Text, time.Date>) -> time.
 
   var last: time.Date? = none
   for word, day in last_days {
-    if (last else day).day_number() <= day.day_number() and gives_away(word, example) { last = day }
+    if (last else day).day_number() <= day.day_number() and has_stem_of(word, example) {
+      last = day
+    }
   }
 
   last
@@ -175,7 +177,7 @@ fn has_listed_form(example: Example, notebook: Notebook) -> Bool {
   claim result == not is_unlisted(example, notebook)
 
   notebook.weeks.any(week => {
-    week.entries.any(entry => entry.spellings().any(it => gives_away(it.lower_ascii(), example)))
+    week.entries.any(entry => entry.spellings().any(it => has_stem_of(it.lower_ascii(), example)))
   })
 }
 

@@ -33,7 +33,7 @@ test "missing a word that has come back starts the count again, and its 28 days"
   var notebook = after_missing_tch()
   added = play_round(edit notebook, february(1), card => rightly(card).replace("match", "mach"))
   expect added == ["match", "fetch"] and evidence_for(notebook, :tch).streak == 1
-  match_example = test_examples(:tch)[0]
+  match_example = asked_examples(:tch)[0]
   expect not can_return(match_example, notebook, february(28).day)
   expect can_return(match_example, notebook, time.Date { year: 2027, month: 3, day: 1 })
 }
@@ -42,8 +42,8 @@ test "an answer to a form of it, or a late retype, starts its 28 days again" {
   var notebook = after_missing_tch()
   (word, task) = each(("Matches", Task.recall), ("match", Task.repeat))
   spell(edit notebook, word, word, task, 24h * 6)
-  expect not can_return(test_examples(:tch)[0], notebook, february(6).day)
-  expect can_return(test_examples(:tch)[0], notebook, february(7).day)
+  expect not can_return(asked_examples(:tch)[0], notebook, february(6).day)
+  expect can_return(asked_examples(:tch)[0], notebook, february(7).day)
 }
 
 test "a word that she has answered as a list word never comes back, though its list has gone" {
@@ -52,7 +52,7 @@ test "a word that she has answered as a list word never comes back, though its l
   (entry, task) =
     each((Entry { word: "Match" }, Task.recall), (line, Task.recall), (line, Task.repeat))
   _ = notebook.answer(entry, "match", task, january(4))
-  expect not can_return(test_examples(:tch)[0], notebook, january(400).day)
+  expect not can_return(asked_examples(:tch)[0], notebook, january(400).day)
 }
 
 test "a word that she has never answered can't come back" {

@@ -1,7 +1,7 @@
 // A round of practice. It begins as some words from the list, and grows with her answers.
 import time
 import ./attempt { Attempt, Task, When }
-import ./bank { test_examples }
+import ./bank { asked_examples }
 import ./entry { Entry }
 import ./evidence { evidence_for }
 import ./example { Example }
@@ -102,7 +102,7 @@ pub fn Round.patterns_asked(self) -> List<Pattern> {
 }
 
 spec fn has_no_fresh_word(pattern: Pattern, cards: [Card], notebook: Notebook) -> Bool {
-  every example in test_examples(pattern) {
+  every example in asked_examples(pattern) {
     not is_fresh(example, notebook.familiar_words())
       or any card in cards { is_form_of(card.entry().word, example) }
   }
@@ -119,7 +119,7 @@ spec fn may_add(card: Card, cards: [Card], notebook: Notebook, today: time.Date)
 
 spec fn is_seen_to(pattern: Pattern, cards: [Card], notebook: Notebook, today: time.Date) -> Bool {
   (any card in cards { card.task() == :bank_word(pattern) })
-    or every example in test_examples(pattern) {
+    or every example in asked_examples(pattern) {
       not (is_fresh(example, notebook.familiar_words()) or may_return(example, notebook, today))
         or any card in cards { is_form_of(card.entry().word, example) }
     }

@@ -8,7 +8,7 @@ const short_word_endings = ["s", "es", "ing", "n't"]
 
 // Whether she could copy a spelling from a text, in capitals or not. "Trains" gives "train" away,
 // but one or two letters have to stand apart from any others, since "cat" doesn't give away "a".
-pub spec fn gives_away(text: [Char], spelling: [Char]) -> Bool {
+pub spec fn spells_out(text: [Char], spelling: [Char]) -> Bool {
   any at in 0..text.size {
     is_written_at(text, spelling, at)
       and (spelling.size > 2 or stands_apart(text, at, at + spelling.size))
@@ -30,8 +30,8 @@ spec fn stands_apart(text: [Char], from: Int, to: Int) -> Bool {
 }
 
 pub spec fn hides(text: Str, entry: Entry) -> Bool {
-  not gives_away(text.char_list(), entry.word.char_list())
-    and every variant in entry.variants { not gives_away(text.char_list(), variant.char_list()) }
+  not spells_out(text.char_list(), entry.word.char_list())
+    and every variant in entry.variants { not spells_out(text.char_list(), variant.char_list()) }
 }
 
 data Secret { letters: List<Char>, must_stand_apart: Bool }

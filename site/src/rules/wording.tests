@@ -1,5 +1,5 @@
 import unicode
-import ./bank { test_examples }
+import ./bank { asked_examples }
 import ./pattern { Pattern }
 
 test "a phrase is reworded only if it would give the word away" {
@@ -23,7 +23,7 @@ test "no one word rules out both wordings, which would leave a blank on a button
 }
 
 test "every bank word's card can say that it's from a while ago" {
-  for example in test_examples(each(Pattern.all)) {
+  for example in asked_examples(each(Pattern.all)) {
     expect Phrase.returning_word.hiding(Entry { word: example.word }).contains("from a while ago")
   }
 }

@@ -8,14 +8,14 @@ pub view HearButton(card: Card, edit has_no_voice: Bool) {
     restart if running
 
     Window.focus("next-step")
-    if Voice.say(dictation(card)) {
+    if Voice.say(speech_for(card)) {
       @has_no_voice = false
       return
     }
 
     // Some browsers load their voices only after they're first asked for one.
     await sleep(700ms)
-    @has_no_voice = not Voice.say(dictation(card))
+    @has_no_voice = not Voice.say(speech_for(card))
   }
 
   <button class="ghost" on.click={read_aloud()}>
@@ -24,7 +24,7 @@ pub view HearButton(card: Card, edit has_no_voice: Bool) {
 }
 
 // As in a spelling test, that's the word, a sentence, and the word again.
-fn dictation(card: Card) -> Text {
+fn speech_for(card: Card) -> Text {
   entry = card.entry()
   sentence = if card is :bank_word(asked) and asked.example.cue is :gap(gap) {
     "{gap.opening}{entry.word}{gap.closing}"

@@ -1,12 +1,12 @@
 import test_tabs { BrowserTab, css, wait }
 import ../page_helpers { begin_test, open_with_list, save_named, spell, spell_all }
-import ../rules/bank { test_examples }
+import ../rules/bank { asked_examples }
 import ../rules/pattern { Pattern }
 
 with test_tabs
 
 fn word_for(cue: Str, pattern: Pattern) -> Text {
-  asked = test_examples(pattern).first_where(example => {
+  asked = asked_examples(pattern).first_where(example => {
     example.cue is :gap(gap) and cue == "{gap.opening}{gap.head}?{gap.tail}{gap.closing}"
   })
 
