@@ -5,8 +5,8 @@ import ./pattern { Pattern }
 import ./sites { plain_letters, sites_of }
 
 // This is none once she has met all of the pattern's words. It prefers one with the same letters or
-// ending as the word `like`, and otherwise takes them in the bank's order.
-pub fn related_word(pattern: Pattern, like: Str, familiar: [Text]) -> Example? {
+// ending as `model`, and otherwise takes them in the bank's order.
+pub fn related_word(pattern: Pattern, model: Str, familiar: [Text]) -> Example? {
   claim if result is some(example) {
     example.pattern == pattern and not familiar.has(example.word)
   }
@@ -20,7 +20,7 @@ pub fn related_word(pattern: Pattern, like: Str, familiar: [Text]) -> Example? {
 
   fresh =
     asked_examples(pattern).filter(example => not familiar.any(word => has_stem_of(word, example)))
-  wanted = key_letters(like, pattern)
+  wanted = key_letters(model, pattern)
   index = fresh.find_where(example => key_letters(example.word, pattern) == wanted) else 0
   fresh.get(index)
 }

@@ -1,5 +1,5 @@
-fn pick(pattern: Pattern, like: Str, familiar: List<Text> = []) -> Text? {
-  related_word(pattern, like, familiar)?.word
+fn pick(pattern: Pattern, model: Str, familiar: List<Text> = []) -> Text? {
+  related_word(pattern, model, familiar)?.word
 }
 
 test "the new word has the same letters or ending as hers" {

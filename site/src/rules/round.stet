@@ -117,7 +117,13 @@ spec fn may_add(card: Card, cards: [Card], notebook: Notebook, today: time.Date)
   }
 }
 
-spec fn is_seen_to(pattern: Pattern, cards: [Card], notebook: Notebook, today: time.Date) -> Bool {
+// The round has a bank word for the pattern, or there's none that it could be given.
+spec fn is_asked_or_used_up(
+  pattern: Pattern,
+  cards: [Card],
+  notebook: Notebook,
+  today: time.Date,
+) -> Bool {
   (any card in cards { card.task() == :bank_word(pattern) })
     or every example in asked_examples(pattern) {
       not (is_fresh(example, notebook.familiar_words()) or may_return(example, notebook, today))
@@ -146,19 +152,19 @@ pub fn Round.follow_up(edit self, attempt: Attempt, notebook: Notebook) {
 
   // Each pattern that she missed gets a bank word, unless none is fresh and none may come back.
   claim every pattern in attempt.missed_patterns {
-    is_seen_to(pattern, @cards, notebook, attempt.when.day)
+    is_asked_or_used_up(pattern, @cards, notebook, attempt.when.day)
   }
 
   (card, today) = (@cards[@results.size], attempt.when.day)
   @results.push(attempt)
-  like = if card is :bank_word(asked) { asked.list_word } else { attempt.word }
+  list_word = if card is :bank_word(asked) { asked.list_word } else { attempt.word }
   for index, pattern in attempt.missed_patterns {
     invariant every it in @cards { (old @cards).has(it) or may_add(it, @cards, notebook, today) }
     invariant every earlier in attempt.missed_patterns[..index] {
-      is_seen_to(earlier, @cards, notebook, today)
+      is_asked_or_used_up(earlier, @cards, notebook, today)
     }
 
-    @check_trouble(pattern, like, notebook, today)
+    @follow_miss(Search { pattern, list_word, notebook, today })
   }
 
   :list_word(entry) = card else return
@@ -166,7 +172,8 @@ pub fn Round.follow_up(edit self, attempt: Attempt, notebook: Notebook) {
     for site in sites_of(entry.word) {
       invariant every it in @cards { (old @cards).has(it) or may_add(it, @cards, notebook, today) }
 
-      if not site.is_exception { @check_success(site.pattern, like, notebook, today) }
+      if site.is_exception { continue }
+      @follow_success(Search { pattern: site.pattern, list_word, notebook, today })
     }
   } else if @results.size < @cards.size {
     @cards.push(:second_try(entry))
@@ -191,71 +198,48 @@ fn Card.is_spent(self, notebook: Notebook, today: time.Date) -> Bool {
   }
 }
 
-// The first bank word comes after one other card, so that she can't just copy the correction.
-fn Round.check_trouble(
-  edit self,
-  pattern: Pattern,
-  like: Str,
-  notebook: Notebook,
-  today: time.Date,
-) {
-  claim @is_added_to(old self, notebook, today)
-  claim is_seen_to(pattern, @cards, notebook, today)
+// What's needed to pick a bank word.
+data Search { pattern: Pattern, list_word: Str, notebook: read Notebook, today: time.Date }
 
-  @add_bank_word(pattern, like, notebook, today, at: min(@results.size + 1, @cards.size))
-  if @bank_word_count() < room_for_second_checks { @add_bank_word(pattern, like, notebook, today) }
+// The first bank word comes after one other card, so that she can't just copy the correction.
+fn Round.follow_miss(edit self, search: Search) {
+  claim @is_added_to(old self, search.notebook, search.today)
+  claim is_asked_or_used_up(search.pattern, @cards, search.notebook, search.today)
+
+  @add_bank_word(search, at: min(@results.size + 1, @cards.size))
+  if @bank_word_count() < room_for_second_checks { @add_bank_word(search) }
 }
 
 // Getting a list word right may only mean that she has learned that word.
-fn Round.check_success(
-  edit self,
-  pattern: Pattern,
-  like: Str,
-  notebook: Notebook,
-  today: time.Date,
-) {
-  claim @is_added_to(old self, notebook, today)
+fn Round.follow_success(edit self, search: Search) {
+  claim @is_added_to(old self, search.notebook, search.today)
 
-  is_wanted = match evidence_for(notebook, pattern).verdict {
+  is_wanted = match evidence_for(search.notebook, search.pattern).verdict {
     :only_words | :tricky => true
     :growing | :untested => @bank_word_count() < room_for_spot_checks
     :known => false
   }
 
-  if is_wanted { @add_bank_word(pattern, like, notebook, today) }
+  if is_wanted { @add_bank_word(search) }
 }
 
 fn Round.bank_word_count(self) -> Int { @cards.count(card => card is :bank_word(_)) }
 
-fn Round.add_bank_word(
-  edit self,
-  pattern: Pattern,
-  like: Str,
-  notebook: Notebook,
-  today: time.Date,
-  at: Int? = none,
-) {
+// It goes last, unless it's given a place.
+fn Round.add_bank_word(edit self, search: Search, at: Int? = none) {
   proved require (at else @cards.size) >= @results.size
-  claim @results == old @results and @list == old @list
-  claim @cards[..@results.size] == (old @cards)[..@results.size]
-  claim every card in @cards {
-    (old @cards).has(card) or may_add(card, @cards, notebook, today)
-  }
+  claim @is_added_to(old self, search.notebook, search.today)
+  claim is_asked_or_used_up(search.pattern, @cards, search.notebook, search.today)
 
-  claim every card in old @cards { @cards.has(card) }
-  claim is_seen_to(pattern, @cards, notebook, today)
-
+  Search { pattern, list_word, notebook, today } = search
   already = @cards.count(card => card.task() == :bank_word(pattern))
   if already >= max_bank_words_per_pattern { return }
 
   // Only the first is matched to her word, or the answer would be the same every time.
-  model = if already == 0 { like } else { "" }
+  model = if already == 0 { list_word } else { "" }
   in_round = @cards.map(card => card.entry().word)
   fresh = related_word(pattern, model, notebook.familiar_words() + in_round)
   example = fresh else returning_word(pattern, notebook, today, in_round) else return
-  @cards.insert(at else @cards.size, :bank_word(BankWord {
-    example,
-    list_word: like,
-    is_returning: fresh is none,
-  }))
+  added = BankWord { example, list_word, is_returning: fresh is none }
+  @cards.insert(at else @cards.size, :bank_word(added))
 }
