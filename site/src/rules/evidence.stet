@@ -56,54 +56,58 @@ pub fn evidence_for(notebook: Notebook, pattern: Pattern) -> Evidence {
     notebook.attempts.last_where(it => tells_about(it, pattern))?.is_right() == false
   }
 
-  // A word that's no longer on any list isn't reported, though its miss still ended a streak.
-  listed = Set.of(notebook.listed_spellings())
-  var evidence = Evidence { pattern }
-  var streak_words = List<Text>()
-  var was_last_bank_word_right: Bool? = none
-  for index, attempt in notebook.attempts {
-    invariant streak_words.size <= bank_words_right(notebook.attempts[..index], pattern).size
-    invariant streak_words
-      == bank_words_right(since_last_miss(notebook.attempts[..index], pattern), pattern)
-    invariant was_last_bank_word_right
-      == notebook.attempts[..index].last_where(it => tells_about(it, pattern))?.is_right()
-
-    is_missed = not attempt.is_right() and attempt.missed_patterns.has(pattern)
-
-    // "Know" is there to test its k, but "knoe" still misses oa or ow.
-    if attempt.task == :bank_word(pattern) or (attempt.task is :bank_word(_) and is_missed) {
-      evidence.bank_answers.push(attempt)
-      if attempt.is_right() {
-        streak_words.push(attempt.word)
-      } else if is_missed {
-        streak_words.clear()
-      }
-
-      if attempt.is_right() or is_missed { was_last_bank_word_right = attempt.is_right() }
-    } else if attempt.task == :recall and is_missed {
-      is_listed = listed.has(attempt.word) or listed.has(attempt.aimed_at())
-      if is_listed { evidence.list_misses.push(attempt) }
-      streak_words.clear()
-    }
+  var evidence = Evidence {
+    pattern,
+    list_misses: list_misses(notebook, pattern),
+    bank_answers: bank_answers(notebook.attempts, pattern),
+    streak: streak(notebook.attempts, pattern),
   }
 
-  evidence.streak = Set.of(streak_words).size
-  evidence.verdict = judge(evidence, was_last_bank_word_right, notebook)
+  evidence.verdict = judge(evidence, notebook)
   evidence
 }
 
-fn judge(evidence: Evidence, was_last_bank_word_right: Bool?, notebook: Notebook) -> Verdict {
+fn has_missed(attempt: Attempt, pattern: Pattern) -> Bool {
+  not attempt.is_right() and attempt.missed_patterns.has(pattern)
+}
+
+// A word that's no longer on any list isn't reported, though its miss still ended a streak.
+fn list_misses(notebook: Notebook, pattern: Pattern) -> List<Attempt> {
+  misses = notebook.attempts.filter(it => has_missed(it, pattern) and it.task == :recall)
+  if misses.is_empty() { return misses }
+  listed = Set.of(notebook.listed_spellings())
+  misses.filter(it => listed.has(it.word) or listed.has(it.aimed_at()))
+}
+
+// "Know" is asked for its k, but "knoe" still misses oa or ow.
+fn bank_answers(attempts: [Attempt], pattern: Pattern) -> List<Attempt> {
+  attempts.filter(
+    it => it.task is :bank_word(asked) and (asked == pattern or has_missed(it, pattern))
+  )
+}
+
+fn streak(attempts: [Attempt], pattern: Pattern) -> Int {
+  claim result == SpecSet.of(bank_words_right(since_last_miss(attempts, pattern), pattern)).size()
+
+  miss = attempts.find_last_where(it => has_missed(it, pattern) and it.task != :repeat)
+  since = attempts[(miss else -1) + 1..]
+  prove since == since_last_miss(attempts, pattern)
+  right = since.filter(it => it.task == :bank_word(pattern) and it.is_right()).map(it => it.word)
+  prove right == bank_words_right(since, pattern)
+  Set.of(right).size
+}
+
+fn judge(evidence: Evidence, notebook: Notebook) -> Verdict {
   if evidence.streak >= streak_to_know { return :known }
   if evidence.streak > 0 { return :growing }
-  if was_last_bank_word_right == false and has_starred_word(notebook, evidence.pattern) {
-    return :only_words
-  }
 
-  if was_last_bank_word_right is none and evidence.list_misses.is_empty() {
-    :untested
-  } else {
-    :tricky
-  }
+  // This is none if each bank word's only mistake was elsewhere.
+  was_last_right = evidence.bank_answers
+    .last_where(it => it.is_right() or has_missed(it, evidence.pattern))
+    ?.is_right()
+  if was_last_right == false and has_starred_word(notebook, evidence.pattern) { return :only_words }
+
+  if was_last_right is none and evidence.list_misses.is_empty() { :untested } else { :tricky }
 }
 
 fn has_starred_word(notebook: Notebook, pattern: Pattern) -> Bool {
