@@ -1,8 +1,8 @@
-// What she's told to mend in a misspelling.
+// What she's told to mend in a misspelling. Every sentence of the advice is worded here.
 import unicode
 import ./diagnosis { is_far_off }
 import ./lineup { line_up }
-import ./slips { Slip, named, slips_in }
+import ./slips { Slip, slips_in }
 
 // More than this is too much to take in at once.
 const max_steps_told = 3
@@ -23,9 +23,47 @@ pub fn advice(written: Str, word: Str) -> Text {
 
 fn Step.sentence(self, word: Str) -> Text {
   match self {
-    :mend(slip) => slip.advice(word)
-    :move(letters) => "Move the {named(letters)}."
-    :trade(first, second) => "Swap the {named(first)} and the {named(second)}."
+    :mend(slip) => how_to_mend(slip, word)
+    :move(letters) => "Move the {letters_or_name(letters)}."
+    :trade(first, second) => "Swap the {letters_or_name(first)} and the {letters_or_name(second)}."
+  }
+}
+
+fn how_to_mend(slip: Slip, word: Str) -> Text {
+  Slip { at, written, needed, is_swap } = slip
+  previous = word.first_chars(at)
+  if needed.is_empty() {
+    if previous.ends_with(written.repeat(2)) { return "That's one {written} too many." }
+    if previous.ends_with(written) { return "Just one {written} here." }
+    return "Leave out the {letters_or_name(written)}."
+  }
+
+  if written.is_empty() {
+    if previous.ends_with(needed) and needed.size == 1 { return "Double the {needed}." }
+    return "The {letters_or_name(needed)} is missing."
+  }
+
+  if unicode.lower(written) == unicode.lower(needed) {
+    size = if needed == unicode.lower(needed) { "small" } else { "capital" }
+    if needed.char_count() == 1 { return "It needs a {size} {needed}." }
+    return "Check the capital letters."
+  }
+
+  if is_swap {
+    if needed.has(' ') { return "Move the space." }
+    return "Swap them: {needed}, not {written}."
+  }
+
+  "Write {letters_or_name(needed)}, not {letters_or_name(written)}."
+}
+
+// A sentence calls a mark or a space by its name, since she could overlook it there.
+fn letters_or_name(letters: Str) -> Text {
+  match letters {
+    "'" => "apostrophe"
+    "-" => "hyphen"
+    " " => "space"
+    else => letters
   }
 }
 
@@ -38,14 +76,7 @@ fn steps_for(slips: [Slip]) -> List<Step> {
   }
 
   var steps = slips.map(slip => Step.mend(slip))
-  while find_clash(steps) is some(clash) {
-    (for_one, for_other) = settle(clash.one, clash.other)
-    var groups = steps.map(step => List.filled(1, step))
-    groups[clash.one_at] = for_one
-    groups[clash.other_at] = for_other
-    steps = groups.flat_map(group => group)
-  }
-
+  while find_clash(steps) is some(clash) { steps = without_clash(steps, clash) }
   steps
 }
 
@@ -62,6 +93,22 @@ fn find_clash(steps: [Step]) -> Clash? {
   }
 
   none
+}
+
+fn without_clash(steps: [Step], clash: Clash) -> List<Step> {
+  (for_one, for_other) = settle(clash.one, clash.other)
+  var settled = List<Step>()
+  for at, step in steps {
+    if at == clash.one_at {
+      settled.extend(for_one)
+    } else if at == clash.other_at {
+      settled.extend(for_other)
+    } else {
+      settled.push(step)
+    }
+  }
+
+  settled
 }
 
 fn contradicts(one: Slip, other: Slip) -> Bool {

@@ -3,6 +3,31 @@ import ./helpers { notebook_with, spell }
 import ./lineup { line_up }
 import ./word_report { report_on }
 
+test "each slip is put into words" {
+  expect advice("neccesary", "necessary") == "Just one c here. Double the s."
+  expect advice("hoppping", "hopping") == "That's one p too many."
+  expect advice("rane", "rain") == "The i is missing. Leave out the e."
+  expect advice("recieve", "receive") == "Swap them: ei, not ie."
+  expect advice("littels", "little") == "Swap them: le, not el. Leave out the s."
+  expect advice("ifsrt", "first") == "Swap them: fi, not if. Swap them: rs, not sr."
+  expect advice("ic ecream", "ice cream") == "Move the space."
+  expect advice("cryed", "cried") == "Write i, not y."
+  expect advice("dont", "don't") == "The apostrophe is missing."
+  expect advice("monday", "Monday") == "It needs a capital M."
+  expect advice("Cat", "cat") == "It needs a small c."
+  expect advice("CAT", "cat") == "Check the capital letters."
+  expect advice("cat", "cat") == "Every letter is right."
+}
+
+test "she's told to write just one only where the word has just one" {
+  (before, repeated, after) =
+    each(("ho", "p", "ing"), ("", "e", "l"), ("be", "l", ""), ("ba", "na", "s"))
+  (needed, written) = (each(0..=2), each(0..=3))
+  told =
+    advice("{before}{repeated.repeat(written)}{after}", "{before}{repeated.repeat(needed)}{after}")
+  expect told.contains("Just one") == (needed == 1 and written == 2)
+}
+
 test "a letter that's out of place is told of once, and the other mistakes are kept" {
   for (written, word, expected) in [
     ("gosht", "ghost", "Move the h."),

@@ -1,5 +1,4 @@
 // Turns a lineup into slips, each of which is a swap or a run of other letters that went wrong.
-import unicode
 import ./lineup { Column, is_vowel }
 import ./shapes { Span }
 
@@ -47,41 +46,4 @@ pub fn Slip.touches(self, span: Span, word: [Char], is_exception: Bool) -> Bool 
   // That's so of "duckk", and of following a pattern into "ritch", but not of "ducks" or "tabble".
   edge = word[if @at == span.from { span.from } else { span.to - 1 }]
   extras.any(letter => not is_vowel(letter) and (is_exception or letter == edge))
-}
-
-// Says what went wrong, in words for a child.
-pub fn Slip.advice(self, word: Str) -> Text {
-  previous = word.first_chars(@at)
-  if @needed.is_empty() {
-    if previous.ends_with(@written.repeat(2)) { return "That's one {@written} too many." }
-    if previous.ends_with(@written) { return "Just one {@written} here." }
-    return "Leave out the {named(@written)}."
-  }
-
-  if @written.is_empty() {
-    if previous.ends_with(@needed) and @needed.size == 1 { return "Double the {@needed}." }
-    return "The {named(@needed)} is missing."
-  }
-
-  if unicode.lower(@written) == unicode.lower(@needed) {
-    size = if @needed == unicode.lower(@needed) { "small" } else { "capital" }
-    if @needed.char_count() == 1 { return "It needs a {size} {@needed}." }
-    return "Check the capital letters."
-  }
-
-  if @written.char_list().reversed() == @needed.char_list() {
-    if @is_swap and @needed.has(' ') { return "Move the space." }
-    return "Swap them: {@needed}, not {@written}."
-  }
-
-  "Write {named(@needed)}, not {named(@written)}."
-}
-
-pub fn named(letters: Str) -> Text {
-  match letters {
-    "'" => "apostrophe"
-    "-" => "hyphen"
-    " " => "space"
-    else => letters
-  }
 }
