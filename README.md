@@ -349,7 +349,7 @@ and hasn't been heard with a real one.
 - site/src/rules/ has the rules, with no vars or views. To add words, edit bank.txt, and try other
   words in each new gap, plurals and past tenses too. To teach the recognizer, edit roots.stet for
   endings, or families.stet for letters. Any text that shows beside a covered word or a test's
-  question belongs in wording.stet, or if the parent typed it, has to be blanked by sentence.stet.
+  question belongs in wording.stet, or if the parent typed it, has to be blanked by blanking.stet.
 - saved.stet, drill.stet and dictation.stet, in site/src/, hold the notebook, the round and the test,
   and site/src/views/ draws them.
 

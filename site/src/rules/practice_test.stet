@@ -4,7 +4,7 @@ import ./entry { Entry, tidy }
 import ./marked_test { MarkedTest, TestAnswer }
 import ./notebook { Notebook, Week }
 import ./readiness { is_ready }
-import ./sentence { covered_name, hides }
+import ./blanking { covered_name, hides }
 import ./test_lines { earlier_lines, shuffled }
 import ./wording { TestPhrase }
 

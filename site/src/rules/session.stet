@@ -5,7 +5,7 @@ import ./example { Cue }
 import ./notebook { Notebook, Week }
 import ./returning { may_return }
 import ./round { Card, Round }
-import ./sentence { covered_name, covered_sentence, hides }
+import ./blanking { covered_name, covered_sentence, hides }
 import ./standing { Standing }
 import ./wording { Phrase }
 

@@ -1,7 +1,7 @@
 // What the page itself says around a hidden word. School lists have "again", "right" and "it", so
 // each phrase has a second wording, for when the usual one would spell the word for her.
 import ./entry { Entry }
-import ./sentence { covered_text, hides }
+import ./blanking { covered_text, hides }
 
 pub table Phrase | usual: Str                         | other: Str {
   page_name      | "Look, Cover, Spell"               | "Word practice"
@@ -29,8 +29,8 @@ pub table Phrase | usual: Str                         | other: Str {
 pub fn Phrase.hiding(self, entry: Entry) -> Text {
   claim hides(result, entry)
 
-  usual = covered_text(@usual, entry)
-  if usual == @usual { usual } else { covered_text(@other, entry) }
+  usual = covered_text(@usual, [entry])
+  if usual == @usual { usual } else { covered_text(@other, [entry]) }
 }
 
 // All of a practice test's words are hidden at once, and between them they may rule out both
@@ -63,7 +63,7 @@ pub fn TestPhrase.hiding(self, entries: [Entry]) -> Text {
   claim every entry in entries { hides(result, entry) }
 
   for text in [@usual, @other, @sign] {
-    if entries.all(entry => covered_text(text, entry) == text) { return text }
+    if covered_text(text, entries) == text { return text }
   }
 
   ""

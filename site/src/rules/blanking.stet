@@ -1,4 +1,4 @@
-// A parent's sentence stays in view while its word is covered, so the word has to come out of it.
+// A sentence or a list's name stays in view while a word is hidden, so the word is blanked in it.
 import unicode
 import ./entry { Entry }
 import ./list_text { without_ligatures }
@@ -43,16 +43,17 @@ spec fn Secret.is_in(self, text: [Char]) -> Bool {
   }
 }
 
-pub fn covered_sentence(entry: Entry) -> Text { covered_text(entry.sentence, entry) }
+pub fn covered_sentence(entry: Entry) -> Text { covered_text(entry.sentence, [entry]) }
 
-pub fn covered_text(text: Str, entry: Entry) -> Text {
-  claim hides(result, entry)
+// A name is saved with any ligatures that it has, so "ﬁsh" in one would show the word "fish". A
+// sentence is read along with its word, so the two are always written alike.
+pub fn covered_name(name: Str, hidden: [Entry]) -> Text {
+  claim every entry in hidden { hides(result, entry) }
 
-  Text.from_chars(blanked(text.char_list(), secrets_of(entry)))
+  covered_text(without_ligatures(name), hidden)
 }
 
-// A list's name stays in view too, and the school may have put one of the words in it.
-pub fn covered_name(name: Str, hidden: [Entry]) -> Text {
+pub fn covered_text(text: Str, hidden: [Entry]) -> Text {
   claim every entry in hidden { hides(result, entry) }
 
   secrets = hidden.flat_map(entry => secrets_of(entry))
@@ -61,7 +62,7 @@ pub fn covered_name(name: Str, hidden: [Entry]) -> Text {
       and every variant in entry.variants { secrets.has(secret_for(variant)) }
   }
 
-  Text.from_chars(blanked(without_ligatures(name).char_list(), secrets))
+  Text.from_chars(blanked(text.char_list(), secrets))
 }
 
 // Each word of a spelling such as "ice cream" gets its own blank, wherever it is.

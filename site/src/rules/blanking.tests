@@ -1,5 +1,4 @@
 import ./list_text { read_list }
-import ./list_text { read_list }
 
 fn covered(line: Str) -> Text { covered_sentence(read_list(line).entries[0]) }
 
