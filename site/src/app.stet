@@ -3,6 +3,7 @@ import widgets/dialog
 import widgets/tabs
 import ./dictation
 import ./drill
+import ./phrases { worded }
 import ./rules/notebook { Week }
 import ./rules/wording { Phrase }
 import ./saved
@@ -67,11 +68,7 @@ task reset_section {
 }
 
 view Page() {
-  live name = if dictation.is_asking {
-    dictation.wording(:page_name)
-  } else {
-    drill.wording(:page_name)
-  }
+  live name = worded(:page_name)
 
   <title>{@name}</title>
   <div class="desk" class.in-round={@is_spelling}>

@@ -1,8 +1,8 @@
 // The practice test that's being taken. Nothing is saved until she hands it in.
 import widgets/dialog
+import ./phrases { worded }
 import ./rules/notebook { Week }
 import ./rules/practice_test { PracticeTest, Reader }
-import ./rules/wording { TestPhrase }
 import ./saved
 import ./voice { Voice }
 
@@ -17,8 +17,6 @@ task forget_lost_list {
 
   if edit @taken is some(open) { open.forget_list() }
 }
-
-pub fn wording(phrase: TestPhrase) -> Text { @taken?.wording(phrase) else phrase.usual }
 
 pub fn start(week: Week) {
   @taken = PracticeTest(week, saved.notebook, saved.now(), Random.below(Int.max_value()))
@@ -50,10 +48,10 @@ pub action hand_in() {
 
   if @taken?.blanks().has(true) == true {
     is_sure = await dialog.confirm(
-      wording(:ask_hand_in),
-      detail: wording(:hand_in_detail),
-      accept: wording(:do_hand_in),
-      decline: wording(:keep_going),
+      worded(:ask_hand_in),
+      detail: worded(:hand_in_detail),
+      accept: worded(:do_hand_in),
+      decline: worded(:keep_going),
       is_destructive: true,
     )
     if not is_sure { return }

@@ -3,12 +3,9 @@ import ./rules/attempt { Attempt }
 import ./rules/entry { Entry }
 import ./rules/notebook { Week }
 import ./rules/session { Session }
-import ./rules/wording { Phrase }
 import ./saved
 
 pub var session: Session? = none
-
-pub fn wording(phrase: Phrase) -> Text { @session?.wording(phrase) else phrase.usual }
 
 pub fn start(week: Week) { @session = Session(week, saved.notebook, saved.now()) }
 

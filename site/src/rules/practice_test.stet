@@ -6,7 +6,7 @@ import ./notebook { Notebook, Week }
 import ./readiness { is_ready }
 import ./blanking { covered_name, hides }
 import ./test_lines { earlier_lines, shuffled }
-import ./wording { TestPhrase }
+import ./wording { Phrase }
 
 pub type Reader = device | grown_up
 
@@ -38,7 +38,7 @@ pub type PracticeTest {
   own_lines: Int,  // This many come from this week's list, and the rest from earlier ones.
   began: When,
   waiting_at_first: List<Entry>,
-  wordings: Map<TestPhrase, Text>,
+  wordings: Map<Phrase, Text>,
   answers: List<Text>,
   position: Int = 0,
   phase: Phase = :choosing,
@@ -82,7 +82,7 @@ pub fn PracticeTest.new(week: Week, notebook: Notebook, now: When, seed: Int) ->
     own_lines: week.entries.size,
     began: now,
     waiting_at_first: lines.filter(line => notebook.is_waiting(line, now.at)),
-    wordings: Map.of(TestPhrase.all, phrase => (phrase, phrase.hiding(lines))),
+    wordings: Map.of(Phrase.all, phrase => (phrase, phrase.in_test(lines))),
     answers: List.filled(lines.size, ""),
   }
 }
@@ -114,7 +114,7 @@ pub fn PracticeTest.is_asking(self) -> Bool { @phase is :asking(_) }
 
 pub fn PracticeTest.blanks(self) -> List<Bool> { @answers.map(typed => tidy(typed).is_empty()) }
 
-pub fn PracticeTest.wording(self, phrase: TestPhrase) -> Text {
+pub fn PracticeTest.wording(self, phrase: Phrase) -> Text {
   claim if @is_asking() {
     every line in @lines { hides(result, line) }
   }

@@ -47,7 +47,7 @@ test "the page is reworded for all of the test's words, but only at its question
   expect taken.wording(:back) == "Back"
   taken.choose(:device)
   taken.turn_to(each(0..3))
-  expect [taken.wording(:back), taken.wording(:next), taken.wording(:stop)]
+  expect [taken.wording(:back), taken.wording(:next), taken.wording(:stop_test)]
     == ["Previous", "Forward", "Stop"]
 }
 

@@ -108,7 +108,7 @@ pub fn Session.wording(self, phrase: Phrase) -> Text {
 
   if @phase is not :spelling | :retyping(_) { return phrase.usual }
   card = @card() else return phrase.usual
-  phrase.hiding(card.entry())
+  phrase.in_round(card.entry())
 }
 
 pub fn Session.shown_name(self) -> Text {

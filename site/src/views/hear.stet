@@ -1,5 +1,5 @@
 import icons { Icon }
-import ../drill
+import ../phrases { worded }
 import ../rules/round { Card }
 import ../voice { Voice }
 
@@ -19,7 +19,7 @@ pub view HearButton(card: Card, edit has_no_voice: Bool) {
   }
 
   <button class="ghost" on.click={read_aloud()}>
-    <Icon name={icons.volume_2}/>{drill.wording(:hear)}
+    <Icon name={icons.volume_2}/>{worded(:hear)}
   </button>
 }
 

@@ -1,6 +1,7 @@
 // One card of a round, from the first look to the right spelling.
 import icons { Icon }
 import ../drill
+import ../phrases { worded }
 import ../rules/entry { Entry }
 import ../rules/round { Card, Round }
 import ../rules/session { Face, Session }
@@ -18,12 +19,12 @@ pub view Practice(session: Session, card: Card, face: Face) {
       <Trail round={session.round} position={session.position()}/>
       <HearButton card={card} has_no_voice={edit @has_no_voice}/>
       <button class="ghost" on.click={drill.stop()}>
-        <Icon name={icons.x}/>{drill.wording(:stop)}
+        <Icon name={icons.x}/>{worded(:stop_round)}
       </button>
     </div>
     // A toast would keep its wording after she had covered one of its words.
     if @has_no_voice {
-      <p class="alert" role="alert">{drill.wording(:no_voice)}</p>
+      <p class="alert" role="alert">{worded(:no_voice)}</p>
     }
     <section class="paper" key={session.position()}>
       match face {
@@ -87,7 +88,7 @@ view Blank(word: Str) {
 
 // A dot for each card, which shows how its first answer went.
 view Trail(round: Round, position: Int) {
-  label = "{drill.wording(:position)} {position + 1} {drill.wording(:out_of)} {round.cards.size}"
+  label = "{worded(:position)} {position + 1} {worded(:out_of)} {round.cards.size}"
 
   <div class="trail" role="img" aria-label={label}>
     for index, card in round.cards key index {

@@ -1,17 +1,18 @@
 // The two ways of asking for a word: under its cover, or by a cue.
 import icons { Icon }
 import ../drill
+import ../phrases { worded }
 import ../rules/entry { max_letters, tidy }
 import ../rules/example { Cue }
 import ../rules/wording { Phrase }
 
 pub view CoveredWord(sentence: Str, heading: Phrase) {
-  <h1>{drill.wording(heading)}</h1>
+  <h1>{worded(heading)}</h1>
   <div class="stage"><Cover/></div>
   if not sentence.is_empty() { <p class="sentence">{sentence}</p> }
   <Answer>
     <button type="button" class="ghost" on.click={drill.look_again()}>
-      <Icon name={icons.eye}/>{drill.wording(:look_again)}
+      <Icon name={icons.eye}/>{worded(:look_again)}
     </button>
   </Answer>
 }
@@ -19,7 +20,7 @@ pub view CoveredWord(sentence: Str, heading: Phrase) {
 // A sticky note, with its eyes shut.
 view Cover() {
   <div class="cover">
-    <svg viewBox="0 0 120 60" role="img" aria-label={drill.wording(:cover)}>
+    <svg viewBox="0 0 120 60" role="img" aria-label={worded(:cover)}>
       <circle cx="14" cy="38" r="8"/>
       <circle cx="106" cy="38" r="8"/>
       <path d="M18 16q13 14 26 0M76 16q13 14 26 0M48 42q12 11 24 0"/>
@@ -29,14 +30,14 @@ view Cover() {
 
 pub view CuedWord(cue: Cue, is_returning: Bool) {
   <h1>
-    {drill.wording(if is_returning { :returning_word } else { :new_word })}
+    {worded(if is_returning { :returning_word } else { :new_word })}
   </h1>
   match cue {
     :sum(root, ending) => {
       <div class="stage">
         <p class="word cue sum"><b>{root}</b> " + " <b class="ending">{ending}</b></p>
       </div>
-      <p class="sentence">{drill.wording(:how_to_join)}</p>
+      <p class="sentence">{worded(:how_to_join)}</p>
     }
     :gap(gap) => {
       <div class="stage">
@@ -44,7 +45,7 @@ pub view CuedWord(cue: Cue, is_returning: Bool) {
           {gap.opening} <b>{gap.head} <span class="gap">"?"</span> {gap.tail}</b> {gap.closing}
         </p>
       </div>
-      <p class="sentence">{drill.wording(:how_to_fill)}</p>
+      <p class="sentence">{worded(:how_to_fill)}</p>
     }
   }
   <Answer cue={cue}></Answer>
@@ -57,9 +58,9 @@ view Answer(cue: Cue? = none, children: view()) {
   fn submit() {
     answer = tidy(@typed)
     if answer.is_empty() {
-      @nudge = drill.wording(:nothing_typed)
+      @nudge = worded(:nothing_typed)
     } else if cue?.is_only_filling(answer) == true {
-      @nudge = drill.wording(:only_filled)
+      @nudge = worded(:only_filled)
     } else {
       return drill.check(answer)
     }
@@ -72,7 +73,7 @@ view Answer(cue: Cue? = none, children: view()) {
     <input
       id="next-step"
       class="word"
-      aria-label={drill.wording(:answer_field)}
+      aria-label={worded(:answer_field)}
       autofocus
       autocapitalize="off"
       autocomplete="off"
@@ -84,7 +85,7 @@ view Answer(cue: Cue? = none, children: view()) {
     />
     <p class="warning" role="status">{@nudge}</p>
     <div class="row">
-      <button class="primary big"><Icon name={icons.check}/>{drill.wording(:check)}</button>
+      <button class="primary big"><Icon name={icons.check}/>{worded(:check)}</button>
       children()
     </div>
   </form>

@@ -2,19 +2,14 @@
 import icons { Icon }
 import ../dictation
 import ../drill
+import ../phrases { worded }
 import ../saved
 
 pub view SaveWarning() {
-  (message, label) = if dictation.is_asking {
-    (dictation.wording(:not_saved), dictation.wording(:dismiss))
-  } else {
-    (drill.wording(:not_saved), drill.wording(:dismiss))
-  }
-
   <div class="alert warning" role="alert">
     <Icon name={icons.triangle_alert}/>
-    <p>{message}</p>
-    <button class="small" on.click={dismiss()}>{label}</button>
+    <p>{worded(:not_saved)}</p>
+    <button class="small" on.click={dismiss()}>{worded(:dismiss)}</button>
   </div>
 }
 

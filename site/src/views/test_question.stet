@@ -1,21 +1,22 @@
-// One question of a practice test. All of its text comes from dictation.wording.
+// One question of a practice test. All of its text comes from phrases.worded.
 import icons { Icon }
-import ../dictation { wording }
+import ../dictation
+import ../phrases { worded }
 import ../rules/entry { max_letters }
 import ../rules/practice_test { Question }
 
 pub view TestQuestion(question: Question) {
   Question { position, blanks, .. } = question
 
-  if dictation.has_lost_voice { <p class="alert" role="alert">{wording(:no_voice)}</p> }
+  if dictation.has_lost_voice { <p class="alert" role="alert">{worded(:no_voice)}</p> }
   <section class="paper" key={position}>
-    <h1 id="question">"{wording(:position)} {position + 1} {wording(:out_of)} {blanks.size}"</h1>
+    <h1 id="question">"{worded(:position)} {position + 1} {worded(:out_of)} {blanks.size}"</h1>
     <div class="stage">
       match question.reader {
         :device => <button class="reader" on.click={hear_again()}>
-          <Icon name={icons.volume_2}/>{wording(:hear)}
+          <Icon name={icons.volume_2}/>{worded(:hear)}
         </button>
-        :grown_up => <p class="reader"><Icon name={icons.ear}/>{wording(:listen)}</p>
+        :grown_up => <p class="reader"><Icon name={icons.ear}/>{worded(:listen)}</p>
       }
     </div>
     <Answer typed={question.typed} position={position} is_last={position == blanks.size - 1}/>
@@ -35,7 +36,7 @@ view Answer(typed: Text, position: Int, is_last: Bool) {
     <input
       id="answer"
       class="word"
-      aria-label={wording(:answer_field)}
+      aria-label={worded(:answer_field)}
       aria-describedby="question"
       autofocus
       autocapitalize="off"
@@ -54,14 +55,14 @@ view Answer(typed: Text, position: Int, is_last: Bool) {
         disabled={position == 0}
         on.click={dictation.turn_to(position - 1)}
       >
-        <Icon name={icons.arrow_left}/>{wording(:back)}
+        <Icon name={icons.arrow_left}/>{worded(:back)}
       </button>
       if is_last {
         <button id="hand-in" type="button" class="primary big" on.click={dictation.hand_in()}>
-          <Icon name={icons.check}/>{wording(:hand_in)}
+          <Icon name={icons.check}/>{worded(:hand_in)}
         </button>
       } else {
-        <button class="primary big">{wording(:next)}<Icon name={icons.arrow_right}/></button>
+        <button class="primary big">{worded(:next)}<Icon name={icons.arrow_right}/></button>
       }
     </div>
   </form>
@@ -71,11 +72,11 @@ view Answer(typed: Text, position: Int, is_last: Bool) {
 view Numbers(blanks: List<Bool>, position: Int) {
   <div class="numbers">
     for index, is_blank in blanks key index {
-      name = "{wording(:position)} {index + 1}"
+      name = "{worded(:position)} {index + 1}"
       <button
         class="plain"
         class.written={not is_blank}
-        aria-label={if is_blank { "{name}, {wording(:blank)}" } else { name }}
+        aria-label={if is_blank { "{name}, {worded(:blank)}" } else { name }}
         aria-current={if index == position { "step" } else { "false" }}
         on.click={dictation.turn_to(index)}
       >

@@ -3,6 +3,7 @@ import icons { Icon }
 import notices { Notices }
 import widgets/dialog
 import ../dictation
+import ../phrases { worded }
 import ../rules/practice_test { Sheet }
 import ./test_question { TestQuestion }
 import ./test_reader { ReaderChoice, Script }
@@ -14,7 +15,7 @@ pub view TestSheet(sheet: Sheet) {
     if sheet is not :results(_) {
       <div class="row tools">
         <button class="ghost end" on.click={stop()}>
-          <Icon name={icons.x}/>{dictation.wording(:stop)}
+          <Icon name={icons.x}/>{worded(:stop_test)}
         </button>
       </div>
     }
@@ -37,10 +38,10 @@ action stop() {
   skip if running
 
   if await dialog.confirm(
-    dictation.wording(:ask_stop),
-    detail: dictation.wording(:stop_detail),
-    accept: dictation.wording(:do_stop),
-    decline: dictation.wording(:keep_going),
+    worded(:ask_stop),
+    detail: worded(:stop_detail),
+    accept: worded(:do_stop),
+    decline: worded(:keep_going),
     is_destructive: true,
   ) {
     dictation.stop()
