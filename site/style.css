@@ -75,6 +75,19 @@ button.big {
 .huge { font-size: clamp(1.1rem, 135cqw / var(--count), 4.2rem); line-height: 1.2; user-select: none; }
 .sentence { color: var(--muted-foreground); font-size: 1.2rem; overflow-wrap: anywhere; }
 
+/* It covers a round's word, and stands in for a test's. */
+.sticky-note {
+  border-radius: 6px 6px 2.5rem 6px / 6px 6px 0.8rem 6px;
+  background: linear-gradient(#ffc62b 1.2rem, #ffd45e 0, #ffdf85);
+  box-shadow: 0 12px 14px -8px #4a340077;
+  rotate: -1.2deg;
+}
+
+/* Each card of a round, and each question of a test, is dealt onto the desk. */
+.dealt { animation: deal 0.3s ease-out; }
+
+@keyframes deal { from { opacity: 0; scale: 0.94; rotate: 1.5deg; } }
+
 /* The scores at the end of a round or a test. */
 .scores { display: flex; gap: 0.6rem; width: 100%; margin: 0; }
 

@@ -10,7 +10,6 @@ section {
   min-height: 28rem;
   padding-block: 1.75rem;
   text-align: center;
-  animation: deal 0.3s ease-out;
 }
 
 section :global(h1) { font-size: clamp(1.25rem, 4vw, 1.6rem); }
@@ -24,8 +23,6 @@ section > button { position: sticky; bottom: 0.75rem; margin-top: auto; }
 .trail .here { outline: 2px solid var(--ring); outline-offset: 2px; }
 .trail .right { border-color: var(--success-mark); background: var(--success-mark); }
 .trail .missed { border-color: var(--warning-mark); background: var(--sunshine); }
-
-@keyframes deal { from { opacity: 0; scale: 0.94; rotate: 1.5deg; } }
 
 @media (max-width: 600px) {
   .trail { flex-basis: 100%; order: 1; gap: 0.4rem; justify-content: center; padding: 0; }

@@ -26,7 +26,7 @@ pub view Practice(session: Session, card: Card, face: Face) {
     if @has_no_voice {
       <p class="alert" role="alert">{worded(:no_voice)}</p>
     }
-    <section class="paper" key={session.position()}>
+    <section class="paper dealt" key={session.position()}>
       match face {
         :word(entry) => <Look entry={entry} is_second_try={card is :second_try(_)}/>
         :covered(sentence) => <CoveredWord sentence={sentence} heading={:first_try}/>

@@ -3,10 +3,6 @@
   inset: 0.25rem 6%;
   display: grid;
   place-items: center;
-  border-radius: 6px 6px 2.5rem 6px / 6px 6px 0.8rem 6px;
-  background: linear-gradient(#ffc62b 1.2rem, #ffd45e 0, #ffdf85);
-  box-shadow: 0 12px 14px -8px #4a340077;
-  rotate: -1.2deg;
   transform-origin: top;
   animation: flap 0.35s cubic-bezier(0.3, 1.4, 0.6, 1);
 }
@@ -25,7 +21,6 @@
 .gap { display: inline-block; width: 1.6em; margin-inline: 0.08em; border-radius: 0.2em; line-height: 1.15; }
 
 form { display: grid; gap: 0.5rem; justify-items: center; width: 100%; margin-top: auto; }
-input { width: min(100%, 26rem); height: 3.8rem; font-size: clamp(1.4rem, 5vw, 2rem); text-align: center; }
 .row { justify-content: center; }
 .warning { display: block; position: static; min-height: 0.5rem; margin: 0; }
 

@@ -2,9 +2,10 @@
 import icons { Icon }
 import ../drill
 import ../phrases { worded }
-import ../rules/entry { max_letters, tidy }
+import ../rules/entry { tidy }
 import ../rules/example { Cue }
 import ../rules/wording { Phrase }
+import ./spelling_field { SpellingField }
 
 pub view CoveredWord(sentence: Str, heading: Phrase) {
   <h1>{worded(heading)}</h1>
@@ -19,7 +20,7 @@ pub view CoveredWord(sentence: Str, heading: Phrase) {
 
 // A sticky note, with its eyes shut.
 view Cover() {
-  <div class="cover">
+  <div class="sticky-note cover">
     <svg viewBox="0 0 120 60" role="img" aria-label={worded(:cover)}>
       <circle cx="14" cy="38" r="8"/>
       <circle cx="106" cy="38" r="8"/>
@@ -69,20 +70,7 @@ view Answer(cue: Cue? = none, children: view()) {
   }
 
   <form on.submit={submit()}>
-    // A browser mustn't spell it for her.
-    <input
-      id="next-step"
-      class="word"
-      aria-label={worded(:answer_field)}
-      autofocus
-      autocapitalize="off"
-      autocomplete="off"
-      autocorrect="off"
-      spellcheck="false"
-      maxlength={max_letters}
-      value={edit @typed}
-      on.input={@nudge = ""}
-    />
+    <SpellingField value={edit @typed} on.input={@nudge = ""}/>
     <p class="warning" role="status">{@nudge}</p>
     <div class="row">
       <button class="primary big"><Icon name={icons.check}/>{worded(:check)}</button>

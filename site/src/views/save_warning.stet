@@ -16,6 +16,5 @@ pub view SaveWarning() {
 // She can go straight on with the word that she was at.
 fn dismiss() {
   saved.dismiss_warning()
-  if dictation.is_asking { Window.focus("answer") }
-  if drill.session?.card() is not none { Window.focus("next-step") }
+  if dictation.is_asking or drill.session?.card() is not none { Window.focus("next-step") }
 }

@@ -2,21 +2,21 @@
 import icons { Icon }
 import ../dictation
 import ../phrases { worded }
-import ../rules/entry { max_letters }
 import ../rules/practice_test { Question }
+import ./spelling_field { SpellingField }
 
 pub view TestQuestion(question: Question) {
   Question { position, blanks, .. } = question
 
   if dictation.has_lost_voice { <p class="alert" role="alert">{worded(:no_voice)}</p> }
-  <section class="paper" key={position}>
+  <section class="paper dealt" key={position}>
     <h1 id="question">"{worded(:position)} {position + 1} {worded(:out_of)} {blanks.size}"</h1>
     <div class="stage">
       match question.reader {
-        :device => <button class="reader" on.click={hear_again()}>
+        :device => <button class="sticky-note reader" on.click={hear_again()}>
           <Icon name={icons.volume_2}/>{worded(:hear)}
         </button>
-        :grown_up => <p class="reader"><Icon name={icons.ear}/>{worded(:listen)}</p>
+        :grown_up => <p class="sticky-note reader"><Icon name={icons.ear}/>{worded(:listen)}</p>
       }
     </div>
     <Answer typed={question.typed} position={position} is_last={position == blanks.size - 1}/>
@@ -25,28 +25,14 @@ pub view TestQuestion(question: Question) {
 }
 
 fn hear_again() {
-  Window.focus("answer")
+  Window.focus("next-step")
   dictation.read_aloud()
 }
 
 view Answer(typed: Text, position: Int, is_last: Bool) {
   // Enter at the last word only goes to the button, since there's no way back from handing in.
   <form on.submit={if is_last { Window.focus("hand-in") } else { dictation.turn_to(position + 1) }}>
-    // A browser mustn't spell it for her.
-    <input
-      id="answer"
-      class="word"
-      aria-label={worded(:answer_field)}
-      aria-describedby="question"
-      autofocus
-      autocapitalize="off"
-      autocomplete="off"
-      autocorrect="off"
-      spellcheck="false"
-      maxlength={max_letters}
-      value={typed}
-      on.input={dictation.write(value)}
-    />
+    <SpellingField aria-describedby="question" value={typed} on.input={dictation.write(value)}/>
     <div class="row">
       <button
         type="button"
