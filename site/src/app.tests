@@ -1,5 +1,5 @@
 import test_tabs { css, open_tab }
-import ./page_helpers { open_named, open_with_list, spell, spell_all, start_round }
+import ./page_helpers { open_with_list, spell, spell_all, start_round }
 
 with test_tabs
 
@@ -78,7 +78,7 @@ test "no screen of a practice test is wider than a phone" {
 test "no screen is wider than a phone with the longest name, and the name is never cut off" {
   set_time_limit(120s)
   name = "W".repeat(40)
-  tab = open_named("zebra", name)
+  tab = open_with_list("zebra", name: name)
   tab.resize(360, 740)
   for button in [
     "Start spelling",

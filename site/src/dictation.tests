@@ -1,8 +1,10 @@
 // Practice tests over several days, as This week and the report show them.
 import clock { FakeClock }
 import test_tabs { BrowserTab, css, open_tab, wait }
-import ./page_helpers { FakeVoice, begin_test, open_with_list, spell_all, stars_of }
-import ./page_helpers { reported_tests, start_round, take_test, words_field, write_answers }
+import ./page_helpers {
+  FakeVoice, begin_test, change_list, new_list, open_with_list, reported_tests, save_list,
+  spell_all, stars, start_round, take_test, write_answers,
+}
 
 with test_tabs, Voice = FakeVoice { can_speak: false }
 
@@ -12,16 +14,6 @@ with Clock = FakeClock { ms: 1_799_078_400_000 }
 const ready = "Ready for the test"
 
 fn latest(tab: BrowserTab) -> List<Text> { tab.texts(css(".latest p")) }
-
-fn save_list(tab: BrowserTab, button: Str, list: Str) {
-  tab.click(button)
-  tab.type(words_field, list)
-  tab.click("Save the list")
-}
-
-fn stars(tab: BrowserTab) -> List<Int> {
-  ["hopping", "because", "gray / grey"].map(line => stars_of(tab, line))
-}
 
 test "she's ready after a test with nothing just corrected, until she misses a word" {
   set_time_limit(120s)
@@ -56,9 +48,9 @@ test "she's ready after a test with nothing just corrected, until she misses a w
     "January 4, 2027 | January 4, 2027 | 2 of 3 | – | hopping (hoping)",
   ]
 
-  save_list(tab, "Change this list", "hopping, because, gray / grey, friend")
+  change_list(tab, "hopping, because, gray / grey, friend")
   expect latest(tab) == tuesday and reported_tests(tab) == reported
-  save_list(tab, "Change this list", "hopping, because, grey / gray")
+  change_list(tab, "hopping, because, grey / gray")
   tab.reload()
   expect latest(tab) == tuesday + [ready]
   wait(24h)
@@ -75,7 +67,7 @@ test "earlier words are scored apart, and keep their stars when the test's list 
   spell_all(tab, "said {missed.map(word => "x {word}").join(" ")} {missed.join(" ")}")
   tab.click("Back to my words")
   wait(168h)
-  save_list(tab, "New list", "water, friend")
+  new_list(tab, "water, friend")
   words = begin_test(tab)
   expect words[..2].sorted() == ["friend", "water"]
   expect words[2..] == ["could", "people", "busy", "half", "money"]
@@ -89,7 +81,7 @@ test "earlier words are scored apart, and keep their stars when the test's list 
   tab.click("Lists")
   tab.click(css("article:first-of-type button", text: "Delete"))
   tab.click("Delete the list")
-  expect reported_tests(tab) == [] and latest(tab) == [] and stars_of(tab, "could") == 1
+  expect reported_tests(tab) == [] and latest(tab) == [] and stars(tab) == [1, 1, 1, 1, 0, 1, 1, 0]
 }
 
 test "a test that runs past midnight makes her ready, but wins no star" {
@@ -103,7 +95,7 @@ test "a test that runs past midnight makes her ready, but wins no star" {
   expect tab.is_visible("This test began on an earlier day, so it wins no stars.")
   tab.click("Back to my words")
   expect latest(tab) == ["Practice test on January 5, 2027", "1 of 1", ready]
-  expect stars_of(tab, "because") == 1
+  expect stars(tab) == [1]
 }
 
 test "a test that's handed in while its list is being edited stays with that list" {
@@ -111,8 +103,7 @@ test "a test that's handed in while its list is being edited stays with that lis
   parent.click("Change this list")
   take_test(child, _ => "")
   child.click("Yes, hand it in")
-  parent.type(words_field, "lion")
-  parent.click("Save the list")
+  save_list(parent, "lion")
   expect latest(parent)[1] == "0 of 1"
   expect reported_tests(parent)
     == ["January 4, 2027 | January 4, 2027 | 0 of 1 | – | zebra (left blank)"]
@@ -122,7 +113,8 @@ test "a test that was open when all was erased isn't given to the next list" {
   (child, parent) = (open_with_list("zebra"), open_tab("/"))
   write_answers(child, begin_test(child), word => word)
   for button in ["Lists", "Erase everything", "Erase"] { parent.click(button) }
-  save_list(parent, "Type in a list", "lion")
+  parent.click("Type in a list")
+  save_list(parent, "lion")
   child.click("Hand it in")
   expect child.texts(css("dd")) == ["1 of 1"]
   expect latest(parent) == [] and reported_tests(parent) == []

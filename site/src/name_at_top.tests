@@ -1,7 +1,9 @@
 // The list's name at the top of a round, a test and "Put them right".
 import test_tabs { BrowserTab, css, open_tab }
-import ./page_helpers { FakeVoice, answer, begin_test, open_named, rename, save_named }
-import ./page_helpers { shown_name, spell_all, take_test, write_answers }
+import ./page_helpers {
+  FakeVoice, answer, begin_test, new_list, open_with_list, rename, shown_name, spell_all, take_test,
+  write_answers,
+}
 import ./voice { Voice }
 
 with test_tabs, Voice = FakeVoice { can_speak: false }
@@ -9,7 +11,7 @@ with test_tabs, Voice = FakeVoice { can_speak: false }
 fn shows(tab: BrowserTab, word: Str) -> Bool { tab.screen().lower_ascii().contains(word) }
 
 test "a round has the name from its first word to its score, though another tab renames the list" {
-  (tab, parent) = (open_named("hopping, because, friend", "Unit 12"), open_tab("/"))
+  (tab, parent) = (open_with_list("hopping, because, friend", name: "Unit 12"), open_tab("/"))
   tab.click("Start spelling")
   expect tab.is_visible("hopping") and shown_name(tab) == "Unit 12"
   rename(parent, "Unit 13")
@@ -22,13 +24,13 @@ test "a round has the name from its first word to its score, though another tab 
 }
 
 test "a list with no name leaves no gap for one" {
-  tab = open_named("zebra", "")
+  tab = open_with_list("zebra", name: "")
   tab.click("Start spelling")
   expect tab.count(css(".list-name")) == 0
 }
 
 test "a word in the name is blanked just while it's covered" {
-  tab = open_named("don't, zebra", "Don’t feed the zebra")
+  tab = open_with_list("don't, zebra", name: "Don’t feed the zebra")
   (whole, blanked) = ("Don't feed the zebra", "_____ feed the zebra")
   tab.click("Start spelling")
   expect shown_name(tab) == whole
@@ -45,7 +47,7 @@ test "a word in the name is blanked just while it's covered" {
 }
 
 test "so is a bank word, while she works it out" {
-  tab = open_named("hopping", "Words like clapping")
+  tab = open_with_list("hopping", name: "Words like clapping")
   tab.click("Start spelling")
   spell_all(tab, "hopping")
   expect tab.texts(css(".cue")) == ["clap + ing"]
@@ -53,7 +55,7 @@ test "so is a bank word, while she works it out" {
 }
 
 test "a test and putting it right have the name throughout, though another tab renames the list" {
-  (tab, parent) = (open_named("hopping, because, friend", "Unit 12"), open_tab("/"))
+  (tab, parent) = (open_with_list("hopping, because, friend", name: "Unit 12"), open_tab("/"))
   tab.click("Practice test")
   expect shown_name(tab) == "Unit 12"
   rename(parent, "Unit 13")
@@ -81,18 +83,17 @@ test "a test and putting it right have the name throughout, though another tab r
 
 test "the script is printed with the whole name" {
   set_time_limit(120s)
-  tab = open_named("unit", "Unit 12")
+  tab = open_with_list("unit", name: "Unit 12")
   for button in ["Practice test", "A grown-up"] { tab.click(button) }
   tab.set_printing(true)
   expect tab.is_visible("Unit 12") and not tab.is_visible("Print")
 }
 
 test "every word of a test is blanked in the name at every question, an earlier list's too" {
-  tab = open_named("said", "Unit 11")
+  tab = open_with_list("said", name: "Unit 11")
   take_test(tab, _ => "sed")
-  for button in ["Back to my words", "New list"] { tab.click(button) }
   name = "Night owls said: ZEBRA 12"
-  save_named(tab, "night, zebra", name)
+  new_list(tab, "night, zebra", name: name)
   words = begin_test(tab)
   expect words.sorted() == ["night", "said", "zebra"]
   for word in words {
@@ -109,7 +110,7 @@ test "every word of a test is blanked in the name at every question, an earlier 
 }
 
 test "so it is when the device reads" with Voice = FakeVoice { can_speak: true } {
-  tab = open_named("unit", "Unit 12")
+  tab = open_with_list("unit", name: "Unit 12")
   for button in ["Practice test", "This device"] { tab.click(button) }
   expect shown_name(tab) == "_____ 12" and not shows(tab, "unit")
 }

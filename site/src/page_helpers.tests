@@ -1,7 +1,10 @@
-import test_tabs { BrowserTab, css, open_tab, role }
+// The steps that page tests share. Tests of the rules alone use rules/helpers.tests.
+import test_tabs { BrowserTab, css, open_blank_tab, open_tab, role }
 import ./voice { Voice }
 
 pub const words_field = "Words, one to a line"
+pub const storage_key = "look-cover-spell"
+pub const too_soon = "No star so soon after a correction. Try it again in 15 minutes."
 
 pub data FakeVoice { can_speak: Bool }
 
@@ -10,26 +13,42 @@ pub FakeVoice is Voice {
   fn say(self, _text: Str) -> Bool { @can_speak }
 }
 
-pub fn open_with_list(list: Str) -> BrowserTab {
-  tab = open_tab("/")
-  tab.click("Type in a list")
-  tab.type(words_field, list)
-  tab.click("Save the list")
-  tab
-}
-
-// Fills in the editor, which is open, and saves.
-pub fn save_named(tab: BrowserTab, list: Str, name: Str) {
-  tab.type("Name", name)
+// Fills in the editor, which is open, and saves. The name is left as it is unless one is given.
+pub fn save_list(tab: BrowserTab, list: Str, name: Str? = none) {
+  if name is some(typed) { tab.type("Name", typed) }
   tab.type(words_field, list)
   tab.click("Save the list")
 }
 
-pub fn open_named(list: Str, name: Str) -> BrowserTab {
+pub fn open_with_list(list: Str, name: Str? = none) -> BrowserTab {
   tab = open_tab("/")
   tab.click("Type in a list")
-  save_named(tab, list, name)
+  save_list(tab, list, name: name)
   tab
+}
+
+pub fn open_with_notebook(text: Str) -> BrowserTab {
+  tab = open_blank_tab()
+  tab.store(:local, storage_key, text)
+  tab.visit("/")
+  tab
+}
+
+pub fn stored_notebook(tab: BrowserTab) -> Text { tab.stored(:local, storage_key) else "" }
+
+// Leaves any round or results, and saves another week's list.
+pub fn new_list(tab: BrowserTab, list: Str, name: Str? = none) {
+  for button in ["Stop for now", "Back to my words"] {
+    if tab.is_visible(button) { tab.click(button) }
+  }
+
+  tab.click("New list")
+  save_list(tab, list, name: name)
+}
+
+pub fn change_list(tab: BrowserTab, list: Str, name: Str? = none) {
+  tab.click("Change this list")
+  save_list(tab, list, name: name)
 }
 
 pub fn rename(tab: BrowserTab, name: Str) {
@@ -98,8 +117,11 @@ pub fn reported_tests(tab: BrowserTab) -> List<Text> {
   cells.chunks(5).map(row => row.join(" | "))
 }
 
-// The stars beside one of this week's lines.
-pub fn stars_of(tab: BrowserTab, line: Str) -> Int {
-  index = tab.texts(css(".words .word")).find(line) else panic("it's on the list")
-  tab.count(css(".words li:nth-child({index + 1}) .earned"))
+// The stars on the card that praises her, or else beside each of this week's lines.
+pub fn stars(tab: BrowserTab) -> List<Int> {
+  if tab.is_visible(css(".prize.stars")) { return [tab.count(css(".earned"))] }
+  List.filled_by(
+    tab.count(css(".words li")),
+    index => tab.count(css(".words li:nth-child({index + 1}) .earned")),
+  )
 }

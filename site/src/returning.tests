@@ -2,7 +2,7 @@
 import clock { FakeClock }
 import json
 import test_tabs { BrowserTab, css, open_blank_tab, open_tab, wait }
-import ./page_helpers { spell, spell_all, words_field }
+import ./page_helpers { new_list, open_with_notebook, spell, spell_all, stars }
 import ./rules/helpers { after_missing_tch }
 
 with test_tabs
@@ -10,12 +10,7 @@ with test_tabs
 // It's 16:00 on 31 January 2027.
 with Clock = FakeClock { ms: 1_801_411_200_000 }
 
-fn open_after_missing_tch() -> BrowserTab {
-  tab = open_blank_tab()
-  tab.store(:local, "look-cover-spell", json.encode(after_missing_tch()))
-  tab.visit("/")
-  tab
-}
+fn open_after_missing_tch() -> BrowserTab { open_with_notebook(json.encode(after_missing_tch())) }
 
 fn spell_the_list(tab: BrowserTab) {
   tab.click("Start spelling")
@@ -75,10 +70,8 @@ test "words from a while ago win the sticker and no star, and are never called n
   spell_the_list(tab)
   spell(tab, "scratch")
   expect tab.texts(css(".verdict")) == ["Sticker won!"]
-  for button in ["Stop for now", "New list"] { tab.click(button) }
-  tab.type(words_field, "match")
-  tab.click("Save the list")
-  expect tab.count(css(".stars")) == 1 and tab.count(css(".earned")) == 0
+  new_list(tab, "match")
+  expect stars(tab) == [0]
 }
 
 test "a word that has come back in two tabs counts once, by its first answer" {

@@ -1,5 +1,5 @@
 import test_tabs { css, open_tab }
-import ../page_helpers { open_with_list, words_field }
+import ../page_helpers { open_with_list, save_list, storage_key, words_field }
 
 with test_tabs
 
@@ -24,8 +24,7 @@ test "a list can't be saved until its mistakes are mended" {
   tab.type(words_field, "cat\nhen\ncat")
   expect tab.is_visible("Line 3: “cat” is on the list already.")
   expect tab.is_disabled("Save the list")
-  tab.type(words_field, "cat\nhen")
-  tab.click("Save the list")
+  save_list(tab, "cat\nhen")
   expect tab.texts(css(".words .word")) == ["cat", "hen"]
 }
 
@@ -45,7 +44,7 @@ test "Cancel asks before it throws away any typing" {
 
 test "a damaged notebook is reported, and the page still works" {
   tab = open_with_list("cat")
-  tab.store(:local, "look-cover-spell", "not JSON")
+  tab.store(:local, storage_key, "not JSON")
   tab.reload()
   expect tab.has_text(css(".alert"), "couldn't be read")
   tab.click("Try a sample list")

@@ -1,5 +1,7 @@
 import test_tabs { BrowserTab, css, open_tab }
-import ../page_helpers { open_with_list, spell_all, start_round, words_field }
+import ../page_helpers {
+  change_list, new_list, open_with_list, save_list, spell_all, stars, start_round, words_field,
+}
 
 with test_tabs
 
@@ -9,9 +11,7 @@ fn open_two_lists() -> BrowserTab {
   spell_all(tab, "zebra")
   tab.click("Back to my words")
   tab.click("Lists")
-  tab.click("New list")
-  tab.type(words_field, "cat, hen")
-  tab.click("Save the list")
+  new_list(tab, "cat, hen")
   expect tab.texts(css(".words .word")) == ["cat", "hen"]
   tab.click("Lists")
   tab
@@ -22,14 +22,13 @@ test "an earlier list can be practiced again, with the stars that it had" {
   expect tab.texts(css("article .word")) == ["cat, hen", "zebra"]
   expect tab.texts(css(".tally")) == ["0 of 2 learned", "0 of 1 learned"]
   tab.click("Practice this list")
-  expect tab.texts(css(".words .word")) == ["zebra"] and tab.count(css(".earned")) == 1
+  expect tab.texts(css(".words .word")) == ["zebra"] and stars(tab) == [1]
 }
 
 test "changing an earlier list doesn't make it this week's" {
   tab = open_two_lists()
   tab.click(css("article:last-of-type button", text: "Change"))
-  tab.type(words_field, "zebra, lion")
-  tab.click("Save the list")
+  save_list(tab, "zebra, lion")
   expect tab.texts(css("article .word")) == ["cat, hen", "zebra, lion"]
 }
 
@@ -49,10 +48,8 @@ test "erasing everything takes the stars too" {
   tab.click("Erase everything")
   tab.click("Erase")
   tab.click("Try a sample list")
-  tab.click("Change this list")
-  tab.type(words_field, "zebra")
-  tab.click("Save the list")
-  expect tab.count(css(".stars")) == 1 and tab.count(css(".earned")) == 0
+  change_list(tab, "zebra")
+  expect stars(tab) == [0]
 }
 
 test "a parent can change the list in one tab while the child practices in another" {
@@ -64,9 +61,7 @@ test "a parent can change the list in one tab while the child practices in anoth
   parent.click("Save the list")
   spell_all(child, "lion")
   child.click("Back to my words")
-  for tab in [child, parent] {
-    expect tab.count(css(".words li")) == 3 and tab.count(css(".earned")) == 2
-  }
+  for tab in [child, parent] { expect stars(tab) == [1, 1, 0] }
 }
 
 test "a list that's changed in two tabs keeps what was typed in both" {
@@ -96,16 +91,13 @@ test "a word comes back with its star and its answers, whatever was done to its 
     tab.click("Delete the list")
   } else {
     tab.click(css("article:last-of-type button", text: "Change"))
-    tab.type(words_field, "lion")
-    tab.click("Save the list")
+    save_list(tab, "lion")
   }
 
   expect not tab.screen().contains("zebra")
   tab.reload()
-  tab.click("New list")
-  tab.type(words_field, "zebra")
-  tab.click("Save the list")
-  expect tab.screen().contains("zebra") and tab.count(css(".earned")) == 1
+  new_list(tab, "zebra")
+  expect tab.screen().contains("zebra") and stars(tab) == [1]
   tab.click("Report")
   expect tab.texts(css("tbody td"))[..4] == ["zebra", "", "1", "0"]
 }

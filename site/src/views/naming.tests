@@ -1,8 +1,10 @@
 // Giving a list a name, and finding it on This week, in Lists and in the report.
 import clock { FakeClock }
-import test_tabs { BrowserTab, css, open_blank_tab, open_tab }
-import ../page_helpers { FakeVoice, open_named, rename, save_named, shown_name, stars_of }
-import ../page_helpers { reported_tests, take_test, words_field }
+import test_tabs { BrowserTab, css, open_tab }
+import ../page_helpers {
+  FakeVoice, change_list, new_list, open_with_list, open_with_notebook, rename, reported_tests,
+  save_list, shown_name, stars, take_test,
+}
 import ../voice { Voice }
 
 with test_tabs, Voice = FakeVoice { can_speak: false }
@@ -19,7 +21,7 @@ fn lists(tab: BrowserTab) -> List<Text> {
 }
 
 test "a name is tidied, shown on This week and with its date in Lists, and kept" {
-  tab = open_named("hopping, because, friend", "  Unit   12 ")
+  tab = open_with_list("hopping, because, friend", name: "  Unit   12 ")
   for _ in 0..2 {
     expect shown_name(tab) == "Unit 12" and tab.is_visible("0 of 3 learned")
     expect lists(tab) == ["Unit 12 | hopping, because, friend"]
@@ -35,19 +37,19 @@ test "a name is tidied, shown on This week and with its date in Lists, and kept"
 }
 
 test "a name of nothing but spaces is no name" {
-  tab = open_named("cat", "Unit 12")
+  tab = open_with_list("cat", name: "Unit 12")
   rename(tab, each("", "   ", "\u{a0}"))
   expect shown_name(tab) is none and lists(tab) == ["March 1, 2027 | cat"]
 }
 
 test "a name is plain text, and none of it is read as words" {
   name = "<b>12</b> / 13: A, B"
-  tab = open_named("cat, hen", name)
+  tab = open_with_list("cat, hen", name: name)
   expect shown_name(tab) == name and lists(tab) == ["{name} | cat, hen"]
 }
 
 test "the field takes forty characters, and no more" {
-  tab = open_named("cat", "é".repeat(39))
+  tab = open_with_list("cat", name: "é".repeat(39))
   tab.click("Change this list")
   for key in ["end", "x", "y"] { tab.press_in("Name", key) }
   tab.click("Save the list")
@@ -55,7 +57,7 @@ test "the field takes forty characters, and no more" {
 }
 
 test "Cancel asks before it throws away a change to the name alone" {
-  tab = open_named("cat", "Unit 12")
+  tab = open_with_list("cat", name: "Unit 12")
   tab.click("Change this list")
   tab.type("Name", "Unit 13")
   for button in ["Cancel", "Keep typing"] { tab.click(button) }
@@ -65,57 +67,53 @@ test "Cancel asks before it throws away a change to the name alone" {
 }
 
 test "a list that another tab has renamed meanwhile is saved as a new one" {
-  (first, second) = (open_named("cat", "Unit 12"), open_tab("/"))
+  (first, second) = (open_with_list("cat", name: "Unit 12"), open_tab("/"))
   second.click("Change this list")
   rename(first, "Unit 13")
-  second.type(words_field, "cat, sugar")
-  second.click("Save the list")
+  save_list(second, "cat, sugar")
   expect lists(first) == ["Unit 12 | cat, sugar", "Unit 13 | cat"]
 }
 
 test "a rename that's saved as a new list leaves her on hers, and ready" {
-  (first, second) = (open_named("cat", "Unit 12"), open_tab("/"))
+  (first, second) = (open_with_list("cat", name: "Unit 12"), open_tab("/"))
   second.click("Change this list")
-  first.click("Change this list")
-  save_named(first, "hen", "Unit 12")
+  change_list(first, "hen", name: "Unit 12")
   take_test(first, word => word)
   first.click("Back to my words")
-  save_named(second, each("cat", "1. cat\n"), "Unit 13")
+  save_list(second, each("cat", "1. cat\n"), name: "Unit 13")
   expect lists(first) == ["Unit 12 | hen", "Unit 13 | cat"]
-  expect first.is_visible("Ready for the test") and stars_of(first, "hen") == 1
+  expect first.is_visible("Ready for the test") and stars(first) == [1]
 }
 
 test "a rename of a list that has been deleted is kept, even if there's no other" {
-  (first, second) = (open_named("cat", "Unit 12"), open_tab("/"))
+  (first, second) = (open_with_list("cat", name: "Unit 12"), open_tab("/"))
   second.click("Change this list")
   for button in ["Lists", "Delete", "Delete the list"] { first.click(button) }
-  save_named(second, "cat", "Unit 13")
+  save_list(second, "cat", name: "Unit 13")
   expect lists(first) == ["Unit 13 | cat"]
 }
 
 test "a name and the words can be changed together" {
-  tab = open_named("cat", "Unit 12")
-  tab.click("Change this list")
-  save_named(tab, "cat, hen", "Unit 13")
+  tab = open_with_list("cat", name: "Unit 12")
+  change_list(tab, "cat, hen", name: "Unit 13")
   expect lists(tab) == ["Unit 13 | cat, hen"]
 }
 
 test "renaming a list renames its tests, and leaves her score, her stars and her readiness" {
-  tab = open_named("hopping, because, friend", "Unit 12")
+  tab = open_with_list("hopping, because, friend", name: "Unit 12")
   take_test(tab, word => word)
   tab.click("Back to my words")
   expect reported_tests(tab) == ["March 1, 2027 | Unit 12 | 3 of 3 | – | None"]
   rename(tab, "Unit 13")
   expect reported_tests(tab) == ["March 1, 2027 | Unit 13 | 3 of 3 | – | None"]
-  expect ["hopping", "because", "friend"].map(line => stars_of(tab, line)) == [1, 1, 1]
+  expect stars(tab) == [1, 1, 1]
   expect tab.is_visible("Ready for the test")
 }
 
 test "a test of a list with no name goes by its date, until it's given another list's name" {
-  tab = open_named("said, could", "   ")
+  tab = open_with_list("said, could", name: "   ")
   take_test(tab, word => word)
-  for button in ["Back to my words", "New list"] { tab.click(button) }
-  save_named(tab, "water, people", "Unit 13")
+  new_list(tab, "water, people", name: "Unit 13")
   take_test(tab, word => word)
   tab.click("Back to my words")
   named = "March 1, 2027 | Unit 13 | 2 of 2 | – | None"
@@ -131,10 +129,8 @@ test "a test of a list with no name goes by its date, until it's given another l
 const nameless_notebook: Str = embed "nameless_notebook.json"
 
 test "a notebook from before there were names opens with its lists, tests and stars" {
-  tab = open_blank_tab()
-  tab.store(:local, "look-cover-spell", nameless_notebook)
-  tab.visit("/")
-  expect shown_name(tab) is none and stars_of(tab, "water") == 1
+  tab = open_with_notebook(nameless_notebook)
+  expect shown_name(tab) is none and stars(tab) == [1]
   expect tab.is_visible("Ready for the test")
   expect lists(tab) == ["March 8, 2027 | water", "March 1, 2027 | said, could"]
   expect reported_tests(tab) == [
@@ -143,14 +139,12 @@ test "a notebook from before there were names opens with its lists, tests and st
   ]
 
   for button in ["Lists", "Practice this list"] { tab.click(button) }
-  expect stars_of(tab, "could") == 1 and tab.texts(css(".score")) == ["1 of 2"]
+  expect stars(tab) == [0, 1] and tab.texts(css(".score")) == ["1 of 2"]
 }
 
 test "naming a list changes no word, not even one that an early release saved with a ligature" {
-  tab = open_blank_tab()
-  tab.store(:local, "look-cover-spell", nameless_notebook.replace("water", "ﬁsh"))
-  tab.visit("/")
+  tab = open_with_notebook(nameless_notebook.replace("water", "ﬁsh"))
   rename(tab, "Unit 12")
-  expect lists(tab)[0] == "Unit 12 | ﬁsh" and stars_of(tab, "ﬁsh") == 1
+  expect lists(tab)[0] == "Unit 12 | ﬁsh" and stars(tab) == [1]
   expect tab.is_visible("Ready for the test")
 }

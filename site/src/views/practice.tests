@@ -1,13 +1,11 @@
 import test_tabs { BrowserTab, css, open_tab, wait }
 import unicode
-import ../page_helpers { FakeVoice, answer, spell, spell_all, start_round, words_field }
+import ../page_helpers {
+  FakeVoice, answer, change_list, spell, spell_all, stars, start_round, too_soon,
+}
 import ../voice { Voice }
 
 with test_tabs
-
-const too_soon = "No star so soon after a correction. Try it again in 15 minutes."
-
-fn stars(tab: BrowserTab) -> Int { tab.count(css(".earned")) }
 
 test "a word is shown, covered and spelled, by the keyboard alone" {
   tab = start_round("zebra: Zebras have stripes.")
@@ -18,7 +16,7 @@ test "a word is shown, covered and spelled, by the keyboard alone" {
   expect tab.is_visible("Type the word first.") and tab.is_focused("Your spelling")
   tab.type("Your spelling", "zebra ")
   tab.press("enter")
-  expect stars(tab) == 1 and tab.is_focused("Next")
+  expect stars(tab) == [1] and tab.is_focused("Next")
 }
 
 test "looking again wipes what she had typed" {
@@ -44,18 +42,18 @@ test "a corrected word earns its stars only later, on two days" {
   tab = start_round("zebra")
   spell_all(tab, "zebbra zeebra")
   spell(tab, "zebra")
-  expect stars(tab) == 0 and tab.is_visible(too_soon)
+  expect stars(tab) == [0] and tab.is_visible(too_soon)
   for (pause, expected) in [(14m, 0), (1m, 1), (1m, 1), (24h, 2)] {
     tab.click("Stop for now")
     expect tab.is_visible("0 of 1 learned")
     wait(pause)
     tab.click("Start spelling")
     spell(tab, "zebra")
-    expect stars(tab) == expected
+    expect stars(tab) == [expected]
   }
 
   tab.reload()
-  expect tab.is_visible("1 of 1 learned") and stars(tab) == 2
+  expect tab.is_visible("1 of 1 learned") and stars(tab) == [2]
 }
 
 test "reloading at a correction doesn't turn the retype into a star" {
@@ -64,7 +62,7 @@ test "reloading at a correction doesn't turn the retype into a star" {
   tab.reload()
   tab.click("Start spelling")
   spell(tab, "zebra")
-  expect stars(tab) == 0 and tab.is_visible(too_soon)
+  expect stars(tab) == [0] and tab.is_visible(too_soon)
 }
 
 test "nor does copying the correction into another tab" {
@@ -74,7 +72,7 @@ test "nor does copying the correction into another tab" {
   second.click("Cover it")
   spell(first, "zebbra")
   answer(second, "zebra")
-  expect stars(second) == 0 and second.is_visible(too_soon)
+  expect stars(second) == [0] and second.is_visible(too_soon)
 }
 
 test "a miss brings in a word sum, whose answer she isn't shown" {
@@ -155,7 +153,7 @@ test "she can go on practicing when the browser's storage is full" {
   tab.set_storage_full(true)
   spell_all(tab, "zebbra zebra yo")
   spell(tab, "zebra")
-  expect stars(tab) == 0 and tab.is_visible(too_soon)
+  expect stars(tab) == [0] and tab.is_visible(too_soon)
 }
 
 test "a near miss of a variant is lined up with that variant, and can be looked at again" {
@@ -203,9 +201,7 @@ test "no title, label, message or warning spells a covered word"
   )
   for word in page_words {
     tab.click("Stop for now")
-    tab.click("Change this list")
-    tab.type(words_field, word)
-    tab.click("Save the list")
+    change_list(tab, word)
     tab.click("Start spelling")
     expect (word, words_around_the_cover(tab).has(word)) == (word, false)
     expect (word, words_around_the_cover(tab).has(word)) == (word, false)  // This is the retype.
@@ -238,7 +234,7 @@ test "the nudge for a blank doesn't spell a covered word, and costs her no star"
   for button in ["Cover it", "Check"] { tab.click(button) }
   expect tab.is_visible("Your answer is blank.")
   answer(tab, "first")
-  expect stars(tab) == 1
+  expect stars(tab) == [1]
 }
 
 test "a missed word comes back later in the round, and wins no star there" {
@@ -250,7 +246,7 @@ test "a missed word comes back later in the round, and wins no star there" {
   spell_all(tab, "animal zebra")
   expect tab.texts(css("h1")) == ["This one's back. Look closely"]
   spell(tab, "animal")
-  expect stars(tab) == 0 and tab.is_visible(too_soon)
+  expect stars(tab) == [0] and tab.is_visible(too_soon)
   tab.click("Next")
   expect tab.texts(css("dt")) == ["List words right first time", "Stars won"]
   expect tab.texts(css("dd")) == ["1 of 2", "1"]

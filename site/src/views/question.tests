@@ -1,5 +1,5 @@
 import test_tabs { BrowserTab, css, wait }
-import ../page_helpers { begin_test, open_with_list, save_named, spell, spell_all }
+import ../page_helpers { begin_test, new_list, open_with_list, spell, spell_all }
 import ../rules/bank { asked_examples }
 import ../rules/pattern { Pattern }
 
@@ -52,8 +52,7 @@ test "a word that only has the letters of ee or ea gets no lesson on it, and cos
     _ = finish_round(tab, "seed", :ee_ea)
   }
 
-  tab.click("New list")
-  save_named(tab, each("pineapple, landowner", "pineapples, landowners"), "")
+  new_list(tab, each("pineapple, landowner", "pineapples, landowners"))
   expect tab.texts(css(".tag")) == ["The le ending"]
   tab.click("Start spelling")
   spell(tab, tab.texts(css(".huge"))[0].replace("pine", "pin"))

@@ -1,5 +1,5 @@
 import test_tabs { BrowserTab, css, wait }
-import ../page_helpers { open_with_list, spell, spell_all, start_round, words_field }
+import ../page_helpers { change_list, new_list, open_with_list, spell, spell_all, start_round }
 
 with test_tabs
 
@@ -49,9 +49,9 @@ test "reordering a line's spellings keeps its answers, its star and its missed p
   wait(24h)
   tab.click("Start spelling")
   spell_all(tab, "gray")
-  for button in ["Stop for now", "Change this list"] { tab.click(button) }
-  tab.type(words_field, "grey / gray")
-  for button in ["Save the list", "Report"] { tab.click(button) }
+  tab.click("Stop for now")
+  change_list(tab, "grey / gray")
+  tab.click("Report")
   expect tab.texts(css("tbody td"))[1..] == ["grai", "1", "1", "", "This week"]
   expect tab.count(css(".earned")) == 1 and tab.texts(css("mark")) == ["y"]
   expect tab.texts(css("article h3")) == ["ai or ay"] and tab.is_visible("Tricky for now")
@@ -61,9 +61,8 @@ test "lines share a row just when they have the same spellings, in any order" {
   (earlier, current) = (each("colour / color", "color / colour"), each("colour", "colour / color"))
   tab = start_round(earlier)
   spell_all(tab, "color")
-  for button in ["Back to my words", "New list"] { tab.click(button) }
-  tab.type(words_field, current)
-  for button in ["Save the list", "Report"] { tab.click(button) }
+  new_list(tab, current)
+  tab.click("Report")
   rows: List<Text> = if current == "colour" { [current, earlier] } else { [current] }
   expect tab.count(css(".earned")) == 1 and tab.count(css("tbody tr:last-child .earned")) == 1
   expect tab.texts(css("tbody .word")) == rows
@@ -88,9 +87,7 @@ test "the report counts down to a known pattern, across lists" {
   tab.click("Report")
   expect tab.has_text(css(".meaning"), ". 1 more in a row will show")
   tab.click("Lists")
-  tab.click("New list")
-  tab.type(words_field, "main")
-  tab.click("Save the list")
+  new_list(tab, "main")
   tab.click("Start spelling")
   spell_all(tab, "main tail")
   tab.click("Back to my words")

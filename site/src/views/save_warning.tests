@@ -1,7 +1,8 @@
 import json
-import test_tabs { BrowserTab, css, open_blank_tab, open_tab }
+import test_tabs { BrowserTab, css, open_tab }
 import ../page_helpers {
-  begin_test, open_named, open_with_list, rename, save_named, spell, start_round, take_test,
+  begin_test, change_list, new_list, open_with_list, open_with_notebook, rename, spell, start_round,
+  storage_key, stored_notebook, take_test,
 }
 import ../rules/helpers
 import ../rules/notebook { Notebook }
@@ -12,19 +13,14 @@ const usual_warning = "Your changes couldn't be saved on this device."
 
 fn is_warning(tab: BrowserTab) -> Bool { tab.is_visible(usual_warning) }
 
-fn add_list(tab: BrowserTab, list: Str, name: Str) {
-  tab.click("New list")
-  save_named(tab, list, name)
-}
-
 test "a dismissed warning comes back for a list and for a test, and goes once they're saved" {
-  tab = open_named("said, could", "Unit 12")
+  tab = open_with_list("said, could", name: "Unit 12")
   tab.set_storage_full(true)
   tab.click("Start spelling")
   spell(tab, "said")
   for button in ["Dismiss", "Stop for now"] { tab.click(button) }
   expect not is_warning(tab)
-  add_list(tab, "water, people", "Unit 13")
+  new_list(tab, "water, people", name: "Unit 13")
   expect is_warning(tab)
   tab.click("Dismiss")
   take_test(tab, word => word)
@@ -40,11 +36,11 @@ test "a dismissed warning comes back for a list and for a test, and goes once th
 test "the warning comes back when there's room again, if another tab has saved first" {
   first = open_with_list("said")
   first.set_storage_full(true)
-  add_list(first, "could", "Unit 12")
+  new_list(first, "could", name: "Unit 12")
   first.click("Dismiss")
   first.set_storage_full(false)
-  add_list(open_tab("/"), "water", "Unit 13")
-  add_list(first, "people", "Unit 14")
+  new_list(open_tab("/"), "water", name: "Unit 13")
+  new_list(first, "people", name: "Unit 14")
   expect is_warning(first)
   first.reload()
   expect first.is_visible("Unit 13") and not is_warning(first)
@@ -64,11 +60,8 @@ type Save = new_list | new_words | new_name | choice_of_list | deletion | answer
 // Makes one change to a notebook with several lists. It starts and ends at This week.
 fn make(tab: BrowserTab, save: Save, number: Int) {
   match save {
-    :new_list => add_list(tab, "zebra", "")
-    :new_words => {
-      tab.click("Change this list")
-      save_named(tab, "a".repeat(number), "")
-    }
+    :new_list => new_list(tab, "zebra")
+    :new_words => change_list(tab, "a".repeat(number), name: "")
     :new_name => rename(tab, "Unit {number}")
     :choice_of_list => {
       tab.click("Lists")
@@ -93,15 +86,10 @@ fn make(tab: BrowserTab, save: Save, number: Int) {
 
 type Cause = full_storage | other_tab | later_release
 
-fn stored(tab: BrowserTab) -> Text { tab.stored(:local, "look-cover-spell") else "" }
-
 fn open_with_lists() -> BrowserTab {
   var notebook = Notebook()
   for word in ["hen", "lion", "wolf", "zebra"] { helpers.add_list(edit notebook, word) }
-  tab = open_blank_tab()
-  tab.store(:local, "look-cover-spell", json.encode(notebook))
-  tab.visit("/")
-  tab
+  open_with_notebook(json.encode(notebook))
 }
 
 test "whatever is saved, and whatever stops it, there's a warning just when it wasn't stored" {
@@ -114,16 +102,16 @@ test "whatever is saved, and whatever stops it, there's a warning just when it w
   match cause {
     :full_storage => {}
     :other_tab => rename(open_tab("/"), "Theirs")
-    :later_release => tab.store(:local, "look-cover-spell", `{"pet":"cat",` + stored(tab)[1..])
+    :later_release => tab.store(:local, storage_key, `{"pet":"cat",` + stored_notebook(tab)[1..])
   }
 
   for number in 1..=3 {
     if is_warning(tab) { tab.click("Dismiss") }
     expect not is_warning(tab)
     if number == 3 { tab.set_storage_full(false) }
-    before = stored(tab)
+    before = stored_notebook(tab)
     make(tab, save, number)
-    expect is_warning(tab) == (stored(tab) == before)
+    expect is_warning(tab) == (stored_notebook(tab) == before)
     expect is_warning(tab) == (number < 3 or cause != :full_storage)
   }
 }
@@ -133,7 +121,7 @@ test "a failure to erase brings the warning back too" {
   tab.set_storage_full(true)
   rename(tab, "Unit 12")
   for button in ["Dismiss", "Lists", "Erase everything", "Erase"] { tab.click(button) }
-  expect is_warning(tab) and stored(tab).is_empty()
+  expect is_warning(tab) and stored_notebook(tab).is_empty()
 }
 
 test "after a dismissal she's back in her field, in a round or a test" {

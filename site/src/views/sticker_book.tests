@@ -1,5 +1,5 @@
-import test_tabs { css, open_blank_tab }
-import ../page_helpers { spell_all, start_round }
+import test_tabs { css }
+import ../page_helpers { open_with_notebook, spell_all, start_round }
 
 test "the book has every pattern, and counts the stickers that she has won" with test_tabs {
   tab = start_round("train, main")
@@ -22,9 +22,7 @@ const old_bank_notebook: Str = embed "old_bank_notebook.json"
 
 test "a sticker stays won, and in the report, when a word that won it leaves the bank"
     with test_tabs {
-  tab = open_blank_tab()
-  tab.store(:local, "look-cover-spell", old_bank_notebook)
-  tab.visit("/")
+  tab = open_with_notebook(old_bank_notebook)
   tab.click("Start spelling")
   spell_all(tab, "found")
   for button in ["Back to my words", "Stickers"] { tab.click(button) }

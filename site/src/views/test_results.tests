@@ -1,7 +1,9 @@
 import clock { FakeClock }
 import test_tabs { BrowserTab, css, open_tab, wait }
-import ../page_helpers { FakeVoice, begin_test, open_with_list, spell_all, stars_of }
-import ../page_helpers { take_test, write_answers }
+import ../page_helpers {
+  FakeVoice, begin_test, open_with_list, spell_all, stars, stored_notebook, take_test,
+  write_answers,
+}
 import ../voice { Voice }
 
 with test_tabs, Voice = FakeVoice { can_speak: false }
@@ -27,7 +29,7 @@ test "nothing is recorded until she hands it in, and then a miss is lined up wit
   expect word_rows(parent)
     == "hopping|hoping|0|1||This week|because||1|0||This week|gray / grey||1|0||This week"
   tab.click("Back to my words")
-  expect ["hopping", "because", "gray / grey"].map(line => stars_of(tab, line)) == [0, 1, 1]
+  expect stars(tab) == [0, 1, 1]
   expect tab.texts(css(".verdict"))[0] == "Tricky for now"
 
   // The results were her correction.
@@ -45,7 +47,7 @@ test "a blank is handed in only after a yes, and costs her the stars but not the
     wait(24h)
   }
 
-  expect stars_of(tab, "hopping") == 2 and tab.is_visible("Sticker won!")
+  expect stars(tab) == [2] and tab.is_visible("Sticker won!")
   take_test(tab, _ => " ")
   tab.click("Keep going")
   expect tab.texts(css("h1")) == ["Word 1 of 1"]
@@ -53,7 +55,7 @@ test "a blank is handed in only after a yes, and costs her the stars but not the
   expect tab.texts(css("dd")) == ["0 of 1"] and tab.is_visible("left blank")
   expect tab.is_visible("hopping") and tab.count(css(".slip")) == 0
   tab.click("Back to my words")
-  expect stars_of(tab, "hopping") == 0 and tab.is_visible("Sticker won!")
+  expect stars(tab) == [0] and tab.is_visible("Sticker won!")
   expect word_rows(tab) == "hopping|(blank)|3|1||This week" and tab.count(css("mark")) == 0
 }
 
@@ -94,10 +96,10 @@ test "two tabs' tests are each recorded once" {
 
 test "if the browser has no room, none of a test is saved until all of it can be" {
   tab = open_with_list("zebra, lion")
-  stored = tab.stored(:local, "look-cover-spell")
+  stored = stored_notebook(tab)
   tab.set_storage_full(true)
   take_test(tab, word => word)
-  expect tab.texts(css("dd")) == ["2 of 2"] and tab.stored(:local, "look-cover-spell") == stored
+  expect tab.texts(css("dd")) == ["2 of 2"] and stored_notebook(tab) == stored
   tab.set_storage_full(false)
   for button in ["Back to my words", "Change this list", "Save the list"] { tab.click(button) }
   tab.reload()
@@ -135,5 +137,5 @@ test "a blank is put right with no letter marked, and brings no bank word" {
   spell_all(tab, "hoping hopping")
   expect tab.texts(css("dd")) == ["1"]
   tab.click("Back to my words")
-  expect stars_of(tab, "hopping") == 0 and word_rows(tab) == "hopping|(blank)|0|1||This week"
+  expect stars(tab) == [0] and word_rows(tab) == "hopping|(blank)|0|1||This week"
 }

@@ -1,6 +1,9 @@
 import test_tabs { BrowserTab, css, wait }
 import unicode
-import ../page_helpers { FakeVoice, begin_test, open_with_list, rename, words_field, write_answers }
+import ../page_helpers {
+  FakeVoice, begin_test, change_list, open_with_list, rename, storage_key, stored_notebook,
+  write_answers,
+}
 import ../voice { Voice }
 
 with test_tabs, Voice = FakeVoice { can_speak: false }
@@ -92,7 +95,7 @@ test "she sees an answer only at its own question, by Back or by its number" {
 test "a test that's stopped or reloaded at the nineteenth word records nothing" {
   set_time_limit(120s)
   tab = open_with_list(twenty_words)
-  stored = tab.stored(:local, "look-cover-spell")
+  stored = stored_notebook(tab)
   write_answers(tab, begin_test(tab)[..18], word => word)
   for button in ["Stop", "Keep going"] { tab.click(button) }
   expect tab.texts(css("h1")) == ["Word 19 of 20"]
@@ -102,7 +105,7 @@ test "a test that's stopped or reloaded at the nineteenth word records nothing" 
     for button in ["Stop", "Yes, stop"] { tab.click(button) }
   }
 
-  expect tab.is_visible("Practice test") and tab.stored(:local, "look-cover-spell") == stored
+  expect tab.is_visible("Practice test") and stored_notebook(tab) == stored
 }
 
 // All that she or a screen reader can find at the first and last questions, and in both dialogs.
@@ -135,9 +138,8 @@ test "no title, label, dialog or warning spells a word of the test"
 
   // Each list also has every word that the page used for the last, until it has no more to use.
   for pass in 0..3 {
-    tab.click("Change this list")
-    tab.type(words_field, listed.keys().join(", "))
-    for button in ["Save the list", "Practice test", reader] { tab.click(button) }
+    change_list(tab, listed.keys().join(", "))
+    for button in ["Practice test", reader] { tab.click(button) }
     if reader == "A grown-up" { tab.click("Begin the questions") }
     shown = words_at_the_questions(tab)
     expect shown.keys().filter(word => listed.has(word)) == []
@@ -152,7 +154,7 @@ test "no title, label, dialog or warning spells a word of the test"
 test "nor does the warning that another tab has damaged the notebook" {
   tab = open_with_list("could")
   _ = begin_test(tab)
-  tab.store(:local, "look-cover-spell", "damaged")
+  tab.store(:local, storage_key, "damaged")
   expect not tab.screen().contains("could")
   for button in ["Stop", "Yes, stop"] { tab.click(button) }
   expect tab.screen().contains("couldn't be read")

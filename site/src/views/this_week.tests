@@ -1,31 +1,14 @@
 import test_tabs { BrowserTab, css, open_blank_tab, open_tab, wait }
-import ../page_helpers { open_with_list, spell, spell_all, start_round, words_field }
+import ../page_helpers {
+  new_list, open_with_list, open_with_notebook, save_list, spell, spell_all, stars, start_round,
+  too_soon,
+}
 
 with test_tabs
 
 const first_star = "You won a star! Spell it on another day for the second."
 const second_star = "That's two stars. You've learned it!"
 const same_star = "You have today's star for this one. The second comes on another day."
-const too_soon = "No star so soon after a correction. Try it again in 15 minutes."
-
-// The stars beside each of this week's words.
-fn stars(tab: BrowserTab) -> List<Int> {
-  List.filled_by(
-    tab.count(css(".words li")),
-    index => tab.count(css(".words li:nth-child({index + 1}) .earned")),
-  )
-}
-
-// Leaves any round, and saves another week's list.
-fn save_next_list(tab: BrowserTab, list: Str) {
-  for button in ["Stop for now", "Back to my words"] {
-    if tab.is_visible(button) { tab.click(button) }
-  }
-
-  tab.click("New list")
-  tab.type(words_field, list)
-  tab.click("Save the list")
-}
 
 // Spells a round's first word and stops there. Returns what she was told about her stars.
 fn practice(tab: BrowserTab, word: Str) -> Text {
@@ -42,7 +25,7 @@ test "a word that she met in a sentence still takes two days to learn" {
   expect tab.texts(css(".cue")) == ["One half is a frac?."]
   spell_all(tab, "fraction")
   wait(168h)
-  save_next_list(tab, "fraction")
+  new_list(tab, "fraction")
   expect stars(tab) == [0]
   expect practice(tab, "fraction") == first_star
   expect stars(tab) == [1] and tab.is_visible("0 of 1 learned")
@@ -56,7 +39,7 @@ test "a word that she met as a sum has no star, and can win one at once" {
   spell_all(tab, "hopping")
   expect tab.texts(css(".cue")) == ["clap + ing"]
   spell_all(tab, "clapping")
-  save_next_list(tab, "clapping")
+  new_list(tab, "clapping")
   expect stars(tab) == [0]
   expect practice(tab, "clapping") == first_star
 }
@@ -74,7 +57,7 @@ test "a new word that was right counts toward its pattern, and isn't new again" 
 test "a new word that was missed has to wait after its retype" {
   tab = start_round("station")
   spell_all(tab, "station frakshun fraction")
-  save_next_list(tab, "fraction")
+  new_list(tab, "fraction")
   wait(5m)
   expect practice(tab, "fraction") == too_soon
   expect stars(tab) == [0]
@@ -86,7 +69,7 @@ test "a new word that was missed has to wait after its retype" {
 test "a corrected word has to wait, though its line has been changed" {
   tab = start_round("colour")
   spell(tab, "culer")
-  save_next_list(tab, "color / colour")
+  new_list(tab, "color / colour")
   expect practice(tab, "colour") == too_soon
   expect stars(tab) == [0]
   wait(15m)
@@ -98,10 +81,10 @@ test "a word that was just corrected on one list isn't learned on another" {
   (written, kept) = each(("gray", 1), ("grey", 0))
   spell(tab, written)
   wait(24h)
-  save_next_list(tab, "grey")
+  new_list(tab, "grey")
   tab.click("Start spelling")
   spell_all(tab, "grei grey")
-  save_next_list(tab, "gray / grey")
+  new_list(tab, "gray / grey")
   expect practice(tab, "grey") == too_soon
   expect stars(tab) == [kept] and tab.is_visible("0 of 1 learned")
 }
@@ -113,7 +96,7 @@ test "a star belongs to the spelling that she wrote" {
   wait(24h)
   expect practice(tab, "color") == second_star
   for (list, expected) in [("colour", 0), ("color", 2), ("color / colour", 2)] {
-    save_next_list(tab, list)
+    new_list(tab, list)
     expect (list, stars(tab)) == (list, [expected])
   }
 }
@@ -125,7 +108,7 @@ test "a line is learned on two days, whichever of its spellings she writes" {
   wait(pause)
   expect practice(tab, "grey") == news
   expect stars(tab) == [count] and tab.is_visible("{count - 1} of 1 learned")
-  save_next_list(tab, "gray, grey")
+  new_list(tab, "gray, grey")
   expect stars(tab) == [1, 1]
 }
 
@@ -136,7 +119,7 @@ test "a miss takes the stars of all its line's spellings" {
     wait(24h)
   }
 
-  save_next_list(tab, "gray / grey")
+  new_list(tab, "gray / grey")
   expect stars(tab) == [2]
   tab.click("Start spelling")
   spell_all(tab, "grai gray")
@@ -158,7 +141,7 @@ fn open_two_at_a_new_word() -> (BrowserTab, BrowserTab) {
 test "a new word that's right in two tabs counts once, and starts no wait" {
   (first, second) = open_two_at_a_new_word()
   for tab in [first, second] { spell_all(tab, "clapping") }
-  save_next_list(second, "clapping")
+  new_list(second, "clapping")
   expect second.texts(css(".verdict")) == ["1 of 3 new words in a row"]
   expect practice(second, "clapping") == first_star
   second.click("Report")
@@ -168,7 +151,7 @@ test "a new word that's right in two tabs counts once, and starts no wait" {
 test "a right answer in a tab that was left at a new word takes no star away" {
   (first, second) = open_two_at_a_new_word()
   spell_all(first, "clapping")
-  save_next_list(first, "clapping")
+  new_list(first, "clapping")
   expect practice(first, "clapping") == first_star
   spell_all(second, "clapping")
   expect stars(first) == [1]
@@ -178,7 +161,7 @@ test "copying a new word's correction into another tab is its retype" {
   (first, second) = open_two_at_a_new_word()
   spell(first, "claping")
   spell_all(second, "clapping")
-  save_next_list(second, "clapping")
+  new_list(second, "clapping")
   wait(14m)
   expect practice(second, "clapping") == too_soon
   wait(1m)
@@ -189,7 +172,7 @@ test "a list word keeps its star on a later list" {
   tab = start_round("zebra")
   spell_all(tab, "zebra")
   wait(168h)
-  save_next_list(tab, "zebra, lion")
+  new_list(tab, "zebra, lion")
   expect stars(tab) == [1, 0]
   tab.click("Start spelling")
   spell_all(tab, "lion zebra")
@@ -200,7 +183,7 @@ test "a list word keeps its star on a later list" {
 test "the report counts the answer that a list word had as a new word" {
   tab = start_round("station, hopping")
   spell_all(tab, "station hopping fraction claping clapping")
-  save_next_list(tab, "fraction, clapping")
+  new_list(tab, "fraction, clapping")
   tab.click("Report")
   expect tab.texts(css("tbody td"))[..12] == [
     "fraction", "", "1", "0", "", "This week",
@@ -212,9 +195,7 @@ test "the report counts the answer that a list word had as a new word" {
 const first_release_notebook: Str = embed "first_release_notebook.json"
 
 test "what the first release saved opens, with its list, answers and stars" {
-  tab = open_blank_tab()
-  tab.store(:local, "look-cover-spell", first_release_notebook)
-  tab.visit("/")
+  tab = open_with_notebook(first_release_notebook)
   expect tab.texts(css(".words .word")) == ["station", "hopping"] and stars(tab) == [1, 1]
   tab.click("Report")
   expect tab.texts(css("article li")) == ["claping clapping", "fraction"]
@@ -222,7 +203,7 @@ test "what the first release saved opens, with its list, answers and stars" {
   tab.click("Start spelling")
   spell_all(tab, "station hopping potion skipping")
   expect tab.texts(css("dd"))[1] == "2 of 2"
-  save_next_list(tab, "fraction, clapping")
+  new_list(tab, "fraction, clapping")
   expect stars(tab) == [1, 0]
 }
 
@@ -232,13 +213,11 @@ const notebook_with_variants = `{"weeks":[{"id":1,"begun":"2027-02-01","entries"
   + `"standings":{"colour":"learned","color":"corrected","gray":{"one_star":"2027-02-01"}}}`
 
 test "a saved line with variants keeps its stars, and adds to them" {
-  tab = open_blank_tab()
-  tab.store(:local, "look-cover-spell", notebook_with_variants)
-  tab.visit("/")
+  tab = open_with_notebook(notebook_with_variants)
   expect stars(tab) == [2, 1]
   expect practice(tab, "grey") == second_star
   expect practice(tab, "color") == "You still know it."
-  save_next_list(tab, "color / colour, grey / gray")
+  new_list(tab, "color / colour, grey / gray")
   expect stars(tab) == [2, 2]
 }
 
@@ -248,8 +227,7 @@ test "the two days are her own, and not Greenwich's" {
   tab.set_time_zone("Asia/Tokyo")
   tab.visit("/")
   tab.click("Type in a list")
-  tab.type(words_field, "zebra")
-  tab.click("Save the list")
+  save_list(tab, "zebra")
   (until_first, until_second, expected) = each((5h, 2h, 2), (14h, 2h, 1))
   wait(until_first)
   expect practice(tab, "zebra") == first_star
