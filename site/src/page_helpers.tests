@@ -4,6 +4,11 @@ import ./voice { Voice }
 
 pub const words_field = "Words, one to a line"
 pub const storage_key = "look-cover-spell"
+
+// What she's told about her stars.
+pub const first_star = "You won a star! Spell it on another day for the second."
+pub const second_star = "That's two stars. You've learned it!"
+pub const same_star = "You have today's star for this one. The second comes on another day."
 pub const too_soon = "No star so soon after a correction. Try it again in 15 minutes."
 
 pub data FakeVoice { can_speak: Bool }
@@ -124,4 +129,21 @@ pub fn stars(tab: BrowserTab) -> List<Int> {
     tab.count(css(".words li")),
     index => tab.count(css(".words li:nth-child({index + 1}) .earned")),
   )
+}
+
+// Spells a round's first word and stops there. Returns what she was told about her stars.
+pub fn practice(tab: BrowserTab, word: Str) -> Text {
+  tab.click("Start spelling")
+  spell(tab, word)
+  praise = tab.texts(css("#praise")).join("")
+  tab.click("Stop for now")
+  praise
+}
+
+// Each list's heading and words. The first is the one that she's practicing.
+pub fn lists(tab: BrowserTab) -> List<Text> {
+  tab.click("Lists")
+  cells = tab.texts(css("article h2, article .word"))
+  tab.click("This week")
+  cells.chunks(2).map(row => row.join(" | "))
 }

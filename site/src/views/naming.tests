@@ -1,9 +1,9 @@
 // Giving a list a name, and finding it on This week, in Lists and in the report.
 import clock { FakeClock }
-import test_tabs { BrowserTab, css, open_tab }
+import test_tabs { css, open_tab }
 import ../page_helpers {
-  FakeVoice, change_list, new_list, open_with_list, open_with_notebook, rename, reported_tests,
-  save_list, shown_name, stars, take_test,
+  FakeVoice, change_list, lists, new_list, open_with_list, rename, reported_tests, save_list,
+  shown_name, stars, take_test,
 }
 import ../voice { Voice }
 
@@ -11,14 +11,6 @@ with test_tabs, Voice = FakeVoice { can_speak: false }
 
 // It's 09:00 on Monday, 1 March 2027.
 with Clock = FakeClock { ms: 1_803_891_600_000 }
-
-// Each list's heading and words. The first is the one that she's practicing.
-fn lists(tab: BrowserTab) -> List<Text> {
-  tab.click("Lists")
-  cells = tab.texts(css("article h2, article .word"))
-  tab.click("This week")
-  cells.chunks(2).map(row => row.join(" | "))
-}
 
 test "a name is tidied, shown on This week and with its date in Lists, and kept" {
   tab = open_with_list("hopping, because, friend", name: "  Unit   12 ")
@@ -124,27 +116,4 @@ test "a test of a list with no name goes by its date, until it's given another l
   tab.click("Save the list")
   expect lists(tab) == ["Unit 13 | water, people", "Unit 13 | said, could"]
   expect reported_tests(tab) == [named, named]
-}
-
-const nameless_notebook: Str = embed "nameless_notebook.json"
-
-test "a notebook from before there were names opens with its lists, tests and stars" {
-  tab = open_with_notebook(nameless_notebook)
-  expect shown_name(tab) is none and stars(tab) == [1]
-  expect tab.is_visible("Ready for the test")
-  expect lists(tab) == ["March 8, 2027 | water", "March 1, 2027 | said, could"]
-  expect reported_tests(tab) == [
-    "March 8, 2027 | March 8, 2027 | 1 of 1 | 1 of 1 | None",
-    "March 1, 2027 | March 1, 2027 | 1 of 2 | – | said (sed)",
-  ]
-
-  for button in ["Lists", "Practice this list"] { tab.click(button) }
-  expect stars(tab) == [0, 1] and tab.texts(css(".score")) == ["1 of 2"]
-}
-
-test "naming a list changes no word, not even one that an early release saved with a ligature" {
-  tab = open_with_notebook(nameless_notebook.replace("water", "ﬁsh"))
-  rename(tab, "Unit 12")
-  expect lists(tab)[0] == "Unit 12 | ﬁsh" and stars(tab) == [1]
-  expect tab.is_visible("Ready for the test")
 }

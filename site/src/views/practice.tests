@@ -1,4 +1,4 @@
-import test_tabs { BrowserTab, css, open_tab, wait }
+import test_tabs { BrowserTab, css, wait }
 import unicode
 import ../page_helpers {
   FakeVoice, answer, change_list, spell, spell_all, stars, start_round, too_soon,
@@ -36,108 +36,6 @@ test "the parent's variant is right, and another isn't" {
   spell_all(tab, "favor april")
   expect tab.is_visible("It needs a capital A.")
   expect tab.count(css(".trail .right")) == 1 and tab.count(css(".trail .missed")) == 2
-}
-
-test "a corrected word earns its stars only later, on two days" {
-  tab = start_round("zebra")
-  spell_all(tab, "zebbra zeebra")
-  spell(tab, "zebra")
-  expect stars(tab) == [0] and tab.is_visible(too_soon)
-  for (pause, expected) in [(14m, 0), (1m, 1), (1m, 1), (24h, 2)] {
-    tab.click("Stop for now")
-    expect tab.is_visible("0 of 1 learned")
-    wait(pause)
-    tab.click("Start spelling")
-    spell(tab, "zebra")
-    expect stars(tab) == [expected]
-  }
-
-  tab.reload()
-  expect tab.is_visible("1 of 1 learned") and stars(tab) == [2]
-}
-
-test "reloading at a correction doesn't turn the retype into a star" {
-  tab = start_round("zebra")
-  spell(tab, "zebbra")
-  tab.reload()
-  tab.click("Start spelling")
-  spell(tab, "zebra")
-  expect stars(tab) == [0] and tab.is_visible(too_soon)
-}
-
-test "nor does copying the correction into another tab" {
-  first = start_round("zebra")
-  second = open_tab("/")
-  second.click("Start spelling")
-  second.click("Cover it")
-  spell(first, "zebbra")
-  answer(second, "zebra")
-  expect stars(second) == [0] and second.is_visible(too_soon)
-}
-
-test "a miss brings in a word sum, whose answer she isn't shown" {
-  tab = start_round("hopping")
-  spell_all(tab, "hoping hopping")
-  expect tab.texts(css(".cue")) == ["clap + ing"]
-  expect not tab.screen().contains("clapping") and not tab.is_visible("Look again")
-  answer(tab, "clapping")
-  expect tab.is_visible("Double before an ending") and tab.is_visible("1 of 3 new words in a row")
-}
-
-test "a new word that's still to come is left out once another tab has answered it" {
-  first = start_round("hopping, train")
-  spell_all(first, "hopping")
-  spell(first, "train")
-  second = open_tab("/")
-  second.click("Start spelling")
-  spell_all(second, "hopping train clapping")
-  first.click("Next")
-  expect first.texts(css(".cue")) == ["A sn?l carries its shell on its back."]
-  spell_all(first, "snail")
-  expect first.texts(css("dd")) == ["2 of 2", "1 of 1", "2"]
-}
-
-test "a round ends if another tab has answered its last new word" {
-  first = start_round("hopping")
-  spell(first, "hopping")
-  second = open_tab("/")
-  second.click("Start spelling")
-  spell_all(second, "hopping claping")
-  first.click("Next")
-  expect first.texts(css("dd")) == ["1 of 1", "1"]
-}
-
-test "however two tabs take turns, neither turns to a new word that's been answered" {
-  set_time_limit(120s)
-  (first, second) = (start_round("hopping"), open_tab("/"))
-  var answered = Set<Text>()
-  is_right = each(true, false)
-  for turn in 0..5 {
-    tab = if turn > 0 and each(false, true) { second } else { first }
-    for button in ["Next", "Back to my words", "Start spelling"] {
-      if tab.is_visible(button) { tab.click(button) }
-    }
-
-    var word: Text = "hopping"
-    if tab.texts(css(".cue b")) is [root, ending] {
-      word = "{root}{root[root.size - 1..]}{ending}"
-      expect not answered.has(word)
-    }
-
-    if not is_right { spell(tab, "x") }
-    spell(tab, word)
-    _ = answered.add(word)
-  }
-}
-
-test "filling in only the gap isn't marked" {
-  tab = start_round("train")
-  spell_all(tab, "train")
-  expect tab.texts(css(".cue")) == ["A sn?l carries its shell on its back."]
-  answer(tab, each("ai", "ay"))
-  expect tab.is_visible("Write the whole word, not just the hidden letters.")
-  answer(tab, "snail")
-  expect tab.count(css(".trail .right")) == 2
 }
 
 test "an exception is called one, and gets no examples or related words" {

@@ -136,3 +136,14 @@ test "a mistake elsewhere in a new word gets no lesson, and leaves its pattern u
   expect tab.texts(css(".meaning"))
     == ["The mistakes so far weren't about this pattern, so it's too soon to say."]
 }
+
+test "the report counts the answer that a list word had as a new word" {
+  tab = start_round("station, hopping")
+  spell_all(tab, "station hopping fraction claping clapping")
+  new_list(tab, "fraction, clapping")
+  tab.click("Report")
+  expect tab.texts(css("tbody td"))[..12] == [
+    "fraction", "", "1", "0", "", "This week",
+    "clapping", "claping", "0", "1", "", "This week",
+  ]
+}
