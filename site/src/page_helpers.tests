@@ -1,5 +1,7 @@
 // The steps that page tests share. Tests of the rules alone use rules/helpers.tests.
 import test_tabs { BrowserTab, css, open_blank_tab, open_tab, role }
+import ./rules/bank { asked_examples }
+import ./rules/pattern { Pattern }
 import ./voice { Voice }
 
 pub const words_field = "Words, one to a line"
@@ -146,4 +148,32 @@ pub fn lists(tab: BrowserTab) -> List<Text> {
   cells = tab.texts(css("article h2, article .word"))
   tab.click("This week")
   cells.chunks(2).map(row => row.join(" | "))
+}
+
+fn word_for(cue: Str, pattern: Pattern) -> Text {
+  asked = asked_examples(pattern).first_where(example => {
+    example.cue is :gap(gap) and cue == "{gap.opening}{gap.head}?{gap.tail}{gap.closing}"
+  })
+
+  asked?.word else panic("every cue is from the bank")
+}
+
+// Gets the rest of a round of one list word right, and gives the cues that it showed.
+pub fn finish_round(tab: BrowserTab, list_word: Str, pattern: Pattern) -> List<Text> {
+  var cues = List<Text>()
+  while not tab.is_visible("Back to my words") {
+    if tab.texts(css(".cue")) is [cue] {
+      spell_all(tab, word_for(cue, pattern))
+      cues.push(cue)
+    } else {
+      spell_all(tab, list_word)
+    }
+  }
+
+  tab.click("Back to my words")
+  cues
+}
+
+pub fn is_warning(tab: BrowserTab) -> Bool {
+  tab.is_visible("Your changes couldn't be saved on this device.")
 }

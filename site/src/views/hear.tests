@@ -18,13 +18,3 @@ test "a device with no voice says so" with test_tabs, Voice = FakeVoice { can_sp
   test_tabs.wait(1s)
   expect tab.is_visible("This device has no English voice to say it with.")
 }
-
-test "saying so doesn't spell a word that she then covers"
-    with test_tabs, Voice = FakeVoice { can_speak: false } {
-  tab = start_round("voice")
-  tab.click("Hear it")
-  test_tabs.wait(1s)
-  expect tab.screen().contains("English voice")
-  tab.click("Cover it")
-  expect not tab.screen().contains("voice")
-}

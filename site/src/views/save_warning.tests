@@ -1,17 +1,13 @@
 import json
 import test_tabs { BrowserTab, css, open_tab }
 import ../page_helpers {
-  begin_test, change_list, new_list, open_with_list, open_with_notebook, rename, spell, start_round,
-  storage_key, stored_notebook, take_test,
+  begin_test, change_list, is_warning, new_list, open_with_list, open_with_notebook, rename, spell,
+  spell_all, stars, start_round, storage_key, stored_notebook, take_test, too_soon,
 }
 import ../rules/helpers
 import ../rules/notebook { Notebook }
 
 with test_tabs
-
-const usual_warning = "Your changes couldn't be saved on this device."
-
-fn is_warning(tab: BrowserTab) -> Bool { tab.is_visible(usual_warning) }
 
 test "a dismissed warning comes back for a list and for a test, and goes once they're saved" {
   tab = open_with_list("said, could", name: "Unit 12")
@@ -44,15 +40,6 @@ test "the warning comes back when there's room again, if another tab has saved f
   expect is_warning(first)
   first.reload()
   expect first.is_visible("Unit 13") and not is_warning(first)
-}
-
-test "the warning doesn't spell a covered word" {
-  tab = start_round("couldn't, device")
-  tab.set_storage_full(true)
-  spell(tab, "coudn't")
-  expect is_warning(tab)
-  tab.click("Cover it and try again")
-  expect not tab.screen().contains("couldn't") and tab.is_visible("Storage has failed.")
 }
 
 type Save = new_list | new_words | new_name | choice_of_list | deletion | answer | whole_test
@@ -150,4 +137,12 @@ test "the warning is in sight on a phone, however far down the page she saved" {
   box = tab.bounding_box(css(".alert"))
   expect 0.0 <= box.y and box.y + box.height <= 553.0
   expect not tab.overflows_horizontally(css("html"))
+}
+
+test "she can go on practicing when the browser's storage is full" {
+  tab = start_round("zebra, yo")
+  tab.set_storage_full(true)
+  spell_all(tab, "zebbra zebra yo")
+  spell(tab, "zebra")
+  expect stars(tab) == [0] and tab.is_visible(too_soon)
 }

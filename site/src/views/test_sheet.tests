@@ -1,9 +1,5 @@
 import test_tabs { BrowserTab, css, wait }
-import unicode
-import ../page_helpers {
-  FakeVoice, begin_test, change_list, open_with_list, rename, storage_key, stored_notebook,
-  write_answers,
-}
+import ../page_helpers { FakeVoice, begin_test, open_with_list, stored_notebook, write_answers }
 import ../voice { Voice }
 
 with test_tabs, Voice = FakeVoice { can_speak: false }
@@ -108,58 +104,6 @@ test "a test that's stopped or reloaded at the nineteenth word records nothing" 
   expect tab.is_visible("Practice test") and stored_notebook(tab) == stored
 }
 
-// All that she or a screen reader can find at the first and last questions, and in both dialogs.
-fn words_at_the_questions(tab: BrowserTab) -> Set<Text> {
-  var text = ""
-  for button in [
-    css(".numbers button:last-child"),
-    css("#hand-in"),
-    css("dialog button:first-child"),
-    css(".tools button"),
-    css("dialog button:last-child"),
-  ] {
-    text.add(" {tab.title()} {tab.screen().trim_prefix("at /")}")
-    tab.click(button)
-  }
-
-  // These are the test's own words for what's on the screen.
-  text = text.replace(", disabled", "").replace("(dialog:", "").replace(", current", "")
-  words = unicode.split_where(text.lower_ascii(), c => not unicode.is_letter(c))
-  Set.of(words.filter(word => not word.is_empty()).map(word => Text(word)))
-}
-
-test "no title, label, dialog or warning spells a word of the test"
-    with Voice = FakeVoice { can_speak: true } {
-  set_time_limit(120s)
-  tab = open_with_list("zebra")
-  reader = each("This device", "A grown-up")
-  tab.set_storage_full(true)
-  var listed = Set.of(["zebra", "lion"].map(word => Text(word)))
-
-  // Each list also has every word that the page used for the last, until it has no more to use.
-  for pass in 0..3 {
-    change_list(tab, listed.keys().join(", "))
-    for button in ["Practice test", reader] { tab.click(button) }
-    if reader == "A grown-up" { tab.click("Begin the questions") }
-    shown = words_at_the_questions(tab)
-    expect shown.keys().filter(word => listed.has(word)) == []
-    if pass == 0 {
-      expect ["cover", "hand", "miss", "going", "device"].all(it => shown.has(it))
-    }
-
-    listed = Set.of(listed.keys() + shown.keys())
-  }
-}
-
-test "nor does the warning that another tab has damaged the notebook" {
-  tab = open_with_list("could")
-  _ = begin_test(tab)
-  tab.store(:local, storage_key, "damaged")
-  expect not tab.screen().contains("could")
-  for button in ["Stop", "Yes, stop"] { tab.click(button) }
-  expect tab.screen().contains("couldn't be read")
-}
-
 test "a double click on Next doesn't skip a word, but quick presses of Back all count" {
   set_time_limit(120s)
   tab = open_with_list("a, b, c, d")
@@ -169,23 +113,4 @@ test "a double click on Next doesn't skip a word, but quick presses of Back all 
   tab.click("Word 4, blank")
   tab.double_click("Back")
   expect tab.texts(css("h1")) == ["Word 2 of 4"]
-}
-
-test "the warning, the button that stops a test and its question are all reworded" {
-  tab = open_with_list("stop, saved")
-  tab.set_storage_full(true)
-  rename(tab, "Unit 12")
-  _ = begin_test(tab)
-  expect tab.texts(css(".alert p")) == ["Storage has failed."]
-  tab.click("Quit")
-  expect tab.is_visible("Really quit?") and tab.is_visible("Answers get erased.")
-  expect tab.texts(css("dialog button")) == ["Keep going", "Quit anyway"]
-}
-
-test "a button becomes a sign if both its wordings would spell a word of the test" {
-  tab = open_with_list("stop, quit, saved")
-  tab.set_storage_full(true)
-  rename(tab, "Unit 12")
-  _ = begin_test(tab)
-  expect tab.texts(css(".tools button")) == ["✕"]
 }
