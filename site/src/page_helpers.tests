@@ -177,3 +177,6 @@ pub fn finish_round(tab: BrowserTab, list_word: Str, pattern: Pattern) -> List<T
 pub fn is_warning(tab: BrowserTab) -> Bool {
   tab.is_visible("Your changes couldn't be saved on this device.")
 }
+
+// What This week says of the latest practice test.
+pub fn latest_test(tab: BrowserTab) -> List<Text> { tab.texts(css(".latest p")) }

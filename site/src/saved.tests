@@ -1,4 +1,5 @@
-import test_tabs { BrowserTab, TabStorageArea, open_blank_tab }
+import test_tabs { BrowserTab, TabStorageArea, css, open_blank_tab }
+import ./page_helpers { open_with_list }
 
 with test_tabs
 
@@ -65,4 +66,13 @@ test "whatever has happened to the notebook, erasing leaves just what other page
   tab.set_storage_full(false)
   tab.click("Try a sample list")
   expect tab.stored_keys(:local).filter(key => not other_keys.has(key)) == [notebook_key]
+}
+
+test "a damaged notebook is reported, and the page still works" {
+  tab = open_with_list("cat")
+  tab.store(:local, notebook_key, "not JSON")
+  tab.reload()
+  expect tab.has_text(css(".alert"), "couldn't be read")
+  tab.click("Try a sample list")
+  expect tab.is_visible("0 of 8 learned") and tab.count(css(".alert")) == 0
 }

@@ -1,5 +1,5 @@
 import test_tabs { css, open_tab }
-import ../page_helpers { open_with_list, save_list, storage_key, words_field }
+import ../page_helpers { open_with_list, save_list, words_field }
 
 with test_tabs
 
@@ -40,13 +40,4 @@ test "Cancel asks before it throws away any typing" {
   tab.click("Cancel")
   tab.click("Throw away")
   expect tab.texts(css(".words .word")) == ["cat"]
-}
-
-test "a damaged notebook is reported, and the page still works" {
-  tab = open_with_list("cat")
-  tab.store(:local, storage_key, "not JSON")
-  tab.reload()
-  expect tab.has_text(css(".alert"), "couldn't be read")
-  tab.click("Try a sample list")
-  expect tab.is_visible("0 of 8 learned") and tab.count(css(".alert")) == 0
 }

@@ -114,3 +114,14 @@ test "a double click on Next doesn't skip a word, but quick presses of Back all 
   tab.double_click("Back")
   expect tab.texts(css("h1")) == ["Word 2 of 4"]
 }
+
+test "the script prints with its sentences, and with nothing else of the page" {
+  set_time_limit(120s)
+  tab = open_with_list("their: They lost their ball.")
+  for button in ["Practice test", "A grown-up"] { tab.click(button) }
+  others = [css("header"), css(".alert"), css(".tools button"), css(".script .primary")]
+  expect others.all(it => tab.is_visible(it))
+  tab.set_printing(true)
+  expect tab.is_visible("their") and tab.is_visible("They lost their ball.")
+  expect not others.any(it => tab.is_visible(it))
+}

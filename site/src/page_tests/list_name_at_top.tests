@@ -1,10 +1,10 @@
 // The list's name at the top of a round, a test and "Put them right".
 import test_tabs { BrowserTab, css, open_tab }
-import ./page_helpers {
+import ../page_helpers {
   FakeVoice, answer, begin_test, new_list, open_with_list, rename, shown_name, spell_all, take_test,
   write_answers,
 }
-import ./voice { Voice }
+import ../voice { Voice }
 
 with test_tabs, Voice = FakeVoice { can_speak: false }
 

@@ -2,8 +2,8 @@
 import clock { FakeClock }
 import json
 import test_tabs { BrowserTab, css, open_blank_tab, open_tab, wait }
-import ./page_helpers { new_list, open_with_notebook, spell, spell_all, stars }
-import ./rules/helpers { after_missing_tch }
+import ../page_helpers { new_list, open_with_notebook, spell, spell_all, stars }
+import ../rules/helpers { after_missing_tch }
 
 with test_tabs
 
