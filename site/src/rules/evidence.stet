@@ -56,14 +56,18 @@ pub fn evidence_for(notebook: Notebook, pattern: Pattern) -> Evidence {
     notebook.attempts.last_where(it => tells_about(it, pattern))?.is_right() == false
   }
 
+  // She may have thousands of answers, of which few bear on one pattern. Those include a bank word
+  // that was asked for another: "know" is there for its k, but "knoe" still misses oa or ow.
+  answers =
+    notebook.attempts.filter(it => it.task == :bank_word(pattern) or has_missed(it, pattern))
   var evidence = Evidence {
     pattern,
-    list_misses: list_misses(notebook, pattern),
-    bank_answers: bank_answers(notebook.attempts, pattern),
+    list_misses: on_a_list(answers.filter(it => it.task == :recall), notebook),
+    bank_answers: answers.filter(it => it.task is :bank_word(_)),
     streak: streak(notebook.attempts, pattern),
   }
 
-  evidence.verdict = judge(evidence, notebook)
+  evidence.verdict = judge(evidence, was_last_bank_word_right(answers, pattern), notebook)
   evidence
 }
 
@@ -72,18 +76,10 @@ fn has_missed(attempt: Attempt, pattern: Pattern) -> Bool {
 }
 
 // A word that's no longer on any list isn't reported, though its miss still ended a streak.
-fn list_misses(notebook: Notebook, pattern: Pattern) -> List<Attempt> {
-  misses = notebook.attempts.filter(it => has_missed(it, pattern) and it.task == :recall)
-  if misses.is_empty() { return misses }
+fn on_a_list(misses: [Attempt], notebook: Notebook) -> List<Attempt> {
+  if misses.is_empty() { return [] }
   listed = Set.of(notebook.listed_spellings())
   misses.filter(it => listed.has(it.word) or listed.has(it.aimed_at()))
-}
-
-// "Know" is asked for its k, but "knoe" still misses oa or ow.
-fn bank_answers(attempts: [Attempt], pattern: Pattern) -> List<Attempt> {
-  attempts.filter(
-    it => it.task is :bank_word(asked) and (asked == pattern or has_missed(it, pattern))
-  )
 }
 
 fn streak(attempts: [Attempt], pattern: Pattern) -> Int {
@@ -97,14 +93,16 @@ fn streak(attempts: [Attempt], pattern: Pattern) -> Int {
   Set.of(right).size
 }
 
-fn judge(evidence: Evidence, notebook: Notebook) -> Verdict {
+// This passes over any whose only mistake was elsewhere.
+fn was_last_bank_word_right(answers: [Attempt], pattern: Pattern) -> Bool? {
+  answers
+    .last_where(it => it.task is :bank_word(_) and (it.is_right() or has_missed(it, pattern)))
+    ?.is_right()
+}
+
+fn judge(evidence: Evidence, was_last_right: Bool?, notebook: Notebook) -> Verdict {
   if evidence.streak >= streak_to_know { return :known }
   if evidence.streak > 0 { return :growing }
-
-  // This is none if each bank word's only mistake was elsewhere.
-  was_last_right = evidence.bank_answers
-    .last_where(it => it.is_right() or has_missed(it, evidence.pattern))
-    ?.is_right()
   if was_last_right == false and has_starred_word(notebook, evidence.pattern) { return :only_words }
 
   if was_last_right is none and evidence.list_misses.is_empty() { :untested } else { :tricky }
